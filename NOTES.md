@@ -1,0 +1,36 @@
+# Notes
+
+## Open questions about the spec
+- **What if the last owners all fall through the same sieve?** Beads that nobody owns can keep the tray from emptying, so this can happen. They share the win.
+- **Does the host play?** Yes. The beads are dealt at random, so filling the tray tells the host nothing.
+- **What does a player do once their bead has fallen?** They still vote, since "everyone else" does, but they write no more sieves.
+- **Is the winner's bead ever shown?** It never falls, so it stays hidden, unless the winner chooses to show it after the game.
+- **Who are "the voters" if someone doesn't vote?** Those who handed in a ballot.
+- **Can a ballot be worked out from what falls?** Partly, in a small game. With two voters, a bead that fell was ticked by neither, and one that stayed without your tick had theirs. The spec's rule makes that unavoidable. To give away no more, a game needs three players, a shake needs two ballots, and counts of ticks are never shown.
+
+## Rules that must always hold
+
+### Who may see and do what
+- A visitor can only sign up or sign in. Nobody is in charge of the site.
+- Anyone who is signed in can host a game. With a game's code they can see its name, its host and who has joined, and can join until the beads are dealt.
+- Only a game's players can see its tray and its turns, or change anything in it.
+- Only the host can change the tray, remove a player, deal, or call the game off. The host sees no more than any other player.
+
+### The tray and the deal
+- A tray has twenty beads, each with a different label.
+- Nobody is put in a game by someone else.
+- Once the beads are dealt, the labels and the players never change.
+- Every player is dealt one bead, nobody shares one, and nobody's bead is ever swapped.
+- Nobody learns whose a bead is until it falls, or its owner has won and shows it.
+
+### A turn
+- Only the player whose turn it is writes the sieve, and it can't be reworded once the voting has begun.
+- Everyone else has one ballot. Nobody votes on their own sieve, for someone else, or on a turn that's over.
+- Nobody ever sees another player's ballot, during the game or after it.
+- A bead stays when at least half the voters tick it, and otherwise it falls.
+- A sieve that would empty the tray removes nothing.
+- A single ballot never shakes the tray, since that would show it to everyone.
+- A bead that has fallen never comes back, and the record of a turn is never rewritten.
+
+### The end
+- The last owner with a bead in the tray wins, and a game that's over stays over.
