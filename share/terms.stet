@@ -1,0 +1,13 @@
+// The game's limits, and the types that both the server and the page use. A form shows the message
+// that follows each `where`.
+
+pub const tray_size = 20
+
+// A bead is known by its place in the tray.
+pub type Bead = Int where 0 <= it < tray_size
+
+pub type Title = Text
+  where not it.is_blank() and it.char_count() <= 40, "Name the game, in up to 40 characters."
+
+pub type Label = Text
+  where not it.is_blank() and it.char_count() <= 24, "Label this bead, in up to 24 characters."
