@@ -3,12 +3,8 @@
 import server/members
 import server/saved_state
 import server/store
+import ../share/terms { PlayerName }
 import ./game { Game }
-import ./roles { Role }
-
-// A form shows the message that follows each `where`.
-pub type UserName = Text
-  where not it.is_blank() and it.char_count() <= 100, "Enter a name of up to 100 characters."
 
 pub data GameIndexes { player: store.Index<Text> }
 
@@ -19,8 +15,7 @@ pub GameIndexes is store.Indexes<Text, Game> {
 }
 
 pub type State {
-  // By user id. Show these to others, and not email addresses.
-  pub names: store.Table<Text, UserName> = store.Table(),
+  pub names: store.Table<Text, PlayerName> = store.Table(),                         // by user id
   pub games: store.Table<Text, Game, store.InMemory, GameIndexes> = store.Table(),  // by id
 }
 
@@ -28,32 +23,20 @@ pub State is store.Tables
 
 pub const database = saved_state.Database<State>.new()
 
-// Users sign in with an email address that they've shown is theirs. Their session is in a cookie.
+// Players sign in with a name and a password. Their session is in a cookie.
 pub const store_options: saved_state.Options = saved_state.Options {
-  members: members.Options {
-    token_transport: :cookie,
-    names: :confirmed_emails,
-    // So that an admin who leaves can be removed by another. Any admin can then demote or disable
-    // the rest, so say that in your README.
-    top_role: Role.admin.rank(),
-  },
+  members: members.Options { token_transport: :cookie, names: :words },
 }
 
 pub State is saved_state.Stored {
   keeps_members = true
-  keeps_jobs = true
-  staff_role = Role.staff.rank()  // The lowest rank for an export that takes `Staff`.
 
-  // This runs after every change, whichever mutation, job or sign-up made it. If a rule is broken,
-  // nothing is saved. To add a rule, copy one of these, and test it in state.tests.
+  // This runs after every change, whichever mutation made it. If a rule is broken, nothing is
+  // saved.
   fn rules(before: State, after: State, edit tx: saved_state.Tx) {
-    // A new table won't compile until it's listed here. Give it a rule, or write `name: _`.
     State { names, games: _ } = after
 
-    only_own_name = names.all_changes(before.names, (member_id, _, _) => member_id == tx.user_id)
-    tx.guard_rule(
-      "only staff can set someone else's name",
-      only_own_name or tx.role >= Role.staff.rank(),
-    )
+    only_own_name = names.all_changes(before.names, (id, _, _) => id == tx.user_id)
+    tx.guard_rule("nobody can set someone else's name", only_own_name)
   }
 }
