@@ -14,3 +14,12 @@ pub type Label = Text
 
 pub type PlayerName = Text
   where not it.is_blank() and it.char_count() <= 20, "Choose a name of up to 20 characters."
+
+// `patience` is how long a turn waits for someone before the others may carry on without them.
+pub table Pace | label: Str        | patience: Duration {
+  together     | "All at once"     | 2m
+  by_post      | "Over a few days" | 24h
+}
+
+// What the host chooses before the deal.
+pub data Setup { title: Title, pace: Pace, labels: List<Label> }

@@ -1,5 +1,6 @@
 // Who may see and do what. Queries and mutations get their rows from these functions, and don't
 // test the user themselves.
+import calls
 import server/backend { User }
 import ./game { Game }
 import ./state { State }
@@ -7,4 +8,20 @@ import ./state { State }
 // The games that the user has a seat in, with their ids, newest first.
 pub fn own_games(db: State, user: User) -> List<(Text, Game)> {
   db.games.all_with_key(it => it.player, user.id).reversed().to_list()
+}
+
+// A stranger gets the same answer as for a game that doesn't exist.
+pub fn game(db: State, user: User, id: Str) -> Game {
+  claim if succeeds {
+    db.games.row(id) == some(result) and result.players.has(user.id)
+  }
+
+  if db.games.get(id) is some(found) and found.players.has(user.id) { return found }
+  fail calls.not_found("You aren't in this game, or it has been deleted.")
+}
+
+pub fn hosted_game(db: State, user: User, id: Str) -> Game {
+  found = game(db, user, id)
+  if found.host != user.id { fail calls.forbidden("Only the host can do that.") }
+  found
 }

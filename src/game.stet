@@ -1,5 +1,14 @@
 // A game as it's saved. Its players may know everything that's in it.
-import ../share/terms { Label, Title, tray_size }
+import unicode
+import ../share/terms { Label, Pace, Setup, Title, tray_size }
 
-pub data Game { title: Title, host: Text, labels: List<Label>, players: List<Text> }
+pub data Game { title: Title, pace: Pace, labels: List<Label>, host: Text, players: List<Text> }
   where labels.size == tray_size
+
+pub fn Game.setup(self) -> Setup { Setup { title: @title, pace: @pace, labels: @labels } }
+
+// Returns the position of the first label that's the same as an earlier one.
+pub fn first_repeat(labels: [Label]) -> Int? {
+  var seen = Set<Text>()
+  labels.find_where(label => not seen.add(unicode.name_key(label)))
+}

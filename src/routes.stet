@@ -3,6 +3,7 @@ import server/backend
 import server/http
 import ./account
 import ./home
+import ./lobby
 import ./state { database }
 
 // To keep one user from filling the server, add `calls_per_tenant` (`stet doc OVERLOAD`).
@@ -16,6 +17,7 @@ pub fn config() -> http.Config {
 pub fn add(edit router: backend.Router) {
   account.add_routes(edit router)
   home.add_routes(edit router)
+  lobby.add_routes(edit router)
   backend.add_sign_out(edit router, database)
 }
 

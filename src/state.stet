@@ -5,6 +5,7 @@ import server/saved_state
 import server/store
 import ../share/terms { PlayerName }
 import ./game { Game }
+import ./rules
 
 pub data GameIndexes { player: store.Index<Text> }
 
@@ -34,9 +35,19 @@ pub State is saved_state.Stored {
   // This runs after every change, whichever mutation made it. If a rule is broken, nothing is
   // saved.
   fn rules(before: State, after: State, edit tx: saved_state.Tx) {
-    State { names, games: _ } = after
+    State { names, games } = after
 
     only_own_name = names.all_changes(before.names, (id, _, _) => id == tx.user_id)
     tx.guard_rule("nobody can set someone else's name", only_own_name)
+
+    by_host = games.all_changes(
+      before.games,
+      (_, was, now) => rules.only_host_sets_up(was, now, tx.user_id),
+    )
+    tx.guard_rule("only its host sets a game up", by_host)
+
+    labels_differ =
+      games.all_new_values(before.games, game => game.labels, labels => rules.all_differ(labels))
+    tx.guard_rule("each bead has a different label", labels_differ)
   }
 }
