@@ -16,9 +16,9 @@ pub type PlayerName = Text
   where not it.is_blank() and it.char_count() <= 20, "Choose a name of up to 20 characters."
 
 // `patience` is how long a turn waits for someone before the others may carry on without them.
-pub table Pace | label: Str        | patience: Duration {
-  together     | "All at once"     | 2m
-  by_post      | "Over a few days" | 24h
+pub table Pace | label: Str        | patience: Duration | patience_in_words: Str {
+  together     | "All at once"     | 2m                 | "two minutes"
+  over_days    | "Over a few days" | 24h                | "a day"
 }
 
 // What the host chooses before the deal.

@@ -4,6 +4,7 @@
   <meta charset="utf-8">
   <meta name="viewport" content="width=device-width, initial-scale=1">
   <title>Through the Sieve</title>
+  <link rel="icon" href="/sieve.svg">
   %SCRIPTS%
   %STYLES%
 </head>

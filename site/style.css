@@ -1,7 +1,19 @@
 @import "stet/look";
 
-/* The build works out the page's colors from this one. `stet doc PAGE-PARTS.look` has the other settings, and the classes. */
-@palette { color: #0f766e }
+/* The build works out the page's colors from this one, which is fired clay. */
+@palette { color: #b04a26; gray: warm }
+
+:root {
+  --radius: 0.75rem;
+  --font-size: 16px;
+  --font-heading: "Iowan Old Style", Charter, Georgia, "Liberation Serif", serif;
+  --background: light-dark(#fcf8f0, #1b1613);
+}
+
+h1, h2, .brand { font-family: var(--font-heading) }
+h1 { font-size: 2rem; overflow-wrap: anywhere }
+h2 { font-size: 1.3rem }
+.brand { font-size: 1.2rem }
 
 .sign-in { width: 100%; max-width: 24rem; margin-inline: auto }
 .signed-out { visibility: hidden }

@@ -8,7 +8,7 @@ test "a newcomer has no games, and a sign-out clears every tab" with scenarios, 
     tab = open_tab("/")
     sign_up_by_form(tab, "ann")
     expect tab.is_visible("You aren't in any games yet.")
-    open_tab("/").click("Sign out")
+    open_tab("/account").click("Sign out")
     expect tab.is_visible("Sign in") and not tab.is_visible("Your games")
   })
 }

@@ -1,3 +1,4 @@
+import test_tabs { css }
 import server/scenarios { anonymous }
 import ./account { signed_up }
 import ./main { play }
@@ -35,5 +36,39 @@ test "a stranger can't see or change a tray" {
     expect mal.send(Server.lobby.setup(id)) fails e and e.kind is :not_found
     expect mal.send(Server.lobby.change_setup(id, change)) fails e and e.kind is :not_found
     expect mal.send(Server.home.games()).is_empty()
+  })
+}
+
+// ## Through the page
+
+test "a host scoops up a theme, and types over one bead" with test_tabs {
+  play(() => {
+    ann = signed_up("Ann")
+    tab = ann.open_tab("/")
+    tab.click("Host a game")
+    tab.click("Kitchen")
+    tab.type(css("select"), "over_days")
+    tab.type("Bead 3", "Grandma's vase")
+    typed = List.filled_by(20, i => tab.value("Bead {i + 1}"))
+    tab.click("Set out the tray")
+
+    saved = ann.send(Server.lobby.setup(ann.send(Server.home.games())[0].id))
+    expect saved.title == "Ann's tray" and saved.pace is :over_days
+    expect saved.labels.join(",") == typed.join(",")
+  })
+}
+
+test "a blank or repeated label is pointed out, and what was typed stays" with test_tabs {
+  play(() => {
+    tab = signed_up("Ann").open_tab("/new")
+    tab.type("Bead 1", " ")
+    tab.click("Set out the tray")
+    expect tab.is_visible("Label this bead, in up to 24 characters.")
+    tab.type("Bead 1", "vase")
+    tab.type("Bead 7", "Vase")
+    tab.click("Set out the tray")
+    expect tab.texts(css(".labels > :nth-child(7) .field-error"))
+      == ["Another bead has this label."]
+    expect tab.value("Bead 1") == "vase"
   })
 }

@@ -1,15 +1,21 @@
-// A user's own account.
+// A player's own account.
 import ../../src/account
-import ./layout { Field, Layout }
+import ./layout { Field, Shell }
 
-view AccountScreen() at "/account" in Layout {
+view AccountScreen() at "/account" in Shell {
+  <title>"Your account"</title>
+  <main class="flow narrow">
+    <header>
+      <h1>"Your account"</h1>
+      <button on.click={Server.sign_out("/")}>"Sign out"</button>
+    </header>
+    <PasswordForm/>
+  </main>
+}
+
+view PasswordForm() {
   var is_changed = false
 
-  <title>"Your account"</title>
-  <nav class="row">
-    <a href="/">"Back"</a>
-  </nav>
-  <h1>"Your account"</h1>
   <form
     class="card"
     on.submit={

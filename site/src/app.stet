@@ -5,6 +5,7 @@ import site
 import ./layout { Layout }
 import ./account_screen
 import ./home_screen
+import ./setup_screens
 import ./sign_in { SignInCard }
 
 // The page's settings, which an ordinary app leaves as they are.
@@ -17,7 +18,9 @@ view ErrorPage(error: CallError) at else in Layout {
   if error.kind is :signed_out and not Server.session_ended {
     <SignInCard/>
   } else {
-    <h1>{error.message}</h1>
-    <a href="/">"Go to your games"</a>
+    <main class="flow narrow">
+      <h1>{error.message}</h1>
+      <p><a class="button primary" href="/">"Go to your games"</a></p>
+    </main>
   }
 }

@@ -1,16 +1,19 @@
 // The first screen lists the player's games.
+import icons { Icon }
 import ../../src/home
-import ./layout { Layout }
+import ./layout { Shell }
 
-view HomeScreen() at "/" in Layout {
+view HomeScreen() at "/" in Shell {
   live games = await Server.home.games()
 
-  <header>
-    <h1>"Your games"</h1>
-    <button on.click={Server.sign_out("/")}>"Sign out"</button>
-  </header>
-  if @games.is_empty() { <p class="empty">"You aren't in any games yet."</p> }
-  <ul class="list">
-    for listing in @games { <li>{listing.title}</li> }
-  </ul>
+  <main class="flow">
+    <header>
+      <h1>"Your games"</h1>
+      <a class="button primary" href="/new"><Icon name={icons.plus}/>"Host a game"</a>
+    </header>
+    if @games.is_empty() { <p class="empty">"You aren't in any games yet."</p> }
+    <ul class="list">
+      for listing in @games { <li><a href="/games/{listing.id}">{listing.title}</a></li> }
+    </ul>
+  </main>
 }
