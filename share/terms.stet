@@ -3,8 +3,13 @@
 
 pub const tray_size = 20
 
+// This leaves plenty of beads that nobody owns, for the owned ones to hide among.
+pub const max_players = 12
+
 // A bead is known by its place in the tray.
 pub type Bead = Int where 0 <= it < tray_size
+
+pub const all_beads: List<Bead> = List.filled_by(tray_size, place => place)
 
 pub type Title = Text
   where not it.is_blank() and it.char_count() <= 40, "Name the game, in up to 40 characters."

@@ -2,6 +2,7 @@
 // test the user themselves.
 import calls
 import server/backend { User }
+import ./codes
 import ./game { Game }
 import ./state { State }
 
@@ -24,4 +25,10 @@ pub fn hosted_game(db: State, user: User, id: Str) -> Game {
   found = game(db, user, id)
   if found.host != user.id { fail calls.forbidden("Only the host can do that.") }
   found
+}
+
+// Holding its code lets anyone look at a game from the doorway, and ask to join.
+pub fn invited_game(db: State, code: Str) -> (Text, Game) {
+  db.games.find(it => it.code, codes.tidy(code))
+    else fail calls.not_found("No game has that code. Ask the host for the latest one.")
 }

@@ -1,9 +1,15 @@
 // A game as it's saved. Its players may know everything that's in it.
 import unicode
-import ../share/terms { Label, Pace, Setup, Title, tray_size }
+import ../share/terms { Label, Pace, Setup, Title, max_players, tray_size }
 
-pub data Game { title: Title, pace: Pace, labels: List<Label>, host: Text, players: List<Text> }
-  where labels.size == tray_size
+pub data Game {
+  title: Title,
+  pace: Pace,
+  labels: List<Label>,
+  code: Text,  // Whoever has this may join.
+  host: Text,
+  players: List<Text>,
+} where labels.size == tray_size and players.size <= max_players
 
 pub fn Game.setup(self) -> Setup { Setup { title: @title, pace: @pace, labels: @labels } }
 

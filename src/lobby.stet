@@ -3,6 +3,7 @@ import calls { Edit }
 import server/backend { Tx, User }
 import ../share/terms { Setup, tray_size }
 import ./access
+import ./codes
 import ./game { Game, first_repeat }
 import ./state { State }
 
@@ -10,8 +11,8 @@ import ./state { State }
 export mutation host(user: User, edit db: State, edit tx: Tx, setup: Setup) -> Text {
   check_labels(setup)
   Setup { title, pace, labels } = setup
-  id = tx.new_id()
-  db.games.insert(id, Game { title, pace, labels, host: user.id, players: [user.id] })
+  (id, code) = (tx.new_id(), codes.unused(db))
+  db.games.insert(id, Game { title, pace, labels, code, host: user.id, players: [user.id] })
   id
 }
 
@@ -25,6 +26,11 @@ export mutation change_setup(user: User, edit db: State, id: Text, change: Edit<
   check_labels(chosen)
   db.games.put(id, Game { ..game, title: chosen.title, pace: chosen.pace, labels: chosen.labels })
   chosen
+}
+
+export mutation delete(user: User, edit db: State, id: Text) {
+  _ = access.hosted_game(db, user, id)
+  db.games.remove(id)
 }
 
 fn check_labels(chosen: Setup) {

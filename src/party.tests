@@ -1,5 +1,10 @@
 // Helpers that set a game up for a scene, and play it by calling the server as the page would.
+import server/scenarios { TestClient }
 import ../share/terms { Label, Setup }
+import ./account { signed_up }
+import ./board { Board }
+import ./invitations
+import ./lobby
 
 pub const things: List<Label> = [
   "teapot", "umbrella", "banana", "ladder", "candle", "sock", "guitar", "cactus", "key", "bicycle",
@@ -8,4 +13,25 @@ pub const things: List<Label> = [
 
 pub fn usual_setup() -> Setup {
   Setup { title: "Friday night", pace: :together, labels: things }
+}
+
+// A game, and a client for each of its players, by name.
+pub data Party { id: Text, clients: Map<Text, TestClient> }
+
+// The first name is the host's.
+pub fn gather(names: [Text]) -> Party {
+  clients = Map.of(names, name => (copy name, signed_up(name)))
+  party = Party { id: clients[names[0]].send(Server.lobby.host(usual_setup())), clients }
+  code = party.board(names[0]).code
+  for name in names[1..] { _ = party.client(name).send(Server.invitations.join(code)) }
+  party
+}
+
+pub fn Party.client(self, name: Str) -> TestClient { @clients[name] }
+
+pub fn Party.board(self, name: Str) -> Board { @client(name).send(Server.board.get(@id)) }
+
+// Everyone who has a seat, in order.
+pub fn Party.seated(self) -> List<Text> {
+  @board(@clients.key_at(0)).seats.map(seat => copy seat.name)
 }

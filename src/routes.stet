@@ -2,7 +2,9 @@
 import server/backend
 import server/http
 import ./account
+import ./board
 import ./home
+import ./invitations
 import ./lobby
 import ./state { database }
 
@@ -16,7 +18,9 @@ pub fn config() -> http.Config {
 // A file's add_routes serves its queries and mutations.
 pub fn add(edit router: backend.Router) {
   account.add_routes(edit router)
+  board.add_routes(edit router)
   home.add_routes(edit router)
+  invitations.add_routes(edit router)
   lobby.add_routes(edit router)
   backend.add_sign_out(edit router, database)
 }

@@ -14,3 +14,12 @@ pub fn only_host_sets_up(old_game: Game?, new_game: Game?, user_id: Str) -> Bool
 pub fn all_differ(labels: [Label]) -> Bool {
   Set.of(labels.map(label => unicode.name_key(label))).size == labels.size
 }
+
+pub fn players_seat_themselves(old_game: Game?, new_game: Game?, user_id: Str) -> Bool {
+  now = new_game else return true
+  was = old_game else return now.players.all(player => player == user_id)
+  now.players.all(player => was.players.has(player) or player == user_id)
+    and was.players.all(
+      player => now.players.has(player) or player == user_id or was.host == user_id
+    )
+}

@@ -7,10 +7,11 @@ import ../share/terms { PlayerName }
 import ./game { Game }
 import ./rules
 
-pub data GameIndexes { player: store.Index<Text> }
+pub data GameIndexes { player: store.Index<Text>, code: store.Index<Text> }
 
 pub GameIndexes is store.Indexes<Text, Game> {
   fn add_keys(edit self, _id: Text, game: Game) {
+    @code.add_unique(game.code)
     for player in game.players { @player.add(player) }
   }
 }
@@ -49,5 +50,11 @@ pub State is saved_state.Stored {
     labels_differ =
       games.all_new_values(before.games, game => game.labels, labels => rules.all_differ(labels))
     tx.guard_rule("each bead has a different label", labels_differ)
+
+    own_seats = games.all_changes(
+      before.games,
+      (_, was, now) => rules.players_seat_themselves(was, now, tx.user_id),
+    )
+    tx.guard_rule("players seat themselves, and only the host removes another", own_seats)
   }
 }

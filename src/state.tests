@@ -19,7 +19,15 @@ fn broken_by(before: State, user_id: Str, make_edit: fn(edit Game)) -> Text {
 fn gathered() -> State {
   var db = State {}
   players: List<Text> = ["ann", "bo", "cy"]
-  db.games.put("g", Game { title: "Game", pace: :together, labels: things, host: "ann", players })
+  db.games.put("g", Game {
+    title: "Game",
+    pace: :together,
+    labels: things,
+    code: "",
+    host: "ann",
+    players,
+  })
+
   db
 }
 
@@ -40,4 +48,12 @@ test "only its host sets a game up" {
 test "each bead has a different label" {
   rule = "each bead has a different label"
   expect broken_by(gathered(), "ann", game => { game.labels[0] = "Banana" }) == rule
+}
+
+test "players seat themselves, and only the host removes another" {
+  rule = "players seat themselves, and only the host removes another"
+  expect broken_by(gathered(), "di", game => game.players.push("di")) == ""
+  expect broken_by(gathered(), "ann", game => game.players.push("di")) == rule
+  expect broken_by(gathered(), each("ann", "cy"), game => game.players.truncate(2)) == ""
+  expect broken_by(gathered(), "bo", game => game.players.truncate(2)) == rule
 }

@@ -1,0 +1,73 @@
+import calls
+import tasks
+import server/scenarios
+import ./account { signed_up }
+import ./main { play }
+import ./party { gather, usual_setup }
+import ./lobby
+
+with scenarios
+
+test "joining twice takes one seat, however the code is typed" {
+  play(() => {
+    party = gather(["Ann"])
+    (bo, code) = (signed_up("Bo"), party.board("Ann").code)
+    expect bo.send(Server.invitations.join(code)) == party.id
+    expect bo.send(Server.invitations.join(code.lower_ascii().replace("-", " "))) == party.id
+    expect party.seated() == ["Ann", "Bo"]
+  })
+}
+
+test "a wrong code opens nothing" {
+  play(() => {
+    party = gather(["Ann"])
+    wrong = each("", "BBBB-BBBB", party.id)
+    expect signed_up("Mal").send(Server.invitations.join(wrong)) fails e
+      and e.message.contains("No game has that code.")
+  })
+}
+
+test "of four friends who race for the last two seats, exactly two get in" {
+  play(() => {
+    party = gather(List.filled_by(10, i => "Player {i}"))
+    code = party.board("Player 0").code
+    late = ["Bo", "Cy", "Di", "Ed"].map(name => signed_up(name))
+    replies = tasks.map_index(late.size, i => late[i].post_call(Server.invitations.join(code)))
+    expect replies.count(reply => reply.status() == 200) == 2
+    expect replies.count(reply => reply.contains("This game is full.")) == 2
+    expect party.seated().size == 12
+  })
+}
+
+test "someone who is removed can't see the game, or get back in with the old code" {
+  play(() => {
+    party = gather(["Ann", "Bo"])
+    board = party.board("Bo")
+    party.client("Ann").send(Server.invitations.remove(party.id, board.seats[1].id))
+    expect party.board("Bo") fails e and e.kind is :not_found
+    expect party.client("Bo").send(Server.invitations.join(board.code)) fails e
+      and e.kind is :not_found
+  })
+}
+
+test "only the host removes players, changes the tray or deletes the game" {
+  play(() => {
+    party = gather(["Ann", "Bo", "Cy"])
+    (bo, cy_id) = (party.client("Bo"), copy party.board("Bo").seats[2].id)
+    change = calls.Edit.of(usual_setup(), usual_setup())
+    expect bo.send(Server.invitations.remove(party.id, cy_id)) fails e and e.kind is :forbidden
+    expect bo.send(Server.lobby.change_setup(party.id, change)) fails e and e.kind is :forbidden
+    expect bo.send(Server.lobby.delete(party.id)) fails e and e.kind is :forbidden
+  })
+}
+
+test "a friend can leave, but the host can't" {
+  play(() => {
+    party = gather(["Ann", "Bo", "Cy"])
+    (ann, ann_id) = (party.client("Ann"), copy party.board("Ann").seats[0].id)
+    party.client("Bo").send(Server.invitations.leave(party.id))
+    expect ann.send(Server.invitations.leave(party.id)) fails e and e.kind is :invalid
+    expect ann.send(Server.invitations.remove(party.id, ann_id)) fails e and e.kind is :invalid
+    expect party.seated() == ["Ann", "Cy"]
+  })
+}
