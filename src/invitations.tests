@@ -1,7 +1,8 @@
 import calls
 import tasks
-import server/scenarios
-import ./account { signed_up }
+import test_tabs { css, open_tab }
+import server/scenarios { becomes_true }
+import ./account { sign_up_by_form, signed_up }
 import ./main { play }
 import ./party { gather, usual_setup }
 import ./lobby
@@ -69,5 +70,48 @@ test "a friend can leave, but the host can't" {
     expect ann.send(Server.invitations.leave(party.id)) fails e and e.kind is :invalid
     expect ann.send(Server.invitations.remove(party.id, ann_id)) fails e and e.kind is :invalid
     expect party.seated() == ["Ann", "Cy"]
+  })
+}
+
+// ## Through the page
+
+test "a newcomer follows the host's link, signs up and takes a seat" with test_tabs {
+  play(() => {
+    party = gather(["Ann", "Bo"])
+    (ann, path) = (party.tab("Ann"), "/join/{party.board("Ann").code}")
+    ann.click("Copy the link")
+    expect (ann.copied() else "").ends_with(path)
+
+    cy = open_tab(path)
+    sign_up_by_form(cy, "Cy")
+    expect cy.is_visible("Ann invites you to") and cy.is_visible("At the table: Ann and Bo.")
+    cy.click("Take a seat")
+    expect cy.address() == "/games/{party.id}"
+    expect becomes_true(2s, () => ann.texts(css(".seats .name")) == ["Ann", "Bo", "Cy"])
+  })
+}
+
+test "a friend types the code, is told of a slip, and can leave again" with test_tabs {
+  play(() => {
+    party = gather(["Ann"])
+    bo = signed_up("Bo").open_tab("/")
+    bo.type("Game code", "BBBB")
+    bo.click("Join")
+    expect bo.is_visible("No game has that code. Ask the host for the latest one.")
+    bo.type("Game code", party.tab("Ann").texts(css(".code"))[0].lower_ascii())
+    bo.click("Join")
+    expect bo.is_visible("Friday night") and not bo.is_visible("Change the tray")
+    bo.click("Leave")
+    expect bo.address() == "/" and party.seated() == ["Ann"]
+  })
+}
+
+test "a player who is removed is told so" with test_tabs {
+  play(() => {
+    party = gather(["Ann", "Bo"])
+    (ann, bo) = (party.tab("Ann"), party.tab("Bo"))
+    ann.click("Remove Bo")
+    ann.click("Remove")
+    expect becomes_true(5s, () => bo.is_visible("You aren't in this game, or it has been deleted."))
   })
 }

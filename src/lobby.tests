@@ -1,8 +1,8 @@
 import test_tabs { css }
-import server/scenarios { anonymous }
+import server/scenarios { anonymous, becomes_true }
 import ./account { signed_up }
 import ./main { play }
-import ./party { things, usual_setup }
+import ./party { gather, things, usual_setup }
 import ./home
 
 with scenarios
@@ -70,5 +70,22 @@ test "a blank or repeated label is pointed out, and what was typed stays" with t
     expect tab.texts(css(".labels > :nth-child(7) .field-error"))
       == ["Another bead has this label."]
     expect tab.value("Bead 1") == "vase"
+  })
+}
+
+test "friends see the tray as the host changes it, until the host deletes it" with test_tabs {
+  play(() => {
+    party = gather(["Ann", "Bo"])
+    (ann, bo) = (party.tab("Ann"), party.tab("Bo"))
+    expect bo.texts(css(".tray .tag")).join(",") == things.join(",")
+    ann.click("Change the tray")
+    ann.type("Bead 2", "walrus")
+    ann.click("Save")
+    expect becomes_true(2s, () => bo.texts(css(".tray .tag"))[1] == "walrus")
+
+    ann.click("Delete")
+    ann.click("Delete the game")
+    expect ann.is_visible("You aren't in any games yet.")
+    expect party.board("Bo") fails e and e.kind is :not_found
   })
 }

@@ -1,4 +1,5 @@
 // Helpers that set a game up for a scene, and play it by calling the server as the page would.
+import test_tabs { BrowserTab }
 import server/scenarios { TestClient }
 import ../share/terms { Label, Setup }
 import ./account { signed_up }
@@ -35,3 +36,5 @@ pub fn Party.board(self, name: Str) -> Board { @client(name).send(Server.board.g
 pub fn Party.seated(self) -> List<Text> {
   @board(@clients.key_at(0)).seats.map(seat => copy seat.name)
 }
+
+pub fn Party.tab(self, name: Str) -> BrowserTab { @client(name).open_tab("/games/{@id}") }

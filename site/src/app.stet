@@ -4,7 +4,9 @@ import calls { CallError }
 import site
 import ./layout { Layout }
 import ./account_screen
+import ./game_screen
 import ./home_screen
+import ./join_screen
 import ./setup_screens
 import ./sign_in { SignInCard }
 

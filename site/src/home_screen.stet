@@ -1,6 +1,7 @@
 // The first screen lists the player's games.
 import icons { Icon }
 import ../../src/home
+import ./join_screen { CodeForm }
 import ./layout { Shell }
 
 view HomeScreen() at "/" in Shell {
@@ -9,6 +10,7 @@ view HomeScreen() at "/" in Shell {
   <main class="flow">
     <header>
       <h1>"Your games"</h1>
+      <CodeForm/>
       <a class="button primary" href="/new"><Icon name={icons.plus}/>"Host a game"</a>
     </header>
     if @games.is_empty() { <p class="empty">"You aren't in any games yet."</p> }

@@ -1,0 +1,55 @@
+// What a player can do before the deal.
+import browser { window }
+import icons { Icon }
+import router
+import widgets/dialog
+import widgets/toasts
+import ../../src/board { Board }
+import ../../src/invitations
+import ../../src/lobby
+
+pub view LobbyPanel(board: Board) {
+  <header class="row">
+    <h1>{board.title}</h1>
+    <div class="row end">
+      if board.is_host {
+        <a class="button ghost" href="/games/{board.id}/tray">
+          <Icon name={icons.pencil}/>"Change the tray"
+        </a>
+        <button class="ghost" on.click={await delete(board.id)}>
+          <Icon name={icons.trash}/>"Delete"
+        </button>
+      } else {
+        <button class="ghost" on.click={await leave(board.id)}>"Leave"</button>
+      }
+    </div>
+  </header>
+  <div class="card row">
+    <div>
+      <small class="muted">"Friends join with this code"</small>
+      <p class="code">{board.code}</p>
+    </div>
+    <button on.click={await copy_link(board.code)}><Icon name={icons.link}/>"Copy the link"</button>
+  </div>
+}
+
+fn copy_link(code: Str) {
+  link = "{window.origin}/join/{code}"
+  if await Clipboard.write(link) {
+    toasts.show("The link is copied. Send it to your friends.", kind: :success)
+  } else {
+    toasts.show("Send your friends this link: {link}", duration: 0s)
+  }
+}
+
+fn delete(id: Text) {
+  if await dialog.confirm("Delete this game?", accept: "Delete the game", is_destructive: true) {
+    await Server.lobby.delete(id)
+    router.replace("/")
+  }
+}
+
+fn leave(id: Text) {
+  await Server.invitations.leave(id)
+  router.replace("/")
+}

@@ -1,0 +1,4 @@
+.seats { display: grid; gap: 0.6rem; margin: 0; padding: 0; list-style: none }
+li { display: flex; align-items: center; gap: 0.6rem }
+li > p { flex: 1; min-width: 0; margin: 0; line-height: 1.2; overflow-wrap: anywhere }
+.name { font-weight: 500 }

@@ -1,0 +1,48 @@
+// Who is playing.
+import avatar { Avatar }
+import icons { Icon }
+import widgets/dialog
+import ../../src/board { Board, Seat }
+import ../../src/invitations
+
+pub view Seats(board: Board) {
+  <section class="card stack">
+    <h2>"Players"</h2>
+    <ul class="seats" tabindex="-1">
+      for seat in board.seats {
+        <li>
+          <Avatar name={seat.name}/>
+          <p>
+            <span class="name">{seat.name}</span>
+            if seat.is_you { <small class="muted">" (you)"</small> }
+          </p>
+          if seat.is_host {
+            <span class="badge">"Host"</span>
+          } else if board.is_host {
+            <RemoveButton game_id={board.id} seat={seat}/>
+          }
+        </li>
+      }
+    </ul>
+  </section>
+}
+
+view RemoveButton(game_id: Text, seat: Seat) {
+  <button
+    class="ghost icon small"
+    aria-label="Remove {seat.name}"
+    on.click={
+      detail = "The game gets a new code, so the old invitation stops working."
+      if await dialog.confirm(
+        "Remove {seat.name}?",
+        detail: detail,
+        accept: "Remove",
+        is_destructive: true,
+      ) {
+        await Server.invitations.remove(game_id, seat.id)
+      }
+    }
+  >
+    <Icon name={icons.x}/>
+  </button>
+}

@@ -1,0 +1,60 @@
+/* A wooden rim round a brass mesh. */
+.tray {
+  --bead-size: 4rem;
+  --wire: light-dark(#c9a56a66, #c9a56a24);
+  display: grid;
+  grid-template-columns: repeat(5, minmax(0, 1fr));
+  gap: 0.25rem;
+  margin: 0;
+  padding: 1rem;
+  list-style: none;
+  border: 0.75rem solid light-dark(#c08a52, #6f4826);
+  border-radius: 2.75rem;
+  background:
+    linear-gradient(var(--wire) 1px, #0000 0) 0 0 / 9px 9px,
+    linear-gradient(90deg, var(--wire) 1px, #0000 0) 0 0 / 9px 9px,
+    light-dark(#f6ead0, #2a2119);
+  box-shadow:
+    inset 0 0 0 2px light-dark(#9a6533, #4a2e16),
+    inset 0 0.5rem 1.25rem #4a2a0c40,
+    0 0.35rem 0 light-dark(#9a6533, #4a2e16),
+    0 1rem 1.5rem -0.5rem #2a140a59;
+}
+
+.place {
+  position: relative;
+  display: grid;
+  justify-items: center;
+  align-content: start;
+  gap: 0.3rem;
+  height: 100%;
+  padding: 0.5rem 0.125rem;
+  border-radius: 1.25rem;
+}
+
+.tag {
+  max-width: 100%;
+  padding: 0.1rem 0.5rem;
+  border-radius: 0.6rem;
+  background: light-dark(#fffdf8, #3d3126);
+  box-shadow: 0 1px 2px #2a140a33;
+  font-size: 0.875rem;
+  font-weight: 500;
+  line-height: 1.25;
+  text-align: center;
+  overflow-wrap: anywhere;
+}
+
+@media (max-width: 40rem) {
+  .tray {
+    --bead-size: 2.9rem;
+    grid-template-columns: repeat(4, minmax(0, 1fr));
+    gap: 0.125rem;
+    padding: 0.5rem 0.25rem;
+    border-width: 0.4rem;
+    border-radius: 1.75rem;
+  }
+
+  .place { padding-block: 0.3rem }
+  .tag { padding-inline: 0.2rem; font-size: 0.75rem }
+}
