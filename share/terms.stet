@@ -3,6 +3,9 @@
 
 pub const tray_size = 20
 
+// With two players there would be one voter, and the tray would show their ballot.
+pub const min_players = 3
+
 // This leaves plenty of beads that nobody owns, for the owned ones to hide among.
 pub const max_players = 12
 

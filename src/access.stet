@@ -2,6 +2,8 @@
 // test the user themselves.
 import calls
 import server/backend { User }
+import server/private_rows { Private }
+import ../share/terms { Bead }
 import ./codes
 import ./game { Game }
 import ./state { State }
@@ -31,4 +33,16 @@ pub fn hosted_game(db: State, user: User, id: Str) -> Game {
 pub fn invited_game(db: State, code: Str) -> (Text, Game) {
   db.games.find(it => it.code, codes.tidy(code))
     else fail calls.not_found("No game has that code. Ask the host for the latest one.")
+}
+
+// The user's secret bead, which is none until the deal.
+pub fn own_bead(db: State, user: User, game_id: Str) -> Bead? {
+  own(user, try db.beads.get((game_id, user.id)))
+}
+
+// Returns none if the secret is someone else's.
+pub fn own<T: Copy + Owned>(user: User, secret: Private<T>) -> T? {
+  claim (result is not none) == (secret.owner == user.id)
+
+  secret.read(private_rows.read_as(user.id))
 }

@@ -4,13 +4,13 @@ import calls
 import unicode
 import server/backend { Password, Session, User }
 import ../share/terms { PlayerName }
-import ./state { database, State }
+import ./state { database, Names, State }
 
-pub fn name_of(db: State, user_id: Str) -> Text {
-  db.names.get(user_id) else panic("signing up saves a name")
+pub fn name_of(names: Names, user_id: Str) -> Text {
+  names.get(user_id) else panic("signing up saves a name")
 }
 
-export query my_name(user: User, db: State) -> Text { name_of(db, user.id) }
+export query my_name(user: User, db: State) -> Text { name_of(db.names, user.id) }
 
 // The function that's passed last runs in the transaction that adds the account.
 export mutation sign_up(edit session: Session, name: PlayerName, password: Password) by anyone {

@@ -2,18 +2,24 @@
 import server/backend { User }
 import ../share/terms { Bead, Pace }
 import ./access
-import ./account
-import ./state { State }
+import ./account { name_of }
+import ./game { Game }
+import ./state { Names, State }
 
 pub data Board {
   id: Text,
   title: Text,
   pace: Pace,
   code: Text,
+  host_name: Text,
   is_host: Bool,
+  phase: Phase,
   slots: List<Slot>,
   seats: List<Seat>,
+  my_bead: Bead? = none,
 }
+
+pub type Phase = gathering | writing(writer: Seat)
 
 // One of the tray's twenty places.
 pub data Slot { key bead: Bead, label: Text }
@@ -21,19 +27,39 @@ pub data Slot { key bead: Bead, label: Text }
 pub data Seat { key id: Text, name: Text, is_you: Bool, is_host: Bool }
 
 export query get(user: User, db: State, id: Text) -> Board {
-  game = access.game(db, user, id)
+  onlooker = Onlooker { game: access.game(db, user, id), names: db.names, user_id: user.id }
+  Board { ..onlooker.board(id), my_bead: access.own_bead(db, user, id) }
+}
+
+// Draws the part of a board that's no secret. It isn't given the tables that have secrets in them.
+type Onlooker { game: Game, names: read Names, user_id: Str }
+
+fn Onlooker.board(self, id: Str) -> Board {
   Board {
     id,
-    title: game.title,
-    pace: game.pace,
-    code: game.code,
-    is_host: game.host == user.id,
-    slots: terms.all_beads.map(bead => Slot { bead, label: game.labels[bead] }),
-    seats: game.players.map(player => Seat {
-      id: player,
-      name: account.name_of(db, player),
-      is_you: player == user.id,
-      is_host: player == game.host,
-    }),
+    title: @game.title,
+    pace: @game.pace,
+    code: @game.code,
+    host_name: name_of(@names, @game.host),
+    is_host: @game.host == @user_id,
+    phase: @phase(),
+    slots: terms.all_beads.map(bead => Slot { bead, label: @game.labels[bead] }),
+    seats: @game.players.map(player => @seat(player)),
+  }
+}
+
+fn Onlooker.phase(self) -> Phase {
+  match @game.stage {
+    :gathering => :gathering
+    :writing(writer) => :writing(@seat(writer))
+  }
+}
+
+fn Onlooker.seat(self, player: Str) -> Seat {
+  Seat {
+    id: player,
+    name: name_of(@names, player),
+    is_you: player == @user_id,
+    is_host: player == @game.host,
   }
 }

@@ -1,6 +1,9 @@
 // A game as it's saved. Its players may know everything that's in it.
+import calls
 import unicode
 import ../share/terms { Label, Pace, Setup, Title, max_players, tray_size }
+
+pub type Stage = gathering | writing(writer: Text)
 
 pub data Game {
   title: Title,
@@ -8,10 +11,17 @@ pub data Game {
   labels: List<Label>,
   code: Text,  // Whoever has this may join.
   host: Text,
-  players: List<Text>,
+  players: List<Text>,  // in the order of play, once the beads are dealt
+  stage: Stage = :gathering,
 } where labels.size == tray_size and players.size <= max_players
 
 pub fn Game.setup(self) -> Setup { Setup { title: @title, pace: @pace, labels: @labels } }
+
+pub fn Game.check_gathering(self) {
+  if @stage is not :gathering { fail already_dealt() }
+}
+
+pub fn already_dealt() -> calls.CallError { calls.invalid("The beads have already been dealt.") }
 
 // Returns the position of the first label that's the same as an earlier one.
 pub fn first_repeat(labels: [Label]) -> Int? {

@@ -5,11 +5,11 @@ import ../share/terms { max_players }
 import ./access
 import ./account
 import ./codes
-import ./game { Game }
+import ./game { Game, already_dealt }
 import ./state { State }
 
 // Whether the person who holds an invitation can take it up.
-pub type Welcome = open | full | seated(game_id: Text)
+pub type Welcome = open | full | too_late | seated(game_id: Text)
 
 pub data Invitation { title: Text, host: Text, players: List<Text>, welcome: Welcome }
 
@@ -17,14 +17,15 @@ export query look_up(user: User, db: State, code: Text) -> Invitation {
   (id, game) = access.invited_game(db, code)
   Invitation {
     title: game.title,
-    host: account.name_of(db, game.host),
-    players: game.players.map(player => account.name_of(db, player)),
+    host: account.name_of(db.names, game.host),
+    players: game.players.map(player => account.name_of(db.names, player)),
     welcome: welcome(id, game, user.id),
   }
 }
 
 fn welcome(id: Str, game: Game, user_id: Str) -> Welcome {
   if game.players.has(user_id) { return :seated(id) }
+  if game.stage is not :gathering { return :too_late }
   if game.players.size >= max_players { :full } else { :open }
 }
 
@@ -34,6 +35,7 @@ export mutation join(user: User, edit db: State, code: Text) -> Text {
   match welcome(id, game, user.id) {
     :open => db.games.put(id, Game { ..game, players: game.players + [copy user.id] })
     :full => fail calls.invalid("This game is full. A tray takes {max_players} players.")
+    :too_late => fail already_dealt()
     :seated(_) => {}
   }
 
@@ -42,6 +44,7 @@ export mutation join(user: User, edit db: State, code: Text) -> Text {
 
 export mutation leave(user: User, edit db: State, id: Text) {
   var game = access.game(db, user, id)
+  game.check_gathering()
   if game.host == user.id {
     fail calls.invalid("The host can't leave, but can delete the game.")
   }
@@ -53,6 +56,7 @@ export mutation leave(user: User, edit db: State, id: Text) {
 // The game gets a new code too, or whoever was removed could walk straight back in.
 export mutation remove(user: User, edit db: State, id: Text, player_id: Text) {
   var game = access.hosted_game(db, user, id)
+  game.check_gathering()
   if player_id == game.host {
     fail calls.invalid("The host can't leave, but can delete the game.")
   }

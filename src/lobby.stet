@@ -17,11 +17,14 @@ export mutation host(user: User, edit db: State, edit tx: Tx, setup: Setup) -> T
 }
 
 export query setup(user: User, db: State, id: Text) -> Setup {
-  access.hosted_game(db, user, id).setup()
+  game = access.hosted_game(db, user, id)
+  game.check_gathering()
+  game.setup()
 }
 
 export mutation change_setup(user: User, edit db: State, id: Text, change: Edit<Setup>) -> Setup {
   game = access.hosted_game(db, user, id)
+  game.check_gathering()
   chosen = change.over(game.setup())
   check_labels(chosen)
   db.games.put(id, Game { ..game, title: chosen.title, pace: chosen.pace, labels: chosen.labels })
@@ -29,7 +32,7 @@ export mutation change_setup(user: User, edit db: State, id: Text, change: Edit<
 }
 
 export mutation delete(user: User, edit db: State, id: Text) {
-  _ = access.hosted_game(db, user, id)
+  access.hosted_game(db, user, id).check_gathering()
   db.games.remove(id)
 }
 

@@ -10,9 +10,15 @@ import server/compression
 import server/config
 import server/earlier_pages
 import server/http
+import server/private_rows
 import server/saved_state
+import ./access
 import ./routes
 import ./state { database }
+
+// Only these can look at a secret. The first gives a player their own, and the rules return
+// nothing.
+claim never uses private_rows.read_as except [access.own, state.State.rules]
 
 fn main() {
   system.private_file_modes()  // so that this machine's other users can't read what it saves

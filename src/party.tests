@@ -1,11 +1,12 @@
 // Helpers that set a game up for a scene, and play it by calling the server as the page would.
 import test_tabs { BrowserTab }
 import server/scenarios { TestClient }
-import ../share/terms { Label, Setup }
+import ../share/terms { Bead, Label, Setup }
 import ./account { signed_up }
 import ./board { Board }
 import ./invitations
 import ./lobby
+import ./deal
 
 pub const things: List<Label> = [
   "teapot", "umbrella", "banana", "ladder", "candle", "sock", "guitar", "cactus", "key", "bicycle",
@@ -28,9 +29,17 @@ pub fn gather(names: [Text]) -> Party {
   party
 }
 
+pub fn dealt(names: [Text]) -> Party {
+  party = gather(names)
+  party.client(names[0]).send(Server.deal.start(party.id))
+  party
+}
+
 pub fn Party.client(self, name: Str) -> TestClient { @clients[name] }
 
 pub fn Party.board(self, name: Str) -> Board { @client(name).send(Server.board.get(@id)) }
+
+pub fn Party.bead(self, name: Str) -> Bead { @board(name).my_bead else panic("not dealt") }
 
 // Everyone who has a seat, in order.
 pub fn Party.seated(self) -> List<Text> {

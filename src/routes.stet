@@ -3,6 +3,7 @@ import server/backend
 import server/http
 import ./account
 import ./board
+import ./deal
 import ./home
 import ./invitations
 import ./lobby
@@ -19,6 +20,7 @@ pub fn config() -> http.Config {
 pub fn add(edit router: backend.Router) {
   account.add_routes(edit router)
   board.add_routes(edit router)
+  deal.add_routes(edit router)
   home.add_routes(edit router)
   invitations.add_routes(edit router)
   lobby.add_routes(edit router)

@@ -1,13 +1,18 @@
 // What may happen to a saved game, whichever mutation changes it. `State.rules` applies these. None
 // of them calls the code that the mutations use, so a slip there can't also change a rule.
 import unicode
-import ../share/terms { Label }
+import server/private_rows
+import ../share/terms { Bead, Label }
 import ./game { Game }
+import ./state { State }
 
 pub fn only_host_sets_up(old_game: Game?, new_game: Game?, user_id: Str) -> Bool {
   now = new_game else return old_game?.host == user_id
-  was = old_game else return now.host == user_id
-  is_same = now.title == was.title and now.pace == was.pace and now.labels == was.labels
+  was = old_game else return now.host == user_id and now.stage is :gathering
+  is_same = now.title == was.title
+    and now.pace == was.pace
+    and now.labels == was.labels
+    and (now.stage is :gathering) == (was.stage is :gathering)
   now.host == was.host and (is_same or was.host == user_id)
 }
 
@@ -22,4 +27,24 @@ pub fn players_seat_themselves(old_game: Game?, new_game: Game?, user_id: Str) -
     and was.players.all(
       player => now.players.has(player) or player == user_id or was.host == user_id
     )
+}
+
+pub fn deal_fixes_the_table(old_game: Game?, new_game: Game?) -> Bool {
+  was = old_game else return true
+  was.stage is :gathering
+    or (new_game is some(now)
+      and now.stage is not :gathering
+      and now.labels == was.labels
+      and now.players == was.players)
+}
+
+pub fn deal_is_fair(db: State, id: Str, old_game: Game?, new_game: Game?) -> Bool {
+  (some(was), some(now)) = (old_game, new_game) else return true
+  if was.stage is not :gathering or now.stage is :gathering { return true }
+  dealt = now.players.filter_map(player => bead_of(db, id, player))
+  now.players.size >= 3 and Set.of(dealt).size == now.players.size
+}
+
+fn bead_of(db: State, id: Str, player: Str) -> Bead? {
+  (try db.beads.get((id, player))).read(private_rows.read_as(player))
 }

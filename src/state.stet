@@ -1,9 +1,10 @@
 // What the server saves, and the rules that it follows. Rows are held in memory, and each change is
 // synced to a log on disk before the reply is sent.
 import server/members
+import server/private_rows { Private }
 import server/saved_state
 import server/store
-import ../share/terms { PlayerName }
+import ../share/terms { Bead, PlayerName }
 import ./game { Game }
 import ./rules
 
@@ -16,9 +17,14 @@ pub GameIndexes is store.Indexes<Text, Game> {
   }
 }
 
+pub type Names = store.Table<Text, PlayerName>
+
 pub type State {
-  pub names: store.Table<Text, PlayerName> = store.Table(),                         // by user id
+  pub names: Names = store.Table(),                                                 // by user id
   pub games: store.Table<Text, Game, store.InMemory, GameIndexes> = store.Table(),  // by id
+
+  // Each player's secret bead, by game and player.
+  pub beads: store.Table<(Text, Text), Private<Bead>> = store.Table(),
 }
 
 pub State is store.Tables
@@ -36,7 +42,7 @@ pub State is saved_state.Stored {
   // This runs after every change, whichever mutation made it. If a rule is broken, nothing is
   // saved.
   fn rules(before: State, after: State, edit tx: saved_state.Tx) {
-    State { names, games } = after
+    State { names, games, beads } = after
 
     only_own_name = names.all_changes(before.names, (id, _, _) => id == tx.user_id)
     tx.guard_rule("nobody can set someone else's name", only_own_name)
@@ -56,5 +62,16 @@ pub State is saved_state.Stored {
       (_, was, now) => rules.players_seat_themselves(was, now, tx.user_id),
     )
     tx.guard_rule("players seat themselves, and only the host removes another", own_seats)
+
+    stays_set =
+      games.all_changes(before.games, (_, was, now) => rules.deal_fixes_the_table(was, now))
+    tx.guard_rule("after the deal, the labels and the players never change", stays_set)
+
+    is_fair =
+      games.all_changes(before.games, (id, was, now) => rules.deal_is_fair(after, id, was, now))
+    tx.guard_rule("the deal gives three or more players a different bead each", is_fair)
+
+    never_swapped = beads.all_old_rows(before.beads, _ => false)
+    tx.guard_rule("nobody's bead is ever swapped", never_swapped)
   }
 }

@@ -31,6 +31,24 @@ fn gathered() -> State {
   db
 }
 
+// Gives the players these beads, in order, and starts the game.
+fn deal_out(edit db: State, beads: [Bead]) {
+  var game = db.games.get("g") else never
+  for seat, bead in beads {
+    db.beads.put(("g", game.players[seat]), Private(game.players[seat], bead))
+  }
+
+  game.stage = :writing("ann")
+  db.games.put("g", game)
+}
+
+// Ann has bead 0, Bo has 1 and Cy has 2. Ann is to write.
+fn started() -> State {
+  var db = gathered()
+  deal_out(edit db, [0, 1, 2])
+  db
+}
+
 test "nobody can set someone else's name" {
   rule = "nobody can set someone else's name"
   expect broken_rule(State {}, "ann", db => db.names.put("ann", "Ann")) == ""
@@ -43,6 +61,7 @@ test "only its host sets a game up" {
   expect broken_by(gathered(), "bo", game => { game.labels[0] = "spoon" }) == rule
   expect broken_by(gathered(), "bo", game => { game.host = "bo" }) == rule
   expect broken_rule(gathered(), "bo", db => db.games.remove("g")) == rule
+  expect broken_rule(gathered(), "bo", db => deal_out(edit db, [0, 1, 2])) == rule
 }
 
 test "each bead has a different label" {
@@ -56,4 +75,28 @@ test "players seat themselves, and only the host removes another" {
   expect broken_by(gathered(), "ann", game => game.players.push("di")) == rule
   expect broken_by(gathered(), each("ann", "cy"), game => game.players.truncate(2)) == ""
   expect broken_by(gathered(), "bo", game => game.players.truncate(2)) == rule
+}
+
+test "after the deal, the labels and the players never change" {
+  rule = "after the deal, the labels and the players never change"
+  expect broken_by(started(), "ann", game => { game.labels[0] = "spoon" }) == rule
+  expect broken_by(started(), "di", game => game.players.push("di")) == rule
+  expect broken_by(started(), "ann", game => { game.stage = :gathering }) == rule
+  expect broken_rule(started(), "ann", db => db.games.remove("g")) == rule
+}
+
+test "the deal gives three or more players a different bead each" {
+  rule = "the deal gives three or more players a different bead each"
+  expect broken_rule(gathered(), "ann", db => deal_out(edit db, [5, 6, 7])) == ""
+  expect broken_rule(gathered(), "ann", db => deal_out(edit db, [5, 6, 5])) == rule
+  expect broken_rule(gathered(), "ann", db => deal_out(edit db, [5, 6])) == rule
+
+  var pair = gathered()
+  _ = pair.games.update("g", game => game.players.truncate(2))
+  expect broken_rule(pair, "ann", db => deal_out(edit db, [5, 6])) == rule
+}
+
+test "nobody's bead is ever swapped" {
+  rule = "nobody's bead is ever swapped"
+  expect broken_rule(started(), "bo", db => db.beads.put(("g", "bo"), Private("bo", 9))) == rule
 }

@@ -3,19 +3,32 @@ import ../../src/board
 import ./layout { Shell }
 import ./lobby_panel { LobbyPanel }
 import ./seats { Seats }
+import ./secret_bead { SecretBead }
 import ./tray { Tray }
 
 view GameScreen(id: Text) at "/games/{id}" in Shell {
   live game = await Server.board.get(id)
+  var is_peeking = false
+  live marked = if @is_peeking { @game.my_bead } else { none }
 
   <title>{@game.title}</title>
   <main class="flow">
     <div class="game">
       <div class="play">
-        <LobbyPanel board={@game}/>
-        <Tray board={@game}/>
+        match @game.phase {
+          :gathering => <LobbyPanel board={@game}/>
+          :writing(writer) => <h1>"{writer.name} is thinking of a sieve…"</h1>
+        }
+        <Tray board={@game} marked={@marked}/>
       </div>
       <aside>
+        if @game.my_bead is some(bead) {
+          <SecretBead
+            class="first-on-a-phone"
+            slot={@game.slots[bead]}
+            is_peeking={edit @is_peeking}
+          />
+        }
         <Seats board={@game}/>
       </aside>
     </div>

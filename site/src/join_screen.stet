@@ -19,6 +19,9 @@ view JoinScreen(code: Text) at "/join/{code}" in Shell {
         :open => <button class="primary" on.click={await join(code)}>"Take a seat"</button>
         :seated(id) => <a class="button primary" href="/games/{id}">"Go to your seat"</a>
         :full => <p class="alert warning">"This game is full."</p>
+        :too_late => <p class="alert warning">
+          "This game has begun without you. Ask for a seat in the next one."
+        </p>
       }
     </div>
   </main>

@@ -4,7 +4,9 @@ import icons { Icon }
 import router
 import widgets/dialog
 import widgets/toasts
+import ../../share/terms { min_players }
 import ../../src/board { Board }
+import ../../src/deal
 import ../../src/invitations
 import ../../src/lobby
 
@@ -30,6 +32,26 @@ pub view LobbyPanel(board: Board) {
       <p class="code">{board.code}</p>
     </div>
     <button on.click={await copy_link(board.code)}><Icon name={icons.link}/>"Copy the link"</button>
+    <DealButton board={board}/>
+  </div>
+}
+
+view DealButton(board: Board) {
+  live missing = min_players - board.seats.size
+
+  <div class="deal end">
+    if board.is_host {
+      <button class="primary" disabled={@missing > 0} on.click={await Server.deal.start(board.id)}>
+        "Deal the beads"
+      </button>
+    }
+    if @missing > 0 {
+      <small class="muted">
+        "Waiting for {@missing.with_noun("more player", "more players")}."
+      </small>
+    } else if not board.is_host {
+      <small class="muted">"Waiting for {board.host_name} to deal."</small>
+    }
   </div>
 }
 

@@ -18,7 +18,7 @@ pub view Seats(board: Board) {
           </p>
           if seat.is_host {
             <span class="badge">"Host"</span>
-          } else if board.is_host {
+          } else if board.is_host and board.phase is :gathering {
             <RemoveButton game_id={board.id} seat={seat}/>
           }
         </li>

@@ -45,6 +45,24 @@
   overflow-wrap: anywhere;
 }
 
+.mine .tag { background: var(--foreground); color: var(--background) }
+
+.mine::before {
+  content: "yours";
+  position: absolute;
+  z-index: 1;
+  top: 0;
+  right: 50%;
+  padding: 0 0.4rem;
+  border-radius: 1rem;
+  background: var(--foreground);
+  color: var(--background);
+  font-size: 0.7rem;
+  font-weight: 600;
+  translate: -0.4rem;
+  rotate: -12deg;
+}
+
 @media (max-width: 40rem) {
   .tray {
     --bead-size: 2.9rem;
