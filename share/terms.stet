@@ -20,6 +20,9 @@ pub type Title = Text
 pub type Label = Text
   where not it.is_blank() and it.char_count() <= 24, "Label this bead, in up to 24 characters."
 
+pub type Sieve = Text
+  where not it.is_blank() and it.char_count() <= 100, "Write a sieve, in up to 100 characters."
+
 pub type PlayerName = Text
   where not it.is_blank() and it.char_count() <= 20, "Choose a name of up to 20 characters."
 

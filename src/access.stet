@@ -29,6 +29,10 @@ pub fn hosted_game(db: State, user: User, id: Str) -> Game {
   found
 }
 
+pub fn check_writer(user: User, writer: Str) {
+  if user.id != writer { fail calls.forbidden("It isn't your turn to write a sieve.") }
+}
+
 // Holding its code lets anyone look at a game from the doorway, and ask to join.
 pub fn invited_game(db: State, code: Str) -> (Text, Game) {
   db.games.find(it => it.code, codes.tidy(code))

@@ -13,13 +13,14 @@ pub data Board {
   code: Text,
   host_name: Text,
   is_host: Bool,
+  turn: Int,
   phase: Phase,
   slots: List<Slot>,
   seats: List<Seat>,
   my_bead: Bead? = none,
 }
 
-pub type Phase = gathering | writing(writer: Seat)
+pub type Phase = gathering | writing(writer: Seat) | voting(writer: Seat, sieve: Text)
 
 // One of the tray's twenty places.
 pub data Slot { key bead: Bead, label: Text }
@@ -42,6 +43,7 @@ fn Onlooker.board(self, id: Str) -> Board {
     code: @game.code,
     host_name: name_of(@names, @game.host),
     is_host: @game.host == @user_id,
+    turn: @game.turn,
     phase: @phase(),
     slots: terms.all_beads.map(bead => Slot { bead, label: @game.labels[bead] }),
     seats: @game.players.map(player => @seat(player)),
@@ -52,6 +54,7 @@ fn Onlooker.phase(self) -> Phase {
   match @game.stage {
     :gathering => :gathering
     :writing(writer) => :writing(@seat(writer))
+    :voting(vote) => :voting(@seat(vote.writer), vote.sieve)
   }
 }
 

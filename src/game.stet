@@ -1,9 +1,11 @@
 // A game as it's saved. Its players may know everything that's in it.
 import calls
 import unicode
-import ../share/terms { Label, Pace, Setup, Title, max_players, tray_size }
+import ../share/terms { Label, Pace, Setup, Sieve, Title, max_players, tray_size }
 
-pub type Stage = gathering | writing(writer: Text)
+pub type Stage = gathering | writing(writer: Text) | voting(vote: Vote)
+
+pub data Vote { writer: Text, sieve: Sieve }
 
 pub data Game {
   title: Title,
@@ -13,12 +15,19 @@ pub data Game {
   host: Text,
   players: List<Text>,  // in the order of play, once the beads are dealt
   stage: Stage = :gathering,
+  turn: Int = 1,
 } where labels.size == tray_size and players.size <= max_players
 
 pub fn Game.setup(self) -> Setup { Setup { title: @title, pace: @pace, labels: @labels } }
 
 pub fn Game.check_gathering(self) {
   if @stage is not :gathering { fail already_dealt() }
+}
+
+// Refuses a move unless it's for the turn that's being played.
+pub fn Game.check_turn(self, turn: Int) {
+  if @stage is :gathering { fail calls.invalid("The beads haven't been dealt yet.") }
+  if turn != @turn { fail calls.invalid("That turn is over.") }
 }
 
 pub fn already_dealt() -> calls.CallError { calls.invalid("The beads have already been dealt.") }

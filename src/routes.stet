@@ -8,6 +8,7 @@ import ./home
 import ./invitations
 import ./lobby
 import ./state { database }
+import ./turns
 
 // To keep one user from filling the server, add `calls_per_tenant` (`stet doc OVERLOAD`).
 pub fn config() -> http.Config {
@@ -24,6 +25,7 @@ pub fn add(edit router: backend.Router) {
   home.add_routes(edit router)
   invitations.add_routes(edit router)
   lobby.add_routes(edit router)
+  turns.add_routes(edit router)
   backend.add_sign_out(edit router, database)
 }
 

@@ -45,6 +45,21 @@ pub fn deal_is_fair(db: State, id: Str, old_game: Game?, new_game: Game?) -> Boo
   now.players.size >= 3 and Set.of(dealt).size == now.players.size
 }
 
+pub fn writer_sets_the_sieve(old_game: Game?, new_game: Game?, user_id: Str) -> Bool {
+  (some(was), some(now)) = (old_game, new_game) else return true
+  is_same_turn = now.turn == was.turn
+  match (was.stage, now.stage) {
+    (:writing(writer), :voting(vote)) =>
+      is_same_turn and writer == user_id and vote.writer == writer
+    (:voting(earlier), :voting(vote)) =>
+      is_same_turn and vote.writer == earlier.writer and vote.sieve == earlier.sieve
+    (_, :voting(_)) => false
+    (:writing(earlier), :writing(writer)) => not is_same_turn or writer == earlier
+    (:voting(_), :writing(_)) => not is_same_turn
+    _ => true
+  }
+}
+
 fn bead_of(db: State, id: Str, player: Str) -> Bead? {
   (try db.beads.get((id, player))).read(private_rows.read_as(player))
 }

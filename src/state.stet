@@ -73,5 +73,11 @@ pub State is saved_state.Stored {
 
     never_swapped = beads.all_old_rows(before.beads, _ => false)
     tx.guard_rule("nobody's bead is ever swapped", never_swapped)
+
+    by_writer = games.all_changes(
+      before.games,
+      (_, was, now) => rules.writer_sets_the_sieve(was, now, tx.user_id),
+    )
+    tx.guard_rule("only the writer sets a turn's sieve, and it's never reworded", by_writer)
   }
 }

@@ -1,5 +1,6 @@
 // These tests break each rule in `State.rules` on purpose. The mutations never do, so nothing else
 // would notice if a rule were weakened or removed.
+import ./game { Stage, Vote }
 import ./party { things }
 
 // Returns the rule that `user_id` breaks by making this edit, or "" if it's allowed.
@@ -46,6 +47,15 @@ fn deal_out(edit db: State, beads: [Bead]) {
 fn started() -> State {
   var db = gathered()
   deal_out(edit db, [0, 1, 2])
+  db
+}
+
+fn vote_on(sieve: terms.Sieve) -> Stage { :voting(Vote { writer: "ann", sieve }) }
+
+// Bo and Cy are to vote on Ann's sieve.
+fn voting() -> State {
+  var db = started()
+  _ = db.games.update("g", game => { game.stage = vote_on("round things") })
   db
 }
 
@@ -99,4 +109,13 @@ test "the deal gives three or more players a different bead each" {
 test "nobody's bead is ever swapped" {
   rule = "nobody's bead is ever swapped"
   expect broken_rule(started(), "bo", db => db.beads.put(("g", "bo"), Private("bo", 9))) == rule
+}
+
+test "only the writer sets a turn's sieve, and it's never reworded" {
+  rule = "only the writer sets a turn's sieve, and it's never reworded"
+  expect broken_by(started(), "ann", game => { game.stage = vote_on("flat things") }) == ""
+  expect broken_by(started(), "bo", game => { game.stage = vote_on("flat things") }) == rule
+  expect broken_by(started(), "bo", game => { game.stage = :writing("bo") }) == rule
+  expect broken_by(voting(), "ann", game => { game.stage = vote_on("flat things") }) == rule
+  expect broken_by(voting(), "ann", game => { game.stage = :writing("ann") }) == rule
 }

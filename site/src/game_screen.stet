@@ -5,6 +5,7 @@ import ./lobby_panel { LobbyPanel }
 import ./seats { Seats }
 import ./secret_bead { SecretBead }
 import ./tray { Tray }
+import ./turn_panel { VotingPanel, WritingPanel }
 
 view GameScreen(id: Text) at "/games/{id}" in Shell {
   live game = await Server.board.get(id)
@@ -17,7 +18,8 @@ view GameScreen(id: Text) at "/games/{id}" in Shell {
       <div class="play">
         match @game.phase {
           :gathering => <LobbyPanel board={@game}/>
-          :writing(writer) => <h1>"{writer.name} is thinking of a sieve…"</h1>
+          :writing(writer) => <WritingPanel board={@game} writer={writer}/>
+          :voting(writer, sieve) => <VotingPanel board={@game} writer={writer} sieve={sieve}/>
         }
         <Tray board={@game} marked={@marked}/>
       </div>

@@ -1,0 +1,49 @@
+import test_tabs { css }
+import server/scenarios { becomes_true }
+import ./account { signed_up }
+import ./main { play }
+import ./party { dealt, gather }
+
+with scenarios
+
+test "only the player whose turn it is writes the sieve, and only once" {
+  play(() => {
+    party = dealt(["Ann", "Bo", "Cy"])
+    (order, writing) = (party.seated(), Server.turns.write_sieve(party.id, 1, "round things"))
+    expect signed_up("Mal").send(writing) fails e and e.kind is :not_found
+    expect party.client(order[1]).send(writing) fails e
+      and e.message == "It isn't your turn to write a sieve."
+    party.client(order[0]).send(writing)
+    expect party.client(order[0]).send(Server.turns.write_sieve(party.id, 1, "flat things")) fails e
+      and e.message == "This turn already has its sieve."
+  })
+}
+
+test "there are no sieves before the deal" {
+  play(() => {
+    party = gather(["Ann", "Bo", "Cy"])
+    expect party.client("Ann").send(Server.turns.write_sieve(party.id, 1, "round things")) fails e
+      and e.message == "The beads haven't been dealt yet."
+  })
+}
+
+// ## Through the page
+
+test "the writer's sieve reaches everyone, and a blank one is refused" with test_tabs {
+  play(() => {
+    party = dealt(["Ann", "Bo", "Cy"])
+    order = party.seated()
+    (writer, voter) = (party.tab(order[0]), party.tab(order[1]))
+    expect voter.texts(css("h1")) == ["{order[0]} is thinking of a sieve…"]
+    expect not voter.is_visible("Your sieve")
+
+    writer.type("Your sieve", "  ")
+    writer.click("Send it round")
+    expect writer.is_visible("Write a sieve, in up to 100 characters.")
+    writer.click("Give me an idea")
+    expect writer.value("Your sieve").starts_with("things ")
+    writer.type("Your sieve", "things you could take on a train")
+    writer.click("Send it round")
+    expect becomes_true(2s, () => voter.texts(css("h1")) == ["things you could take on a train"])
+  })
+}
