@@ -6,6 +6,7 @@ import server/private_rows { Private }
 import ../share/terms { Bead }
 import ./codes
 import ./game { Game }
+import ./sieve { Ballot }
 import ./state { State }
 
 // The games that the user has a seat in, with their ids, newest first.
@@ -33,6 +34,11 @@ pub fn check_writer(user: User, writer: Str) {
   if user.id != writer { fail calls.forbidden("It isn't your turn to write a sieve.") }
 }
 
+// Everyone but the sieve's writer votes on it.
+pub fn is_voter(current: Game, user_id: Str) -> Bool {
+  current.stage is :voting(vote) and vote.writer != user_id
+}
+
 // Holding its code lets anyone look at a game from the doorway, and ask to join.
 pub fn invited_game(db: State, code: Str) -> (Text, Game) {
   db.games.find(it => it.code, codes.tidy(code))
@@ -42,6 +48,10 @@ pub fn invited_game(db: State, code: Str) -> (Text, Game) {
 // The user's secret bead, which is none until the deal.
 pub fn own_bead(db: State, user: User, game_id: Str) -> Bead? {
   own(user, try db.beads.get((game_id, user.id)))
+}
+
+pub fn own_ballot(db: State, user: User, game_id: Str, turn: Int) -> Ballot? {
+  own(user, try db.ballots.get((game_id, turn, user.id)))
 }
 
 // Returns none if the secret is someone else's.

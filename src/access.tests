@@ -1,12 +1,14 @@
 import server/access_test { Customer }
 import server/scenarios
+import server/two_worlds
 import ../share/terms { Setup }
 import ./account { signed_up }
 import ./main { play }
-import ./party { usual_setup }
+import ./party { dealt, usual_setup }
 import ./lobby
 import ./board
 import ./invitations
+import ./turns
 
 // This fails if a user can see or change what's another's. It finds each export by itself.
 test "each route keeps users apart" with scenarios {
@@ -34,11 +36,32 @@ fn set_up_users(name: Str) -> Customer {
   for guest in [friend, spare] { _ = guest.send(Server.invitations.join(code)) }
   spare_id = copy host.send(Server.board.get(id)).seats[2].id
 
+  // A second game is under way.
+  party = dealt(["{name} 5", "{name} 6", "{name} 7"])
+  party.vote(party.write("things that {name} likes")[0], [0])
+
   signed_out = signed_up("{name} 4")
   expect signed_out.post("/_calls/sign_out", "").status() == 204
   Customer {
-    people: [copy host, friend],
+    people: [copy host, friend] + party.clients.values(),
     refused: [(signed_out, "/_calls/account/my_name")],
     leavers: [(spare, host.new_call(Server.invitations.remove(id, spare_id)))],
   }
+}
+
+// This plays a scene twice, changing only the ballot, and fails if any route then sends one of the
+// others something different.
+test "nobody can tell what another player has ticked, not even the host" with scenarios {
+  set_time_limit(5m)
+  two_worlds.run(play, worlds => {
+    party = dealt(["Ann", "Bo", "Cy", "Di"])
+    name = party.write().first_where(voter => voter != "Ann") else never
+    voter = party.client(name)
+    _ = worlds.secretly_either(
+      owner: voter,
+      outsiders: party.seated().filter(other => other != name).map(other => party.client(other)),
+      () => voter.post_call(Server.turns.vote(party.id, 1, [0, 1, 2])),
+      () => voter.post_call(Server.turns.vote(party.id, 1, [7])),
+    )
+  })
 }

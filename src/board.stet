@@ -17,7 +17,9 @@ pub data Board {
   phase: Phase,
   slots: List<Slot>,
   seats: List<Seat>,
+  may_vote: Bool,
   my_bead: Bead? = none,
+  my_ballot: List<Bead>? = none,  // for this turn
 }
 
 pub type Phase = gathering | writing(writer: Seat) | voting(writer: Seat, sieve: Text)
@@ -25,11 +27,15 @@ pub type Phase = gathering | writing(writer: Seat) | voting(writer: Seat, sieve:
 // One of the tray's twenty places.
 pub data Slot { key bead: Bead, label: Text }
 
-pub data Seat { key id: Text, name: Text, is_you: Bool, is_host: Bool }
+pub data Seat { key id: Text, name: Text, is_you: Bool, is_host: Bool, has_voted: Bool }
 
 export query get(user: User, db: State, id: Text) -> Board {
   onlooker = Onlooker { game: access.game(db, user, id), names: db.names, user_id: user.id }
-  Board { ..onlooker.board(id), my_bead: access.own_bead(db, user, id) }
+  Board {
+    ..onlooker.board(id),
+    my_bead: access.own_bead(db, user, id),
+    my_ballot: access.own_ballot(db, user, id, onlooker.game.turn)?.ticked,
+  }
 }
 
 // Draws the part of a board that's no secret. It isn't given the tables that have secrets in them.
@@ -47,6 +53,7 @@ fn Onlooker.board(self, id: Str) -> Board {
     phase: @phase(),
     slots: terms.all_beads.map(bead => Slot { bead, label: @game.labels[bead] }),
     seats: @game.players.map(player => @seat(player)),
+    may_vote: access.is_voter(@game, @user_id),
   }
 }
 
@@ -64,5 +71,6 @@ fn Onlooker.seat(self, player: Str) -> Seat {
     name: name_of(@names, player),
     is_you: player == @user_id,
     is_host: player == @game.host,
+    has_voted: @game.stage is :voting(vote) and vote.voted.has(player),
   }
 }

@@ -1,11 +1,12 @@
 // A game as it's saved. Its players may know everything that's in it.
 import calls
 import unicode
-import ../share/terms { Label, Pace, Setup, Sieve, Title, max_players, tray_size }
+import ../share/terms { Bead, Label, Pace, Setup, Sieve, Title, all_beads, max_players, tray_size }
 
 pub type Stage = gathering | writing(writer: Text) | voting(vote: Vote)
 
-pub data Vote { writer: Text, sieve: Sieve }
+// `voted` says who has handed in a ballot. What they ticked is kept elsewhere.
+pub data Vote { writer: Text, sieve: Sieve, voted: List<Text> = [] }
 
 pub data Game {
   title: Title,
@@ -16,6 +17,7 @@ pub data Game {
   players: List<Text>,  // in the order of play, once the beads are dealt
   stage: Stage = :gathering,
   turn: Int = 1,
+  tray: List<Bead> = all_beads,  // the beads that haven't fallen
 } where labels.size == tray_size and players.size <= max_players
 
 pub fn Game.setup(self) -> Setup { Setup { title: @title, pace: @pace, labels: @labels } }
@@ -28,6 +30,11 @@ pub fn Game.check_gathering(self) {
 pub fn Game.check_turn(self, turn: Int) {
   if @stage is :gathering { fail calls.invalid("The beads haven't been dealt yet.") }
   if turn != @turn { fail calls.invalid("That turn is over.") }
+}
+
+// Notes that a player has handed in a ballot.
+pub fn Game.count_in(edit self, player: Str) {
+  if edit @stage is :voting(vote) and not vote.voted.has(player) { vote.voted.push(player) }
 }
 
 pub fn already_dealt() -> calls.CallError { calls.invalid("The beads have already been dealt.") }

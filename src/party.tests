@@ -1,12 +1,13 @@
 // Helpers that set a game up for a scene, and play it by calling the server as the page would.
 import test_tabs { BrowserTab }
 import server/scenarios { TestClient }
-import ../share/terms { Bead, Label, Setup }
+import ../share/terms { Bead, Label, Setup, Sieve }
 import ./account { signed_up }
 import ./board { Board }
 import ./invitations
 import ./lobby
 import ./deal
+import ./turns
 
 pub const things: List<Label> = [
   "teapot", "umbrella", "banana", "ladder", "candle", "sock", "guitar", "cactus", "key", "bicycle",
@@ -47,3 +48,15 @@ pub fn Party.seated(self) -> List<Text> {
 }
 
 pub fn Party.tab(self, name: Str) -> BrowserTab { @client(name).open_tab("/games/{@id}") }
+
+// Has whoever's turn it is write a sieve. Returns the voters' names, in the order of play.
+pub fn Party.write(self, sieve: Sieve = "round things") -> List<Text> {
+  board = @board(@clients.key_at(0))
+  :writing(writer) = board.phase else panic("nobody is writing")
+  @client(writer.name).send(Server.turns.write_sieve(@id, board.turn, sieve))
+  @seated().filter(name => name != writer.name)
+}
+
+pub fn Party.vote(self, name: Str, ticked: List<Bead>) {
+  @client(name).send(Server.turns.vote(@id, @board(name).turn, ticked))
+}

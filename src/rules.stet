@@ -60,6 +60,14 @@ pub fn writer_sets_the_sieve(old_game: Game?, new_game: Game?, user_id: Str) -> 
   }
 }
 
+pub fn is_open_to(db: State, id: Str, turn: Int, voter: Str) -> Bool {
+  game = db.games.get(id) else return false
+  game.turn == turn
+    and game.players.has(voter)
+    and game.stage is :voting(vote)
+    and vote.writer != voter
+}
+
 fn bead_of(db: State, id: Str, player: Str) -> Bead? {
   (try db.beads.get((id, player))).read(private_rows.read_as(player))
 }

@@ -7,6 +7,7 @@ import server/store
 import ../share/terms { Bead, PlayerName }
 import ./game { Game }
 import ./rules
+import ./sieve { Ballot }
 
 pub data GameIndexes { player: store.Index<Text>, code: store.Index<Text> }
 
@@ -25,6 +26,9 @@ pub type State {
 
   // Each player's secret bead, by game and player.
   pub beads: store.Table<(Text, Text), Private<Bead>> = store.Table(),
+
+  // By game, turn and voter.
+  pub ballots: store.Table<(Text, Int, Text), Private<Ballot>> = store.Table(),
 }
 
 pub State is store.Tables
@@ -42,7 +46,7 @@ pub State is saved_state.Stored {
   // This runs after every change, whichever mutation made it. If a rule is broken, nothing is
   // saved.
   fn rules(before: State, after: State, edit tx: saved_state.Tx) {
-    State { names, games, beads } = after
+    State { names, games, beads, ballots } = after
 
     only_own_name = names.all_changes(before.names, (id, _, _) => id == tx.user_id)
     tx.guard_rule("nobody can set someone else's name", only_own_name)
@@ -79,5 +83,16 @@ pub State is saved_state.Stored {
       (_, was, now) => rules.writer_sets_the_sieve(was, now, tx.user_id),
     )
     tx.guard_rule("only the writer sets a turn's sieve, and it's never reworded", by_writer)
+
+    own_ballots = ballots.all_changes(before.ballots, (place, _, ballot) => {
+      ballot?.owner == tx.user_id
+        and place.2 == tx.user_id
+        and rules.is_open_to(before, place.0, place.1, tx.user_id)
+    })
+
+    tx.guard_rule(
+      "each player but the writer casts their own ballot, while the vote is open",
+      own_ballots,
+    )
   }
 }

@@ -119,3 +119,17 @@ test "only the writer sets a turn's sieve, and it's never reworded" {
   expect broken_by(voting(), "ann", game => { game.stage = vote_on("flat things") }) == rule
   expect broken_by(voting(), "ann", game => { game.stage = :writing("ann") }) == rule
 }
+
+fn cast(edit db: State, voter: Str, ticked: List<Bead>, turn: Int = 1) {
+  db.ballots.put(("g", turn, voter), Private(voter, Ballot { ticked }))
+}
+
+test "each player but the writer casts their own ballot, while the vote is open" {
+  rule = "each player but the writer casts their own ballot, while the vote is open"
+  expect broken_rule(voting(), "bo", db => cast(edit db, "bo", [1])) == ""
+  expect broken_rule(voting(), "bo", db => cast(edit db, "cy", [1])) == rule
+  expect broken_rule(voting(), "ann", db => cast(edit db, "ann", [1])) == rule
+  expect broken_rule(voting(), "di", db => cast(edit db, "di", [1])) == rule
+  expect broken_rule(voting(), "bo", db => cast(edit db, "bo", [1], turn: 2)) == rule
+  expect broken_rule(started(), "bo", db => cast(edit db, "bo", [1])) == rule
+}

@@ -2,9 +2,11 @@
 // out of date can't land on a later turn.
 import calls
 import server/backend { User }
-import ../share/terms { Sieve }
+import server/private_rows { Private }
+import ../share/terms { Bead, Sieve }
 import ./access
 import ./game { Vote }
+import ./sieve { Ballot }
 import ./state { State }
 
 export mutation write_sieve(user: User, edit db: State, id: Text, turn: Int, sieve: Sieve) {
@@ -13,5 +15,20 @@ export mutation write_sieve(user: User, edit db: State, id: Text, turn: Int, sie
   :writing(writer) = game.stage else fail calls.invalid("This turn already has its sieve.")
   access.check_writer(user, writer)
   game.stage = :voting(Vote { writer, sieve })
+  db.games.put(id, game)
+}
+
+// Hands in the user's ballot, in place of any that they've handed in on this turn.
+export mutation vote(user: User, edit db: State, id: Text, turn: Int, ticked: List<Bead>) {
+  var game = access.game(db, user, id)
+  game.check_turn(turn)
+  if game.stage is not :voting(_) { fail calls.invalid("There's no sieve to vote on yet.") }
+  if not access.is_voter(game, user.id) {
+    fail calls.forbidden("You can't vote on your own sieve.")
+  }
+
+  ballot = Ballot { ticked: game.tray.filter(bead => ticked.has(bead)) }
+  db.ballots.put((id, turn, user.id), Private(user.id, ballot))
+  game.count_in(user.id)
   db.games.put(id, game)
 }

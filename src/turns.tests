@@ -27,6 +27,20 @@ test "there are no sieves before the deal" {
   })
 }
 
+test "nobody votes before there's a sieve, on their own, or on another turn" {
+  play(() => {
+    party = dealt(["Ann", "Bo", "Cy"])
+    order = party.seated()
+    expect party.vote(order[1], [0]) fails e and e.message == "There's no sieve to vote on yet."
+    _ = party.write()
+    expect party.vote(order[0], [0]) fails e and e.message == "You can't vote on your own sieve."
+    expect party.client(order[1]).send(Server.turns.vote(party.id, 2, [0])) fails e
+      and e.message == "That turn is over."
+    expect signed_up("Mal").send(Server.turns.vote(party.id, 1, [0])) fails e
+      and e.kind is :not_found
+  })
+}
+
 // ## Through the page
 
 test "the writer's sieve reaches everyone, and a blank one is refused" with test_tabs {
@@ -45,5 +59,29 @@ test "the writer's sieve reaches everyone, and a blank one is refused" with test
     writer.type("Your sieve", "things you could take on a train")
     writer.click("Send it round")
     expect becomes_true(2s, () => voter.texts(css("h1")) == ["things you could take on a train"])
+  })
+}
+
+test "a voter hands in a ballot and changes it, and others see only that it's in" with test_tabs {
+  play(() => {
+    party = dealt(["Ann", "Bo", "Cy"])
+    voters = party.write()
+    (tab, other) = (party.tab(voters[0]), party.tab(voters[1]))
+    for label in ["banana", "teapot", "egg", "egg"] { tab.click(label) }
+    expect tab.is_visible("2 of 20 ticked")
+    tab.click("Hand in my ballot")
+    expect party.board(voters[0]).my_ballot == some([0, 2])
+    expect becomes_true(
+      2s,
+      () => other.texts(css(".seats .badge")) == ["Wrote it", "Voted", "Ticking…"],
+    )
+    expect other.is_visible("0 of 20 ticked")
+
+    tab.reload()
+    expect tab.is_checked("banana") and tab.is_disabled("Handed in")
+    tab.click("banana")
+    expect tab.is_visible("You haven't handed this change in.")
+    tab.click("Change my ballot")
+    expect party.board(voters[0]).my_ballot == some([0])
   })
 }

@@ -1,5 +1,6 @@
 // One game, from its lobby to its end.
 import ../../src/board
+import ./ballot { BallotForm }
 import ./layout { Shell }
 import ./lobby_panel { LobbyPanel }
 import ./seats { Seats }
@@ -21,7 +22,11 @@ view GameScreen(id: Text) at "/games/{id}" in Shell {
           :writing(writer) => <WritingPanel board={@game} writer={writer}/>
           :voting(writer, sieve) => <VotingPanel board={@game} writer={writer} sieve={sieve}/>
         }
-        <Tray board={@game} marked={@marked}/>
+        if @game.may_vote {
+          <BallotForm board={@game} marked={@marked} key={@game.turn}/>
+        } else {
+          <Tray board={@game} marked={@marked}/>
+        }
       </div>
       <aside>
         if @game.my_bead is some(bead) {

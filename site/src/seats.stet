@@ -2,7 +2,7 @@
 import avatar { Avatar }
 import icons { Icon }
 import widgets/dialog
-import ../../src/board { Board, Seat }
+import ../../src/board { Board, Phase, Seat }
 import ../../src/invitations
 
 pub view Seats(board: Board) {
@@ -16,15 +16,27 @@ pub view Seats(board: Board) {
             <span class="name">{seat.name}</span>
             if seat.is_you { <small class="muted">" (you)"</small> }
           </p>
-          if seat.is_host {
+          if board.phase is not :gathering {
+            <Activity seat={seat} phase={board.phase}/>
+          } else if seat.is_host {
             <span class="badge">"Host"</span>
-          } else if board.is_host and board.phase is :gathering {
+          } else if board.is_host {
             <RemoveButton game_id={board.id} seat={seat}/>
           }
         </li>
       }
     </ul>
   </section>
+}
+
+view Activity(seat: Seat, phase: Phase) {
+  match phase {
+    :writing(writer) if writer.id == seat.id => <span class="badge primary">"Writing"</span>
+    :voting(writer, _) if writer.id == seat.id => <span class="badge primary">"Wrote it"</span>
+    :voting(_, _) if seat.has_voted => <span class="badge success">"Voted"</span>
+    :voting(_, _) => <span class="badge">"Ticking…"</span>
+    else => {}
+  }
 }
 
 view RemoveButton(game_id: Text, seat: Seat) {

@@ -45,6 +45,31 @@
   overflow-wrap: anywhere;
 }
 
+/* The checkbox is invisible, and covers its whole place. */
+.choice > input { position: absolute; z-index: 2; inset: 0; width: 100%; height: 100%; margin: 0; opacity: 0; cursor: pointer }
+.choice { transition: background-color 0.15s }
+.choice > .bead { transition: scale 0.15s }
+.choice:hover > .bead { scale: 1.07 }
+.choice:has(:focus-visible) { outline: 2px solid var(--primary-text) }
+.choice:has(:checked) { background: light-dark(#fffdf8d9, #4b5d3a99); box-shadow: inset 0 0 0 2px #3f8a4f }
+
+.tick {
+  position: absolute;
+  top: 0.3rem;
+  left: calc(50% + var(--bead-size) / 4);
+  display: grid;
+  place-items: center;
+  width: 1.4rem;
+  height: 1.4rem;
+  border: 2px solid light-dark(#9a7b4f, #a98f6c);
+  border-radius: 50%;
+  background: var(--card);
+  color: #0000;
+  font-size: 0.8rem;
+}
+
+:checked ~ .tick { border-color: #2f7a40; background: #2f7a40; color: #fff }
+
 .mine .tag { background: var(--foreground); color: var(--background) }
 
 .mine::before {

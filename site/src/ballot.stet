@@ -1,0 +1,48 @@
+// A voter's ballot, which is the tray itself. They can change it until the tray is shaken.
+import ../../share/terms { Bead }
+import ../../src/board { Board }
+import ../../src/turns
+import ./tray { BallotTray }
+
+pub view BallotForm(board: Board, marked: Bead?) {
+  var unsent: List<Bead>? = none
+  live ticked = (@unsent else board.my_ballot else []).sorted()
+  live is_handed_in = board.my_ballot == some(@ticked)
+
+  fn tick(bead: Bead, is_on: Bool) {
+    others = @ticked.filter(other => other != bead)
+    @unsent = if is_on { others + [bead] } else { others }
+  }
+
+  <form
+    on.submit={
+      await Server.turns.vote(board.id, board.turn, @ticked)
+      @unsent = none
+    }
+  >
+    <BallotTray board={board} marked={marked} ticked={@ticked} on.tick={tick(value.0, value.1)}/>
+    <div class="card bar">
+      <p role="status">
+        <strong>"{@ticked.size} of {board.slots.size} ticked"</strong>
+        if @is_handed_in {
+          <small class="muted">"Your ballot is in. You can change it until the shake."</small>
+        } else if board.my_ballot is not none {
+          <small class="warning">"You haven't handed this change in."</small>
+        } else {
+          <small class="muted">"A bead needs half the voters to stay."</small>
+        }
+      </p>
+      <button class="primary" disabled={@is_handed_in}>
+        if @is_handed_in {
+          "Handed in"
+        } else if board.my_ballot is not none {
+          "Change my ballot"
+        } else if @ticked.is_empty() {
+          "None of these fit"
+        } else {
+          "Hand in my ballot"
+        }
+      </button>
+    </div>
+  </form>
+}
