@@ -22,10 +22,14 @@ pub data Board {
   my_ballot: List<Bead>? = none,  // for this turn
 }
 
-pub type Phase = gathering | writing(writer: Seat) | voting(writer: Seat, sieve: Text)
+pub type Phase =
+  | gathering
+  | writing(writer: Seat)
+  | voting(writer: Seat, sieve: Text)
+  | won(winners: List<Seat>)
 
-// One of the tray's twenty places.
-pub data Slot { key bead: Bead, label: Text }
+// One of the tray's twenty places. `owner` is a name, once that's no secret.
+pub data Slot { key bead: Bead, label: Text, has_fallen: Bool, owner: Text? }
 
 pub data Seat { key id: Text, name: Text, is_you: Bool, is_host: Bool, has_voted: Bool }
 
@@ -51,7 +55,7 @@ fn Onlooker.board(self, id: Str) -> Board {
     is_host: @game.host == @user_id,
     turn: @game.turn,
     phase: @phase(),
-    slots: terms.all_beads.map(bead => Slot { bead, label: @game.labels[bead] }),
+    slots: terms.all_beads.map(bead => @slot(bead)),
     seats: @game.players.map(player => @seat(player)),
     may_vote: access.is_voter(@game, @user_id),
   }
@@ -62,6 +66,17 @@ fn Onlooker.phase(self) -> Phase {
     :gathering => :gathering
     :writing(writer) => :writing(@seat(writer))
     :voting(vote) => :voting(@seat(vote.writer), vote.sieve)
+    :won(winners) => :won(winners.map(winner => @seat(winner)))
+  }
+}
+
+fn Onlooker.slot(self, bead: Bead) -> Slot {
+  owner = @game.players.first_where(player => @game.shown.get(player) == some(bead))
+  Slot {
+    bead,
+    label: @game.labels[bead],
+    has_fallen: not @game.tray.has(bead),
+    owner: owner.map(player => name_of(@names, player)),
   }
 }
 

@@ -3,7 +3,7 @@ import calls
 import unicode
 import ../share/terms { Bead, Label, Pace, Setup, Sieve, Title, all_beads, max_players, tray_size }
 
-pub type Stage = gathering | writing(writer: Text) | voting(vote: Vote)
+pub type Stage = gathering | writing(writer: Text) | voting(vote: Vote) | won(winners: List<Text>)
 
 // `voted` says who has handed in a ballot. What they ticked is kept elsewhere.
 pub data Vote { writer: Text, sieve: Sieve, voted: List<Text> = [] }
@@ -17,8 +17,15 @@ pub data Game {
   players: List<Text>,  // in the order of play, once the beads are dealt
   stage: Stage = :gathering,
   turn: Int = 1,
-  tray: List<Bead> = all_beads,  // the beads that haven't fallen
+  tray: List<Bead> = all_beads,    // the beads that haven't fallen
+  shown: Map<Text, Bead> = Map(),  // the beads whose owners are no longer secret, by owner
 } where labels.size == tray_size and players.size <= max_players
+
+// The record of a turn that's over.
+pub data Turn { writer: Text, sieve: Sieve, outcome: Outcome }
+
+// A sieve is `jammed` if it would have emptied the tray.
+pub type Outcome = shaken(fallen: List<Bead>) | jammed
 
 pub fn Game.setup(self) -> Setup { Setup { title: @title, pace: @pace, labels: @labels } }
 
@@ -29,12 +36,18 @@ pub fn Game.check_gathering(self) {
 // Refuses a move unless it's for the turn that's being played.
 pub fn Game.check_turn(self, turn: Int) {
   if @stage is :gathering { fail calls.invalid("The beads haven't been dealt yet.") }
+  if @stage is :won(_) { fail calls.invalid("This game is over.") }
   if turn != @turn { fail calls.invalid("That turn is over.") }
 }
 
 // Notes that a player has handed in a ballot.
 pub fn Game.count_in(edit self, player: Str) {
   if edit @stage is :voting(vote) and not vote.voted.has(player) { vote.voted.push(player) }
+}
+
+pub fn Game.has_every_ballot(self) -> Bool {
+  @stage is :voting(vote)
+    and @players.all(player => player == vote.writer or vote.voted.has(player))
 }
 
 pub fn already_dealt() -> calls.CallError { calls.invalid("The beads have already been dealt.") }

@@ -60,3 +60,19 @@ pub fn Party.write(self, sieve: Sieve = "round things") -> List<Text> {
 pub fn Party.vote(self, name: Str, ticked: List<Bead>) {
   @client(name).send(Server.turns.vote(@id, @board(name).turn, ticked))
 }
+
+// Plays a whole turn, on which just these players' beads fall.
+pub fn Party.sieve_out(self, names: [Text], sieve: Sieve = "round things") {
+  kept = @all_but(names)
+  for voter in @write(sieve) { @vote(voter, kept) }
+}
+
+// The beads that are still in the tray.
+pub fn Party.tray(self) -> List<Bead> {
+  @board(@clients.key_at(0)).slots.filter(slot => not slot.has_fallen).map(slot => slot.bead)
+}
+
+pub fn Party.all_but(self, names: [Text]) -> List<Bead> {
+  theirs = names.map(name => @bead(name))
+  @tray().filter(bead => not theirs.has(bead))
+}

@@ -5,7 +5,7 @@ import server/private_rows { Private }
 import server/saved_state
 import server/store
 import ../share/terms { Bead, PlayerName }
-import ./game { Game }
+import ./game { Game, Turn }
 import ./rules
 import ./sieve { Ballot }
 
@@ -21,8 +21,9 @@ pub GameIndexes is store.Indexes<Text, Game> {
 pub type Names = store.Table<Text, PlayerName>
 
 pub type State {
-  pub names: Names = store.Table(),                                                 // by user id
+  pub names: Names = store.Table(),  // by user id
   pub games: store.Table<Text, Game, store.InMemory, GameIndexes> = store.Table(),  // by id
+  pub turns: store.Table<(Text, Int), Turn> = store.Table(),  // by game and number
 
   // Each player's secret bead, by game and player.
   pub beads: store.Table<(Text, Text), Private<Bead>> = store.Table(),
@@ -46,7 +47,7 @@ pub State is saved_state.Stored {
   // This runs after every change, whichever mutation made it. If a rule is broken, nothing is
   // saved.
   fn rules(before: State, after: State, edit tx: saved_state.Tx) {
-    State { names, games, beads, ballots } = after
+    State { names, games, turns, beads, ballots } = after
 
     only_own_name = names.all_changes(before.names, (id, _, _) => id == tx.user_id)
     tx.guard_rule("nobody can set someone else's name", only_own_name)
@@ -83,6 +84,9 @@ pub State is saved_state.Stored {
       (_, was, now) => rules.writer_sets_the_sieve(was, now, tx.user_id),
     )
     tx.guard_rule("only the writer sets a turn's sieve, and it's never reworded", by_writer)
+
+    record_stands = turns.all_old_rows(before.turns, _ => false)
+    tx.guard_rule("the record of a turn is never rewritten", record_stands)
 
     own_ballots = ballots.all_changes(before.ballots, (place, _, ballot) => {
       ballot?.owner == tx.user_id

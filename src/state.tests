@@ -133,3 +133,10 @@ test "each player but the writer casts their own ballot, while the vote is open"
   expect broken_rule(voting(), "bo", db => cast(edit db, "bo", [1], turn: 2)) == rule
   expect broken_rule(started(), "bo", db => cast(edit db, "bo", [1])) == rule
 }
+
+test "the record of a turn is never rewritten" {
+  var before = started()
+  before.turns.put(("g", 1), Turn { writer: "ann", sieve: "round things", outcome: :jammed })
+  rule = "the record of a turn is never rewritten"
+  expect broken_rule(before, "ann", db => db.turns.remove(("g", 1))) == rule
+}

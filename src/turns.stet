@@ -6,6 +6,7 @@ import server/private_rows { Private }
 import ../share/terms { Bead, Sieve }
 import ./access
 import ./game { Vote }
+import ./referee
 import ./sieve { Ballot }
 import ./state { State }
 
@@ -18,7 +19,8 @@ export mutation write_sieve(user: User, edit db: State, id: Text, turn: Int, sie
   db.games.put(id, game)
 }
 
-// Hands in the user's ballot, in place of any that they've handed in on this turn.
+// Hands in the user's ballot, in place of any that they've handed in on this turn. The last one
+// shakes the tray.
 export mutation vote(user: User, edit db: State, id: Text, turn: Int, ticked: List<Bead>) {
   var game = access.game(db, user, id)
   game.check_turn(turn)
@@ -30,5 +32,5 @@ export mutation vote(user: User, edit db: State, id: Text, turn: Int, ticked: Li
   ballot = Ballot { ticked: game.tray.filter(bead => ticked.has(bead)) }
   db.ballots.put((id, turn, user.id), Private(user.id, ballot))
   game.count_in(user.id)
-  db.games.put(id, game)
+  if game.has_every_ballot() { referee.end_turn(edit db, id, game) } else { db.games.put(id, game) }
 }

@@ -21,6 +21,7 @@ view GameScreen(id: Text) at "/games/{id}" in Shell {
           :gathering => <LobbyPanel board={@game}/>
           :writing(writer) => <WritingPanel board={@game} writer={writer}/>
           :voting(writer, sieve) => <VotingPanel board={@game} writer={writer} sieve={sieve}/>
+          :won(_) => <h1>"The game is over"</h1>
         }
         if @game.may_vote {
           <BallotForm board={@game} marked={@marked} key={@game.turn}/>

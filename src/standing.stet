@@ -1,0 +1,70 @@
+// What a shake means for the players: who is out, who has won, and who writes next.
+import ../share/terms { Bead }
+import ./game { Game, Stage }
+
+// Each player's bead.
+pub type Owners = Map<Text, Bead>
+
+// Returns the game at the start of its next turn, given the beads that are left in its tray.
+pub fn after_turn(game: Game, writer: Str, tray: [Bead], owners: Owners) -> Game {
+  claim result.tray == tray and result.turn == game.turn + 1
+
+  // An owner is shown exactly when their bead has fallen.
+  claim every player, bead in owners {
+    result.shown.get(player) == if tray.has(bead) { none } else { some(bead) }
+  }
+
+  // The game goes on while two owners have a bead in the tray, and one of them writes next.
+  claim if game.players.count(player => is_in(player, tray, owners)) >= 2 {
+    result.stage is :writing(next) and game.players.has(next) and is_in(next, tray, owners)
+  } else {
+    result.stage is :won(_)
+  }
+
+  // The last owner with a bead in the tray wins alone. If there's none, those who fell last share
+  // it.
+  claim if result.stage is :won(winners) {
+    every player in game.players {
+      winners.has(player)
+        == if game.players.any(other => is_in(other, tray, owners)) {
+          is_in(player, tray, owners)
+        } else {
+          is_in(player, game.tray, owners)
+        }
+    }
+  }
+
+  Game {
+    ..game,
+    tray,
+    turn: game.turn + 1,
+    shown: owners.filter((_, bead) => not tray.has(bead)),
+    stage: next_stage(game, writer, tray, owners),
+  }
+}
+
+// The claims' own wording, which is kept apart from `survivors` so that one slip can't change both.
+spec fn is_in(player: Str, tray: [Bead], owners: Owners) -> Bool {
+  owners.has(player) and tray.has(owners[player])
+}
+
+fn next_stage(game: Game, writer: Str, tray: [Bead], owners: Owners) -> Stage {
+  left = survivors(game.players, tray, owners)
+  match left.size {
+    0 => :won(survivors(game.players, game.tray, owners))
+    1 => :won(left)
+    else => :writing(next_writer(game.players, writer, left))
+  }
+}
+
+fn survivors(players: [Text], tray: [Bead], owners: Owners) -> List<Text> {
+  players.filter(player => owners.get(player) is some(bead) and tray.has(bead))
+}
+
+// Returns the first of `candidates` who sits after `writer`, going round the table.
+fn next_writer(players: [Text], writer: Str, candidates: [Text]) -> Text {
+  require not candidates.is_empty()
+
+  seat = players.find(writer) else panic("the writer is a player")
+  players[seat + 1..].first_where(player => candidates.has(player)) else candidates[0]
+}
