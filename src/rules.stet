@@ -4,6 +4,7 @@ import unicode
 import server/private_rows
 import ../share/terms { Bead, Label }
 import ./game { Game }
+import ./sieve { Ballot }
 import ./state { State }
 
 pub fn only_host_sets_up(old_game: Game?, new_game: Game?, user_id: Str) -> Bool {
@@ -66,6 +67,40 @@ pub fn is_open_to(db: State, id: Str, turn: Int, voter: Str) -> Bool {
     and game.players.has(voter)
     and game.stage is :voting(vote)
     and vote.writer != voter
+}
+
+pub fn tray_follows_the_ballots(db: State, id: Str, old_game: Game?, new_game: Game?) -> Bool {
+  (some(was), some(now)) = (old_game, new_game) else return true
+  ballots = was.players.filter_map(player => ballot_of(db, id, was.turn, player))
+  if now.turn == was.turn or ballots.size < 2 { return now.tray == was.tray }
+  held =
+    was.tray.filter(bead => 2 * ballots.count(ballot => ballot.ticked.has(bead)) >= ballots.size)
+  if held.is_empty() { now.tray == was.tray } else { now.tray == held }
+}
+
+pub fn owners_stay_hidden(db: State, id: Str, new_game: Game?) -> Bool {
+  now = new_game else return true
+  now.shown.all((player, bead) => bead_of(db, id, player) == some(bead) and not now.tray.has(bead))
+}
+
+pub fn last_owner_wins(db: State, id: Str, old_game: Game?, new_game: Game?) -> Bool {
+  (some(was), some(now)) = (old_game, new_game) else return true
+  if was.stage is :won(_) { return now.stage == was.stage and now.tray == was.tray }
+  left = owners_in(db, id, now)
+  match now.stage {
+    :gathering => true
+    :writing(_) | :voting(_) => left.size >= 2
+    :won(winners) if left.is_empty() => winners == owners_in(db, id, was)
+    :won(winners) => left.size == 1 and winners == left
+  }
+}
+
+fn owners_in(db: State, id: Str, game: Game) -> List<Text> {
+  game.players.filter(player => bead_of(db, id, player) is some(bead) and game.tray.has(bead))
+}
+
+fn ballot_of(db: State, id: Str, turn: Int, voter: Str) -> Ballot? {
+  (try db.ballots.get((id, turn, voter))).read(private_rows.read_as(voter))
 }
 
 fn bead_of(db: State, id: Str, player: Str) -> Bead? {

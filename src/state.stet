@@ -98,5 +98,19 @@ pub State is saved_state.Stored {
       "each player but the writer casts their own ballot, while the vote is open",
       own_ballots,
     )
+
+    as_voted = games.all_changes(
+      before.games,
+      (id, was, now) => rules.tray_follows_the_ballots(after, id, was, now),
+    )
+    tx.guard_rule("the tray changes only as two or more ballots say", as_voted)
+
+    stay_hidden =
+      games.all_changes(before.games, (id, _, now) => rules.owners_stay_hidden(after, id, now))
+    tx.guard_rule("an owner is hidden until their bead falls", stay_hidden)
+
+    ends_fairly =
+      games.all_changes(before.games, (id, was, now) => rules.last_owner_wins(after, id, was, now))
+    tx.guard_rule("the last owner wins, and the game then stays over", ends_fairly)
   }
 }

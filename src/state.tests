@@ -140,3 +140,61 @@ test "the record of a turn is never rewritten" {
   rule = "the record of a turn is never rewritten"
   expect broken_rule(before, "ann", db => db.turns.remove(("g", 1))) == rule
 }
+
+// Bo and Cy have handed in these ballots.
+fn voted(bos: List<Bead>, cys: List<Bead>) -> State {
+  var db = voting()
+  cast(edit db, "bo", bos)
+  cast(edit db, "cy", cys)
+  db
+}
+
+fn end_turn(edit game: Game, tray: List<Bead>, stage: Stage = :writing("bo")) {
+  (game.tray, game.stage) = (tray, stage)
+  game.turn += 1
+}
+
+test "the tray changes only as two or more ballots say" {
+  rule = "the tray changes only as two or more ballots say"
+  before = voted([0, 1], [1, 2])
+  expect broken_by(before, "cy", game => end_turn(edit game, [0, 1, 2])) == ""
+  expect broken_by(before, "cy", game => end_turn(edit game, [0, 1])) == rule
+  expect broken_by(before, "cy", game => end_turn(edit game, terms.all_beads)) == rule
+  expect broken_by(before, "cy", game => { game.tray = [0, 1, 2] }) == rule
+
+  expect broken_by(voted([], []), "cy", game => end_turn(edit game, terms.all_beads)) == ""
+  expect broken_by(voted([], []), "cy", game => end_turn(edit game, [0, 1])) == rule
+
+  var lone = voting()
+  cast(edit lone, "bo", [0, 1])
+  expect broken_by(lone, "bo", game => end_turn(edit game, [0, 1])) == rule
+}
+
+test "an owner is hidden until their bead falls" {
+  rule = "an owner is hidden until their bead falls"
+  expect broken_by(voting(), each("ann", "bo"), game => { game.shown["bo"] = 1 }) == rule
+
+  // Only Cy's bead falls, and it's bead 2.
+  bead: Bead = each(2, 9)
+  verdict = broken_by(voted([0, 1], []), "cy", game => {
+    end_turn(edit game, [0, 1])
+    game.shown["cy"] = bead
+  })
+
+  expect verdict == if bead == 2 { "" } else { rule }
+}
+
+test "the last owner wins, and the game then stays over" {
+  rule = "the last owner wins, and the game then stays over"
+  one_left = voted([1], [9])
+  expect broken_by(one_left, "cy", game => end_turn(edit game, [1, 9], :won(["bo"]))) == ""
+  expect broken_by(one_left, "cy", game => end_turn(edit game, [1, 9], :won(["cy"]))) == rule
+  expect broken_by(one_left, "cy", game => end_turn(edit game, [1, 9])) == rule
+  expect broken_by(voted([1], [2]), "cy", game => end_turn(edit game, [1, 2], :won(["bo", "cy"])))
+    == rule
+  expect broken_by(voted([9], [9]), "cy", game => end_turn(edit game, [9], :won(["bo"]))) == rule
+
+  var over = one_left
+  _ = over.games.update("g", game => end_turn(edit game, [1, 9], :won(["bo"])))
+  expect broken_by(over, "ann", game => { game.stage = :won(["ann"]) }) == rule
+}
