@@ -5,7 +5,7 @@ import server/backend { User }
 import server/private_rows { Private }
 import ../share/terms { Bead }
 import ./codes
-import ./game { Game }
+import ./game { Game, Turn }
 import ./sieve { Ballot }
 import ./state { State }
 
@@ -22,6 +22,12 @@ pub fn game(db: State, user: User, id: Str) -> Game {
 
   if db.games.get(id) is some(found) and found.players.has(user.id) { return found }
   fail calls.not_found("You aren't in this game, or it has been deleted.")
+}
+
+// The turns of a game that are over, oldest first.
+pub fn turns(db: State, user: User, id: Str) -> List<Turn> {
+  _ = game(db, user, id)
+  db.turns.all().under(id).values()
 }
 
 pub fn hosted_game(db: State, user: User, id: Str) -> Game {

@@ -3,7 +3,7 @@ import server/backend { User }
 import ../share/terms { Bead, Pace }
 import ./access
 import ./account { name_of }
-import ./game { Game }
+import ./game { Game, Outcome, Turn }
 import ./state { Names, State }
 
 pub data Board {
@@ -17,6 +17,7 @@ pub data Board {
   phase: Phase,
   slots: List<Slot>,
   seats: List<Seat>,
+  history: List<PastTurn>,  // newest first
   may_vote: Bool,
   my_bead: Bead? = none,
   my_ballot: List<Bead>? = none,  // for this turn
@@ -31,10 +32,25 @@ pub type Phase =
 // One of the tray's twenty places. `owner` is a name, once that's no secret.
 pub data Slot { key bead: Bead, label: Text, has_fallen: Bool, owner: Text? }
 
-pub data Seat { key id: Text, name: Text, is_you: Bool, is_host: Bool, has_voted: Bool }
+pub data Seat {
+  key id: Text,
+  name: Text,
+  is_you: Bool,
+  is_host: Bool,
+  is_out: Bool,
+  has_voted: Bool,
+}
+
+pub data PastTurn { key number: Int, writer: Text, sieve: Text, outcome: Outcome }
 
 export query get(user: User, db: State, id: Text) -> Board {
-  onlooker = Onlooker { game: access.game(db, user, id), names: db.names, user_id: user.id }
+  onlooker = Onlooker {
+    game: access.game(db, user, id),
+    turns: access.turns(db, user, id),
+    names: db.names,
+    user_id: user.id,
+  }
+
   Board {
     ..onlooker.board(id),
     my_bead: access.own_bead(db, user, id),
@@ -43,7 +59,7 @@ export query get(user: User, db: State, id: Text) -> Board {
 }
 
 // Draws the part of a board that's no secret. It isn't given the tables that have secrets in them.
-type Onlooker { game: Game, names: read Names, user_id: Str }
+type Onlooker { game: Game, turns: List<Turn>, names: read Names, user_id: Str }
 
 fn Onlooker.board(self, id: Str) -> Board {
   Board {
@@ -57,6 +73,7 @@ fn Onlooker.board(self, id: Str) -> Board {
     phase: @phase(),
     slots: terms.all_beads.map(bead => @slot(bead)),
     seats: @game.players.map(player => @seat(player)),
+    history: @history(),
     may_vote: access.is_voter(@game, @user_id),
   }
 }
@@ -68,6 +85,16 @@ fn Onlooker.phase(self) -> Phase {
     :voting(vote) => :voting(@seat(vote.writer), vote.sieve)
     :won(winners) => :won(winners.map(winner => @seat(winner)))
   }
+}
+
+fn Onlooker.history(self) -> List<PastTurn> {
+  var history = List<PastTurn>()
+  for at, turn in reverse @turns {
+    writer = name_of(@names, turn.writer)
+    history.push(PastTurn { number: at + 1, writer, sieve: turn.sieve, outcome: turn.outcome })
+  }
+
+  history
 }
 
 fn Onlooker.slot(self, bead: Bead) -> Slot {
@@ -86,6 +113,7 @@ fn Onlooker.seat(self, player: Str) -> Seat {
     name: name_of(@names, player),
     is_you: player == @user_id,
     is_host: player == @game.host,
+    is_out: @game.is_out(player),
     has_voted: @game.stage is :voting(vote) and vote.voted.has(player),
   }
 }

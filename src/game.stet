@@ -29,6 +29,10 @@ pub type Outcome = shaken(fallen: List<Bead>) | jammed
 
 pub fn Game.setup(self) -> Setup { Setup { title: @title, pace: @pace, labels: @labels } }
 
+pub fn Game.has_won(self, player: Str) -> Bool { @stage is :won(winners) and winners.has(player) }
+
+pub fn Game.is_out(self, player: Str) -> Bool { @shown.has(player) and not @has_won(player) }
+
 pub fn Game.check_gathering(self) {
   if @stage is not :gathering { fail already_dealt() }
 }

@@ -23,7 +23,7 @@ pub view BallotForm(board: Board, marked: Bead?) {
     <BallotTray board={board} marked={marked} ticked={@ticked} on.tick={tick(value.0, value.1)}/>
     <div class="card bar">
       <p role="status">
-        <strong>"{@ticked.size} of {board.slots.size} ticked"</strong>
+        <strong>"{@ticked.size} of {board.slots.count(slot => not slot.has_fallen)} ticked"</strong>
         if @is_handed_in {
           <small class="muted">"Your ballot is in. You can change it until the shake."</small>
         } else if board.my_ballot is not none {

@@ -1,6 +1,8 @@
 // One game, from its lobby to its end.
 import ../../src/board
 import ./ballot { BallotForm }
+import ./end_panel { WonPanel }
+import ./history { History, News }
 import ./layout { Shell }
 import ./lobby_panel { LobbyPanel }
 import ./seats { Seats }
@@ -21,7 +23,10 @@ view GameScreen(id: Text) at "/games/{id}" in Shell {
           :gathering => <LobbyPanel board={@game}/>
           :writing(writer) => <WritingPanel board={@game} writer={writer}/>
           :voting(writer, sieve) => <VotingPanel board={@game} writer={writer} sieve={sieve}/>
-          :won(_) => <h1>"The game is over"</h1>
+          :won(winners) => <WonPanel board={@game} winners={winners}/>
+        }
+        if @game.phase is not :voting(_, _) and @game.history.first() is some(last) {
+          <News board={@game} turn={last}/>
         }
         if @game.may_vote {
           <BallotForm board={@game} marked={@marked} key={@game.turn}/>
@@ -34,11 +39,13 @@ view GameScreen(id: Text) at "/games/{id}" in Shell {
           <SecretBead
             class="first-on-a-phone"
             slot={@game.slots[bead]}
+            is_over={@game.phase is :won(_)}
             is_peeking={edit @is_peeking}
           />
         }
         <Seats board={@game}/>
       </aside>
+      if not @game.history.is_empty() { <div class="past"><History board={@game}/></div> }
     </div>
   </main>
 }

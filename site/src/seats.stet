@@ -10,11 +10,12 @@ pub view Seats(board: Board) {
     <h2>"Players"</h2>
     <ul class="seats" tabindex="-1">
       for seat in board.seats {
-        <li>
+        <li class.out={seat.is_out}>
           <Avatar name={seat.name}/>
           <p>
             <span class="name">{seat.name}</span>
             if seat.is_you { <small class="muted">" (you)"</small> }
+            if seat.is_out { <small class="muted note">"Out"</small> }
           </p>
           if board.phase is not :gathering {
             <Activity seat={seat} phase={board.phase}/>
@@ -35,6 +36,9 @@ view Activity(seat: Seat, phase: Phase) {
     :voting(writer, _) if writer.id == seat.id => <span class="badge primary">"Wrote it"</span>
     :voting(_, _) if seat.has_voted => <span class="badge success">"Voted"</span>
     :voting(_, _) => <span class="badge">"Ticking…"</span>
+    :won(winners) if winners.has(seat) => <span class="badge warning">
+      <Icon name={icons.trophy}/>"Winner"
+    </span>
     else => {}
   }
 }

@@ -88,6 +88,56 @@
   rotate: -12deg;
 }
 
+.fallen .tag { background: none; box-shadow: none; color: var(--muted-foreground); font-weight: 400 }
+
+.hole {
+  width: var(--bead-size);
+  height: var(--bead-size);
+  border-radius: 50%;
+  background: light-dark(#7a522014, #0005);
+  box-shadow: inset 0 0.15rem 0.4rem #4a2a0c33;
+}
+
+.owner {
+  position: absolute;
+  top: calc(var(--bead-size) / 2 - 0.25rem);
+  max-width: 100%;
+  padding: 0.1rem 0.5rem;
+  overflow: hidden;
+  border-radius: 1rem;
+  background: var(--primary);
+  color: var(--primary-foreground);
+  font-size: 0.8rem;
+  font-weight: 600;
+  text-overflow: ellipsis;
+  white-space: nowrap;
+  rotate: -8deg;
+}
+
+/* The tray rattles, the beads drop one after another, and then their owners are named. */
+.dropping { opacity: 0 }
+
+@media (prefers-reduced-motion: no-preference) {
+  .shaking { animation: rattle 0.9s ease-in-out }
+  .dropping { animation: drop 0.6s ease-in backwards }
+  .hole:has(.dropping) ~ .owner { animation: stamp 0.3s 2s ease-out backwards }
+}
+
+@keyframes rattle {
+  15%, 45%, 75% { translate: -0.4rem; rotate: -0.5deg }
+  30%, 60%, 90% { translate: 0.4rem; rotate: 0.5deg }
+}
+
+@keyframes drop {
+  from { opacity: 1 }
+  70% { opacity: 1 }
+  to { opacity: 0; scale: 0.15; rotate: 120deg; translate: 0 1rem }
+}
+
+@keyframes stamp {
+  from { opacity: 0; scale: 2 }
+}
+
 @media (max-width: 40rem) {
   .tray {
     --bead-size: 2.9rem;

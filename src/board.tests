@@ -1,0 +1,81 @@
+// What the game's screen shows, read back and compared with answers that were worked out by hand.
+import test_tabs { css }
+import server/scenarios { becomes_true }
+import ./main { play }
+import ./party { dealt, things }
+
+with scenarios, test_tabs
+
+test "three voters tick on their screens, and the tray keeps what two of them ticked" {
+  play(() => {
+    party = dealt(["Ann", "Bo", "Cy", "Di"])
+    tabs = party.write().map(voter => party.tab(voter))
+    for label in ["teapot", "banana", "egg", "key"] { tabs[0].click(label) }
+    for label in ["teapot", "banana", "kite"] { tabs[1].click(label) }
+    for label in ["teapot", "egg", "sock"] { tabs[2].click(label) }
+    for tab in tabs { tab.click("Hand in my ballot") }
+
+    expect becomes_true(2s, () => tabs[0].texts(css(".held .tag")) == ["teapot", "banana", "egg"])
+    expect tabs[0].count(css(".fallen")) == 17 and tabs[0].count(css(".chip")) == 17
+    expect tabs[0].has_text(css(".news"), "“round things” let 17 beads through.")
+  })
+}
+
+test "a fallen bead's owner is named and is out, and the next ballot leaves it off" {
+  play(() => {
+    party = dealt(["Ann", "Bo", "Cy", "Di"])
+    order = party.seated()
+    (tab, label) = (party.tab(order[3]), things[party.bead(order[1])])
+    party.sieve_out([order[1]])
+    expect becomes_true(2s, () => tab.texts(css(".fallen .tag")) == [Text(label)])
+    expect tab.texts(css(".owner")) == ["{order[1]}'s"]
+    expect tab.texts(css(".news strong")) == ["{order[1]} is out, with “{label}”."]
+    expect tab.texts(css(".seats .out .name")) == [copy order[1]]
+    expect tab.texts(css("h1")) == ["{order[2]} is thinking of a sieve…"]
+    expect party.tab(order[1]).has_text(css(".secret"), "You're out, but you still vote.")
+
+    _ = party.write()
+    expect becomes_true(2s, () => tab.is_visible("0 of 19 ticked"))
+    expect tab.count(css(".tray input")) == 19
+  })
+}
+
+test "the history tells a sieve that held everything from one that would have emptied the tray" {
+  play(() => {
+    party = dealt(["Ann", "Bo", "Cy"])
+    order = party.seated()
+    party.sieve_out([], "things that exist")
+    for voter in party.write("things that sing") { party.vote(voter, []) }
+    party.sieve_out([order[0]], "heavy things")
+
+    tab = party.tab("Ann")
+    expect tab.texts(css(".history h3"))
+      == ["“heavy things”", "“things that sing”", "“things that exist”"]
+    expect tab.texts(css(".history p")) == [
+      "{order[2]}'s sieve let 1 bead through.",
+      "{order[1]}'s sieve would have emptied the tray, so nothing fell.",
+      "{order[0]}'s sieve held every bead.",
+    ]
+    expect tab.texts(css(".chip .words")) == ["{things[party.bead(order[0])]} · {order[0]}'s"]
+  })
+}
+
+test "everyone sees who won, but not which bead was theirs" {
+  play(() => {
+    party = dealt(["Ann", "Bo", "Cy"])
+    party.sieve_out(["Ann", "Cy"])
+    ann = party.tab("Ann")
+    expect ann.texts(css("h1")) == ["Bo wins!"] and party.tab("Bo").texts(css("h1")) == ["You win!"]
+    expect ann.texts(css(".owner")).sorted() == ["Ann's", "Cy's"]
+  })
+}
+
+test "owners who fall last together are shown sharing the win" {
+  play(() => {
+    party = dealt(["Ann", "Bo", "Cy"])
+    order = party.seated()
+    party.sieve_out([order[1]])
+    party.sieve_out([order[0], order[2]])
+    expect party.tab("Ann").texts(css("h1")) == ["{order[0]} and {order[2]} share the win!"]
+  })
+}
