@@ -17,7 +17,7 @@ test "three voters tick on their screens, and the tray keeps what two of them ti
 
     expect becomes_true(2s, () => tabs[0].texts(css(".held .tag")) == ["teapot", "banana", "egg"])
     expect tabs[0].count(css(".fallen")) == 17 and tabs[0].count(css(".chip")) == 17
-    expect tabs[0].has_text(css(".news"), "“round things” let 17 beads through.")
+    expect tabs[0].has_text(css(".news"), "“round things” shook out 17 beads.")
   })
 }
 
@@ -52,7 +52,7 @@ test "the history tells a sieve that held everything from one that would have em
     expect tab.texts(css(".history h3"))
       == ["“heavy things”", "“things that sing”", "“things that exist”"]
     expect tab.texts(css(".history p")) == [
-      "{order[2]}'s sieve let 1 bead through.",
+      "{order[2]}'s sieve shook out 1 bead.",
       "{order[1]}'s sieve would have emptied the tray, so nothing fell.",
       "{order[0]}'s sieve held every bead.",
     ]

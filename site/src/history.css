@@ -2,6 +2,7 @@
   display: flex;
   align-items: baseline;
   gap: 0.6rem;
+  max-width: none;
   margin: 0;
   padding: 0.6rem 1rem;
   border-radius: var(--radius);

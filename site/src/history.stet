@@ -55,7 +55,7 @@ fn fallen(board: Board, turn: PastTurn) -> List<Slot> {
 fn summary(turn: PastTurn) -> Text {
   match turn.outcome {
     :shaken([]) => "held every bead."
-    :shaken(beads) => "let {beads.size.with_noun("bead", "beads")} through."
+    :shaken(beads) => "shook out {beads.size.with_noun("bead", "beads")}."
     :jammed => "would have emptied the tray, so nothing fell."
   }
 }
