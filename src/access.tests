@@ -1,5 +1,5 @@
 import server/access_test { Customer }
-import server/scenarios
+import server/scenarios { wait }
 import server/two_worlds
 import ../share/terms { Setup }
 import ./account { signed_up }
@@ -9,6 +9,7 @@ import ./lobby
 import ./board
 import ./invitations
 import ./turns
+import ./waiting
 
 // This fails if a user can see or change what's another's. It finds each export by itself.
 test "each route keeps users apart" with scenarios {
@@ -36,8 +37,10 @@ fn set_up_users(name: Str) -> Customer {
   for guest in [friend, spare] { _ = guest.send(Server.invitations.join(code)) }
   spare_id = copy host.send(Server.board.get(id)).seats[2].id
 
-  // A second game is under way.
+  // A second game has carried on without its first writer, and is in the middle of a vote.
   party = dealt(["{name} 5", "{name} 6", "{name} 7"])
+  wait(2m)
+  party.client(party.seated()[1]).send(Server.waiting.carry_on(party.id, 1))
   party.vote(party.write("things that {name} likes")[0], [0])
 
   signed_out = signed_up("{name} 4")
@@ -49,19 +52,27 @@ fn set_up_users(name: Str) -> Customer {
   }
 }
 
-// This plays a scene twice, changing only the ballot, and fails if any route then sends one of the
-// others something different.
+// This plays a scene twice, changing only one ballot, and fails if any route then sends one of the
+// others something different. The ballot is outvoted, so even the shake has nothing to show of it.
 test "nobody can tell what another player has ticked, not even the host" with scenarios {
   set_time_limit(5m)
   two_worlds.run(play, worlds => {
-    party = dealt(["Ann", "Bo", "Cy", "Di"])
-    name = party.write().first_where(voter => voter != "Ann") else never
+    party = dealt(["Ann", "Bo", "Cy", "Di", "Ed"])
+    voters = party.write()
+    name = voters.first_where(voter => voter != "Ann") else never
     voter = party.client(name)
+    others = party.seated().filter(other => other != name).map(other => party.client(other))
     _ = worlds.secretly_either(
       owner: voter,
-      outsiders: party.seated().filter(other => other != name).map(other => party.client(other)),
+      outsiders: others,
       () => voter.post_call(Server.turns.vote(party.id, 1, [0, 1, 2])),
       () => voter.post_call(Server.turns.vote(party.id, 1, [7])),
     )
+
+    for other in voters.filter(it => it != name)[..2] { party.vote(other, terms.all_beads) }
+    wait(2m)
+    for player in party.seated() { _ = party.board(player) }
+    for other in others { _ = other.post_call(Server.waiting.carry_on(party.id, 1)) }
+    expect party.board(name).turn == 2
   })
 }

@@ -41,7 +41,7 @@ pub data Seat {
   has_voted: Bool,
 }
 
-pub data PastTurn { key number: Int, writer: Text, sieve: Text, outcome: Outcome }
+pub data PastTurn { key number: Int, writer: Text, sieve: Text?, outcome: Outcome }
 
 export query get(user: User, db: State, id: Text) -> Board {
   onlooker = Onlooker {
@@ -91,7 +91,12 @@ fn Onlooker.history(self) -> List<PastTurn> {
   var history = List<PastTurn>()
   for at, turn in reverse @turns {
     writer = name_of(@names, turn.writer)
-    history.push(PastTurn { number: at + 1, writer, sieve: turn.sieve, outcome: turn.outcome })
+    history.push(PastTurn {
+      number: at + 1,
+      writer,
+      sieve: turn.sieve.map(words => Text(words)),
+      outcome: turn.outcome,
+    })
   }
 
   history

@@ -1,12 +1,12 @@
 // The deal, which gives each player a secret bead and starts the game.
 import calls
-import server/backend { User }
+import server/backend { Now, User }
 import server/private_rows { Private }
 import ../share/terms { all_beads, min_players }
 import ./access
 import ./state { State }
 
-export mutation start(user: User, edit db: State, id: Text) {
+export mutation start(user: User, edit db: State, now: Now, id: Text) {
   var game = access.hosted_game(db, user, id)
   game.check_gathering()
   if game.players.size < min_players {
@@ -19,6 +19,7 @@ export mutation start(user: User, edit db: State, id: Text) {
   for seat, player in game.players { db.beads.insert((id, player), Private(player, beads[seat])) }
 
   game.stage = :writing(game.players[0])
+  game.since = now
   db.games.put(id, game)
 }
 

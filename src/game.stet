@@ -3,6 +3,9 @@ import calls
 import unicode
 import ../share/terms { Bead, Label, Pace, Setup, Sieve, Title, all_beads, max_players, tray_size }
 
+// A single ballot would be there for everyone to read in the tray.
+pub const min_ballots = 2
+
 pub type Stage = gathering | writing(writer: Text) | voting(vote: Vote) | won(winners: List<Text>)
 
 // `voted` says who has handed in a ballot. What they ticked is kept elsewhere.
@@ -17,15 +20,20 @@ pub data Game {
   players: List<Text>,  // in the order of play, once the beads are dealt
   stage: Stage = :gathering,
   turn: Int = 1,
+  since: Moment = Moment.epoch(),  // when it began to wait for this sieve, or these ballots
+  away: List<Text> = [],           // the players who missed a move, and haven't been back since
   tray: List<Bead> = all_beads,    // the beads that haven't fallen
   shown: Map<Text, Bead> = Map(),  // the beads whose owners are no longer secret, by owner
 } where labels.size == tray_size and players.size <= max_players
 
 // The record of a turn that's over.
-pub data Turn { writer: Text, sieve: Sieve, outcome: Outcome }
+pub data Turn { writer: Text, sieve: Sieve?, outcome: Outcome }
 
-// A sieve is `jammed` if it would have emptied the tray.
-pub type Outcome = shaken(fallen: List<Bead>) | jammed
+pub type Outcome =
+  | shaken(fallen: List<Bead>)
+  | jammed     // The sieve would have emptied the tray.
+  | set_aside  // Too few ballots came in.
+  | skipped    // No sieve was written.
 
 pub fn Game.setup(self) -> Setup { Setup { title: @title, pace: @pace, labels: @labels } }
 
@@ -49,10 +57,23 @@ pub fn Game.count_in(edit self, player: Str) {
   if edit @stage is :voting(vote) and not vote.voted.has(player) { vote.voted.push(player) }
 }
 
-pub fn Game.has_every_ballot(self) -> Bool {
-  @stage is :voting(vote)
-    and @players.all(player => player == vote.writer or vote.voted.has(player))
+pub fn Game.welcome_back(edit self, player: Str) { @away.retain(other => other != player) }
+
+// The players whose move the game needs. A vote only waits for those who are away if it would be
+// short of ballots without them.
+pub fn Game.awaited(self) -> List<Text> {
+  match @stage {
+    :writing(writer) => [writer]
+    :voting(vote) => {
+      missing = @players.filter(player => player != vote.writer and not vote.voted.has(player))
+      present = missing.filter(player => not @away.has(player))
+      if vote.voted.size + present.size >= min_ballots { present } else { missing }
+    }
+    else => []
+  }
 }
+
+pub fn Game.patience_ends(self) -> Moment { @since + @pace.patience }
 
 pub fn already_dealt() -> calls.CallError { calls.invalid("The beads have already been dealt.") }
 

@@ -1,24 +1,37 @@
 // The only code that sees everyone's bead and ballot. It returns nothing, and saves only what the
 // whole table may know.
 import server/private_rows { Private }
-import ./game { Game, Outcome, Turn }
+import ../share/terms { Bead }
+import ./game { Game, Outcome, Turn, min_ballots }
 import ./sieve { Ballot }
 import ./standing { Owners }
 import ./state { State }
 
-// Shakes the tray, records what fell, and saves the game as it then stands.
-pub fn end_turn(edit db: State, id: Str, game: Game) {
-  :voting(vote) = game.stage else panic("there's a sieve to shake the tray through")
-  ballots = vote.voted.map(voter => ballot_of(db, id, game.turn, voter))
-  tray = sieve.shake(game.tray, ballots)
-  outcome: Outcome = if sieve.is_jammed(game.tray, ballots) {
-    :jammed
-  } else {
-    :shaken(game.tray.filter(bead => not tray.has(bead)))
+// Records what the turn came to, and saves the game as it then stands.
+pub fn end_turn(edit db: State, id: Str, game: Game, now: Moment) {
+  (turn, tray) = match game.stage {
+    :writing(writer) => (Turn { writer, sieve: none, outcome: :skipped }, copy game.tray)
+    :voting(vote) => {
+      ballots = vote.voted.map(voter => ballot_of(db, id, game.turn, voter))
+      (outcome, left) = count(game.tray, ballots)
+      (Turn { writer: vote.writer, sieve: vote.sieve, outcome }, left)
+    }
+    else => panic("a turn is being played")
   }
 
-  db.turns.insert((id, game.turn), Turn { writer: vote.writer, sieve: vote.sieve, outcome })
-  db.games.put(id, standing.after_turn(game, vote.writer, tray, owners(db, id, game)))
+  next = standing.after_turn(game, turn.writer, tray, owners(db, id, game))
+  db.turns.insert((id, game.turn), turn)
+  db.games.put(id, Game { ..next, since: now })
+}
+
+// Returns what the ballots did, and the beads that are left.
+fn count(tray: [Bead], ballots: [Ballot]) -> (Outcome, List<Bead>) {
+  claim if ballots.size < 2 { result.0 is :set_aside and result.1 == tray }
+
+  if ballots.size < min_ballots { return (:set_aside, tray) }
+  left = sieve.shake(tray, ballots)
+  if sieve.is_jammed(tray, ballots) { return (:jammed, left) }
+  (:shaken(tray.filter(bead => not left.has(bead))), left)
 }
 
 fn ballot_of(db: State, id: Str, turn: Int, voter: Str) -> Ballot {

@@ -9,6 +9,7 @@ import ./invitations
 import ./lobby
 import ./state { database }
 import ./turns
+import ./waiting
 
 // To keep one user from filling the server, add `calls_per_tenant` (`stet doc OVERLOAD`).
 pub fn config() -> http.Config {
@@ -26,6 +27,7 @@ pub fn add(edit router: backend.Router) {
   invitations.add_routes(edit router)
   lobby.add_routes(edit router)
   turns.add_routes(edit router)
+  waiting.add_routes(edit router)
   backend.add_sign_out(edit router, database)
 }
 

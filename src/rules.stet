@@ -95,6 +95,22 @@ pub fn last_owner_wins(db: State, id: Str, old_game: Game?, new_game: Game?) -> 
   }
 }
 
+pub fn nobody_is_hurried(
+  db: State,
+  id: Str,
+  old_game: Game?,
+  new_game: Game?,
+  time: Moment,
+) -> Bool {
+  (some(was), some(now)) = (old_game, new_game) else return true
+  if time >= was.since + was.pace.patience { return true }
+  all_voted = was.stage is :voting(vote) and was.players.all(player => {
+    player == vote.writer or was.away.has(player) or db.ballots.has((id, was.turn, player))
+  })
+
+  now.away.all(player => was.away.has(player)) and (now.turn == was.turn or all_voted)
+}
+
 fn owners_in(db: State, id: Str, game: Game) -> List<Text> {
   game.players.filter(player => bead_of(db, id, player) is some(bead) and game.tray.has(bead))
 }

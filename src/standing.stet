@@ -53,12 +53,17 @@ fn next_stage(game: Game, writer: Str, tray: [Bead], owners: Owners) -> Stage {
   match left.size {
     0 => :won(survivors(game.players, game.tray, owners))
     1 => :won(left)
-    else => :writing(next_writer(game.players, writer, left))
+    else => :writing(next_writer(game.players, writer, prefer_present(left, game.away)))
   }
 }
 
 fn survivors(players: [Text], tray: [Bead], owners: Owners) -> List<Text> {
   players.filter(player => owners.get(player) is some(bead) and tray.has(bead))
+}
+
+fn prefer_present(players: [Text], away: [Text]) -> List<Text> {
+  present = players.filter(player => not away.has(player))
+  if present.is_empty() { players } else { present }
 }
 
 // Returns the first of `candidates` who sits after `writer`, going round the table.

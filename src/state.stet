@@ -99,6 +99,12 @@ pub State is saved_state.Stored {
       own_ballots,
     )
 
+    is_patient = games.all_changes(
+      before.games,
+      (id, was, now) => rules.nobody_is_hurried(after, id, was, now, tx.now),
+    )
+    tx.guard_rule("nobody is left out of a turn before their time is up", is_patient)
+
     as_voted = games.all_changes(
       before.games,
       (id, was, now) => rules.tray_follows_the_ballots(after, id, was, now),

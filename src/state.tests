@@ -166,6 +166,7 @@ test "the tray changes only as two or more ballots say" {
   expect broken_by(voted([], []), "cy", game => end_turn(edit game, [0, 1])) == rule
 
   var lone = voting()
+  _ = lone.games.update("g", game => game.away.push("cy"))
   cast(edit lone, "bo", [0, 1])
   expect broken_by(lone, "bo", game => end_turn(edit game, [0, 1])) == rule
 }
@@ -197,4 +198,14 @@ test "the last owner wins, and the game then stays over" {
   var over = one_left
   _ = over.games.update("g", game => end_turn(edit game, [1, 9], :won(["bo"])))
   expect broken_by(over, "ann", game => { game.stage = :won(["ann"]) }) == rule
+}
+
+test "nobody is left out of a turn before their time is up" {
+  rule = "nobody is left out of a turn before their time is up"
+  expect broken_by(voting(), "ann", game => end_turn(edit game, terms.all_beads)) == rule
+  expect broken_by(voting(), "ann", game => game.away.push("bo")) == rule
+
+  var overdue = voting()
+  _ = overdue.games.update("g", game => { game.since = Moment.epoch() - 2m })
+  expect broken_by(overdue, "ann", game => end_turn(edit game, terms.all_beads)) == ""
 }

@@ -1,7 +1,7 @@
 // What players do on a turn. Each call says which turn it's for, so that one from a screen that's
 // out of date can't land on a later turn.
 import calls
-import server/backend { User }
+import server/backend { Now, User }
 import server/private_rows { Private }
 import ../share/terms { Bead, Sieve }
 import ./access
@@ -10,18 +10,34 @@ import ./referee
 import ./sieve { Ballot }
 import ./state { State }
 
-export mutation write_sieve(user: User, edit db: State, id: Text, turn: Int, sieve: Sieve) {
+export mutation write_sieve(
+  user: User,
+  edit db: State,
+  now: Now,
+  id: Text,
+  turn: Int,
+  sieve: Sieve,
+) {
   var game = access.game(db, user, id)
   game.check_turn(turn)
   :writing(writer) = game.stage else fail calls.invalid("This turn already has its sieve.")
   access.check_writer(user, writer)
   game.stage = :voting(Vote { writer, sieve })
+  game.since = now
+  game.welcome_back(user.id)
   db.games.put(id, game)
 }
 
 // Hands in the user's ballot, in place of any that they've handed in on this turn. The last one
 // shakes the tray.
-export mutation vote(user: User, edit db: State, id: Text, turn: Int, ticked: List<Bead>) {
+export mutation vote(
+  user: User,
+  edit db: State,
+  now: Now,
+  id: Text,
+  turn: Int,
+  ticked: List<Bead>,
+) {
   var game = access.game(db, user, id)
   game.check_turn(turn)
   if game.stage is not :voting(_) { fail calls.invalid("There's no sieve to vote on yet.") }
@@ -32,5 +48,10 @@ export mutation vote(user: User, edit db: State, id: Text, turn: Int, ticked: Li
   ballot = Ballot { ticked: game.tray.filter(bead => ticked.has(bead)) }
   db.ballots.put((id, turn, user.id), Private(user.id, ballot))
   game.count_in(user.id)
-  if game.has_every_ballot() { referee.end_turn(edit db, id, game) } else { db.games.put(id, game) }
+  game.welcome_back(user.id)
+  if game.awaited().is_empty() {
+    referee.end_turn(edit db, id, game, now)
+  } else {
+    db.games.put(id, game)
+  }
 }

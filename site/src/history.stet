@@ -8,7 +8,7 @@ pub view News(board: Board, turn: PastTurn) {
   <p class="news" role="status">
     <Icon name={icons.waves}/>
     <span>
-      <i>"“{turn.sieve}”"</i>
+      if turn.sieve is some(sieve) { <i>"“{sieve}”"</i> } else { "{turn.writer}'s turn" }
       " {summary(turn)}"
       for slot in fallen(board, turn) {
         if slot.owner is some(owner) { <strong>" {owner} is out, with “{slot.label}”."</strong> }
@@ -25,8 +25,12 @@ pub view History(board: Board) {
         <li>
           <span class="number">{turn.number}</span>
           <div>
-            <h3>"“{turn.sieve}”"</h3>
-            <p class="muted">"{turn.writer}'s sieve {summary(turn)}"</p>
+            if turn.sieve is some(sieve) {
+              <h3>"“{sieve}”"</h3>
+              <p class="muted">"{turn.writer}'s sieve {summary(turn)}"</p>
+            } else {
+              <p class="muted">"{turn.writer}'s turn {summary(turn)}"</p>
+            }
             <ul class="chips">
               for slot in fallen(board, turn) { <Chip slot={slot}/> }
             </ul>
@@ -57,5 +61,7 @@ fn summary(turn: PastTurn) -> Text {
     :shaken([]) => "held every bead."
     :shaken(beads) => "shook out {beads.size.with_noun("bead", "beads")}."
     :jammed => "would have emptied the tray, so nothing fell."
+    :set_aside => "got fewer than two ballots, so nothing fell."
+    :skipped => "was skipped."
   }
 }

@@ -1,0 +1,111 @@
+import calls { Edit }
+import tasks
+import server/scenarios { wait }
+import ../share/terms { Setup }
+import ./main { play }
+import ./party { Party, dealt, gather, usual_setup }
+import ./lobby
+import ./deal
+
+with scenarios
+
+fn go_ahead(party: Party, name: Str) {
+  party.client(name).send(Server.waiting.carry_on(party.id, party.board(name).turn))
+}
+
+fn writer(party: Party) -> Text {
+  :writing(seat) = party.board("Ann").phase else panic("nobody is writing")
+  seat.name
+}
+
+test "nobody is hurried before their time is up, which starts again with the sieve" {
+  play(() => {
+    party = dealt(["Ann", "Bo", "Cy"])
+    order = party.seated()
+    wait(115s)
+    expect go_ahead(party, order[1]) fails e and e.message.contains("They have two minutes.")
+    _ = party.write()
+    wait(115s)
+    expect go_ahead(party, order[0]) fails e and e.message.contains("a little longer")
+    wait(10s)
+    expect go_ahead(party, order[1]) fails e and e.message == "The game is waiting for you."
+    go_ahead(party, order[0])
+  })
+}
+
+test "a slow game waits a day from the deal, however long its lobby was open" {
+  play(() => {
+    party = gather(["Ann", "Bo", "Cy"])
+    slow = Edit.of(usual_setup(), Setup { ..usual_setup(), pace: :over_days })
+    _ = party.client("Ann").send(Server.lobby.change_setup(party.id, slow))
+    wait(30h)
+    party.client("Ann").send(Server.deal.start(party.id))
+    wait(23h)
+    expect go_ahead(party, party.seated()[1]) fails e and e.message.contains("They have a day.")
+    wait(61m)
+    go_ahead(party, party.seated()[1])
+  })
+}
+
+test "a missing writer loses one turn, even if two friends carry on at once" {
+  play(() => {
+    party = dealt(["Ann", "Bo", "Cy"])
+    order = party.seated()
+    wait(2m)
+    skipping = Server.waiting.carry_on(party.id, 1)
+    replies = tasks.map_index(2, i => party.client(order[i + 1]).post_call(skipping))
+    expect replies.count(reply => reply.contains("That turn is over.")) == 1
+    expect writer(party) == order[1] and party.tray().size == 20
+  })
+}
+
+test "half the voters means half of those who voted" {
+  play(() => {
+    party = dealt(["Ann", "Bo", "Cy", "Di", "Ed"])
+    voters = party.write()
+    party.vote(voters[0], [1])
+    party.vote(voters[1], [2])
+    wait(2m)
+    go_ahead(party, voters[0])
+    expect party.tray() == [1, 2]
+  })
+}
+
+test "a lone ballot never shakes the tray, even when everyone else is away" {
+  play(() => {
+    party = dealt(["Ann", "Bo", "Cy"])
+    order = party.seated()
+    _ = party.write()
+    party.vote(order[1], [1])
+    wait(2m)
+    go_ahead(party, order[1])
+    expect party.tray().size == 20 and party.board("Ann").history[0].outcome is :set_aside
+
+    _ = party.write()
+    party.vote(order[0], [1])
+    expect party.board("Ann").turn == 2
+    party.vote(order[2], [2])
+    expect party.tray() == [1, 2]
+  })
+}
+
+test "someone who is away isn't waited for, to vote or to write, until they come back" {
+  play(() => {
+    party = dealt(["Ann", "Bo", "Cy", "Di"])
+    order = party.seated()
+    _ = party.write()
+    for voter in order[2..] { party.vote(voter, terms.all_beads) }
+    wait(2m)
+    go_ahead(party, order[0])
+    expect writer(party) == order[2]
+
+    _ = party.write()
+    for voter in [order[0], order[3]] { party.vote(voter, terms.all_beads) }
+    expect writer(party) == order[3]
+
+    party.client(order[1]).send(Server.waiting.come_back(party.id))
+    _ = party.write()
+    for voter in [order[0], order[2]] { party.vote(voter, terms.all_beads) }
+    expect party.board("Ann").turn == 3
+  })
+}
