@@ -3,8 +3,11 @@
 
 pub const tray_size = 20
 
-// With two players there would be one voter, and the tray would show their ballot.
-pub const min_players = 3
+// A single ballot would be there for everyone to read in the tray.
+pub const min_ballots = 2
+
+// A sieve's writer doesn't vote.
+pub const min_players = min_ballots + 1
 
 // This leaves plenty of beads that nobody owns, for the owned ones to hide among.
 pub const max_players = 12

@@ -15,6 +15,7 @@ pub data Board {
   is_host: Bool,
   turn: Int,
   phase: Phase,
+  patience_ends: Moment,
   slots: List<Slot>,
   seats: List<Seat>,
   history: List<PastTurn>,  // newest first
@@ -38,6 +39,8 @@ pub data Seat {
   is_you: Bool,
   is_host: Bool,
   is_out: Bool,
+  is_away: Bool,
+  is_awaited: Bool,
   has_voted: Bool,
 }
 
@@ -71,6 +74,7 @@ fn Onlooker.board(self, id: Str) -> Board {
     is_host: @game.host == @user_id,
     turn: @game.turn,
     phase: @phase(),
+    patience_ends: @game.patience_ends(),
     slots: terms.all_beads.map(bead => @slot(bead)),
     seats: @game.players.map(player => @seat(player)),
     history: @history(),
@@ -119,6 +123,8 @@ fn Onlooker.seat(self, player: Str) -> Seat {
     is_you: player == @user_id,
     is_host: player == @game.host,
     is_out: @game.is_out(player),
+    is_away: @game.away.has(player),
+    is_awaited: @game.awaited().has(player),
     has_voted: @game.stage is :voting(vote) and vote.voted.has(player),
   }
 }

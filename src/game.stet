@@ -1,10 +1,9 @@
 // A game as it's saved. Its players may know everything that's in it.
 import calls
 import unicode
-import ../share/terms { Bead, Label, Pace, Setup, Sieve, Title, all_beads, max_players, tray_size }
-
-// A single ballot would be there for everyone to read in the tray.
-pub const min_ballots = 2
+import ../share/terms {
+  Bead, Label, Pace, Setup, Sieve, Title, all_beads, max_players, min_ballots, tray_size,
+}
 
 pub type Stage = gathering | writing(writer: Text) | voting(vote: Vote) | won(winners: List<Text>)
 

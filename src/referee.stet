@@ -1,8 +1,8 @@
 // The only code that sees everyone's bead and ballot. It returns nothing, and saves only what the
 // whole table may know.
 import server/private_rows { Private }
-import ../share/terms { Bead }
-import ./game { Game, Outcome, Turn, min_ballots }
+import ../share/terms { Bead, min_ballots }
+import ./game { Game, Outcome, Turn }
 import ./sieve { Ballot }
 import ./standing { Owners }
 import ./state { State }

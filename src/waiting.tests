@@ -1,6 +1,7 @@
 import calls { Edit }
 import tasks
-import server/scenarios { wait }
+import test_tabs { css }
+import server/scenarios { becomes_true, wait }
 import ../share/terms { Setup }
 import ./main { play }
 import ./party { Party, dealt, gather, usual_setup }
@@ -107,5 +108,54 @@ test "someone who is away isn't waited for, to vote or to write, until they come
     _ = party.write()
     for voter in [order[0], order[2]] { party.vote(voter, terms.all_beads) }
     expect party.board("Ann").turn == 3
+  })
+}
+
+// ## Through the page
+
+test "the way past a missing writer appears after two minutes, and they can come back"
+    with test_tabs {
+  play(() => {
+    party = dealt(["Ann", "Bo", "Cy"])
+    order = party.seated()
+    tab = party.tab(order[2])
+    wait(110s)
+    expect tab.is_visible("Waiting for {order[0]}.") and not tab.is_visible("Carry on without them")
+    wait(15s)
+    expect tab.is_visible("Their turn will be skipped.")
+    tab.click("Carry on without them")
+    expect tab.texts(css(".news")) == ["{order[0]}'s turn was skipped."]
+    expect tab.texts(css(".seats .badge")) == ["Away", "Writing"]
+    expect not tab.is_visible("Carry on without them")
+
+    party.tab(order[0]).click("I'm back")
+    expect becomes_true(2s, () => tab.texts(css(".seats .badge")) == ["Writing"])
+  })
+}
+
+test "the page says what carrying on will do to a vote, and who is left out" with test_tabs {
+  play(() => {
+    party = dealt(["Ann", "Bo", "Cy", "Di"])
+    voters = party.write()
+    party.vote(voters[0], terms.all_beads)
+    wait(3m)
+    (tab, slow) = (party.tab(voters[0]), party.tab(voters[2]))
+    expect tab.is_visible("Waiting for {voters[1]} and {voters[2]}.")
+    expect tab.is_visible("This sieve will be set aside, since it has fewer than two ballots.")
+    party.vote(voters[1], terms.all_beads)
+    expect becomes_true(
+      2s,
+      () => tab.is_visible("The tray will be shaken with the 2 ballots that are in."),
+    )
+
+    // The slow voter's ballot is overtaken on its way.
+    wait(1s)
+    slow.set_network(:late_request(1s))
+    slow.click("None of these fit")
+    tab.click("Carry on without them")
+    expect becomes_true(
+      5s,
+      () => slow.is_visible("That turn is over.") and slow.is_visible("I'm back"),
+    )
   })
 }

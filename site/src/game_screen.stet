@@ -9,16 +9,20 @@ import ./seats { Seats }
 import ./secret_bead { SecretBead }
 import ./tray { Tray }
 import ./turn_panel { VotingPanel, WritingPanel }
+import ./waiting_card { AwayNotice, WaitingCard }
 
 view GameScreen(id: Text) at "/games/{id}" in Shell {
   live game = await Server.board.get(id)
   var is_peeking = false
+  live me = @game.seats.first_where(seat => seat.is_you) else panic("only a player gets a board")
+  live is_under_way = @game.phase is :writing(_) | :voting(_, _)
   live marked = if @is_peeking { @game.my_bead } else { none }
 
   <title>{@game.title}</title>
   <main class="flow">
     <div class="game">
       <div class="play">
+        if @is_under_way and @me.is_away { <AwayNotice game_id={id}/> }
         match @game.phase {
           :gathering => <LobbyPanel board={@game}/>
           :writing(writer) => <WritingPanel board={@game} writer={writer}/>
@@ -43,6 +47,7 @@ view GameScreen(id: Text) at "/games/{id}" in Shell {
             is_peeking={edit @is_peeking}
           />
         }
+        if @is_under_way and not @me.is_awaited { <WaitingCard board={@game}/> }
         <Seats board={@game}/>
       </aside>
       if not @game.history.is_empty() { <div class="past"><History board={@game}/></div> }

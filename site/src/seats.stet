@@ -35,6 +35,7 @@ view Activity(seat: Seat, phase: Phase) {
     :writing(writer) if writer.id == seat.id => <span class="badge primary">"Writing"</span>
     :voting(writer, _) if writer.id == seat.id => <span class="badge primary">"Wrote it"</span>
     :voting(_, _) if seat.has_voted => <span class="badge success">"Voted"</span>
+    :writing(_) | :voting(_, _) if seat.is_away => <span class="badge warning">"Away"</span>
     :voting(_, _) => <span class="badge">"Ticking…"</span>
     :won(winners) if winners.has(seat) => <span class="badge warning">
       <Icon name={icons.trophy}/>"Winner"
