@@ -7,7 +7,7 @@ import ../share/terms { Bead }
 import ./codes
 import ./game { Game, Turn }
 import ./sieve { Ballot }
-import ./state { State }
+import ./state { Games, State }
 
 // The games that the user has a seat in, with their ids, newest first.
 pub fn own_games(db: State, user: User) -> List<(Text, Game)> {
@@ -49,6 +49,13 @@ pub fn is_voter(current: Game, user_id: Str) -> Bool {
 pub fn invited_game(db: State, code: Str) -> (Text, Game) {
   db.games.find(it => it.code, codes.tidy(code))
     else fail calls.not_found("No game has that code. Ask the host for the latest one.")
+}
+
+// The game that followed this one, if the user is in it or could still join. It's found by its
+// code, so the way in closes when its host removes someone.
+pub fn rematch(games: Games, user_id: Str, earlier: Game) -> Game? {
+  (_, next) = try games.find(it => it.code, try earlier.rematch_code)
+  if next.stage is :gathering or next.players.has(user_id) { next } else { none }
 }
 
 // The user's secret bead, which is none until the deal.

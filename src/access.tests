@@ -4,12 +4,13 @@ import server/two_worlds
 import ../share/terms { Setup }
 import ./account { signed_up }
 import ./main { play }
-import ./party { dealt, usual_setup }
+import ./party { dealt, things, usual_setup }
 import ./lobby
 import ./board
 import ./invitations
 import ./turns
 import ./waiting
+import ./ending
 
 // This fails if a user can see or change what's another's. It finds each export by itself.
 test "each route keeps users apart" with scenarios {
@@ -43,10 +44,16 @@ fn set_up_users(name: Str) -> Customer {
   party.client(party.seated()[1]).send(Server.waiting.carry_on(party.id, 1))
   party.vote(party.write("things that {name} likes")[0], [0])
 
+  // A third is over, and has a rematch.
+  over = dealt(["{name} 8", "{name} 9", "{name} 10"])
+  over.sieve_out(["{name} 9", "{name} 10"])
+  over.client("{name} 8").send(Server.ending.show_bead(over.id))
+  _ = over.client("{name} 8").send(Server.ending.play_again(over.id, things))
+
   signed_out = signed_up("{name} 4")
   expect signed_out.post("/_calls/sign_out", "").status() == 204
   Customer {
-    people: [copy host, friend] + party.clients.values(),
+    people: [copy host, friend] + party.clients.values() + [over.client("{name} 8")],
     refused: [(signed_out, "/_calls/account/my_name")],
     leavers: [(spare, host.new_call(Server.invitations.remove(id, spare_id)))],
   }

@@ -20,6 +20,7 @@ pub data Board {
   seats: List<Seat>,
   history: List<PastTurn>,  // newest first
   may_vote: Bool,
+  rematch_host: Text?,
   my_bead: Bead? = none,
   my_ballot: List<Bead>? = none,  // for this turn
 }
@@ -29,6 +30,7 @@ pub type Phase =
   | writing(writer: Seat)
   | voting(writer: Seat, sieve: Text)
   | won(winners: List<Seat>)
+  | called_off
 
 // One of the tray's twenty places. `owner` is a name, once that's no secret.
 pub data Slot { key bead: Bead, label: Text, has_fallen: Bool, owner: Text? }
@@ -47,8 +49,10 @@ pub data Seat {
 pub data PastTurn { key number: Int, writer: Text, sieve: Text?, outcome: Outcome }
 
 export query get(user: User, db: State, id: Text) -> Board {
+  game = access.game(db, user, id)
   onlooker = Onlooker {
-    game: access.game(db, user, id),
+    game,
+    rematch: access.rematch(db.games, user.id, game),
     turns: access.turns(db, user, id),
     names: db.names,
     user_id: user.id,
@@ -57,12 +61,12 @@ export query get(user: User, db: State, id: Text) -> Board {
   Board {
     ..onlooker.board(id),
     my_bead: access.own_bead(db, user, id),
-    my_ballot: access.own_ballot(db, user, id, onlooker.game.turn)?.ticked,
+    my_ballot: access.own_ballot(db, user, id, game.turn)?.ticked,
   }
 }
 
 // Draws the part of a board that's no secret. It isn't given the tables that have secrets in them.
-type Onlooker { game: Game, turns: List<Turn>, names: read Names, user_id: Str }
+type Onlooker { game: Game, rematch: Game?, turns: List<Turn>, names: read Names, user_id: Str }
 
 fn Onlooker.board(self, id: Str) -> Board {
   Board {
@@ -79,6 +83,7 @@ fn Onlooker.board(self, id: Str) -> Board {
     seats: @game.players.map(player => @seat(player)),
     history: @history(),
     may_vote: access.is_voter(@game, @user_id),
+    rematch_host: @rematch.map(next => name_of(@names, next.host)),
   }
 }
 
@@ -88,6 +93,7 @@ fn Onlooker.phase(self) -> Phase {
     :writing(writer) => :writing(@seat(writer))
     :voting(vote) => :voting(@seat(vote.writer), vote.sieve)
     :won(winners) => :won(winners.map(winner => @seat(winner)))
+    :called_off => :called_off
   }
 }
 

@@ -5,7 +5,12 @@ import ../share/terms {
   Bead, Label, Pace, Setup, Sieve, Title, all_beads, max_players, min_ballots, tray_size,
 }
 
-pub type Stage = gathering | writing(writer: Text) | voting(vote: Vote) | won(winners: List<Text>)
+pub type Stage =
+  | gathering
+  | writing(writer: Text)
+  | voting(vote: Vote)
+  | won(winners: List<Text>)
+  | called_off
 
 // `voted` says who has handed in a ballot. What they ticked is kept elsewhere.
 pub data Vote { writer: Text, sieve: Sieve, voted: List<Text> = [] }
@@ -23,6 +28,7 @@ pub data Game {
   away: List<Text> = [],           // the players who missed a move, and haven't been back since
   tray: List<Bead> = all_beads,    // the beads that haven't fallen
   shown: Map<Text, Bead> = Map(),  // the beads whose owners are no longer secret, by owner
+  rematch_code: Text? = none,      // the invitation to the game that these players went on to
 } where labels.size == tray_size and players.size <= max_players
 
 // The record of a turn that's over.
@@ -36,6 +42,8 @@ pub type Outcome =
 
 pub fn Game.setup(self) -> Setup { Setup { title: @title, pace: @pace, labels: @labels } }
 
+pub fn Game.is_over(self) -> Bool { @stage is :won(_) | :called_off }
+
 pub fn Game.has_won(self, player: Str) -> Bool { @stage is :won(winners) and winners.has(player) }
 
 pub fn Game.is_out(self, player: Str) -> Bool { @shown.has(player) and not @has_won(player) }
@@ -44,10 +52,14 @@ pub fn Game.check_gathering(self) {
   if @stage is not :gathering { fail already_dealt() }
 }
 
+pub fn Game.check_under_way(self) {
+  if @stage is :gathering { fail calls.invalid("The beads haven't been dealt yet.") }
+  if @is_over() { fail calls.invalid("This game is over.") }
+}
+
 // Refuses a move unless it's for the turn that's being played.
 pub fn Game.check_turn(self, turn: Int) {
-  if @stage is :gathering { fail calls.invalid("The beads haven't been dealt yet.") }
-  if @stage is :won(_) { fail calls.invalid("This game is over.") }
+  @check_under_way()
   if turn != @turn { fail calls.invalid("That turn is over.") }
 }
 

@@ -4,6 +4,7 @@ import server/http
 import ./account
 import ./board
 import ./deal
+import ./ending
 import ./home
 import ./invitations
 import ./lobby
@@ -23,6 +24,7 @@ pub fn add(edit router: backend.Router) {
   account.add_routes(edit router)
   board.add_routes(edit router)
   deal.add_routes(edit router)
+  ending.add_routes(edit router)
   home.add_routes(edit router)
   invitations.add_routes(edit router)
   lobby.add_routes(edit router)

@@ -14,6 +14,7 @@ pub fn only_host_sets_up(old_game: Game?, new_game: Game?, user_id: Str) -> Bool
     and now.pace == was.pace
     and now.labels == was.labels
     and (now.stage is :gathering) == (was.stage is :gathering)
+    and (now.stage is :called_off) == (was.stage is :called_off)
   now.host == was.host and (is_same or was.host == user_id)
 }
 
@@ -78,17 +79,28 @@ pub fn tray_follows_the_ballots(db: State, id: Str, old_game: Game?, new_game: G
   if held.is_empty() { now.tray == was.tray } else { now.tray == held }
 }
 
-pub fn owners_stay_hidden(db: State, id: Str, new_game: Game?) -> Bool {
+pub fn owners_stay_hidden(
+  db: State,
+  id: Str,
+  old_game: Game?,
+  new_game: Game?,
+  user_id: Str,
+) -> Bool {
   now = new_game else return true
-  now.shown.all((player, bead) => bead_of(db, id, player) == some(bead) and not now.tray.has(bead))
+  was = old_game else return now.shown.is_empty()
+  now.shown.all((player, bead) => {
+    is_winners_choice = player == user_id and was.stage is :won(_)
+    was.shown.get(player) == some(bead)
+      or (bead_of(db, id, player) == some(bead) and (not now.tray.has(bead) or is_winners_choice))
+  })
 }
 
 pub fn last_owner_wins(db: State, id: Str, old_game: Game?, new_game: Game?) -> Bool {
   (some(was), some(now)) = (old_game, new_game) else return true
-  if was.stage is :won(_) { return now.stage == was.stage and now.tray == was.tray }
+  if was.stage is :won(_) | :called_off { return now.stage == was.stage and now.tray == was.tray }
   left = owners_in(db, id, now)
   match now.stage {
-    :gathering => true
+    :gathering | :called_off => true
     :writing(_) | :voting(_) => left.size >= 2
     :won(winners) if left.is_empty() => winners == owners_in(db, id, was)
     :won(winners) => left.size == 1 and winners == left

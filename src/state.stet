@@ -20,9 +20,11 @@ pub GameIndexes is store.Indexes<Text, Game> {
 
 pub type Names = store.Table<Text, PlayerName>
 
+pub type Games = store.Table<Text, Game, store.InMemory, GameIndexes>
+
 pub type State {
-  pub names: Names = store.Table(),  // by user id
-  pub games: store.Table<Text, Game, store.InMemory, GameIndexes> = store.Table(),  // by id
+  pub names: Names = store.Table(),                           // by user id
+  pub games: Games = store.Table(),                           // by id
   pub turns: store.Table<(Text, Int), Turn> = store.Table(),  // by game and number
 
   // Each player's secret bead, by game and player.
@@ -52,11 +54,18 @@ pub State is saved_state.Stored {
     only_own_name = names.all_changes(before.names, (id, _, _) => id == tx.user_id)
     tx.guard_rule("nobody can set someone else's name", only_own_name)
 
+    by_player = games.all_changes(before.games, (_, was, now) => {
+      (was is some(old_game) and old_game.players.has(tx.user_id))
+        or (now is some(game) and game.players.has(tx.user_id))
+    })
+
+    tx.guard_rule("only its players change a game", by_player)
+
     by_host = games.all_changes(
       before.games,
       (_, was, now) => rules.only_host_sets_up(was, now, tx.user_id),
     )
-    tx.guard_rule("only its host sets a game up", by_host)
+    tx.guard_rule("only its host sets a game up or calls it off", by_host)
 
     labels_differ =
       games.all_new_values(before.games, game => game.labels, labels => rules.all_differ(labels))
@@ -111,9 +120,11 @@ pub State is saved_state.Stored {
     )
     tx.guard_rule("the tray changes only as two or more ballots say", as_voted)
 
-    stay_hidden =
-      games.all_changes(before.games, (id, _, now) => rules.owners_stay_hidden(after, id, now))
-    tx.guard_rule("an owner is hidden until their bead falls", stay_hidden)
+    stay_hidden = games.all_changes(
+      before.games,
+      (id, was, now) => rules.owners_stay_hidden(after, id, was, now, tx.user_id),
+    )
+    tx.guard_rule("an owner is hidden until their bead falls, or they win and show it", stay_hidden)
 
     ends_fairly =
       games.all_changes(before.games, (id, was, now) => rules.last_owner_wins(after, id, was, now))

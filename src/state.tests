@@ -66,12 +66,18 @@ test "nobody can set someone else's name" {
 }
 
 test "only its host sets a game up" {
-  rule = "only its host sets a game up"
+  rule = "only its host sets a game up or calls it off"
   expect broken_by(gathered(), "ann", game => { game.labels[0] = "spoon" }) == ""
   expect broken_by(gathered(), "bo", game => { game.labels[0] = "spoon" }) == rule
   expect broken_by(gathered(), "bo", game => { game.host = "bo" }) == rule
   expect broken_rule(gathered(), "bo", db => db.games.remove("g")) == rule
   expect broken_rule(gathered(), "bo", db => deal_out(edit db, [0, 1, 2])) == rule
+  expect broken_by(started(), "bo", game => { game.stage = :called_off }) == rule
+}
+
+test "only its players change a game" {
+  rule = "only its players change a game"
+  expect broken_by(gathered(), "di", game => { game.code = "mine" }) == rule
 }
 
 test "each bead has a different label" {
@@ -154,6 +160,12 @@ fn end_turn(edit game: Game, tray: List<Bead>, stage: Stage = :writing("bo")) {
   game.turn += 1
 }
 
+fn won_by_bo() -> State {
+  var db = voted([1], [9])
+  _ = db.games.update("g", game => end_turn(edit game, [1, 9], :won(["bo"])))
+  db
+}
+
 test "the tray changes only as two or more ballots say" {
   rule = "the tray changes only as two or more ballots say"
   before = voted([0, 1], [1, 2])
@@ -172,8 +184,11 @@ test "the tray changes only as two or more ballots say" {
 }
 
 test "an owner is hidden until their bead falls" {
-  rule = "an owner is hidden until their bead falls"
+  rule = "an owner is hidden until their bead falls, or they win and show it"
   expect broken_by(voting(), each("ann", "bo"), game => { game.shown["bo"] = 1 }) == rule
+
+  expect broken_by(won_by_bo(), "bo", game => { game.shown["bo"] = 1 }) == ""
+  expect broken_by(won_by_bo(), "ann", game => { game.shown["bo"] = 1 }) == rule
 
   // Only Cy's bead falls, and it's bead 2.
   bead: Bead = each(2, 9)
@@ -195,9 +210,8 @@ test "the last owner wins, and the game then stays over" {
     == rule
   expect broken_by(voted([9], [9]), "cy", game => end_turn(edit game, [9], :won(["bo"]))) == rule
 
-  var over = one_left
-  _ = over.games.update("g", game => end_turn(edit game, [1, 9], :won(["bo"])))
-  expect broken_by(over, "ann", game => { game.stage = :won(["ann"]) }) == rule
+  expect broken_by(won_by_bo(), "ann", game => { game.stage = :won(["ann"]) }) == rule
+  expect broken_by(won_by_bo(), "ann", game => { game.stage = :called_off }) == rule
 }
 
 test "nobody is left out of a turn before their time is up" {

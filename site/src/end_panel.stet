@@ -1,21 +1,25 @@
-// What's shown above the tray once a game is over.
+// How a game ends, and what's shown above the tray once it has.
 import icons { Icon }
+import router
+import widgets/dialog
 import ../../src/board { Board, Seat }
+import ../../src/ending
+import ./things { Theme }
 import ./words
 
 pub view WonPanel(board: Board, winners: List<Seat>) {
-  <div class="card ending" role="status">
+  <div class="card ending">
     <span class="medal"><Icon name={icons.trophy}/></span>
-    <div>
+    <div role="status">
       <h1>{verdict(winners)}</h1>
-      <p class="muted">
-        if winners.size > 1 {
-          "The last owners in {board.title} fell through the same sieve."
-        } else {
-          "The last owner with a bead in {board.title}."
-        }
-      </p>
+      <p class="muted">{epilogue(board, winners)}</p>
     </div>
+    if winners.any(winner => winner.is_you)
+        and board.my_bead is some(bead)
+        and board.slots[bead].owner is none {
+      <button on.click={await Server.ending.show_bead(board.id)}>"Show my bead"</button>
+    }
+    <RematchButton board={board}/>
   </div>
 }
 
@@ -25,4 +29,55 @@ fn verdict(winners: [Seat]) -> Text {
     [winner] => "{winner.name} wins!"
     else => "{words.list(winners.map(winner => copy winner.name))} share the win!"
   }
+}
+
+fn epilogue(board: Board, winners: [Seat]) -> Text {
+  [winner] = winners else return "The last owners all fell through the same sieve."
+  match board.slots.first_where(slot => slot.owner == some(winner.name)) {
+    some(slot) => "It was “{slot.label}” all along."
+    none if winner.is_you => "Let them guess which bead is yours."
+    none => "Which one is {winner.name}'s? Make your guesses."
+  }
+}
+
+pub view CalledOffPanel(board: Board) {
+  <div class="card ending">
+    <div role="status">
+      <h1>"{board.host_name} called the game off"</h1>
+      <p class="muted">"Nobody wins, and the beads that are left keep their secrets."</p>
+    </div>
+    <RematchButton board={board}/>
+  </div>
+}
+
+view RematchButton(board: Board) {
+  <button
+    class="primary"
+    on.click={
+      id = await Server.ending.play_again(board.id, Theme.mixed.draw())
+      router.push("/games/{id}")
+    }
+  >
+    if board.rematch_host is some(host) { "Join {host}'s rematch" } else { "Play again" }
+  </button>
+}
+
+pub view CallOffButton(game_id: Text) {
+  <button
+    class="ghost small"
+    on.click={
+      detail = "It ends for everyone, with no winner."
+      if await dialog.confirm(
+        "Call this game off?",
+        detail: detail,
+        accept: "Call it off",
+        decline: "Keep playing",
+        is_destructive: true,
+      ) {
+        await Server.ending.call_off(game_id)
+      }
+    }
+  >
+    "Call the game off"
+  </button>
 }

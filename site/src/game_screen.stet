@@ -1,7 +1,7 @@
 // One game, from its lobby to its end.
 import ../../src/board
 import ./ballot { BallotForm }
-import ./end_panel { WonPanel }
+import ./end_panel { CallOffButton, CalledOffPanel, WonPanel }
 import ./history { History, News }
 import ./layout { Shell }
 import ./lobby_panel { LobbyPanel }
@@ -28,6 +28,7 @@ view GameScreen(id: Text) at "/games/{id}" in Shell {
           :writing(writer) => <WritingPanel board={@game} writer={writer}/>
           :voting(writer, sieve) => <VotingPanel board={@game} writer={writer} sieve={sieve}/>
           :won(winners) => <WonPanel board={@game} winners={winners}/>
+          :called_off => <CalledOffPanel board={@game}/>
         }
         if @game.phase is not :voting(_, _) and @game.history.first() is some(last) {
           <News board={@game} turn={last}/>
@@ -43,12 +44,13 @@ view GameScreen(id: Text) at "/games/{id}" in Shell {
           <SecretBead
             class="first-on-a-phone"
             slot={@game.slots[bead]}
-            is_over={@game.phase is :won(_)}
+            is_over={not @is_under_way}
             is_peeking={edit @is_peeking}
           />
         }
         if @is_under_way and not @me.is_awaited { <WaitingCard board={@game}/> }
         <Seats board={@game}/>
+        if @is_under_way and @game.is_host { <CallOffButton game_id={id}/> }
       </aside>
       if not @game.history.is_empty() { <div class="past"><History board={@game}/></div> }
     </div>

@@ -115,6 +115,9 @@
   rotate: -8deg;
 }
 
+.held:has(.winner) > .bead { box-shadow: 0 0 0 0.25rem #e9b430, 0 0 1.5rem 0.5rem #f5c84c }
+.winner { top: -0.35rem; background: #e9b430; color: #3d2700 }
+
 /* The tray rattles, the beads drop one after another, and then their owners are named. */
 .dropping { opacity: 0 }
 

@@ -50,6 +50,7 @@ pub view BallotTray(board: Board, marked: Bead?, ticked: List<Bead>, on.tick: (B
 view Face(slot: Slot) {
   <Glass class="bead" place={slot.bead} label={slot.label}/>
   <span class="tag">{slot.label}</span>
+  if slot.owner is some(winner) { <span class="owner winner">"{winner}'s"</span> }
 }
 
 // Where a bead used to be.
