@@ -18,6 +18,8 @@ test "each route keeps users apart" with scenarios {
   access_test.run(play, set_up_users, [
     :shared("/_calls/account/sign_up"),
     :shared_input("/_calls/invitations/*", "code"),
+    // Every tray numbers its beads from 0 to 19, so those aren't anyone's ids.
+    :shared_input("/_calls/turns/vote", "ticked"),
     // Being removed from one game leaves someone their invitations to the host's others.
     // invitations.tests shows that the code of the game that they were removed from stops working.
     :outlives_removal("/_calls/invitations/look_up"),
@@ -34,6 +36,9 @@ fn set_up_users(name: Str) -> Customer {
     pace: :over_days,
   }))
 
+  first_code = host.send(Server.board.get(id)).code
+  _ = friend.send(Server.invitations.join(first_code))
+  host.send(Server.invitations.remove(id, host.send(Server.board.get(id)).seats[1].id))
   code = host.send(Server.board.get(id)).code
   for guest in [friend, spare] { _ = guest.send(Server.invitations.join(code)) }
   spare_id = copy host.send(Server.board.get(id)).seats[2].id
@@ -53,7 +58,7 @@ fn set_up_users(name: Str) -> Customer {
   signed_out = signed_up("{name} 4")
   expect signed_out.post("/_calls/sign_out", "").status() == 204
   Customer {
-    people: [copy host, friend] + party.clients.values() + [over.client("{name} 8")],
+    people: [copy host, friend] + party.clients.values() + over.clients.values(),
     refused: [(signed_out, "/_calls/account/my_name")],
     leavers: [(spare, host.new_call(Server.invitations.remove(id, spare_id)))],
   }

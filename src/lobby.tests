@@ -85,7 +85,7 @@ test "friends see the tray as the host changes it, until the host deletes it" wi
 
     ann.click("Delete")
     ann.click("Delete the game")
-    expect ann.is_visible("You aren't in any games yet.")
+    expect ann.is_visible("Your games") and ann.count(css(".game")) == 0
     expect party.board("Bo") fails e and e.kind is :not_found
   })
 }

@@ -1,0 +1,24 @@
+.games {
+  display: grid;
+  grid-template-columns: repeat(auto-fill, minmax(min(20rem, 100%), 1fr));
+  gap: 1rem;
+  padding: 0;
+  list-style: none;
+}
+
+.game {
+  display: grid;
+  align-content: start;
+  justify-items: start;
+  gap: 0.6rem;
+  height: 100%;
+  color: inherit;
+  text-decoration: none;
+  overflow-wrap: anywhere;
+}
+
+.game > h2 { margin: 0 }
+.game:hover, .yours { border-color: var(--primary) }
+.badge { height: auto; white-space: normal }
+.beads { --bead-size: 1.75rem; display: flex; flex-wrap: wrap; gap: 0.2rem }
+.columns { align-items: start }

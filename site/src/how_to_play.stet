@@ -1,0 +1,22 @@
+// The rules, for someone who has never played.
+
+pub view HowToPlay() {
+  <ol class="steps">
+    <li>
+      <strong>"Get a secret bead."</strong>
+      "The tray holds twenty ordinary things, and one of them is yours."
+    </li>
+    <li>
+      <strong>"Take turns to write a sieve."</strong>
+      "That's a test, such as “things you could take on a train”."
+    </li>
+    <li>
+      <strong>"Everyone else ticks what fits."</strong>
+      "Ballots are secret, so bend your judgment if you must. A bead stays if at least half the voters tick it, and the rest fall. If all would fall, none do."
+    </li>
+    <li>
+      <strong>"Stay in the tray."</strong>
+      "When a bead falls, everyone sees whose it was. The last owner with one left wins."
+    </li>
+  </ol>
+}
