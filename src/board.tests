@@ -79,3 +79,14 @@ test "owners who fall last together are shown sharing the win" {
     expect party.tab("Ann").texts(css("h1")) == ["{order[0]} and {order[2]} share the win!"]
   })
 }
+
+test "a tab's title says when it's your turn, even while it's hidden" {
+  play(() => {
+    party = dealt(["Ann", "Bo", "Cy"])
+    tab = party.tab(party.seated()[1])
+    expect tab.title() == "Friday night"
+    tab.hide()
+    _ = party.write()
+    expect becomes_true(15s, () => tab.title() == "Your turn · Friday night")
+  })
+}

@@ -83,6 +83,7 @@ test "a newcomer follows the host's link, signs up and takes a seat" with test_t
     expect (ann.copied() else "").ends_with(path)
 
     cy = open_tab(path)
+    expect cy.has_text(css("main"), "You've been invited to a game.")
     sign_up_by_form(cy, "Cy")
     expect cy.is_visible("Ann invites you to") and cy.is_visible("At the table: Ann and Bo.")
     cy.click("Take a seat")

@@ -1,8 +1,10 @@
 // One game, from its lobby to its end.
+import tab
 import ../../src/board
 import ./ballot { BallotForm }
 import ./end_panel { CallOffButton, CalledOffPanel, WonPanel }
 import ./history { History, News }
+import ./how_to_play { HowToPlay }
 import ./layout { Shell }
 import ./lobby_panel { LobbyPanel }
 import ./seats { Seats }
@@ -18,7 +20,19 @@ view GameScreen(id: Text) at "/games/{id}" in Shell {
   live is_under_way = @game.phase is :writing(_) | :voting(_, _)
   live marked = if @is_peeking { @game.my_bead } else { none }
 
-  <title>{@game.title}</title>
+  // A hidden tab doesn't follow changes, but its title should still say when it's your turn.
+  task keep_title_fresh {
+    run while @is_under_way and not tab.visible
+
+    loop {
+      await sleep(10s)
+      Server.refresh()
+    }
+  }
+
+  <title>
+    {if @me.is_awaited { "Your turn · {@game.title}" } else { @game.title }}
+  </title>
   <main class="flow">
     <div class="game">
       <div class="play">
@@ -50,6 +64,9 @@ view GameScreen(id: Text) at "/games/{id}" in Shell {
         }
         if @is_under_way and not @me.is_awaited { <WaitingCard board={@game}/> }
         <Seats board={@game}/>
+        <details open={@game.phase is :gathering}>
+          <summary>"How to play"</summary><HowToPlay/>
+        </details>
         if @is_under_way and @game.is_host { <CallOffButton game_id={id}/> }
       </aside>
       if not @game.history.is_empty() { <div class="past"><History board={@game}/></div> }
