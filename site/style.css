@@ -8,6 +8,7 @@
   --font-size: 16px;
   --font-heading: "Iowan Old Style", Charter, Georgia, "Liberation Serif", serif;
   --background: light-dark(#fcf8f0, #1b1613);
+  --card: light-dark(#fff, #251f1a);
 }
 
 h1, h2, .brand { font-family: var(--font-heading) }
@@ -15,6 +16,9 @@ h1 { font-size: 2rem; overflow-wrap: anywhere }
 h2 { font-size: 1.3rem }
 .brand { font-size: 1.2rem }
 
+section { border-top-color: var(--border) }
+
+.sign-in button { width: 100%; min-height: 2.5rem }
 .sign-in { width: 100%; max-width: 24rem; margin-inline: auto }
 .signed-out { visibility: hidden }
 .sign-in-again { width: 26rem; border: 0; background: none; box-shadow: none }

@@ -8,7 +8,7 @@ pub fn signed_up(name: Str) -> TestClient {
 }
 
 pub fn sign_up_by_form(tab: BrowserTab, name: Str) {
-  tab.click("I'm new here")
+  if tab.is_visible("I'm new here") { tab.click("I'm new here") }
   tab.type("Name", name)
   tab.type("Password", "a-password")
   tab.click("Sign up")

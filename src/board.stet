@@ -20,7 +20,7 @@ pub data Board {
   seats: List<Seat>,
   history: List<PastTurn>,  // newest first
   may_vote: Bool,
-  rematch_host: Text?,
+  rematch_host: Seat?,
   my_bead: Bead? = none,
   my_ballot: List<Bead>? = none,  // for this turn
 }
@@ -83,7 +83,7 @@ fn Onlooker.board(self, id: Str) -> Board {
     seats: @game.players.map(player => @seat(player)),
     history: @history(),
     may_vote: access.is_voter(@game, @user_id),
-    rematch_host: @rematch.map(next => name_of(@names, next.host)),
+    rematch_host: @rematch.map(next => @seat(next.host)),
   }
 }
 

@@ -29,7 +29,7 @@ test "a fallen bead's owner is named and is out, and the next ballot leaves it o
     party.sieve_out([order[1]])
     expect becomes_true(2s, () => tab.texts(css(".fallen .tag")) == [Text(label)])
     expect tab.texts(css(".owner")) == ["{order[1]}'s"]
-    expect tab.texts(css(".news strong")) == ["{order[1]} is out, with “{label}”."]
+    expect tab.texts(css(".news strong")) == ["“{label}” was {order[1]}'s!"]
     expect tab.texts(css(".seats .out .name")) == [copy order[1]]
     expect tab.texts(css("h1")) == ["{order[2]} is thinking of a sieve…"]
     expect party.tab(order[1]).has_text(css(".secret"), "You're out, but you still vote.")

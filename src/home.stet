@@ -12,6 +12,7 @@ pub data Listing {
   status: Status,
   players: List<Text>,
   tray: List<Held>,
+  last_move: Moment,
 }
 
 // A bead that's still in the tray.
@@ -33,6 +34,7 @@ export query games(user: User, db: State) -> List<Listing> {
     status: status(db.names, game, user.id),
     players: named(db.names, game.players),
     tray: game.tray.map(bead => Held { bead, label: game.labels[bead] }),
+    last_move: game.since,
   })
 }
 

@@ -67,6 +67,9 @@ test "a voter hands in a ballot and changes it, and others see only that it's in
     party = dealt(["Ann", "Bo", "Cy"])
     voters = party.write()
     (tab, other) = (party.tab(voters[0]), party.tab(voters[1]))
+    tab.click("Tick all")
+    expect tab.is_visible("20 of 20 ticked")
+    tab.click("Clear")
     for label in ["banana", "teapot", "egg", "egg"] { tab.click(label) }
     expect tab.is_visible("2 of 20 ticked")
     tab.click("Hand in my ballot")

@@ -22,6 +22,9 @@ view ErrorPage(error: CallError) at else in Layout {
   } else {
     <main class="flow narrow">
       <h1>{error.message}</h1>
+      if error.kind is :not_found {
+        <p>"To join a friend's game, you need its invitation link or its code."</p>
+      }
       <p><a class="button primary" href="/">"Go to your games"</a></p>
     </main>
   }

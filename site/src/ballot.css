@@ -13,4 +13,5 @@ form { display: grid; gap: 1.25rem; max-width: none }
 
 p { flex: 1; margin: 0; line-height: 1.25 }
 small { display: block }
-button { flex: none; min-height: 2.5rem }
+.link { margin-inline-start: 0.6rem; font-size: 0.9rem }
+.primary { flex: none; min-height: 2.5rem }

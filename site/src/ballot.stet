@@ -8,6 +8,7 @@ pub view BallotForm(board: Board, marked: Bead?) {
   var unsent: List<Bead>? = none
   live ticked = (@unsent else board.my_ballot else []).sorted()
   live is_handed_in = board.my_ballot == some(@ticked)
+  live held = board.slots.filter(slot => not slot.has_fallen).map(slot => slot.bead)
 
   fn tick(bead: Bead, is_on: Bool) {
     others = @ticked.filter(other => other != bead)
@@ -15,6 +16,7 @@ pub view BallotForm(board: Board, marked: Bead?) {
   }
 
   <form
+    data-never-store=""
     on.submit={
       await Server.turns.vote(board.id, board.turn, @ticked)
       @unsent = none
@@ -23,7 +25,12 @@ pub view BallotForm(board: Board, marked: Bead?) {
     <BallotTray board={board} marked={marked} ticked={@ticked} on.tick={tick(value.0, value.1)}/>
     <div class="card bar">
       <p role="status">
-        <strong>"{@ticked.size} of {board.slots.count(slot => not slot.has_fallen)} ticked"</strong>
+        <strong>"{@ticked.size} of {@held.size} ticked"</strong>
+        if @ticked.size < @held.size {
+          <button type="button" class="link" on.click={@unsent = @held}>"Tick all"</button>
+        } else {
+          <button type="button" class="link" on.click={@unsent = some([])}>"Clear"</button>
+        }
         if @is_handed_in {
           <small class="muted">"Your ballot is in. You can change it until the shake."</small>
         } else if board.my_ballot is not none {

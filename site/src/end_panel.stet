@@ -58,7 +58,11 @@ view RematchButton(board: Board) {
       router.push("/games/{id}")
     }
   >
-    if board.rematch_host is some(host) { "Join {host}'s rematch" } else { "Play again" }
+    match board.rematch_host {
+      some(host) if host.is_you => "Go to your rematch"
+      some(host) => "Join {host.name}'s rematch"
+      none => "Play again"
+    }
   </button>
 }
 

@@ -11,7 +11,7 @@ pub view News(board: Board, turn: PastTurn) {
       if turn.sieve is some(sieve) { <i>"“{sieve}”"</i> } else { "{turn.writer}'s turn" }
       " {summary(turn)}"
       for slot in fallen(board, turn) {
-        if slot.owner is some(owner) { <strong>" {owner} is out, with “{slot.label}”."</strong> }
+        if slot.owner is some(owner) { <strong>" “{slot.label}” was {owner}'s!"</strong> }
       }
     </span>
   </p>

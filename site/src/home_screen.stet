@@ -1,6 +1,7 @@
 // The first screen lists the player's games, starting with those that are waiting for them.
 import icons { Icon }
 import extra/data_table
+import widgets/relative_time { RelativeTime }
 import ../../src/home { Listing, Score, Status }
 import ./bead { Glass }
 import ./how_to_play { HowToPlay }
@@ -63,7 +64,10 @@ view FinishedGames(games: List<Listing>) {
       for game in games[..min(@limit, games.size)] {
         <li>
           <div>
-            <a href="/games/{game.id}">{game.title}</a><small>{words.list(game.players)}</small>
+            <a href="/games/{game.id}">{game.title}</a>
+            <small>
+              <RelativeTime at={game.last_move} is_past={true}/>" · {words.list(game.players)}"
+            </small>
           </div>
           <span class="badge">{describe(game.status)}</span>
         </li>
@@ -84,7 +88,7 @@ view Scoreboard(scores: List<Score>) {
   live table = data_table.table(scores, score => copy score.name, @columns, is_paged: false)
 
   <section class="stack">
-    <h2>"In your games"</h2>
+    <h2>"Scores in your games"</h2>
     <data_table.Table
       table={@table}
       label="Scores"

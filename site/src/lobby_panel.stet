@@ -12,7 +12,10 @@ import ../../src/lobby
 
 pub view LobbyPanel(board: Board) {
   <header class="row">
-    <h1>{board.title}</h1>
+    <hgroup>
+      <h1>{board.title}</h1>
+      <p>"A turn waits {board.pace.patience_in_words} for anyone who's slow."</p>
+    </hgroup>
     <div class="row end">
       if board.is_host {
         <a class="button ghost" href="/games/{board.id}/tray">

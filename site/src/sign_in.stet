@@ -5,8 +5,8 @@ import ../../share/terms { PlayerName }
 import ../../src/account
 import ./layout { Field }
 
-pub view SignInCard() {
-  var is_new = false
+pub view SignInCard(is_probably_new: Bool = false) {
+  var is_new = is_probably_new
 
   <div class="card stack sign-in">
     if @is_new { <SignUpForm/> } else { <SignInForm/> }

@@ -9,6 +9,8 @@ const held: List<Text> = ["teapot", "umbrella", "banana", "guitar", "cat", "cact
 const fallen: List<Text> = ["tractor", "bathtub", "sofa"]
 
 pub view Welcome() {
+  live is_invited = router.segments().first() == some("join")
+
   <main class="flow">
     <div class="hero">
       <div class="pitch">
@@ -19,12 +21,12 @@ pub view Welcome() {
         <Picture/>
       </div>
       <div class="stack door">
-        if router.segments().first() == some("join") {
+        if @is_invited {
           <p class="alert primary">
-            "You've been invited to a game. Sign in or sign up to take your seat."
+            "You've been invited to a game. Sign up or sign in to take your seat."
           </p>
         }
-        <SignInCard/>
+        <SignInCard is_probably_new={@is_invited}/>
       </div>
     </div>
     <section><h2>"How to play"</h2><HowToPlay/></section>
