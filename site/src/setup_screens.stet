@@ -2,7 +2,7 @@
 import editing { Draft }
 import icons { Icon }
 import router
-import ../../share/terms { Pace, Setup }
+import ../../share/terms { Label, Pace, Setup }
 import ../../src/account
 import ../../src/lobby
 import ./bead { Glass }
@@ -11,8 +11,12 @@ import ./things { Theme }
 
 view NewGameScreen() at "/new" in Shell {
   live name = await Server.account.my_name()
-  var suggestion = suggested_setup(@name)
-  var draft = Draft.of(@suggestion)
+  var handful = List<Label>()
+  var draft =
+    Draft<Setup>.blank().preset((edit blank) => blank.set(suggested_setup(@name, @handful)))
+
+  // The server draws this screen first, and can't make the browser's random choices for it.
+  task scoop { @handful = Theme.mixed.draw() }
 
   <title>"Host a game"</title>
   <main class="flow setup">
@@ -31,9 +35,9 @@ view NewGameScreen() at "/new" in Shell {
   </main>
 }
 
-fn suggested_setup(host: Str) -> Setup {
+fn suggested_setup(host: Str, labels: [Label]) -> Setup {
   title = terms.Title.of("{host}'s tray") else panic("a name is short enough")
-  Setup { title, pace: :together, labels: Theme.mixed.draw() }
+  Setup { title, pace: :together, labels }
 }
 
 view ChangeTrayScreen(id: Text) at "/games/{id}/tray" in Shell {
