@@ -15,6 +15,7 @@ import server/saved_state
 import ./access
 import ./referee
 import ./routes
+import ./secrecy  // so that its claims are proved
 import ./state { database }
 
 // Only these can look at a secret. The first gives a player their own, and the others return
