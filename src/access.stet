@@ -17,7 +17,7 @@ pub fn own_games(db: State, user: User) -> List<(Text, Game)> {
 // A stranger gets the same answer as for a game that doesn't exist.
 pub fn game(db: State, user: User, id: Str) -> Game {
   claim if succeeds {
-    db.games.row(id) == some(result) and result.players.has(user.id)
+    db.games.row(id) is some(saved) and identical(saved, result) and result.players.has(user.id)
   }
 
   if db.games.get(id) is some(found) and found.players.has(user.id) { return found }

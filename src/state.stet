@@ -51,51 +51,55 @@ pub State is saved_state.Stored {
   fn rules(before: State, after: State, edit tx: saved_state.Tx) {
     State { names, games, turns, beads, ballots } = after
 
+    // These are also proved for every mutation.
     only_own_name = names.all_changes(before.names, (id, _, _) => id == tx.user_id)
-    tx.guard_rule("nobody can set someone else's name", only_own_name)
+    kept_only_own_name = tx.keeps_rule("nobody can set someone else's name", only_own_name)
+    proved require kept_only_own_name
 
     by_player = games.all_changes(before.games, (_, was, now) => {
       (was is some(old_game) and old_game.players.has(tx.user_id))
         or (now is some(game) and game.players.has(tx.user_id))
     })
 
-    tx.guard_rule("only its players change a game", by_player)
+    kept_by_player = tx.keeps_rule("only its players change a game", by_player)
+    proved require kept_by_player
 
     by_host = games.all_changes(
       before.games,
       (_, was, now) => rules.only_host_sets_up(was, now, tx.user_id),
     )
-    tx.guard_rule("only its host sets a game up or calls it off", by_host)
-
-    labels_differ =
-      games.all_new_values(before.games, game => game.labels, labels => rules.all_differ(labels))
-    tx.guard_rule("each bead has a different label", labels_differ)
+    kept_by_host = tx.keeps_rule("only its host sets a game up or calls it off", by_host)
+    proved require kept_by_host
 
     own_seats = games.all_changes(
       before.games,
       (_, was, now) => rules.players_seat_themselves(was, now, tx.user_id),
     )
-    tx.guard_rule("players seat themselves, and only the host removes another", own_seats)
+    kept_own_seats =
+      tx.keeps_rule("players seat themselves, and only the host removes another", own_seats)
+    proved require kept_own_seats
 
     stays_set =
       games.all_changes(before.games, (_, was, now) => rules.deal_fixes_the_table(was, now))
-    tx.guard_rule("after the deal, the labels and the players never change", stays_set)
-
-    is_fair =
-      games.all_changes(before.games, (id, was, now) => rules.deal_is_fair(after, id, was, now))
-    tx.guard_rule("the deal gives three or more players a different bead each", is_fair)
+    kept_stays_set =
+      tx.keeps_rule("after the deal, the labels and the players never change", stays_set)
+    proved require kept_stays_set
 
     never_swapped = beads.all_old_rows(before.beads, _ => false)
-    tx.guard_rule("nobody's bead is ever swapped", never_swapped)
+    kept_never_swapped = tx.keeps_rule("nobody's bead is ever swapped", never_swapped)
+    proved require kept_never_swapped
 
     by_writer = games.all_changes(
       before.games,
       (_, was, now) => rules.writer_sets_the_sieve(was, now, tx.user_id),
     )
-    tx.guard_rule("only the writer sets a turn's sieve, and it's never reworded", by_writer)
+    kept_by_writer =
+      tx.keeps_rule("only the writer sets a turn's sieve, and it's never reworded", by_writer)
+    proved require kept_by_writer
 
     record_stands = turns.all_old_rows(before.turns, _ => false)
-    tx.guard_rule("the record of a turn is never rewritten", record_stands)
+    kept_record_stands = tx.keeps_rule("the record of a turn is never rewritten", record_stands)
+    proved require kept_record_stands
 
     own_ballots = ballots.all_changes(before.ballots, (place, _, ballot) => {
       ballot?.owner == tx.user_id
@@ -103,10 +107,20 @@ pub State is saved_state.Stored {
         and rules.is_open_to(before, place.0, place.1, tx.user_id)
     })
 
-    tx.guard_rule(
+    kept_own_ballots = tx.keeps_rule(
       "each player but the writer casts their own ballot, while the vote is open",
       own_ballots,
     )
+    proved require kept_own_ballots
+
+    // These are checked at every change, and not proved.
+    labels_differ =
+      games.all_new_values(before.games, game => game.labels, labels => rules.all_differ(labels))
+    tx.guard_rule("each bead has a different label", labels_differ)
+
+    is_fair =
+      games.all_changes(before.games, (id, was, now) => rules.deal_is_fair(after, id, was, now))
+    tx.guard_rule("the deal gives three or more players a different bead each", is_fair)
 
     is_patient = games.all_changes(
       before.games,
