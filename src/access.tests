@@ -1,4 +1,5 @@
 import server/access_test { Customer }
+import server/request_search
 import server/scenarios { wait }
 import server/two_worlds
 import ../share/terms { Setup }
@@ -25,6 +26,11 @@ test "each route keeps users apart" with scenarios {
     :outlives_removal("/_calls/invitations/look_up"),
     :outlives_removal("/_calls/invitations/join"),
   ])
+}
+
+test "no request breaks a rule or panics" (seed: request_search.Seed) with scenarios {
+  set_time_limit(5m)
+  request_search.run(play, seed, set_up_users)
 }
 
 // This is called for each of two groups of friends, on one server.

@@ -1,5 +1,5 @@
 import test_tabs { css }
-import server/scenarios { becomes_true }
+import server/scenarios { becomes_true, wait }
 import ./account { signed_up }
 import ./main { play }
 import ./party { dealt, gather }
@@ -86,5 +86,33 @@ test "a voter hands in a ballot and changes it, and others see only that it's in
     expect tab.is_visible("You haven't handed this change in.")
     tab.click("Change my ballot")
     expect party.board(voters[0]).my_ballot == some([0])
+  })
+}
+
+test "the last ballot shakes the tray once, whatever the network does" with test_tabs {
+  play(() => {
+    party = dealt(["Ann", "Bo", "Cy"])
+    voters = party.write()
+    party.vote(voters[0], party.all_but([voters[1]]))
+    tab = party.tab(voters[1])
+    tab.set_network(each(:lost_request(1), :lost_reply(1), :repeat(5s)))
+    tab.click("None of these fit")
+    wait(45s)
+    expect tab.count(css(".history > li")) == 1 and tab.count(css(".fallen")) == 1
+    expect not tab.is_visible("That turn is over.")
+  })
+}
+
+test "ticks that were never handed in don't carry over to the next sieve" with test_tabs {
+  play(() => {
+    party = dealt(["Ann", "Bo", "Cy", "Di"])
+    voters = party.write()
+    tab = party.tab(voters[2])
+    tab.click("banana")
+    tab.hide()
+    for voter in voters { party.vote(voter, terms.all_beads) }
+    _ = party.write("yellow things")
+    tab.show()
+    expect tab.texts(css("h1")) == ["yellow things"] and not tab.is_checked("banana")
   })
 }
