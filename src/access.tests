@@ -1,3 +1,4 @@
+import calls { Edit }
 import server/access_test { Customer }
 import server/request_search
 import server/scenarios { wait }
@@ -5,9 +6,8 @@ import server/two_worlds
 import ../share/terms { Setup }
 import ./account { signed_up }
 import ./main { play }
-import ./party { dealt, things, usual_setup }
+import ./party { Party, dealt, gather, things, usual_setup }
 import ./lobby
-import ./board
 import ./invitations
 import ./turns
 import ./waiting
@@ -33,41 +33,52 @@ test "no request breaks a rule or panics" (seed: request_search.Seed) with scena
   request_search.run(play, seed, set_up_users)
 }
 
-// This is called for each of two groups of friends, on one server.
+// This is called for each of two groups of friends, on one server. Each group has a game at every
+// stage, so that every route has something to work on.
 fn set_up_users(name: Str) -> Customer {
-  (host, friend, spare) = (signed_up(name), signed_up("{name} 2"), signed_up("{name} 3"))
-  id = host.send(Server.lobby.host(Setup {
-    ..usual_setup(),
-    title: "{name}'s game",
-    pace: :over_days,
-  }))
-
-  first_code = host.send(Server.board.get(id)).code
-  _ = friend.send(Server.invitations.join(first_code))
-  host.send(Server.invitations.remove(id, host.send(Server.board.get(id)).seats[1].id))
-  code = host.send(Server.board.get(id)).code
-  for guest in [friend, spare] { _ = guest.send(Server.invitations.join(code)) }
-  spare_id = copy host.send(Server.board.get(id)).seats[2].id
-
-  // A second game has carried on without its first writer, and is in the middle of a vote.
-  party = dealt(["{name} 5", "{name} 6", "{name} 7"])
-  wait(2m)
-  party.client(party.seated()[1]).send(Server.waiting.carry_on(party.id, 1))
-  party.vote(party.write("things that {name} likes")[0], [0])
-
-  // A third is over, and has a rematch.
-  over = dealt(["{name} 8", "{name} 9", "{name} 10"])
-  over.sieve_out(["{name} 9", "{name} 10"])
-  over.client("{name} 8").send(Server.ending.show_bead(over.id))
-  _ = over.client("{name} 8").send(Server.ending.play_again(over.id, things))
+  (lobby_party, playing, over) = (busy_lobby(name), half_voted(name), won_and_replayed(name))
+  (host, spare) = (lobby_party.client(name), lobby_party.client("{name} 3"))
+  spare_id = copy lobby_party.board(name).seats[1].id
 
   signed_out = signed_up("{name} 4")
   expect signed_out.post("/_calls/sign_out", "").status() == 204
   Customer {
-    people: [copy host, friend] + party.clients.values() + over.clients.values(),
+    people: [copy host, lobby_party.client("{name} 2")]
+      + playing.clients.values()
+      + over.clients.values(),
     refused: [(signed_out, "/_calls/account/my_name")],
-    leavers: [(spare, host.new_call(Server.invitations.remove(id, spare_id)))],
+    leavers: [(spare, host.new_call(Server.invitations.remove(lobby_party.id, spare_id)))],
   }
+}
+
+// The second player leaves and is removed, and comes back each time, so they end up seated last.
+fn busy_lobby(name: Str) -> Party {
+  party = gather([name, "{name} 2", "{name} 3"])
+  (host, friend) = (party.client(name), party.client("{name} 2"))
+  renamed = Setup { ..usual_setup(), title: "{name}'s game", pace: :over_days }
+  _ = host.send(Server.lobby.change_setup(party.id, Edit.of(usual_setup(), renamed)))
+  _ = host.send(Server.lobby.host(renamed))
+  friend.send(Server.invitations.leave(party.id))
+  _ = friend.send(Server.invitations.join(party.board(name).code))
+  host.send(Server.invitations.remove(party.id, party.board(name).seats[2].id))
+  _ = friend.send(Server.invitations.join(party.board(name).code))
+  party
+}
+
+fn half_voted(name: Str) -> Party {
+  party = dealt(["{name} 5", "{name} 6", "{name} 7"])
+  wait(2m)
+  party.client(party.seated()[1]).send(Server.waiting.carry_on(party.id, 1))
+  party.vote(party.write("things that {name} likes")[0], [0])
+  party
+}
+
+fn won_and_replayed(name: Str) -> Party {
+  party = dealt(["{name} 8", "{name} 9", "{name} 10"])
+  party.sieve_out(["{name} 9", "{name} 10"])
+  party.client("{name} 8").send(Server.ending.show_bead(party.id))
+  _ = party.client("{name} 8").send(Server.ending.play_again(party.id, things))
+  party
 }
 
 // This plays a scene twice, changing only one ballot, and fails if any route then sends one of the

@@ -3,6 +3,7 @@ import test_tabs { css }
 import server/scenarios { becomes_true, wait }
 import ./account { signed_up }
 import ./main { play }
+import ./waiting
 import ./party { Party, dealt, things }
 
 with scenarios
@@ -20,13 +21,17 @@ test "only the host calls a game off, which ends it and shows nobody's bead" {
     expect party.client("Bo").send(calling_off) fails e and e.kind is :forbidden
     party.client("Ann").send(calling_off)
     expect party.vote(voters[0], [0]) fails e and e.message == "This game is over."
+    expect party.client("Bo").send(Server.waiting.come_back(party.id)) fails e
+      and e.message == "This game is over."
     expect party.board("Ann").slots.all(slot => slot.owner is none)
   })
 }
 
-test "a host who has lost can't call the game off" {
+test "a host who has lost can't call the game off, or act as its winner" {
   play(() => {
     party = won_by_bo()
+    expect party.client("Ann").send(Server.ending.show_bead(party.id)) fails e
+      and e.kind is :forbidden
     expect party.client("Ann").send(Server.ending.call_off(party.id)) fails e
       and e.message == "This game is over."
   })

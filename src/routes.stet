@@ -12,10 +12,10 @@ import ./state { database }
 import ./turns
 import ./waiting
 
-// To keep one user from filling the server, add `calls_per_tenant` (`stet doc OVERLOAD`).
 pub fn config() -> http.Config {
   http.Config {
-    logged_params: ["id"],  // The log shows each mutation's id, so it mustn't be a secret.
+    logged_params: ["id"],  // A game's id is no secret, since only its players can use it.
+    calls_per_tenant: 32,   // so that one account can't take all the server's slots
   }
 }
 

@@ -24,6 +24,7 @@ export mutation carry_on(user: User, edit db: State, now: Now, id: Text, turn: I
 
 export mutation come_back(user: User, edit db: State, id: Text) {
   var game = access.game(db, user, id)
+  game.check_under_way()
   game.welcome_back(user.id)
   db.games.put(id, game)
 }
