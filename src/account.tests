@@ -41,3 +41,11 @@ test "nobody can take another player's name, however they type it" with scenario
     expect tab.has_text(css("form"), "Someone has that name. If it's you, sign in.")
   })
 }
+
+test "a name that can't be used is explained" with scenarios, test_tabs {
+  play(() => {
+    tab = open_tab("/")
+    sign_up_by_form(tab, "AC/DC")
+    expect tab.is_visible("That name has a character that can't be used, such as a slash.")
+  })
+}

@@ -108,7 +108,7 @@ fn describe(status: Status) -> Text {
     :gathering => "Gathering players"
     :your_sieve => "Your turn to write"
     :your_ballot => "Your turn to vote"
-    :waiting_for(names) => "Waiting for {words.list(names)}"
+    :waiting_for(names) => "Waiting for {words.few(names)}"
     :won_by(names) => "{words.list(names)} won"
     :called_off => "Called off"
   }

@@ -54,6 +54,13 @@ fn explained(error: calls.CallError) -> calls.CallError {
     return calls.invalid("Your account may have been created. Try signing in.")
   }
 
+  if error.code == "bad-name" {
+    return calls.invalid(
+      "That name has a character that can't be used, such as a slash.",
+      field: "name",
+    )
+  }
+
   if error.code == "taken" {
     return calls.invalid("Someone has that name. If it's you, sign in.", field: "name")
   }

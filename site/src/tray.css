@@ -44,6 +44,8 @@
   line-height: 1.25;
   text-align: center;
   overflow-wrap: anywhere;
+  hyphens: auto;
+  hyphenate-limit-chars: 11;
 }
 
 /* The checkbox is invisible, and covers its whole place. */

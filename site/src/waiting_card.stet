@@ -7,7 +7,7 @@ import ../../share/terms
 
 pub view WaitingCard(board: Board) {
   var is_overdue = false
-  live names = words.list(board.seats.filter(seat => seat.is_awaited).map(seat => copy seat.name))
+  live names = words.few(board.seats.filter(seat => seat.is_awaited).map(seat => copy seat.name))
   live patience_ends = board.patience_ends
 
   // This sleeps in short steps, since a timer stands still while a laptop's lid is shut.

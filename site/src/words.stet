@@ -8,3 +8,11 @@ pub fn list(names: [Text]) -> Text {
 
 expect list([]) == "" and list(["Ann"]) == "Ann"
 expect list(["Ann", "Bo"]) == "Ann and Bo" and list(["Ann", "Bo", "Cy"]) == "Ann, Bo and Cy"
+
+// Names up to three players, and counts any more.
+pub fn few(names: [Text]) -> Text {
+  if names.size <= 3 { list(names) } else { "{names.size} players" }
+}
+
+expect few(["Ann", "Bo", "Cy"]) == "Ann, Bo and Cy"
+  and few(["Ann", "Bo", "Cy", "Di"]) == "4 players"
