@@ -7,6 +7,7 @@
 - **Is the winner's bead ever shown?** It never falls, so it stays hidden, unless the winner chooses to show it after the game.
 - **Who are "the voters" if someone doesn't vote?** Those who handed in a ballot.
 - **Can a ballot be worked out from what falls?** Partly, in a small game. With two voters, a bead that fell was ticked by neither, and one that stayed without your tick had theirs. The spec's rule makes that unavoidable. To give away no more, a game needs three players, a shake needs two ballots, and counts of ticks are never shown.
+- **Can a ballot be changed?** Yes, until the tray is shaken.
 
 ## Rules that must always hold
 
@@ -29,8 +30,21 @@
 - Nobody ever sees another player's ballot, during the game or after it.
 - A bead stays when at least half the voters tick it, and otherwise it falls.
 - A sieve that would empty the tray removes nothing.
+- Nobody is left out of a turn before their time is up, not even by the host.
 - A single ballot never shakes the tray, since that would show it to everyone.
 - A bead that has fallen never comes back, and the record of a turn is never rewritten.
 
 ### The end
 - The last owner with a bead in the tray wins, and a game that's over stays over.
+
+## Other rules that a player would notice
+- A name is unique whatever its case, and has up to 20 characters. A game's name has up to 40, a label 24 and a sieve 100.
+- Labels that differ only in case, or in the spaces round them, count as the same.
+- Before the deal a friend can leave, and the host can delete the game. Removing a player changes the game's code.
+- The order of play is drawn at the deal.
+- Everyone sees who has voted. The tray is shaken as soon as the last awaited ballot is in, and an empty ballot counts.
+- A turn waits two minutes for its sieve and two for its ballots, or a day each at the slower pace. Nothing then happens by itself, but any player who isn't being waited for can carry on. That skips a missing writer, or shakes the tray with the ballots that are in. With fewer than two, the sieve is set aside.
+- Whoever was left out is "away" until they vote, write, carry on or say that they're back. Their bead stays in play. They aren't waited for unless a vote would be short of two ballots, and don't write unless every owner who's left is away.
+- A game that's called off has no winner, and shows no more owners.
+- The first player to press Play again hosts the rematch, with a fresh tray. The others join it by the same button, until it's dealt or its code changes.
+- Scores count only the games that you were in and that someone won. A shared win counts in full for each winner.
