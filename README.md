@@ -12,7 +12,7 @@ It needs no settings. Sign up with a name and a password, host a game, and send 
 - **A shake** leaves just the beads that at least half its ballots ticked, or all of them if it would otherwise leave none (src/sieve.stet). With fewer than two ballots, nothing falls (src/referee.stet).
 - **Given the beads that are left and who owns them,** an owner is shown exactly when their bead has fallen, and the game goes on while two owners are in. The last owner wins, or the last owners share the win if they fall together (src/standing.stet).
 - **The game's screen is sent the same thing whichever bead another player holds, and whatever they've ticked** (src/secrecy.stet). That's about the saved beads and ballots, and not what a shake then makes public. The compiler also checks that only three functions can look inside a secret: one gives a player their own, one ends a turn, and one holds the store's rules.
-- **No mutation can** change a game for someone who isn't in it or joining it, seat someone else, do the host's job for another player, change the labels or players after the deal, swap a bead, write or reword another's sieve, cast a ballot for someone else, on one's own sieve or on a turn that's over, or rewrite a past turn (src/state.stet).
+- **No mutation can** change a game for someone who isn't in it or joining it, seat someone else, let anyone but the host change the tray, deal, remove another player or call the game off, change the labels or players after the deal, swap a bead, write or reword another's sieve, cast a ballot for someone else, on one's own sieve or on a turn that's over, or rewrite a past turn (src/state.stet).
 
 The proofs take the word of Stet's store for how it keeps rows.
 

@@ -56,6 +56,8 @@ test "the history tells a sieve that held everything from one that would have em
       "{order[1]}'s sieve would have emptied the tray, so nothing fell.",
       "{order[0]}'s sieve held every bead.",
     ]
+    expect tab.texts(css(".history .number")) == ["3", "2", "1"]
+    expect tab.is_visible("Friday night · Turn 4")
     expect tab.texts(css(".chip .words")) == ["{things[party.bead(order[0])]} · {order[0]}'s"]
   })
 }
@@ -66,6 +68,7 @@ test "everyone sees who won, but not which bead was theirs" {
     party.sieve_out(["Ann", "Cy"])
     ann = party.tab("Ann")
     expect ann.texts(css("h1")) == ["Bo wins!"] and party.tab("Bo").texts(css("h1")) == ["You win!"]
+    expect ann.texts(css(".seats li:has(.badge) .name")) == ["Bo"] and ann.is_visible("Winner")
     expect ann.texts(css(".owner")).sorted() == ["Ann's", "Cy's"]
   })
 }
@@ -77,6 +80,19 @@ test "owners who fall last together are shown sharing the win" {
     party.sieve_out([order[1]])
     party.sieve_out([order[0], order[2]])
     expect party.tab("Ann").texts(css("h1")) == ["{order[0]} and {order[2]} share the win!"]
+  })
+}
+
+test "each sieve is put down to its own writer" {
+  play(() => {
+    party = dealt(["Ann", "Bo", "Cy"])
+    order = party.seated()
+    for turn in 0..2 {
+      voters = party.write()
+      expect party.tab(order[2]).has_text(css(".headline"), "That's {order[turn]}'s sieve.")
+      expect party.tab(order[turn]).has_text(css(".headline"), "That's your sieve.")
+      for voter in voters { party.vote(voter, terms.all_beads) }
+    }
   })
 }
 

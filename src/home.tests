@@ -75,3 +75,18 @@ test "the scores count shared wins, but not games that were called off or that y
       == "Bo 1 1 Ann 1 0 Cy 1 0 Di 1 0"
   })
 }
+
+test "finished games beyond the latest five are a press away" {
+  play(() => {
+    var party = dealt(["Ann", "Bo", "Cy"])
+    for _ in 0..6 {
+      party.client("Ann").send(Server.ending.call_off(party.id))
+      party = rematch(party, ["Ann", "Bo", "Cy"])
+    }
+
+    tab = party.client("Ann").open_tab("/")
+    expect tab.count(css(".finished > li")) == 5 and tab.is_visible("Nobody has won yet.")
+    tab.click("Show older games")
+    expect tab.count(css(".finished > li")) == 6 and not tab.is_visible("Show older games")
+  })
+}

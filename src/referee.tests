@@ -54,10 +54,10 @@ test "a player who is out still votes, and nobody plays on once there's a winner
 
 test "ballots that arrive at once are all counted, and the tray is shaken once" {
   play(() => {
+    party = dealt(["Ann", "Bo", "Cy", "Di", "Ed"])
+    voters = party.write()
+    ticks: List<List<Bead>> = [[0, 1], [1, 2], [2, 3], [3, 4]]
     simulate(only: [], () => {
-      party = dealt(["Ann", "Bo", "Cy", "Di", "Ed"])
-      voters = party.write()
-      ticks: List<List<Bead>> = [[0, 1], [1, 2], [2, 3], [3, 4]]
       _ = tasks.map_index(
         4,
         i => party.client(voters[i]).send(Server.turns.vote(party.id, 1, ticks[i])),

@@ -119,7 +119,9 @@ test "the way past a missing writer appears after two minutes, and they can come
     party = dealt(["Ann", "Bo", "Cy"])
     order = party.seated()
     tab = party.tab(order[2])
-    wait(110s)
+    wait(30s)
+    expect tab.is_visible("You can carry on without them in 1 minute.")
+    wait(80s)
     expect tab.is_visible("Waiting for {order[0]}.") and not tab.is_visible("Carry on without them")
     wait(15s)
     expect tab.is_visible("Their turn will be skipped.")
