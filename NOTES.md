@@ -20,7 +20,7 @@
 ### The tray and the deal
 - A tray has twenty beads, each with a different label.
 - Nobody is put in a game by someone else.
-- Once the beads are dealt, the labels and the players never change.
+- Once the beads are dealt, the labels, the players and the pace never change.
 - Every player is dealt one bead, nobody shares one, and nobody's bead is ever swapped.
 - Nobody learns whose a bead is until it falls, or its owner has won and shows it.
 
@@ -30,7 +30,7 @@
 - Nobody ever sees another player's ballot, during the game or after it.
 - A bead stays when at least half the voters tick it, and otherwise it falls.
 - A sieve that would empty the tray removes nothing.
-- Nobody is left out of a turn before their time is up, not even by the host.
+- Nobody is left out of a turn before their time is up, not even by the host. The clock starts at the deal, at each sieve and at the end of each turn, and nothing else moves it.
 - A single ballot never shakes the tray, since that would show it to everyone.
 - A bead that has fallen never comes back, and the record of a turn is never rewritten.
 

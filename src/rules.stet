@@ -37,7 +37,8 @@ pub fn deal_fixes_the_table(old_game: Game?, new_game: Game?) -> Bool {
     or (new_game is some(now)
       and now.stage is not :gathering
       and now.labels == was.labels
-      and now.players == was.players)
+      and now.players == was.players
+      and now.pace == was.pace)
 }
 
 pub fn deal_is_fair(db: State, id: Str, old_game: Game?, new_game: Game?) -> Bool {
@@ -105,6 +106,16 @@ pub fn last_owner_wins(db: State, id: Str, old_game: Game?, new_game: Game?) -> 
     :won(winners) if left.is_empty() => winners == owners_in(db, id, was)
     :won(winners) => left.size == 1 and winners == left
   }
+}
+
+// A clock that isn't restarted cuts the next player's time short, and one that's restarted too
+// often lets a player stall the game.
+pub fn clock_starts_with_each_wait(old_game: Game?, new_game: Game?, time: Moment) -> Bool {
+  (some(was), some(now)) = (old_game, new_game) else return true
+  is_new_wait = now.turn != was.turn
+    or (was.stage is :gathering and now.stage is not :gathering)
+    or (was.stage is :writing(_) and now.stage is :voting(_))
+  now.since == if is_new_wait { time } else { was.since }
 }
 
 pub fn nobody_is_hurried(

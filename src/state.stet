@@ -82,7 +82,7 @@ pub State is saved_state.Stored {
     stays_set =
       games.all_changes(before.games, (_, was, now) => rules.deal_fixes_the_table(was, now))
     kept_stays_set =
-      tx.keeps_rule("after the deal, the labels and the players never change", stays_set)
+      tx.keeps_rule("after the deal, the labels, the players and the pace never change", stays_set)
     proved require kept_stays_set
 
     never_swapped = beads.all_old_rows(before.beads, _ => false)
@@ -112,6 +112,14 @@ pub State is saved_state.Stored {
       own_ballots,
     )
     proved require kept_own_ballots
+
+    on_time = games.all_changes(
+      before.games,
+      (_, was, now) => rules.clock_starts_with_each_wait(was, now, tx.now),
+    )
+    kept_on_time =
+      tx.keeps_rule("the clock starts at the deal, a sieve or a turn's end, and only then", on_time)
+    proved require kept_on_time
 
     // These are checked at every change, and not proved.
     labels_differ =

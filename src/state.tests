@@ -93,10 +93,11 @@ test "players seat themselves, and only the host removes another" {
   expect broken_by(gathered(), "bo", game => game.players.truncate(2)) == rule
 }
 
-test "after the deal, the labels and the players never change" {
-  rule = "after the deal, the labels and the players never change"
+test "after the deal, the labels, the players and the pace never change" {
+  rule = "after the deal, the labels, the players and the pace never change"
   expect broken_by(started(), "ann", game => { game.labels[0] = "spoon" }) == rule
   expect broken_by(started(), "di", game => game.players.push("di")) == rule
+  expect broken_by(started(), "ann", game => { game.pace = :over_days }) == rule
   expect broken_by(started(), "ann", game => { game.stage = :gathering }) == rule
   expect broken_rule(started(), "ann", db => db.games.remove("g")) == rule
 }
@@ -156,7 +157,7 @@ fn voted(bos: List<Bead>, cys: List<Bead>) -> State {
 }
 
 fn end_turn(edit game: Game, tray: List<Bead>, stage: Stage = :writing("bo")) {
-  (game.tray, game.stage) = (tray, stage)
+  (game.tray, game.stage, game.since) = (tray, stage, Moment.epoch())
   game.turn += 1
 }
 
@@ -219,7 +220,31 @@ test "nobody is left out of a turn before their time is up" {
   expect broken_by(voting(), "ann", game => end_turn(edit game, terms.all_beads)) == rule
   expect broken_by(voting(), "ann", game => game.away.push("bo")) == rule
 
-  var overdue = voting()
-  _ = overdue.games.update("g", game => { game.since = Moment.epoch() - 2m })
+  (nearly, overdue) = (after_waiting(voting(), 2m - 1ms), after_waiting(voting(), 2m))
+  expect broken_by(nearly, "ann", game => end_turn(edit game, terms.all_beads)) == rule
   expect broken_by(overdue, "ann", game => end_turn(edit game, terms.all_beads)) == ""
+}
+
+// Each edit is made at the epoch, so this puts the start of the wait that long before it.
+fn after_waiting(take db: State, time: Duration) -> State {
+  _ = db.games.update("g", game => { game.since = Moment.epoch() - time })
+  db
+}
+
+test "the clock starts at the deal, a sieve or a turn's end, and only then" {
+  rule = "the clock starts at the deal, a sieve or a turn's end, and only then"
+  expect broken_rule(after_waiting(gathered(), 1m), "ann", db => deal_out(edit db, [0, 1, 2]))
+    == rule
+
+  writing = after_waiting(started(), 1m)
+  expect broken_by(writing, "ann", game => { game.stage = vote_on("flat things") }) == rule
+  expect broken_by(writing, "ann", game => { game.since = Moment.epoch() }) == rule
+  expect broken_by(writing, "bo", game => { game.since = Moment.epoch() - 2m }) == rule
+
+  verdict = broken_by(after_waiting(voted([], []), 1m), "cy", game => {
+    end_turn(edit game, terms.all_beads)
+    game.since = Moment.epoch() - 1m
+  })
+
+  expect verdict == rule
 }

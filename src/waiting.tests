@@ -34,6 +34,37 @@ test "nobody is hurried before their time is up, which starts again with the sie
   })
 }
 
+test "the next writer has their full time, after a shake and after a skipped turn" {
+  play(() => {
+    party = dealt(["Ann", "Bo", "Cy", "Di"])
+    order = party.seated()
+    voters = party.write()
+    wait(100s)
+    for voter in voters { party.vote(voter, terms.all_beads) }
+    for next in order[1..3] {
+      wait(115s)
+      expect writer(party) == next
+      expect go_ahead(party, order[0]) fails e and e.message.contains("a little longer")
+      wait(10s)
+      go_ahead(party, order[0])
+    }
+  })
+}
+
+test "nobody can stall a vote by changing their ballot, or by saying that they're back" {
+  play(() => {
+    party = dealt(["Ann", "Bo", "Cy"])
+    voters = party.write()
+    party.vote(voters[0], [1])
+    wait(115s)
+    party.vote(voters[0], [2])
+    party.client(voters[1]).send(Server.waiting.come_back(party.id))
+    wait(10s)
+    go_ahead(party, voters[0])
+    expect party.board("Ann").turn == 2
+  })
+}
+
 test "a slow game waits a day from the deal, however long its lobby was open" {
   play(() => {
     party = gather(["Ann", "Bo", "Cy"])
