@@ -2,8 +2,9 @@
 import calls
 import server/backend { Now, User }
 import server/private_rows { Private }
-import ../share/terms { all_beads, min_players }
+import ../share/terms { Bead, all_beads, min_players }
 import ./access
+import ./rules
 import ./state { State }
 
 export mutation start(user: User, edit db: State, now: Now, id: Text) {
@@ -15,12 +16,31 @@ export mutation start(user: User, edit db: State, now: Now, id: Text) {
 
   // The order of play is public, so it's drawn apart from the beads.
   game.players = shuffled(game.players)
-  beads = shuffled(all_beads)
-  for seat, player in game.players { db.beads.insert((id, player), Private(player, beads[seat])) }
+  beads = shuffled_beads()
+  for seat, player in game.players {
+    invariant every i in 0..seat { rules.bead_of(db, id, game.players[i]) == some(beads[i]) }
+
+    db.beads.insert((id, player), Private(player, beads[seat]))
+  }
 
   game.stage = :writing(game.players[0])
   game.since = now
+  spec players = game.players
   db.games.put(id, game)
+
+  // These steps lead to the store's rule that everyone gets a different bead.
+  spec dealt = players.map(player => rules.bead_of(db, id, player))
+  prove every seat in 0..dealt.size { dealt[seat] == some(beads[seat]) }
+  prove dealt.all_distinct(bead => bead)
+}
+
+fn shuffled_beads() -> List<Bead> {
+  claim result.size == terms.tray_size and result.all_distinct(bead => bead)
+
+  beads = shuffled(all_beads)
+  prove every i in 0..all_beads.size { all_beads[i] == i }
+  proof permutation_distinct(beads, all_beads, bead => bead)
+  beads
 }
 
 // This doesn't use lib/random, whose output could be predicted from the order of play.

@@ -90,6 +90,18 @@ pub fn already_dealt() -> calls.CallError { calls.invalid("The beads have alread
 
 // Returns the position of the first label that's the same as an earlier one.
 pub fn first_repeat(labels: [Label]) -> Int? {
+  claim (result is none) == labels.all_distinct(label => unicode.name_key(label))
+
   var seen = Set<Text>()
-  labels.find_where(label => not seen.add(unicode.name_key(label)))
+  for at, label in labels {
+    invariant every key: Text {
+      seen.has(key) == any i in 0..at { unicode.name_key(labels[i]) == key }
+    }
+
+    invariant labels[..at].all_distinct(earlier => unicode.name_key(earlier))
+
+    if not seen.add(unicode.name_key(label)) { return at }
+  }
+
+  none
 }

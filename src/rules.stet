@@ -22,6 +22,12 @@ pub fn all_differ(labels: [Label]) -> Bool {
   Set.of(labels.map(label => unicode.name_key(label))).size == labels.size
 }
 
+// The other rules say how a game changes, so they rest on how it begins.
+pub fn starts_fresh(old_game: Game?, new_game: Game?) -> Bool {
+  (none, some(now)) = (old_game, new_game) else return true
+  now.turn == 1 and now.tray == terms.all_beads and now.away.is_empty()
+}
+
 pub fn players_seat_themselves(old_game: Game?, new_game: Game?, user_id: Str) -> Bool {
   now = new_game else return true
   was = old_game else return now.players.all(player => player == user_id)
@@ -44,8 +50,8 @@ pub fn deal_fixes_the_table(old_game: Game?, new_game: Game?) -> Bool {
 pub fn deal_is_fair(db: State, id: Str, old_game: Game?, new_game: Game?) -> Bool {
   (some(was), some(now)) = (old_game, new_game) else return true
   if was.stage is not :gathering or now.stage is :gathering { return true }
-  dealt = now.players.filter_map(player => bead_of(db, id, player))
-  now.players.size >= 3 and Set.of(dealt).size == now.players.size
+  dealt = now.players.map(player => bead_of(db, id, player))
+  dealt.size >= 3 and dealt.all(bead => bead is not none) and Set.of(dealt).size == dealt.size
 }
 
 pub fn writer_sets_the_sieve(old_game: Game?, new_game: Game?, user_id: Str) -> Bool {
@@ -142,6 +148,7 @@ fn ballot_of(db: State, id: Str, turn: Int, voter: Str) -> Ballot? {
   (try db.ballots.get((id, turn, voter))).read(private_rows.read_as(voter))
 }
 
-fn bead_of(db: State, id: Str, player: Str) -> Bead? {
+// Proofs elsewhere name this, but main.stet doesn't let their code call it.
+pub fn bead_of(db: State, id: Str, player: Str) -> Bead? {
   (try db.beads.get((id, player))).read(private_rows.read_as(player))
 }

@@ -121,15 +121,23 @@ pub State is saved_state.Stored {
       tx.keeps_rule("the clock starts at the deal, a sieve or a turn's end, and only then", on_time)
     proved require kept_on_time
 
-    // These are checked at every change, and not proved.
+    is_fresh = games.all_changes(before.games, (_, was, now) => rules.starts_fresh(was, now))
+    kept_is_fresh =
+      tx.keeps_rule("a game starts at turn 1, with a full tray and nobody away", is_fresh)
+    proved require kept_is_fresh
+
     labels_differ =
       games.all_new_values(before.games, game => game.labels, labels => rules.all_differ(labels))
-    tx.guard_rule("each bead has a different label", labels_differ)
+    kept_labels_differ = tx.keeps_rule("each bead has a different label", labels_differ)
+    proved require kept_labels_differ
 
     is_fair =
       games.all_changes(before.games, (id, was, now) => rules.deal_is_fair(after, id, was, now))
-    tx.guard_rule("the deal gives three or more players a different bead each", is_fair)
+    kept_is_fair =
+      tx.keeps_rule("the deal gives three or more players a different bead each", is_fair)
+    proved require kept_is_fair
 
+    // These are checked at every change, and not proved.
     is_patient = games.all_changes(
       before.games,
       (id, was, now) => rules.nobody_is_hurried(after, id, was, now, tx.now),

@@ -80,6 +80,15 @@ test "only its players change a game" {
   expect broken_by(gathered(), "di", game => { game.code = "mine" }) == rule
 }
 
+test "a game starts at turn 1, with a full tray and nobody away" {
+  rule = "a game starts at turn 1, with a full tray and nobody away"
+  fresh = Game { ..gathered().games.get("g") else never, players: ["ann"] }
+  expect broken_rule(State {}, "ann", db => db.games.put("g", fresh)) == ""
+  used =
+    each(Game { ..fresh, turn: 2 }, Game { ..fresh, tray: [0] }, Game { ..fresh, away: ["bo"] })
+  expect broken_rule(State {}, "ann", db => db.games.put("g", used)) == rule
+}
+
 test "each bead has a different label" {
   rule = "each bead has a different label"
   expect broken_by(gathered(), "ann", game => { game.labels[0] = "Banana" }) == rule
