@@ -18,7 +18,9 @@ export mutation start(user: User, edit db: State, now: Now, id: Text) {
   game.players = shuffled(game.players)
   beads = shuffled_beads()
   for seat, player in game.players {
-    invariant every i in 0..seat { rules.bead_of(db, id, game.players[i]) == some(beads[i]) }
+    invariant every i in 0..seat {
+      rules.bead_of(db.beads, id, game.players[i]) == some(beads[i])
+    }
 
     db.beads.insert((id, player), Private(player, beads[seat]))
   }
@@ -29,7 +31,7 @@ export mutation start(user: User, edit db: State, now: Now, id: Text) {
   db.games.put(id, game)
 
   // These steps lead to the store's rule that everyone gets a different bead.
-  spec dealt = players.map(player => rules.bead_of(db, id, player))
+  spec dealt = players.map(player => rules.bead_of(db.beads, id, player))
   prove every seat in 0..dealt.size { dealt[seat] == some(beads[seat]) }
   prove dealt.all_distinct(bead => bead)
 }

@@ -1,18 +1,30 @@
 // The only code that sees everyone's bead and ballot. It returns nothing, and saves only what the
 // whole table may know.
-import server/private_rows { Private }
+import server/private_rows
 import ../share/terms { Bead, min_ballots }
 import ./game { Game, Outcome, Turn }
+import ./rules
 import ./sieve { Ballot }
 import ./standing { Owners }
 import ./state { State }
 
 // Records what the turn came to, and saves the game as it then stands.
 pub fn end_turn(edit db: State, id: Str, game: Game, now: Moment) {
+  spec cast = rules.ballots_on((old db).ballots, id, game.turn, game.players)
+  spec held = rules.held_by(cast, game.tray)
+  claim db.games.row(id) is some(saved)
+    and saved.tray
+      == if game.stage is :voting(_) and cast.size >= 2 and not held.is_empty() {
+        held
+      } else {
+        game.tray
+      }
+
   (turn, tray) = match game.stage {
     :writing(writer) => (Turn { writer, sieve: none, outcome: :skipped }, copy game.tray)
     :voting(vote) => {
-      ballots = vote.voted.map(voter => ballot_of(db, id, game.turn, voter))
+      ballots = game.players.filter_map(player => ballot_of(db, id, game.turn, player))
+      prove identical(ballots, rules.ballots_on(db.ballots, id, game.turn, game.players))
       (outcome, left) = count(game.tray, ballots)
       (Turn { writer: vote.writer, sieve: vote.sieve, outcome }, left)
     }
@@ -26,7 +38,16 @@ pub fn end_turn(edit db: State, id: Str, game: Game, now: Moment) {
 
 // Returns what the ballots did, and the beads that are left.
 fn count(tray: [Bead], ballots: [Ballot]) -> (Outcome, List<Bead>) {
-  claim if ballots.size < 2 { result.0 is :set_aside and result.1 == tray }
+  spec held = rules.held_by(ballots, tray)
+  claim if ballots.size < 2 {
+    result.0 is :set_aside and result.1 == tray
+  } else if held.is_empty() {
+    result.0 is :jammed and result.1 == tray
+  } else {
+    result.0 is :shaken(fallen)
+      and fallen == tray.filter(bead => not held.has(bead))
+      and result.1 == held
+  }
 
   if ballots.size < min_ballots { return (:set_aside, tray) }
   left = sieve.shake(tray, ballots)
@@ -34,16 +55,16 @@ fn count(tray: [Bead], ballots: [Ballot]) -> (Outcome, List<Bead>) {
   (:shaken(tray.filter(bead => not left.has(bead))), left)
 }
 
-fn ballot_of(db: State, id: Str, turn: Int, voter: Str) -> Ballot {
-  open(db.ballots.get((id, turn, voter)) else panic("whoever has voted has a ballot"))
+fn ballot_of(db: State, id: Str, turn: Int, voter: Str) -> Ballot? {
+  (try db.ballots.get((id, turn, voter))).read(private_rows.read_as(voter))
 }
 
 fn owners(db: State, id: Str, game: Game) -> Owners {
   Map.of(game.players, player => {
-    (copy player, open(db.beads.get((id, player)) else panic("every player was dealt a bead")))
+    (copy player, bead_of(db, id, player) else panic("every player was dealt a bead"))
   })
 }
 
-fn open<T: Copy + Owned>(secret: Private<T>) -> T {
-  secret.read(private_rows.read_as(secret.owner)) else never
+fn bead_of(db: State, id: Str, player: Str) -> Bead? {
+  (try db.beads.get((id, player))).read(private_rows.read_as(player))
 }

@@ -1,11 +1,15 @@
 // What may happen to a saved game, whichever mutation changes it. `State.rules` applies these. None
 // of them calls the code that the mutations use, so a slip there can't also change a rule.
 import unicode
-import server/private_rows
+import server/private_rows { Private }
+import server/store
 import ../share/terms { Bead, Label }
 import ./game { Game }
 import ./sieve { Ballot }
 import ./state { State }
+
+type Beads = store.Table<(Text, Text), Private<Bead>>
+type Ballots = store.Table<(Text, Int, Text), Private<Ballot>>
 
 pub fn only_host_sets_up(old_game: Game?, new_game: Game?, user_id: Str) -> Bool {
   now = new_game else return old_game?.host == user_id
@@ -50,7 +54,7 @@ pub fn deal_fixes_the_table(old_game: Game?, new_game: Game?) -> Bool {
 pub fn deal_is_fair(db: State, id: Str, old_game: Game?, new_game: Game?) -> Bool {
   (some(was), some(now)) = (old_game, new_game) else return true
   if was.stage is not :gathering or now.stage is :gathering { return true }
-  dealt = now.players.map(player => bead_of(db, id, player))
+  dealt = now.players.map(player => bead_of(db.beads, id, player))
   dealt.size >= 3 and dealt.all(bead => bead is not none) and Set.of(dealt).size == dealt.size
 }
 
@@ -79,10 +83,10 @@ pub fn is_open_to(db: State, id: Str, turn: Int, voter: Str) -> Bool {
 
 pub fn tray_follows_the_ballots(db: State, id: Str, old_game: Game?, new_game: Game?) -> Bool {
   (some(was), some(now)) = (old_game, new_game) else return true
-  ballots = was.players.filter_map(player => ballot_of(db, id, was.turn, player))
-  if now.turn == was.turn or ballots.size < 2 { return now.tray == was.tray }
-  held =
-    was.tray.filter(bead => 2 * ballots.count(ballot => ballot.ticked.has(bead)) >= ballots.size)
+  ballots = ballots_on(db.ballots, id, was.turn, was.players)
+  is_shaken = now.turn != was.turn and was.stage is :voting(_) and ballots.size >= 2
+  if not is_shaken { return now.tray == was.tray }
+  held = held_by(ballots, was.tray)
   if held.is_empty() { now.tray == was.tray } else { now.tray == held }
 }
 
@@ -98,18 +102,19 @@ pub fn owners_stay_hidden(
   now.shown.all((player, bead) => {
     is_winners_choice = player == user_id and was.stage is :won(_)
     was.shown.get(player) == some(bead)
-      or (bead_of(db, id, player) == some(bead) and (not now.tray.has(bead) or is_winners_choice))
+      or (bead_of(db.beads, id, player) == some(bead)
+        and (not now.tray.has(bead) or is_winners_choice))
   })
 }
 
 pub fn last_owner_wins(db: State, id: Str, old_game: Game?, new_game: Game?) -> Bool {
   (some(was), some(now)) = (old_game, new_game) else return true
   if was.stage is :won(_) | :called_off { return now.stage == was.stage and now.tray == was.tray }
-  left = owners_in(db, id, now)
+  left = owners_in(db.beads, id, now.players, now.tray)
   match now.stage {
     :gathering | :called_off => true
     :writing(_) | :voting(_) => left.size >= 2
-    :won(winners) if left.is_empty() => winners == owners_in(db, id, was)
+    :won(winners) if left.is_empty() => winners == owners_in(db.beads, id, was.players, was.tray)
     :won(winners) => left.size == 1 and winners == left
   }
 }
@@ -140,15 +145,26 @@ pub fn nobody_is_hurried(
   now.away.all(player => was.away.has(player)) and (now.turn == was.turn or all_voted)
 }
 
-fn owners_in(db: State, id: Str, game: Game) -> List<Text> {
-  game.players.filter(player => bead_of(db, id, player) is some(bead) and game.tray.has(bead))
+// Proofs elsewhere name the functions below, but main.stet doesn't let any code look at a secret
+// through them.
+
+pub fn owners_in(beads: Beads, id: Str, players: [Text], tray: [Bead]) -> List<Text> {
+  players.filter(player => bead_of(beads, id, player) is some(bead) and tray.has(bead))
 }
 
-fn ballot_of(db: State, id: Str, turn: Int, voter: Str) -> Ballot? {
-  (try db.ballots.get((id, turn, voter))).read(private_rows.read_as(voter))
+pub fn bead_of(beads: Beads, id: Str, player: Str) -> Bead? {
+  (try beads.get((id, player))).read(private_rows.read_as(player))
 }
 
-// Proofs elsewhere name this, but main.stet doesn't let their code call it.
-pub fn bead_of(db: State, id: Str, player: Str) -> Bead? {
-  (try db.beads.get((id, player))).read(private_rows.read_as(player))
+pub fn ballots_on(ballots: Ballots, id: Str, turn: Int, players: [Text]) -> List<Ballot> {
+  players.filter_map(player => ballot_of(ballots, id, turn, player))
+}
+
+pub fn ballot_of(ballots: Ballots, id: Str, turn: Int, voter: Str) -> Ballot? {
+  (try ballots.get((id, turn, voter))).read(private_rows.read_as(voter))
+}
+
+// The beads that at least half the voters ticked.
+pub fn held_by(ballots: [Ballot], tray: [Bead]) -> List<Bead> {
+  tray.filter(bead => 2 * ballots.count(ballot => ballot.ticked.has(bead)) >= ballots.size)
 }

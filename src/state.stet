@@ -137,18 +137,19 @@ pub State is saved_state.Stored {
       tx.keeps_rule("the deal gives three or more players a different bead each", is_fair)
     proved require kept_is_fair
 
+    as_voted = games.all_changes(
+      before.games,
+      (id, was, now) => rules.tray_follows_the_ballots(after, id, was, now),
+    )
+    kept_as_voted = tx.keeps_rule("the tray changes only as two or more ballots say", as_voted)
+    proved require kept_as_voted
+
     // These are checked at every change, and not proved.
     is_patient = games.all_changes(
       before.games,
       (id, was, now) => rules.nobody_is_hurried(after, id, was, now, tx.now),
     )
     tx.guard_rule("nobody is left out of a turn before their time is up", is_patient)
-
-    as_voted = games.all_changes(
-      before.games,
-      (id, was, now) => rules.tray_follows_the_ballots(after, id, was, now),
-    )
-    tx.guard_rule("the tray changes only as two or more ballots say", as_voted)
 
     stay_hidden = games.all_changes(
       before.games,

@@ -187,6 +187,11 @@ test "the tray changes only as two or more ballots say" {
   expect broken_by(voted([], []), "cy", game => end_turn(edit game, terms.all_beads)) == ""
   expect broken_by(voted([], []), "cy", game => end_turn(edit game, [0, 1])) == rule
 
+  // A skipped turn has no shake, whatever ballots are lying about.
+  var unwritten = after_waiting(started(), 2m)
+  for voter in ["bo", "cy"] { cast(edit unwritten, voter, [0, 1]) }
+  expect broken_by(unwritten, "bo", game => end_turn(edit game, [0, 1])) == rule
+
   var lone = voting()
   _ = lone.games.update("g", game => game.away.push("cy"))
   cast(edit lone, "bo", [0, 1])
