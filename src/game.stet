@@ -73,6 +73,17 @@ pub fn Game.welcome_back(edit self, player: Str) { @away.retain(other => other !
 // The players whose move the game needs. A vote only waits for those who are away if it would be
 // short of ballots without them.
 pub fn Game.awaited(self) -> List<Text> {
+  // A vote waits for every voter who is here and hasn't voted, and never for one who has.
+  claim if @stage is :voting(vote) {
+    every player in @players {
+      if player == vote.writer or vote.voted.has(player) {
+        not result.has(player)
+      } else {
+        @away.has(player) or result.has(player)
+      }
+    }
+  }
+
   match @stage {
     :writing(writer) => [writer]
     :voting(vote) => {

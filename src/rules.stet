@@ -81,6 +81,17 @@ pub fn is_open_to(db: State, id: Str, turn: Int, voter: Str) -> Bool {
     and vote.writer != voter
 }
 
+pub fn is_counted_in(db: State, id: Str, turn: Int, voter: Str) -> Bool {
+  game = db.games.get(id) else return false
+  game.turn != turn or (game.stage is :voting(vote) and vote.voted.has(voter))
+}
+
+pub fn voters_have_ballots(ballots: Ballots, id: Str, new_game: Game?) -> Bool {
+  game = new_game else return true
+  :voting(vote) = game.stage else return true
+  vote.voted.all(voter => ballots.has((id, game.turn, voter)))
+}
+
 pub fn tray_follows_the_ballots(db: State, id: Str, old_game: Game?, new_game: Game?) -> Bool {
   (some(was), some(now)) = (old_game, new_game) else return true
   ballots = ballots_on(db.ballots, id, was.turn, was.players)

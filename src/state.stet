@@ -144,13 +144,25 @@ pub State is saved_state.Stored {
     kept_as_voted = tx.keeps_rule("the tray changes only as two or more ballots say", as_voted)
     proved require kept_as_voted
 
-    // These are checked at every change, and not proved.
+    is_counted_in = ballots.all_changes(
+      before.ballots,
+      (place, _, _) => rules.is_counted_in(after, place.0, place.1, place.2),
+    )
+    kept_is_counted_in =
+      tx.keeps_rule("whoever hands in a ballot is no longer waited for", is_counted_in)
+    proved require kept_is_counted_in
+
     is_patient = games.all_changes(
       before.games,
       (id, was, now) => rules.nobody_is_hurried(after, id, was, now, tx.now),
     )
     tx.guard_rule("nobody is left out of a turn before their time is up", is_patient)
+    if not tx.skips_proof {
+      proved require if before.is_valid() { is_patient }
+      proved require if before.is_valid() { after.is_valid() }
+    }
 
+    // These are checked at every change, and not proved.
     stay_hidden = games.all_changes(
       before.games,
       (id, was, now) => rules.owners_stay_hidden(after, id, was, now, tx.user_id),
@@ -161,4 +173,25 @@ pub State is saved_state.Stored {
       games.all_changes(before.games, (id, was, now) => rules.last_owner_wins(after, id, was, now))
     tx.guard_rule("the last owner wins, and the game then stays over", ends_fairly)
   }
+
+  // This runs after every change too, and on all the rows that a new release starts with.
+  fn invariants(before: State, after: State, edit checks: saved_state.Checks) {
+    have_ballots = after.games.all_changes(
+      before.games,
+      (id, _, now) => rules.voters_have_ballots(after.ballots, id, now),
+    )
+    checks.guard_rule("whoever is shown as having voted has a ballot", have_ballots)
+  }
 }
+
+// Whoever is shown as having voted has a ballot. That's true of a new server and every change keeps
+// it true, so a rule's proof may rest on it.
+spec fn State.is_valid(self) -> Bool {
+  every id: Text {
+    if @games.row(id) is some(game) and game.stage is :voting(vote) {
+      every voter in vote.voted { @ballots.row((id, game.turn, voter)) is not none }
+    }
+  }
+}
+
+pub proof fn new_state_is_valid() { claim State {}.is_valid() }

@@ -140,9 +140,23 @@ fn cast(edit db: State, voter: Str, ticked: List<Bead>, turn: Int = 1) {
   db.ballots.put(("g", turn, voter), Private(voter, Ballot { ticked }))
 }
 
+fn count_in(edit db: State, voter: Str) { _ = db.games.update("g", game => game.count_in(voter)) }
+
+test "a player is shown as having voted just when their ballot is saved" {
+  expect broken_rule(voting(), "bo", db => cast(edit db, "bo", [1]))
+    == "whoever hands in a ballot is no longer waited for"
+  expect broken_rule(voting(), each("bo", "cy"), db => count_in(edit db, "bo"))
+    == "whoever is shown as having voted has a ballot"
+}
+
 test "each player but the writer casts their own ballot, while the vote is open" {
   rule = "each player but the writer casts their own ballot, while the vote is open"
-  expect broken_rule(voting(), "bo", db => cast(edit db, "bo", [1])) == ""
+  expect broken_rule(voting(), "bo", db => {
+    cast(edit db, "bo", [1])
+    count_in(edit db, "bo")
+  }) == ""
+
+  expect broken_rule(voted([1], [2]), "bo", db => db.ballots.remove(("g", 1, "bo"))) == rule
   expect broken_rule(voting(), "bo", db => cast(edit db, "cy", [1])) == rule
   expect broken_rule(voting(), "ann", db => cast(edit db, "ann", [1])) == rule
   expect broken_rule(voting(), "di", db => cast(edit db, "di", [1])) == rule

@@ -50,6 +50,10 @@ export mutation vote(
   game.count_in(user.id)
   game.welcome_back(user.id)
   if game.awaited().is_empty() {
+    prove game.stage is :voting(vote) and every player in game.players {
+      player == vote.writer or game.away.has(player) or vote.voted.has(player)
+    }
+
     referee.end_turn(edit db, id, game, now)
   } else {
     db.games.put(id, game)
