@@ -20,6 +20,13 @@ pub fn end_turn(edit db: State, id: Str, game: Game, now: Moment) {
         game.tray
       }
 
+  claim db.games.row(id) is some(saved)
+    and rules.is_fair_stage(
+      saved.stage,
+      rules.owners_in(db.beads, id, game.players, game.tray),
+      rules.owners_in(db.beads, id, game.players, saved.tray),
+    )
+
   (turn, tray) = match game.stage {
     :writing(writer) => (Turn { writer, sieve: none, outcome: :skipped }, copy game.tray)
     :voting(vote) => {
@@ -31,7 +38,16 @@ pub fn end_turn(edit db: State, id: Str, game: Game, now: Moment) {
     else => panic("a turn is being played")
   }
 
-  next = standing.after_turn(game, turn.writer, tray, owners(db, id, game))
+  dealt = owners(db, id, game)
+  next = standing.after_turn(game, turn.writer, tray, dealt)
+  prove identical(
+    standing.still_in(game.players, game.tray, dealt),
+    rules.owners_in(db.beads, id, game.players, game.tray),
+  )
+  prove identical(
+    standing.still_in(game.players, tray, dealt),
+    rules.owners_in(db.beads, id, game.players, tray),
+  )
   db.turns.insert((id, game.turn), turn)
   db.games.put(id, Game { ..next, since: now })
 }
@@ -60,6 +76,9 @@ fn ballot_of(db: State, id: Str, turn: Int, voter: Str) -> Ballot? {
 }
 
 fn owners(db: State, id: Str, game: Game) -> Owners {
+  claim every player in game.players { result.has(player) }
+  claim every player, bead in result { rules.bead_of(db.beads, id, player) == some(bead) }
+
   Map.of(game.players, player => {
     (copy player, bead_of(db, id, player) else panic("every player was dealt a bead"))
   })

@@ -4,7 +4,7 @@ import unicode
 import server/private_rows { Private }
 import server/store
 import ../share/terms { Bead, Label }
-import ./game { Game }
+import ./game { Game, Stage }
 import ./sieve { Ballot }
 import ./state { State }
 
@@ -118,14 +118,35 @@ pub fn owners_stay_hidden(
   })
 }
 
+pub fn fallen_owners_are_shown(db: State, id: Str, old_game: Game?, new_game: Game?) -> Bool {
+  (some(was), some(now)) = (old_game, new_game) else return true
+  if now.turn == was.turn { return was.shown.all((player, _) => now.shown.has(player)) }
+  now.players.all(player => {
+    bead_of(db.beads, id, player) is some(bead)
+      and (now.tray.has(bead) or now.shown.get(player) == some(bead))
+  })
+}
+
 pub fn last_owner_wins(db: State, id: Str, old_game: Game?, new_game: Game?) -> Bool {
   (some(was), some(now)) = (old_game, new_game) else return true
   if was.stage is :won(_) | :called_off { return now.stage == was.stage and now.tray == was.tray }
-  left = owners_in(db.beads, id, now.players, now.tray)
-  match now.stage {
-    :gathering | :called_off => true
-    :writing(_) | :voting(_) => left.size >= 2
-    :won(winners) if left.is_empty() => winners == owners_in(db.beads, id, was.players, was.tray)
+
+  // Beads only fall as a turn ends, so nothing else can decide a game.
+  if now.turn == was.turn { return now.stage is not :won(_) }
+  is_fair_stage(
+    now.stage,
+    owners_in(db.beads, id, was.players, was.tray),
+    owners_in(db.beads, id, now.players, now.tray),
+  )
+}
+
+// Whether a turn may lead to this stage, given the owners who were in before it and those who are
+// left.
+pub fn is_fair_stage(stage: Stage, were_in: [Text], left: [Text]) -> Bool {
+  match stage {
+    :gathering | :voting(_) | :called_off => false
+    :writing(writer) => left.size >= 2 and left.has(writer)
+    :won(winners) if left.is_empty() => winners == were_in
     :won(winners) => left.size == 1 and winners == left
   }
 }

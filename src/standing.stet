@@ -1,6 +1,7 @@
 // What a shake means for the players: who is out, who has won, and who writes next.
 import ../share/terms { Bead }
 import ./game { Game, Stage }
+import ./rules
 
 // Each player's bead.
 pub type Owners = Map<Text, Bead>
@@ -34,6 +35,13 @@ pub fn after_turn(game: Game, writer: Str, tray: [Bead], owners: Owners) -> Game
     }
   }
 
+  // The same, as the store's rule words it.
+  claim rules.is_fair_stage(
+    result.stage,
+    still_in(game.players, game.tray, owners),
+    still_in(game.players, tray, owners),
+  )
+
   Game {
     ..game,
     tray,
@@ -46,6 +54,10 @@ pub fn after_turn(game: Game, writer: Str, tray: [Bead], owners: Owners) -> Game
 // The claims' own wording, which is kept apart from `survivors` so that one slip can't change both.
 spec fn is_in(player: Str, tray: [Bead], owners: Owners) -> Bool {
   owners.has(player) and tray.has(owners[player])
+}
+
+pub spec fn still_in(players: [Text], tray: [Bead], owners: Owners) -> [Text] {
+  players.filter(player => is_in(player, tray, owners))
 }
 
 fn next_stage(game: Game, writer: Str, tray: [Bead], owners: Owners) -> Stage {

@@ -47,11 +47,10 @@ pub State is saved_state.Stored {
   keeps_members = true
 
   // This runs after every change, whichever mutation made it. If a rule is broken, nothing is
-  // saved.
+  // saved. Each is also proved for every mutation.
   fn rules(before: State, after: State, edit tx: saved_state.Tx) {
     State { names, games, turns, beads, ballots } = after
 
-    // These are also proved for every mutation.
     only_own_name = names.all_changes(before.names, (id, _, _) => id == tx.user_id)
     kept_only_own_name = tx.keeps_rule("nobody can set someone else's name", only_own_name)
     proved require kept_only_own_name
@@ -162,16 +161,28 @@ pub State is saved_state.Stored {
       proved require if before.is_valid() { after.is_valid() }
     }
 
-    // These are checked at every change, and not proved.
     stay_hidden = games.all_changes(
       before.games,
       (id, was, now) => rules.owners_stay_hidden(after, id, was, now, tx.user_id),
     )
-    tx.guard_rule("an owner is hidden until their bead falls, or they win and show it", stay_hidden)
+    kept_stay_hidden = tx.keeps_rule(
+      "an owner is hidden until their bead falls, or they win and show it",
+      stay_hidden,
+    )
+    proved require kept_stay_hidden
+
+    are_shown = games.all_changes(
+      before.games,
+      (id, was, now) => rules.fallen_owners_are_shown(after, id, was, now),
+    )
+    kept_are_shown = tx.keeps_rule("an owner is shown once their bead has fallen", are_shown)
+    proved require kept_are_shown
 
     ends_fairly =
       games.all_changes(before.games, (id, was, now) => rules.last_owner_wins(after, id, was, now))
-    tx.guard_rule("the last owner wins, and the game then stays over", ends_fairly)
+    kept_ends_fairly =
+      tx.keeps_rule("the last owner wins, and the game then stays over", ends_fairly)
+    proved require kept_ends_fairly
   }
 
   // This runs after every change too, and on all the rows that a new release starts with.

@@ -182,6 +182,9 @@ fn voted(bos: List<Bead>, cys: List<Bead>) -> State {
 fn end_turn(edit game: Game, tray: List<Bead>, stage: Stage = :writing("bo")) {
   (game.tray, game.stage, game.since) = (tray, stage, Moment.epoch())
   game.turn += 1
+  for seat, player in game.players {
+    if not tray.has(seat) { game.shown[player] = seat }
+  }
 }
 
 fn won_by_bo() -> State {
@@ -229,6 +232,18 @@ test "an owner is hidden until their bead falls" {
   expect verdict == if bead == 2 { "" } else { rule }
 }
 
+test "an owner is shown once their bead has fallen" {
+  rule = "an owner is shown once their bead has fallen"
+  verdict = broken_by(voted([0, 1], []), "cy", game => {
+    end_turn(edit game, [0, 1])
+    game.shown = Map()
+  })
+
+  expect verdict == rule
+  expect broken_by(won_by_bo(), "cy", game => game.shown.retain((player, _) => player != "cy"))
+    == rule
+}
+
 test "the last owner wins, and the game then stays over" {
   rule = "the last owner wins, and the game then stays over"
   one_left = voted([1], [9])
@@ -238,6 +253,10 @@ test "the last owner wins, and the game then stays over" {
   expect broken_by(voted([1], [2]), "cy", game => end_turn(edit game, [1, 2], :won(["bo", "cy"])))
     == rule
   expect broken_by(voted([9], [9]), "cy", game => end_turn(edit game, [9], :won(["bo"]))) == rule
+
+  expect broken_by(voted([0], [2]), "cy", game => end_turn(edit game, [0, 2], :writing("bo")))
+    == rule
+  expect broken_by(voting(), "bo", game => { game.stage = :won(["bo"]) }) == rule
 
   expect broken_by(won_by_bo(), "ann", game => { game.stage = :won(["ann"]) }) == rule
   expect broken_by(won_by_bo(), "ann", game => { game.stage = :called_off }) == rule
