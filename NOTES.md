@@ -32,7 +32,8 @@
 - A sieve that would empty the tray removes nothing.
 - Nobody is left out of a turn before their time is up, not even by the host. The clock starts at the deal, at each sieve and at the end of each turn, and nothing else moves it.
 - A single ballot never shakes the tray, since that would show it to everyone.
-- A bead that has fallen never comes back, and the record of a turn is never rewritten.
+- A bead that has fallen never comes back.
+- Each turn that ends has one record, with its number, its writer, its sieve and what fell, or why nothing did. That record is never rewritten.
 
 ### The end
 - The last owner with a bead in the tray wins, and a game that's over stays over.

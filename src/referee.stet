@@ -26,6 +26,7 @@ pub fn end_turn(edit db: State, id: Str, game: Game, now: Moment) {
       rules.owners_in(db.beads, id, game.players, game.tray),
       rules.owners_in(db.beads, id, game.players, saved.tray),
     )
+  claim db.turns.row((id, game.turn)) is some(record) and rules.is_true_record(record, game.stage, game.tray, cast)
 
   (turn, tray) = match game.stage {
     :writing(writer) => (Turn { writer, sieve: none, outcome: :skipped }, copy game.tray)

@@ -183,6 +183,18 @@ pub State is saved_state.Stored {
     kept_ends_fairly =
       tx.keeps_rule("the last owner wins, and the game then stays over", ends_fairly)
     proved require kept_ends_fairly
+
+    is_recorded =
+      games.all_changes(before.games, (id, was, now) => rules.turn_is_recorded(after, id, was, now))
+    kept_is_recorded = tx.keeps_rule("each turn that ends is recorded as it went", is_recorded)
+    proved require kept_is_recorded
+
+    was_played = turns.all_changes(before.turns, (place, _, _) => {
+      before.games.get(place.0)?.turn == place.1 and games.get(place.0)?.turn != place.1
+    })
+
+    kept_was_played = tx.keeps_rule("a turn is only recorded as it ends", was_played)
+    proved require kept_was_played
   }
 
   // This runs after every change too, and on all the rows that a new release starts with.

@@ -1,6 +1,6 @@
 // These tests break each rule in `State.rules` on purpose. The mutations never do, so nothing else
 // would notice if a rule were weakened or removed.
-import ./game { Stage, Vote }
+import ./game { Outcome, Stage, Vote }
 import ./party { things }
 
 // Returns the rule that `user_id` breaks by making this edit, or "" if it's allowed.
@@ -11,9 +11,23 @@ fn broken_rule(before: State, user_id: Str, make_edit: fn(edit State)) -> Text {
   if tx.broken_rule is some(error) { "{error.text()}" } else { "" }
 }
 
-// The same, for an edit to the game alone.
-fn broken_by(before: State, user_id: Str, make_edit: fn(edit Game)) -> Text {
-  broken_rule(before, user_id, db => { _ = db.games.update("g", game => make_edit(edit game)) })
+// The same, for an edit to the game alone. `outcome` also records the first turn, as Ann's sieve.
+fn broken_by(
+  before: State,
+  user_id: Str,
+  make_edit: fn(edit Game),
+  outcome: Outcome? = none,
+) -> Text {
+  broken_rule(before, user_id, db => {
+    _ = db.games.update("g", game => make_edit(edit game))
+    if outcome is some(said) { db.turns.put(("g", 1), anns_turn(said)) }
+  })
+}
+
+fn anns_turn(outcome: Outcome) -> Turn { Turn { writer: "ann", sieve: "round things", outcome } }
+
+fn shaken_to(left: [Bead]) -> Outcome {
+  :shaken(terms.all_beads.filter(bead => not left.has(bead)))
 }
 
 // Ann is the host, and Bo and Cy have joined.
@@ -196,12 +210,19 @@ fn won_by_bo() -> State {
 test "the tray changes only as two or more ballots say" {
   rule = "the tray changes only as two or more ballots say"
   before = voted([0, 1], [1, 2])
-  expect broken_by(before, "cy", game => end_turn(edit game, [0, 1, 2])) == ""
+  expect broken_by(before, "cy", game => end_turn(edit game, [0, 1, 2]), outcome: shaken_to([
+    0, 1, 2,
+  ])) == ""
   expect broken_by(before, "cy", game => end_turn(edit game, [0, 1])) == rule
   expect broken_by(before, "cy", game => end_turn(edit game, terms.all_beads)) == rule
   expect broken_by(before, "cy", game => { game.tray = [0, 1, 2] }) == rule
 
-  expect broken_by(voted([], []), "cy", game => end_turn(edit game, terms.all_beads)) == ""
+  expect broken_by(
+    voted([], []),
+    "cy",
+    game => end_turn(edit game, terms.all_beads),
+    outcome: :jammed,
+  ) == ""
   expect broken_by(voted([], []), "cy", game => end_turn(edit game, [0, 1])) == rule
 
   // A skipped turn has no shake, whatever ballots are lying about.
@@ -224,10 +245,15 @@ test "an owner is hidden until their bead falls" {
 
   // Only Cy's bead falls, and it's bead 2.
   bead: Bead = each(2, 9)
-  verdict = broken_by(voted([0, 1], []), "cy", game => {
-    end_turn(edit game, [0, 1])
-    game.shown["cy"] = bead
-  })
+  verdict = broken_by(
+    voted([0, 1], []),
+    "cy",
+    game => {
+      end_turn(edit game, [0, 1])
+      game.shown["cy"] = bead
+    },
+    outcome: shaken_to([0, 1]),
+  )
 
   expect verdict == if bead == 2 { "" } else { rule }
 }
@@ -247,7 +273,12 @@ test "an owner is shown once their bead has fallen" {
 test "the last owner wins, and the game then stays over" {
   rule = "the last owner wins, and the game then stays over"
   one_left = voted([1], [9])
-  expect broken_by(one_left, "cy", game => end_turn(edit game, [1, 9], :won(["bo"]))) == ""
+  expect broken_by(
+    one_left,
+    "cy",
+    game => end_turn(edit game, [1, 9], :won(["bo"])),
+    outcome: shaken_to([1, 9]),
+  ) == ""
   expect broken_by(one_left, "cy", game => end_turn(edit game, [1, 9], :won(["cy"]))) == rule
   expect broken_by(one_left, "cy", game => end_turn(edit game, [1, 9])) == rule
   expect broken_by(voted([1], [2]), "cy", game => end_turn(edit game, [1, 2], :won(["bo", "cy"])))
@@ -269,7 +300,12 @@ test "nobody is left out of a turn before their time is up" {
 
   (nearly, overdue) = (after_waiting(voting(), 2m - 1ms), after_waiting(voting(), 2m))
   expect broken_by(nearly, "ann", game => end_turn(edit game, terms.all_beads)) == rule
-  expect broken_by(overdue, "ann", game => end_turn(edit game, terms.all_beads)) == ""
+  expect broken_by(
+    overdue,
+    "ann",
+    game => end_turn(edit game, terms.all_beads),
+    outcome: :set_aside,
+  ) == ""
 }
 
 // Each edit is made at the epoch, so this puts the start of the wait that long before it.
@@ -294,4 +330,59 @@ test "the clock starts at the deal, a sieve or a turn's end, and only then" {
   })
 
   expect verdict == rule
+}
+
+// Ends the first turn with this tray and this record.
+fn broken_by_record(before: State, tray: List<Bead>, record: Turn) -> Text {
+  broken_rule(after_waiting(copy before, 2m), "bo", db => {
+    _ = db.games.update("g", game => end_turn(edit game, tray))
+    db.turns.put(("g", 1), record)
+  })
+}
+
+test "each turn that ends is recorded as it went" {
+  rule = "each turn that ends is recorded as it went"
+  (before, left) = (voted([0, 1], [1, 2]), terms.all_beads[..3])
+  truth = anns_turn(shaken_to(left))
+  expect broken_by_record(before, left, truth) == ""
+  lie = each(
+    Turn { ..truth, writer: "bo" },
+    Turn { ..truth, sieve: "flat things" },
+    Turn { ..truth, sieve: none },
+    anns_turn(shaken_to([0, 1])),
+    anns_turn(:shaken(left)),
+    anns_turn(:jammed),
+    anns_turn(:set_aside),
+    anns_turn(:skipped),
+  )
+  expect broken_by_record(before, left, lie) == rule
+
+  expect broken_by(before, "cy", game => end_turn(edit game, left)) == rule
+  verdict = broken_by(before, "cy", game => {
+    end_turn(edit game, left)
+    game.turn = 3
+  }, outcome: truth.outcome)
+
+  expect verdict == rule
+}
+
+test "the record says why nothing fell" {
+  rule = "each turn that ends is recorded as it went"
+  all = terms.all_beads
+  (before, truth) = each(
+    (started(), Turn { writer: "ann", sieve: none, outcome: :skipped }),
+    (voting(), anns_turn(:set_aside)),
+    (voted([], []), anns_turn(:jammed)),
+    (voted(all, all), anns_turn(:shaken([]))),
+  )
+  outcome: Outcome = each(:skipped, :set_aside, :jammed, :shaken([]))
+  expect broken_by_record(before, all, Turn { ..truth, outcome })
+    == if outcome == truth.outcome { "" } else { rule }
+  expect broken_by_record(before, all, Turn { ..truth, writer: "cy" }) == rule
+}
+
+test "a turn is only recorded as it ends" {
+  verdict =
+    broken_rule(voting(), "ann", db => db.turns.put(("g", each(0, 1, 2)), anns_turn(:jammed)))
+  expect verdict == "a turn is only recorded as it ends"
 }
