@@ -26,7 +26,29 @@ pub fn end_turn(edit db: State, id: Str, game: Game, now: Moment) {
       rules.owners_in(db.beads, id, game.players, game.tray),
       rules.owners_in(db.beads, id, game.players, saved.tray),
     )
-  claim db.turns.row((id, game.turn)) is some(record) and rules.is_true_record(record, game.stage, game.tray, cast)
+  claim db.turns.row((id, game.turn)) is some(record)
+    and rules.is_true_record(record, game.stage, game.tray, cast)
+  claim db.games.row(id) is some(saved)
+    and db.turns.row((id, game.turn)) is some(record)
+    and identical(
+      saved.stage,
+      standing.next_stage(
+        game,
+        record.writer,
+        rules.owners_in(db.beads, id, game.players, game.tray),
+        rules.owners_in(db.beads, id, game.players, saved.tray),
+      ),
+    )
+  claim db.games.row(id) is some(saved) and every player: Text {
+    saved.shown.get(player)
+      == if game.players.has(player)
+          and rules.bead_of(db.beads, id, player) is some(bead)
+          and not saved.tray.has(bead) {
+            some(bead)
+          } else {
+            none
+          }
+  }
 
   (turn, tray) = match game.stage {
     :writing(writer) => (Turn { writer, sieve: none, outcome: :skipped }, copy game.tray)
@@ -42,13 +64,18 @@ pub fn end_turn(edit db: State, id: Str, game: Game, now: Moment) {
   dealt = owners(db, id, game)
   next = standing.after_turn(game, turn.writer, tray, dealt)
   prove identical(
-    standing.still_in(game.players, game.tray, dealt),
+    standing.survivors(game.players, game.tray, dealt),
     rules.owners_in(db.beads, id, game.players, game.tray),
   )
   prove identical(
-    standing.still_in(game.players, tray, dealt),
+    standing.survivors(game.players, tray, dealt),
     rules.owners_in(db.beads, id, game.players, tray),
   )
+  prove every player: Text {
+    dealt.get(player)
+      == if game.players.has(player) { rules.bead_of(db.beads, id, player) } else { none }
+  }
+
   db.turns.insert((id, game.turn), turn)
   db.games.put(id, Game { ..next, since: now })
 }

@@ -155,21 +155,32 @@ pub fn turn_is_recorded(db: State, id: Str, old_game: Game?, new_game: Game?) ->
   (some(was), some(now)) = (old_game, new_game) else return true
   if now.turn == was.turn { return true }
   record = db.turns.get((id, was.turn)) else return false
-  now.turn > was.turn and now.turn - 1 == was.turn
-    and is_true_record(record, was.stage, was.tray, ballots_on(db.ballots, id, was.turn, was.players))
+  now.turn > was.turn
+    and now.turn - 1 == was.turn
+    and is_true_record(
+      record,
+      was.stage,
+      was.tray,
+      ballots_on(db.ballots, id, was.turn, was.players),
+    )
 }
 
 // Whether this is the record of a turn that ended at this stage, with this tray and these ballots.
 pub fn is_true_record(record: Turn, stage: Stage, tray: [Bead], ballots: [Ballot]) -> Bool {
   held = held_by(ballots, tray)
   match stage {
-    :writing(writer) => record.writer == writer and record.sieve is none and record.outcome is :skipped
-    :voting(vote) => record.writer == vote.writer and record.sieve == some(vote.sieve) and match record.outcome {
-      :skipped => false
-      :set_aside => ballots.size < 2
-      :jammed => ballots.size >= 2 and held.is_empty()
-      :shaken(fallen) => ballots.size >= 2 and not held.is_empty() and fallen == tray.filter(bead => not held.has(bead))
-    }
+    :writing(writer) =>
+      record.writer == writer and record.sieve is none and record.outcome is :skipped
+    :voting(vote) => record.writer == vote.writer
+      and record.sieve == some(vote.sieve)
+      and match record.outcome {
+        :skipped => false
+        :set_aside => ballots.size < 2
+        :jammed => ballots.size >= 2 and held.is_empty()
+        :shaken(fallen) => ballots.size >= 2
+          and not held.is_empty()
+          and fallen == tray.filter(bead => not held.has(bead))
+      }
     else => false
   }
 }

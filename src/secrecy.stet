@@ -1,11 +1,21 @@
 // Proofs that what a player is sent doesn't depend on anyone else's secrets. Nothing calls these
 // functions. Each runs the real queries, changes a secret, and runs them again.
-import server/backend { User }
+import server/backend { Now, User }
 import server/private_rows { Private }
-import ../share/terms { Bead }
+import ../share/terms { Bead, Sieve }
+import ./account
 import ./board
+import ./ending
+import ./game { Game }
+import ./home
+import ./invitations
+import ./lobby
+import ./referee
+import ./rules
 import ./sieve { Ballot }
 import ./state { State }
+import ./turns
+import ./waiting
 
 // Giving another player a different bead makes no difference to any board that the user asks for.
 pub fn keeps_beads_secret(
@@ -42,6 +52,129 @@ pub fn keeps_ballots_secret(
   db.ballots.put((id, turn, voter), Private(voter, ballot))
   after = reply(() => board.get(user, db, asked_id))
   proof_only(identical(before, after))
+}
+
+// No other query can tell the secrets in `db` from any others at all.
+pub fn other_queries_ignore_secrets(
+  edit db: State,
+  user: User,
+  asked: Text,
+  other: State,
+) -> ProofOnly<Bool> fails nothing {
+  claim result
+
+  before = (
+    reply(() => account.my_name(user, db)),
+    reply(() => home.games(user, db)),
+    reply(() => home.scores(user, db)),
+    reply(() => invitations.look_up(user, db, asked)),
+    reply(() => lobby.setup(user, db, asked)),
+  )
+  (db.beads, db.ballots) = (copy other.beads, copy other.ballots)
+  after = (
+    reply(() => account.my_name(user, db)),
+    reply(() => home.games(user, db)),
+    reply(() => home.scores(user, db)),
+    reply(() => invitations.look_up(user, db, asked)),
+    reply(() => lobby.setup(user, db, asked)),
+  )
+  proof_only(identical(before, after))
+}
+
+// The mutations that a player can make once the beads are dealt, apart from a rematch.
+pub type Move =
+  | write_sieve(turn: Int, sieve: Sieve)
+  | vote(turn: Int, ticked: List<Bead>)
+  | carry_on(turn: Int)
+  | come_back
+  | call_off
+  | show_bead
+
+fn make(move: Move, user: User, edit db: State, now: Now, id: Text) {
+  match move {
+    :write_sieve(turn, sieve) => turns.write_sieve(user, edit db, now, id, turn, sieve)
+    :vote(turn, ticked) => turns.vote(user, edit db, now, id, turn, ticked)
+    :carry_on(turn) => waiting.carry_on(user, edit db, now, id, turn)
+    :come_back => waiting.come_back(user, edit db, id)
+    :call_off => ending.call_off(user, edit db, id)
+    :show_bead => ending.show_bead(user, edit db, id)
+  }
+}
+
+// A move gets the same reply whatever another player holds or has ticked. Unless it ends the turn,
+// it also saves the same game, so it can't copy a secret to where the queries would find it.
+pub fn moves_keep_secrets(
+  edit db: State,
+  user: User,
+  now: Now,
+  id: Text,
+  move: Move,
+  player: Text,
+  bead: Bead,
+  turn: Int,
+  ballot: Ballot,
+) -> ProofOnly<Bool> fails nothing {
+  claim result
+
+  if player == user.id { return proof_only(true) }
+
+  var other = copy db
+
+  // allow(lost-edit): this copy is only there to compare.
+  other.beads.put((id, player), Private(player, bead))
+  other.ballots.put((id, turn, player), Private(player, ballot))
+  turn_before = db.games.get(id)?.turn
+  first = reply(() => make(move, user, edit db, now, id))
+  second = reply(() => make(move, user, edit other, now, id))
+  (saved, other_saved) = (db.games.get(id), other.games.get(id))
+  both_ended = saved?.turn != turn_before and other_saved?.turn != turn_before
+  proof_only(identical(first, second) and (both_ended or identical(saved, other_saved)))
+}
+
+// Nor does the end of a turn tell apart two beads that both stay in the tray.
+pub fn shake_keeps_beads_secret(
+  edit db: State,
+  id: Text,
+  game: Game,
+  now: Now,
+  player: Text,
+  bead: Bead,
+  other_bead: Bead,
+) -> ProofOnly<Bool> fails nothing {
+  claim result
+
+  var other = copy db
+  db.beads.put((id, player), Private(player, bead))
+
+  // allow(lost-edit): this copy is only there to compare.
+  other.beads.put((id, player), Private(player, other_bead))
+  referee.end_turn(edit db, id, game, now)
+  referee.end_turn(edit other, id, game, now)
+  saved = db.games.get(id) else return proof_only(false)
+  if not (saved.tray.has(bead) and saved.tray.has(other_bead)) { return proof_only(true) }
+  other_saved = other.games.get(id) else return proof_only(false)
+  prove saved.tray == other_saved.tray
+  prove game.tray.has(bead) and game.tray.has(other_bead)
+  prove every one: Text {
+    one == player or rules.bead_of(db.beads, id, one) == rules.bead_of(other.beads, id, one)
+  }
+
+  prove rules.bead_of(db.beads, id, player) == some(bead)
+    and rules.bead_of(other.beads, id, player) == some(other_bead)
+  prove identical(
+    rules.owners_in(db.beads, id, game.players, game.tray),
+    rules.owners_in(other.beads, id, game.players, game.tray),
+  )
+  prove identical(
+    rules.owners_in(db.beads, id, game.players, saved.tray),
+    rules.owners_in(other.beads, id, game.players, other_saved.tray),
+  )
+  prove other.turns.row((id, game.turn)) == db.turns.row((id, game.turn))
+  prove saved.stage == other_saved.stage
+  prove saved.shown == other_saved.shown
+  proof_only(
+    other_saved == saved and other.turns.get((id, game.turn)) == db.turns.get((id, game.turn))
+  )
 }
 
 // A refusal could give a secret away too, so it's compared as a reply is.

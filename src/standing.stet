@@ -35,19 +35,30 @@ pub fn after_turn(game: Game, writer: Str, tray: [Bead], owners: Owners) -> Game
     }
   }
 
-  // The same, as the store's rule words it.
-  claim rules.is_fair_stage(
-    result.stage,
-    still_in(game.players, game.tray, owners),
-    still_in(game.players, tray, owners),
-  )
+  // Which bead an owner holds makes no other difference.
+  spec were_in = survivors(game.players, game.tray, owners)
+  spec stage = next_stage(game, writer, were_in, survivors(game.players, tray, owners))
+  claim identical(result, Game {
+    ..game,
+    tray: result.tray,
+    turn: result.turn,
+    shown: result.shown,
+    stage,
+  })
+
+  claim every player, _ in result.shown { owners.has(player) }
 
   Game {
     ..game,
     tray,
     turn: game.turn + 1,
     shown: owners.filter((_, bead) => not tray.has(bead)),
-    stage: next_stage(game, writer, tray, owners),
+    stage: next_stage(
+      game,
+      writer,
+      survivors(game.players, game.tray, owners),
+      survivors(game.players, tray, owners),
+    ),
   }
 }
 
@@ -56,20 +67,18 @@ spec fn is_in(player: Str, tray: [Bead], owners: Owners) -> Bool {
   owners.has(player) and tray.has(owners[player])
 }
 
-pub spec fn still_in(players: [Text], tray: [Bead], owners: Owners) -> [Text] {
-  players.filter(player => is_in(player, tray, owners))
-}
+// This is told who is in, and not which beads they hold.
+pub fn next_stage(game: Game, writer: Str, were_in: [Text], left: [Text]) -> Stage {
+  claim rules.is_fair_stage(result, were_in, left)
 
-fn next_stage(game: Game, writer: Str, tray: [Bead], owners: Owners) -> Stage {
-  left = survivors(game.players, tray, owners)
   match left.size {
-    0 => :won(survivors(game.players, game.tray, owners))
+    0 => :won(were_in)
     1 => :won(left)
     else => :writing(next_writer(game.players, writer, prefer_present(left, game.away)))
   }
 }
 
-fn survivors(players: [Text], tray: [Bead], owners: Owners) -> List<Text> {
+pub fn survivors(players: [Text], tray: [Bead], owners: Owners) -> List<Text> {
   players.filter(player => owners.get(player) is some(bead) and tray.has(bead))
 }
 
