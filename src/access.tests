@@ -99,6 +99,7 @@ test "nobody can tell what another player has ticked, not even the host" with sc
     )
 
     for other in voters.filter(it => it != name)[..2] { party.vote(other, terms.all_beads) }
+    for other in party.seated().filter(it => it != name) { party.try_what_is_refused(other) }
     wait(2m)
     for player in party.seated() { _ = party.board(player) }
     for other in others { _ = other.post_call(Server.waiting.carry_on(party.id, 1)) }

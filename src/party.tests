@@ -7,7 +7,9 @@ import ./board { Board }
 import ./invitations
 import ./lobby
 import ./deal
+import ./ending
 import ./turns
+import ./waiting
 
 pub const things: List<Label> = [
   "teapot", "umbrella", "banana", "ladder", "candle", "sock", "guitar", "cactus", "key", "bicycle",
@@ -65,6 +67,17 @@ pub fn Party.vote(self, name: Str, ticked: List<Bead>) {
 pub fn Party.sieve_out(self, names: [Text], sieve: Sieve = "round things") {
   kept = @all_but(names)
   for voter in @write(sieve) { @vote(voter, kept) }
+}
+
+// Makes calls that two_worlds can't find arguments for by itself, so that it compares the replies.
+// None of them changes this game, apart from giving it a rematch if it's over.
+pub fn Party.try_what_is_refused(self, name: Str) {
+  (client, board) = (@client(name), @board(name))
+  _ = client.post_call(Server.invitations.leave(@id))
+  for seat in board.seats { _ = client.post_call(Server.invitations.remove(@id, seat.id)) }
+  _ = client.post_call(Server.waiting.carry_on(@id, board.turn - 1))
+  _ = client.post_call(Server.turns.vote(@id, board.turn - 1, terms.all_beads))
+  _ = client.post_call(Server.ending.play_again(@id, things))
 }
 
 // The beads that are still in the tray.

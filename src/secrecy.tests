@@ -1,0 +1,86 @@
+// Each scene is played after two deals that differ in one player's bead, and fails if any route
+// then sends one of the others something different. Unlike the proofs, this finds every route by
+// itself, and compares the bytes that are sent.
+import server/scenarios { wait }
+import server/two_worlds
+import ./deal
+import ./ending
+import ./main
+import ./party { Party, gather }
+import ./waiting
+
+// How a scene tells the server's dice which seat's bead to swap for the last one in the tray.
+port Rigging {
+  seat_to_swap() -> Int?
+}
+
+shared type FakeRigging { seat: Int? = none }
+
+FakeRigging is Rigging {
+  fn seat_to_swap(self) -> Int? { @seat }
+}
+
+// While they're rigged, a shuffle leaves everything else in its place.
+shared type LoadedDice {}
+
+LoadedDice is Random {
+  forward bytes
+
+  fn below(self, n: Int) -> Int {
+    seat = Rigging.seat_to_swap() else return Random.below(n)
+    if n == terms.tray_size { seat } else { n - 1 }
+  }
+}
+
+with scenarios, Rigging = FakeRigging {}
+
+fn play_with_loaded_dice(scene: fn()) {
+  scenarios.run(() => {
+    with Random = LoadedDice {} { main.main() }
+  }, scene)
+}
+
+fn rigged_deal(party: Party, seat: Int) -> scenarios.Reply {
+  Rigging.seat = seat
+  dealt = party.client("Ann").post_call(Server.deal.start(party.id))
+  Rigging.seat = none
+  dealt
+}
+
+type Ending = still_writing | half_voted | called_off | won_by_bo
+
+test "nobody can tell which bead another player holds, not even the host" {
+  set_time_limit(5m)
+  ending: Ending = each(:still_writing, :half_voted, :called_off, :won_by_bo)
+  two_worlds.run(
+    scene => play_with_loaded_dice(scene),
+    worlds => {
+      // Ann has bead 0, Cy has 2, Di has 3 and Ed has 4. Bo has 19 in one world, and 1 in the
+      // other.
+      party = gather(["Ann", "Bo", "Cy", "Di", "Ed"])
+      others: List<Text> = ["Ann", "Cy", "Di", "Ed"]
+      _ = worlds.secretly_either(
+        owner: party.client("Bo"),
+        outsiders: others.map(name => party.client(name)),
+        () => rigged_deal(party, 1),
+        () => rigged_deal(party, 19),
+      )
+
+      // Ed falls, and Bo's turn is skipped.
+      for voter in party.write() { party.vote(voter, [0, 1, 2, 3, 9, 19]) }
+      wait(2m)
+      party.client("Di").send(Server.waiting.carry_on(party.id, 2))
+      party.client("Bo").send(Server.waiting.come_back(party.id))
+      match ending {
+        :still_writing => {}
+        :half_voted => for voter in party.write()[..2] { party.vote(voter, [0, 1, 2, 19]) }
+        :called_off => party.client("Ann").send(Server.ending.call_off(party.id))
+        :won_by_bo => for voter in party.write() { party.vote(voter, [1, 9, 19]) }
+      }
+
+      for name in others { party.try_what_is_refused(name) }
+      wait(2m)
+      expect party.board("Ann").turn == if ending is :won_by_bo { 4 } else { 3 }
+    },
+  )
+}
