@@ -8,6 +8,19 @@ import ./rules
 import ./state { State }
 
 export mutation start(user: User, edit db: State, now: Now, id: Text) {
+  // The host can always deal to three or more, and the order of play leaves nobody out.
+  claim succeeds
+    == ((old db).games.row(id) is some(was)
+      and was.host == user.id
+      and was.players.has(user.id)
+      and was.stage is :gathering
+      and was.players.size >= 3)
+  claim if succeeds {
+    (old db).games.row(id) is some(was)
+      and db.games.row(id) is some(saved)
+      and is_permutation(saved.players, was.players)
+  }
+
   var game = access.hosted_game(db, user, id)
   game.check_gathering()
   if game.players.size < min_players {

@@ -74,7 +74,10 @@ pub fn Party.sieve_out(self, names: [Text], sieve: Sieve = "round things") {
 pub fn Party.try_what_is_refused(self, name: Str) {
   (client, board) = (@client(name), @board(name))
   _ = client.post_call(Server.invitations.leave(@id))
-  for seat in board.seats { _ = client.post_call(Server.invitations.remove(@id, seat.id)) }
+  for seat in board.seats {
+    _ = client.post_call(Server.invitations.remove(@id, seat.id))
+  }
+
   _ = client.post_call(Server.waiting.carry_on(@id, board.turn - 1))
   _ = client.post_call(Server.turns.vote(@id, board.turn - 1, terms.all_beads))
   _ = client.post_call(Server.ending.play_again(@id, things))

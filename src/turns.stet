@@ -7,6 +7,7 @@ import ../share/terms { Bead, Sieve }
 import ./access
 import ./game { Vote }
 import ./referee
+import ./rules
 import ./sieve { Ballot }
 import ./state { State }
 
@@ -18,6 +19,20 @@ export mutation write_sieve(
   turn: Int,
   sieve: Sieve,
 ) {
+  // The writer's sieve is always taken, and is put to the vote in their own words.
+  claim succeeds
+    == ((old db).games.row(id) is some(was)
+      and was.players.has(user.id)
+      and was.turn == turn
+      and was.stage is :writing(name)
+      and name == user.id)
+  claim if succeeds {
+    db.games.row(id) is some(saved)
+      and saved.stage is :voting(vote)
+      and vote.sieve == sieve
+      and vote.voted.is_empty()
+  }
+
   var game = access.game(db, user, id)
   game.check_turn(turn)
   :writing(writer) = game.stage else fail calls.invalid("This turn already has its sieve.")
@@ -38,6 +53,21 @@ export mutation vote(
   turn: Int,
   ticked: List<Bead>,
 ) {
+  // Everyone else's ballot is always taken, with just the beads in the tray that they ticked.
+  claim succeeds == rules.is_open_to(old db, id, turn, user.id)
+  claim if succeeds {
+    (old db).games.row(id) is some(was)
+      and rules.ballot_of(db.ballots, id, turn, user.id) is some(saved)
+      and every bead: Bead {
+        saved.ticked.has(bead) == (was.tray.has(bead) and ticked.has(bead))
+      }
+  }
+
+  // A vote is never left open with nobody to wait for.
+  claim if succeeds {
+    db.games.row(id) is some(saved) and (saved.turn != turn or not saved.awaited().is_empty())
+  }
+
   var game = access.game(db, user, id)
   game.check_turn(turn)
   if game.stage is not :voting(_) { fail calls.invalid("There's no sieve to vote on yet.") }

@@ -9,6 +9,16 @@ import ./state { State }
 // Ends a turn that has waited long enough. Whoever it was waiting for is marked as away, so that
 // the next turns don't wait for them too.
 export mutation carry_on(user: User, edit db: State, now: Now, id: Text, turn: Int) {
+  // Once time is up, any player who isn't being waited for can get the game going again.
+  claim succeeds
+    == ((old db).games.row(id) is some(was)
+      and was.players.has(user.id)
+      and was.turn == turn
+      and was.stage is :writing(_) | :voting(_)
+      and not was.awaited().has(user.id)
+      and now >= was.since + was.pace.patience)
+  claim if succeeds { db.games.row(id)?.turn == turn + 1 }
+
   var game = access.game(db, user, id)
   game.check_turn(turn)
   late = game.awaited()
