@@ -195,6 +195,19 @@ pub fn clock_starts_with_each_wait(old_game: Game?, new_game: Game?, time: Momen
   now.since == if is_new_wait { time } else { was.since }
 }
 
+// Someone who is away isn't waited for, so marking the wrong player would leave them out of turns.
+pub fn only_the_late_are_away(old_game: Game?, new_game: Game?) -> Bool {
+  (some(was), some(now)) = (old_game, new_game) else return true
+  now.away.all(
+    player => was.away.has(player)
+      or (now.turn != was.turn and match was.stage {
+        :writing(writer) => player == writer
+        :voting(vote) => player != vote.writer and not vote.voted.has(player)
+        else => false
+      })
+  )
+}
+
 pub fn nobody_is_hurried(
   db: State,
   id: Str,

@@ -22,6 +22,15 @@ pub fn after_turn(game: Game, writer: Str, tray: [Bead], owners: Owners) -> Game
     result.stage is :won(_)
   }
 
+  // The turn goes round the table, and passes over nobody who may write.
+  claim if result.stage is :writing(next) and game.players.find(writer) is some(from) {
+    may_write(next, game, tray, owners) and any to in 0..game.players.size {
+      game.players[to] == next and every seat, player in game.players {
+        if is_between(from, seat, to) { not may_write(player, game, tray, owners) }
+      }
+    }
+  }
+
   // The last owner with a bead in the tray wins alone. If there's none, those who fell last share
   // it.
   claim if result.stage is :won(winners) {
@@ -67,6 +76,18 @@ spec fn is_in(player: Str, tray: [Bead], owners: Owners) -> Bool {
   owners.has(player) and tray.has(owners[player])
 }
 
+// An owner who is away only writes if all the others are away too.
+spec fn may_write(player: Str, game: Game, tray: [Bead], owners: Owners) -> Bool {
+  is_in(player, tray, owners)
+    and (not game.away.has(player)
+      or game.players.all(other => game.away.has(other) or not is_in(other, tray, owners)))
+}
+
+// Whether `seat` is passed on the way round the table from one seat to another.
+spec fn is_between(from: Int, seat: Int, to: Int) -> Bool {
+  if from < to { from < seat < to } else { seat > from or seat < to }
+}
+
 // This is told who is in, and not which beads they hold.
 pub fn next_stage(game: Game, writer: Str, were_in: [Text], left: [Text]) -> Stage {
   claim rules.is_fair_stage(result, were_in, left)
@@ -89,8 +110,16 @@ fn prefer_present(players: [Text], away: [Text]) -> List<Text> {
 
 // Returns the first of `candidates` who sits after `writer`, going round the table.
 fn next_writer(players: [Text], writer: Str, candidates: [Text]) -> Text {
-  require not candidates.is_empty()
+  claim candidates.has(result)
+  claim players.find(writer) is some(from) and any to in 0..players.size {
+    players[to] == result and every seat, player in players {
+      if is_between(from, seat, to) { not candidates.has(player) }
+    }
+  }
 
-  seat = players.find(writer) else panic("the writer is a player")
-  players[seat + 1..].first_where(player => candidates.has(player)) else candidates[0]
+  after = (players.find(writer) else panic("the writer is a player")) + 1
+  next = players[after..].find_where(player => candidates.has(player)).map(steps => after + steps)
+    else players.find_where(player => candidates.has(player))
+    else panic("the candidates are players")
+  players[next]
 }

@@ -161,6 +161,12 @@ pub State is saved_state.Stored {
       proved require if before.is_valid() { after.is_valid() }
     }
 
+    were_late =
+      games.all_changes(before.games, (_, was, now) => rules.only_the_late_are_away(was, now))
+    kept_were_late =
+      tx.keeps_rule("only someone who missed their move is marked as away", were_late)
+    proved require kept_were_late
+
     stay_hidden = games.all_changes(
       before.games,
       (id, was, now) => rules.owners_stay_hidden(after, id, was, now, tx.user_id),

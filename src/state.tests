@@ -308,6 +308,21 @@ test "nobody is left out of a turn before their time is up" {
   ) == ""
 }
 
+test "only someone who missed their move is marked as away" {
+  rule = "only someone who missed their move is marked as away"
+  var before = after_waiting(voting(), 2m)
+  cast(edit before, "bo", [1])
+  count_in(edit before, "bo")
+  player = each("ann", "bo", "cy")
+  verdict = broken_by(before, "bo", game => {
+    end_turn(edit game, terms.all_beads)
+    game.away.push(player)
+  }, outcome: :set_aside)
+
+  expect verdict == if player == "cy" { "" } else { rule }
+  expect broken_by(before, "bo", game => game.away.push(player)) == rule
+}
+
 // Each edit is made at the epoch, so this puts the start of the wait that long before it.
 fn after_waiting(take db: State, time: Duration) -> State {
   _ = db.games.update("g", game => { game.since = Moment.epoch() - time })
