@@ -1,84 +1,158 @@
 // Whole games, played at random through the real server, beside a plain model of the brief.
 import random { Rng }
 import server/scenarios { wait }
-import ../share/terms { Bead }
+import ../share/terms { Bead, Sieve }
+import ./board { PastTurn }
+import ./game { Outcome }
 import ./main { play }
 import ./party { Party, dealt }
+import ./turns
 import ./waiting
 
 with scenarios
 
-data Model { tray: List<Bead>, beads: Map<Text, Bead>, winners: List<Text> = [] }
+data Model {
+  order: List<Text>,
+  writer: Text,
+  tray: List<Bead>,
+  beads: Map<Text, Bead>,
+  away: Set<Text> = Set(),
+  history: List<PastTurn> = [],  // newest first
+  winners: List<Text> = [],
+}
+
+fn Model.turn(self) -> Int { @history.size + 1 }
 
 fn Model.owners_left(self) -> List<Text> { @beads.filter((_, bead) => @tray.has(bead)).keys() }
 
-fn Model.shake(edit self, ballots: [List<Bead>]) {
-  if ballots.size < 2 { return }
-  var held = List<Bead>()
+// Those who are away are only waited for if there wouldn't be two ballots without them.
+fn Model.awaited(self, voted: [Text]) -> List<Text> {
+  voters = @order.filter(name => name != @writer)
+  counted_on = voters.filter(name => voted.has(name) or not @away.has(name))
+  (if counted_on.size < 2 { voters } else { counted_on }).filter(name => not voted.has(name))
+}
+
+fn Model.shake(edit self, ballots: [List<Bead>]) -> Outcome {
+  if ballots.size < 2 { return :set_aside }
+  var held = List<Bead>(), fallen = List<Bead>()
   for bead in @tray {
     ayes = ballots.count(ticked => ticked.has(bead))
-    if ayes >= ballots.size - ayes { held.push(bead) }
+    if ayes >= ballots.size - ayes { held.push(bead) } else { fallen.push(bead) }
   }
 
+  if held.is_empty() { return :jammed }
   before = @owners_left()
-  if not held.is_empty() { @tray = held }
+  @tray = held
   after = @owners_left()
   if after.size == 1 { @winners = after }
   if after.size == 0 { @winners = before }
+  :shaken(fallen)
 }
 
-// Each voter may be missing, and may tick any bead, even one that has fallen.
-fn play_turn(party: Party, edit model: Model, edit dice: Rng) {
-  (turn, generosity) = (party.board("Ann").turn, [0.05, 0.6, 0.8, 0.9][dice.below(4)])
-  for name, _ in party.clients { party.client(name).send(Server.waiting.come_back(party.id)) }
-  voters = party.write()
-  writer = party.seated().first_where(name => not voters.has(name)) else never
-  expect model.owners_left().has(writer)
+fn Model.end_turn(edit self, sieve: Text?, outcome: Outcome) {
+  @history.insert(0, PastTurn { number: @turn(), writer: @writer, sieve, outcome })
+  seat = @order.find(@writer) else never
+  round = (@order[seat + 1..] + @order[..seat + 1]).filter(name => @owners_left().has(name))
+  @writer = round.first_where(name => not @away.has(name)) else round.first() else ""
+}
 
-  var ballots = List<List<Bead>>()
-  for voter in voters {
-    if dice.chance(0.15) { continue }
+// Has someone who isn't `late` try to carry on a little too soon, and then once time is up.
+fn outwait(party: Party, edit model: Model, edit dice: Rng, late: [Text]) {
+  others = model.order.filter(name => not late.has(name))
+  name = others[dice.below(others.size)]
+  carrying_on = Server.waiting.carry_on(party.id, model.turn())
+  wait(110s)
+  expect party.client(name).send(carrying_on) fails e and e.message.contains("a little longer")
+  wait(10s)
+  party.client(name).send(carrying_on)
+  for player in late { model.away.add(player) }
+  _ = model.away.swap_remove(name)
+}
+
+// The writer and each voter may be missing, and a voter may tick any bead, even one that has
+// fallen.
+fn play_turn(party: Party, edit model: Model, edit dice: Rng, chance_of_return: F64) {
+  for name in copy model.order {
+    if not dice.chance(chance_of_return) { continue }
+    party.client(name).send(Server.waiting.come_back(party.id))
+    _ = model.away.swap_remove(name)
+  }
+
+  writer = copy model.writer
+  if dice.chance(0.15) {
+    outwait(party, edit model, edit dice, [copy writer])
+    return model.end_turn(none, :skipped)
+  }
+
+  sieve = Sieve.of("sieve {model.turn()}") else never
+  wait(30s)
+  party.client(writer).send(Server.turns.write_sieve(party.id, model.turn(), sieve))
+  _ = model.away.swap_remove(writer)
+
+  generosity = [0.05, 0.6, 0.8, 0.9][dice.below(4)]
+  var voted = List<Text>(), ballots = List<List<Bead>>()
+  for voter in model.order.filter(name => name != writer) {
+    if model.awaited(voted).is_empty() or dice.chance(0.15) { continue }
     ticked = terms.all_beads.filter(_ => dice.chance(generosity))
-    party.vote(voter, ticked)
+    party.client(voter).send(Server.turns.vote(party.id, model.turn(), ticked))
+    _ = model.away.swap_remove(voter)
+    voted.push(voter)
     ballots.push(ticked)
   }
 
-  if ballots.size < voters.size {
-    wait(2m)
-    party.client(writer).send(Server.waiting.carry_on(party.id, turn))
+  late = model.awaited(voted)
+  if not late.is_empty() {
+    seats = party.board(writer).seats
+    expect seats.filter(seat => seat.is_awaited).map(seat => copy seat.name) == late
+    expect seats.filter(seat => seat.has_voted).map(seat => copy seat.name) == voted
+    outwait(party, edit model, edit dice, late)
   }
 
-  model.shake(ballots)
+  outcome = model.shake(ballots)
+  model.end_turn(Text(sieve), outcome)
 }
 
 fn expect_board(party: Party, model: Model, name: Str) {
   board = party.board(name)
-  expect board.my_bead == model.beads.get(name)
+  expect board.my_bead == model.beads.get(name) and board.my_ballot is none
+  expect board.turn == model.turn() and board.history == model.history
   for slot in board.slots {
     expect slot.has_fallen == not model.tray.has(slot.bead)
     owner = model.beads.filter((_, bead) => bead == slot.bead).keys()
     expect slot.owner == if slot.has_fallen { owner.first() } else { none }
   }
 
+  expect board.seats.map(seat => copy seat.name) == model.order
+  for seat in board.seats {
+    expect seat.is_away == model.away.has(seat.name)
+    expect seat.is_out == not (model.owners_left().has(seat.name) or model.winners.has(seat.name))
+  }
+
   winners = if board.phase is :won(seats) { seats.map(seat => copy seat.name) } else { [] }
   expect winners.sorted() == model.winners.sorted()
+  if winners.is_empty() {
+    expect board.phase is :writing(writer) and writer.name == model.writer
+  }
 }
 
 const names: List<Text> = ["Ann", "Bo", "Cy", "Di", "Ed", "Flo"]
 
 test "after every turn of a random game, each player's board agrees with the model" {
   set_time_limit(2m)
-  (players, seed) = (names[..each(3..=6)], each(0..8))
+  (players, seed, chance_of_return) = (names[..each(3..=6)], each(0..8), each(1.0, 0.1))
   play(() => {
     party = dealt(players)
+    order = party.seated()
     var dice = random.stream(seed, players.size)
     var model = Model {
+      order,
+      writer: order[0],
       tray: terms.all_beads,
       beads: Map.of(players, name => (copy name, party.bead(name))),
     }
 
     while model.winners.is_empty() {
-      play_turn(party, edit model, edit dice)
+      play_turn(party, edit model, edit dice, chance_of_return)
       for name in players { expect_board(party, model, name) }
     }
   })
