@@ -49,6 +49,9 @@ pub data Seat {
 pub data PastTurn { key number: Int, writer: Text, sieve: Text?, outcome: Outcome }
 
 export query get(user: User, db: State, id: Text) -> Board {
+  // Its players can always see a game, and nobody else can.
+  claim succeeds == (db.games.row(id) is some(saved) and saved.players.has(user.id))
+
   game = access.game(db, user, id)
   onlooker = Onlooker {
     game,
