@@ -10,45 +10,23 @@ import ./state { State }
 
 // Records what the turn came to, and saves the game as it then stands.
 pub fn end_turn(edit db: State, id: Str, game: Game, now: Moment) {
+  // The record says what the turn did, and the saved game follows from the ballots and the beads.
   spec cast = rules.ballots_on((old db).ballots, id, game.turn, game.players)
-  spec held = rules.held_by(cast, game.tray)
-  claim db.games.row(id) is some(saved)
-    and saved.tray
-      == if game.stage is :voting(_) and cast.size >= 2 and not held.is_empty() {
-        held
-      } else {
-        game.tray
-      }
-
-  claim db.games.row(id) is some(saved)
-    and rules.is_fair_stage(
-      saved.stage,
-      rules.owners_in(db.beads, id, game.players, game.tray),
-      rules.owners_in(db.beads, id, game.players, saved.tray),
-    )
   claim db.turns.row((id, game.turn)) is some(record)
+    and db.games.row(id) is some(saved)
     and rules.is_true_record(record, game.stage, game.tray, cast)
-  claim db.games.row(id) is some(saved)
-    and db.turns.row((id, game.turn)) is some(record)
-    and identical(
-      saved.stage,
-      standing.next_stage(
-        game,
-        record.writer,
-        rules.owners_in(db.beads, id, game.players, game.tray),
-        rules.owners_in(db.beads, id, game.players, saved.tray),
-      ),
-    )
-  claim db.games.row(id) is some(saved) and every player: Text {
-    saved.shown.get(player)
-      == if game.players.has(player)
-          and rules.bead_of(db.beads, id, player) is some(bead)
-          and not saved.tray.has(bead) {
-            some(bead)
-          } else {
-            none
-          }
-  }
+    and saved.tray == tray_after(game, cast)
+    and follows_from_tray(saved, game, record.writer, db, id)
+
+  // Nothing else in the game changes, so nothing else can carry a secret.
+  claim db.games.row(id) is some(saved) and saved.turn == game.turn + 1 and identical(saved, Game {
+    ..game,
+    turn: saved.turn,
+    tray: saved.tray,
+    shown: saved.shown,
+    stage: saved.stage,
+    since: now,
+  })
 
   (turn, tray) = match game.stage {
     :writing(writer) => (Turn { writer, sieve: none, outcome: :skipped }, copy game.tray)
@@ -80,6 +58,33 @@ pub fn end_turn(edit db: State, id: Str, game: Game, now: Moment) {
   db.games.put(id, Game { ..next, since: now })
 }
 
+spec fn tray_after(game: Game, ballots: [Ballot]) -> [Bead] {
+  held = rules.held_by(ballots, game.tray)
+  if game.stage is :voting(_) and ballots.size >= 2 and not held.is_empty() {
+    held
+  } else {
+    game.tray
+  }
+}
+
+// Whether the stage and the owners who are shown are those that the saved tray calls for.
+spec fn follows_from_tray(saved: Game, game: Game, writer: Str, db: State, id: Str) -> Bool {
+  were_in = rules.owners_in(db.beads, id, game.players, game.tray)
+  left = rules.owners_in(db.beads, id, game.players, saved.tray)
+  identical(saved.stage, standing.next_stage(game, writer, were_in, left))
+    and rules.is_fair_stage(saved.stage, were_in, left)
+    and every player: Text {
+      saved.shown.get(player)
+        == if game.players.has(player)
+            and rules.bead_of(db.beads, id, player) is some(bead)
+            and not saved.tray.has(bead) {
+              some(bead)
+            } else {
+              none
+            }
+    }
+}
+
 // Returns what the ballots did, and the beads that are left.
 fn count(tray: [Bead], ballots: [Ballot]) -> (Outcome, List<Bead>) {
   spec held = rules.held_by(ballots, tray)
@@ -99,6 +104,7 @@ fn count(tray: [Bead], ballots: [Ballot]) -> (Outcome, List<Bead>) {
   (:shaken(tray.filter(bead => not left.has(bead))), left)
 }
 
+// src/rules.stet reads the secrets with functions of its own, so that one slip can't change both.
 fn ballot_of(db: State, id: Str, turn: Int, voter: Str) -> Ballot? {
   (try db.ballots.get((id, turn, voter))).read(private_rows.read_as(voter))
 }

@@ -1,5 +1,6 @@
 // Proofs that what a player is sent doesn't depend on anyone else's secrets. Nothing calls these
-// functions. Each runs the real queries, changes a secret, and runs them again.
+// functions. Each runs the real code with two different secrets, and compares what it gives. List a
+// new query or move here too.
 import server/backend { Now, User }
 import server/private_rows { Private }
 import ../share/terms { Bead, Sieve }
