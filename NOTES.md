@@ -21,6 +21,7 @@
 - A tray has twenty beads, each with a different label.
 - Nobody is put in a game by someone else.
 - Once the beads are dealt, the labels, the players and the pace never change.
+- The beads and the order of play are drawn at random, and neither says anything about the other.
 - Every player is dealt one bead, nobody shares one, and nobody's bead is ever swapped.
 - Nobody learns whose a bead is until it falls, or its owner has won and shows it.
 
@@ -30,7 +31,7 @@
 - Nobody ever sees another player's ballot, during the game or after it.
 - A bead stays when at least half the voters tick it, and otherwise it falls.
 - A sieve that would empty the tray removes nothing.
-- Nobody is left out of a turn before their time is up, not even by the host. The clock starts at the deal, at each sieve and at the end of each turn, and nothing else moves it.
+- Nobody is left out of a turn before their time is up, not even by the host. The clock starts at the deal, at each sieve and at the end of each turn, and nothing else moves it. Only someone who missed their move is marked as away.
 - A single ballot never shakes the tray, since that would show it to everyone.
 - A bead that has fallen never comes back.
 - Each turn that ends has one record, with its number, its writer, its sieve and what fell, or why nothing did. That record is never rewritten.
@@ -42,7 +43,7 @@
 - A name is unique whatever its case, and has up to 20 characters. A game's name has up to 40, a label 24 and a sieve 100.
 - Labels that differ only in case, or in the spaces round them, count as the same.
 - Before the deal a friend can leave, and the host can delete the game. Removing a player changes the game's code.
-- The order of play is drawn at the deal.
+- The order of play is drawn at the deal, and the turn goes round the table in that order.
 - Everyone sees who has voted. The tray is shaken as soon as the last awaited ballot is in, and an empty ballot counts.
 - A turn waits two minutes for its sieve and two for its ballots, or a day each at the slower pace. Nothing then happens by itself, but any player who isn't being waited for can carry on. That skips a missing writer, or shakes the tray with the ballots that are in. With fewer than two, the sieve is set aside.
 - Whoever was left out is "away" until they vote, write, carry on or say that they're back. Their bead stays in play. They aren't waited for unless a vote would be short of two ballots, and don't write unless every owner who's left is away.

@@ -9,21 +9,36 @@ A describing game for 3 to 12 friends, in one room or over a few days. The host 
 It needs no settings. Sign up with a name and a password, host a game, and send your friends its link or read out its code. There's no email, so a forgotten password can't be reset. [NOTES.md](NOTES.md) has the rules, and what was decided where the brief is silent.
 
 ## What's proved
-- **A shake** leaves just the beads that at least half its ballots ticked, or all of them if it would otherwise leave none (src/sieve.stet). With fewer than two ballots, nothing falls (src/referee.stet).
-- **Given the beads that are left and who owns them,** an owner is shown exactly when their bead has fallen, and the game goes on while two owners are in. The last owner wins, or the last owners share the win if they fall together (src/standing.stet).
-- **The game's screen is sent the same thing whichever bead another player holds, and whatever they've ticked** (src/secrecy.stet). That's about the saved beads and ballots, and not what a shake then makes public. The compiler also checks that only three functions can look inside a secret: one gives a player their own, one ends a turn, and one holds the store's rules.
-- **No mutation can** change a game for someone who isn't in it or joining it, seat someone else, let anyone but the host change the tray, deal, remove another player or call the game off, change the labels or players after the deal, swap a bead, write or reword another's sieve, cast a ballot for someone else, on one's own sieve or on a turn that's over, or rewrite a past turn (src/state.stet).
+**Of the saved game, whichever mutation changes it** (src/state.stet and src/rules.stet):
+- Nobody changes a game unless they're in it or joining it, and nobody seats someone else. Only the host changes the tray, deals, removes another player or calls the game off.
+- A game starts with a full tray of different labels. The deal gives three or more players a different bead each. After it, no bead is swapped, and the labels, the players and the pace don't change.
+- Only its writer sets a sieve, and it's never reworded. Nobody votes for someone else, on their own sieve or on a turn that's over. Whoever has handed in a ballot is shown as having voted, and nobody else is.
+- A shake leaves just the beads that at least half the saved ballots ticked, or all of them if it would otherwise leave none. With fewer than two ballots nothing falls, and nothing else changes the tray.
+- An owner is shown when their bead falls, and not before, unless they've won and show it. The game goes on while two owners are in. The last owner wins, or the last owners share the win if they fall together, and the game then stays over.
+- Each turn that ends has one record, with its number, its writer, its sieve and what fell, or why nothing did. No record is rewritten.
+- The clock starts at the deal, at each sieve and at the end of each turn, and at no other time. Until it runs out, a turn only ends once every voter who isn't away has voted, and nobody is marked as away. Only someone who missed their move ever is.
 
-The proofs take the word of Stet's store for how it keeps rows.
+**Of today's routes:**
+- A fair request is accepted, and no other: a deal, a sieve, a ballot, carrying on once time is up, or a player's request for their board. The sieve and the ticks are saved as they were sent, apart from ticks for fallen beads. No ballot leaves a vote open with nobody to wait for.
+- When a turn ends, the next writer is the next owner round the table who's still in and isn't away, unless they're all away (src/standing.stet).
 
-## What's checked at every save
-These rules in src/state.stet aren't proved, but a change that breaks one saves nothing: the labels differ, the deal gives everyone a different bead, nobody is left out of a turn early, and the tray, the shown owners and the winner agree with the saved ballots and beads. They cover the code that feeds the proved functions.
+**Of secrets** (src/secrecy.stet):
+- No query's reply or refusal depends on which bead another player holds, or on what they've ticked.
+- Nor does the reply to a sieve, a ballot, carrying on, coming back, calling off or showing a bead. Unless it ends the turn, nor does the game that it saves.
+- The end of a turn saves the same game and record whichever bead a player holds, of those that stay in the tray.
+- The compiler checks that only three functions can look inside a secret: one gives a player their own, one ends a turn, and one holds the store's rules.
+
+**Where the proofs stop.** They're about calls that return, so they don't rule out a panic, which saves nothing. They take the word of Stet's store for how it keeps rows, and of its server for who is calling and what time it is. They cover this release's changes, and not rows that an earlier one saved. The proofs about secrets list their routes by hand, leave out the lobby's mutations, the deal and the rematch, and say nothing of timing. What falls does tell something about the ballots (see NOTES.md).
+
+## What's checked at run time
+Each rule about the saved game is also checked at every save, and a change that breaks one saves nothing. The proof that a turn doesn't end early needs everyone who's shown as having voted to have a ballot, so a new release checks that of the saved games as it starts.
 
 ## What's only tested
-- Everything on the page, by scenes that read back what each player sees.
-- The order of turns, carrying on without someone, invitations, rematches and scores. The shuffle is only tested to reach every order.
-- That a stranger can't read a game, and that no other route gives away a ballot.
-- Races, lost replies, crashes and restarts, and whole random games against a plain model.
+- That the deal can't be guessed. Over thousands of deals, every order of play and every bead comes up about as often as any other, whatever the player's seat or another's bead.
+- That no route at all gives away a bead or a ballot, by playing a scene with two deals, or two ballots, and comparing all that the others are sent. Leaving, removing a player and a rematch in mid-game are only compared as refusals.
+- That the board shows what's saved, and everything on the page, by scenes that read back what each player sees.
+- How long each pace waits, coming back, not waiting for someone who is away, invitations, rematches, scores, and that a stranger learns nothing of a game by any other route.
+- Races, lost replies, crashes and restarts, and whole random games against a plain model, with their history, writers and clock.
 
 Whoever runs the server can read the beads and ballots in its files.
 
