@@ -10,9 +10,9 @@ It needs no settings. Sign up with a name and a password, host a game, and send 
 
 ## What's proved
 **Of the saved game, whichever mutation changes it** (src/state.stet and src/rules.stet):
-- Nobody changes a game unless they're in it or joining it, and nobody seats someone else. Only the host changes the tray, deals, removes another player or calls the game off.
+- Nobody changes a game unless they're in it or joining it, and nobody seats someone else. Only the host changes the labels, deals, removes another player or calls the game off.
 - A game starts with a full tray of different labels. The deal gives three or more players a different bead each. After it, no bead is swapped, and the labels, the players and the pace don't change.
-- Only its writer sets a sieve, and it's never reworded. Nobody votes for someone else, on their own sieve or on a turn that's over. Whoever has handed in a ballot is shown as having voted, and nobody else is.
+- Only its writer sets a sieve, and it's never reworded. Nobody votes for someone else, on their own sieve or on a turn that's over. Handing in a ballot marks a player as having voted, and nobody is marked without one.
 - A shake leaves just the beads that at least half the saved ballots ticked, or all of them if it would otherwise leave none. With fewer than two ballots nothing falls, and nothing else changes the tray.
 - An owner is shown when their bead falls, and not before, unless they've won and show it. The game goes on while two owners are in. The last owner wins, or the last owners share the win if they fall together, and the game then stays over.
 - Each turn that ends has one record, with its number, its writer, its sieve and what fell, or why nothing did. No record is rewritten.
