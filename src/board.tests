@@ -2,7 +2,8 @@
 import test_tabs { css }
 import server/scenarios { becomes_true }
 import ./main { play }
-import ./party { dealt, things }
+import ./party { dealt, gather, things }
+import ./deal
 
 with scenarios, test_tabs
 
@@ -104,5 +105,16 @@ test "a tab's title says when it's your turn, even while it's hidden" {
     tab.hide()
     _ = party.write()
     expect becomes_true(15s, () => tab.title() == "Your turn · Friday night")
+  })
+}
+
+test "a tab that was hidden in the lobby tells the first writer that it's their turn" {
+  play(() => {
+    party = gather(["Ann", "Bo", "Cy"])
+    tabs = Map.of(party.seated(), name => (copy name, party.tab(name)))
+    for _, tab in tabs { tab.hide() }
+    party.client("Ann").send(Server.deal.start(party.id))
+    writer = copy party.seated()[0]
+    expect becomes_true(15s, () => tabs[writer].title() == "Your turn · Friday night")
   })
 }
