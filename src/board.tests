@@ -1,8 +1,8 @@
 // What the game's screen shows, read back and compared with answers that were worked out by hand.
 import test_tabs { css }
-import server/scenarios { becomes_true }
+import server/scenarios { becomes_true, wait }
 import ./main { play }
-import ./party { dealt, gather, things }
+import ./party { Party, dealt, gather, things }
 import ./deal
 
 with scenarios, test_tabs
@@ -116,5 +116,37 @@ test "a tab that was hidden in the lobby tells the first writer that it's their 
     party.client("Ann").send(Server.deal.start(party.id))
     writer = copy party.seated()[0]
     expect becomes_true(15s, () => tabs[writer].title() == "Your turn · Friday night")
+  })
+}
+
+fn take_step(party: Party) {
+  board = party.board("Ann")
+  match board.phase {
+    :gathering => party.client("Ann").send(Server.deal.start(party.id))
+    :writing(_) => _ = party.write()
+    else => {
+      voter = board.seats.first_where(seat => seat.is_awaited) else never
+      party.vote(voter.name, party.all_but(["Ann", "Cy"]))
+    }
+  }
+}
+
+test "whenever a tab was hidden, its title says whether the game is waiting for its player" {
+  set_time_limit(2m)
+
+  // The steps are the deal, a sieve, and the two ballots that end the game.
+  hidden_from = each(0..4)
+  play(() => {
+    party = gather(["Ann", "Bo", "Cy"])
+    tabs = Map.of(party.seated(), name => (copy name, party.tab(name)))
+    for _ in 0..hidden_from { take_step(party) }
+    for _, tab in tabs { tab.hide() }
+    for _ in hidden_from..4 {
+      take_step(party)
+      wait(11s)
+      for seat in party.board("Ann").seats {
+        expect tabs[seat.name].title().starts_with("Your turn") == seat.is_awaited
+      }
+    }
   })
 }
