@@ -22,7 +22,7 @@ view GameScreen(id: Text) at "/games/{id}" in Shell {
 
   // A hidden tab doesn't follow changes, but its title should still say when it's your turn.
   task keep_title_fresh {
-    run while @is_under_way and not tab.visible
+    run while not tab.visible and (@is_under_way or @game.phase is :gathering)
 
     loop {
       await sleep(10s)
