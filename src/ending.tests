@@ -69,6 +69,17 @@ test "someone who is removed from a rematch can't get back in through the old ga
   })
 }
 
+test "removing one player from a rematch doesn't send the rest to a new game" {
+  play(() => {
+    party = won_by_bo()
+    again = Server.ending.play_again(party.id, things)
+    next = Party { ..party, id: party.client("Ann").send(again) }
+    for name in ["Bo", "Cy"] { _ = party.client(name).send(again) }
+    party.client("Ann").send(Server.invitations.remove(next.id, next.board("Ann").seats[2].id))
+    expect party.client("Bo").send(again) == next.id
+  })
+}
+
 // ## Through the page
 
 test "the winner shows their bead, and then hosts a rematch" with test_tabs {
