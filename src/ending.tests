@@ -3,6 +3,7 @@ import test_tabs { css }
 import server/scenarios { becomes_true, wait }
 import ./account { signed_up }
 import ./main { play }
+import ./deal
 import ./waiting
 import ./party { Party, dealt, things }
 
@@ -77,6 +78,35 @@ test "removing one player from a rematch doesn't send the rest to a new game" {
     for name in ["Bo", "Cy"] { _ = party.client(name).send(again) }
     party.client("Ann").send(Server.invitations.remove(next.id, next.board("Ann").seats[2].id))
     expect party.client("Bo").send(again) == next.id
+  })
+}
+
+type Upset = removal | deal | cy_plays_again
+
+test "whatever happens to a rematch, the old game leads its players there until it's over" {
+  upsets = [each(Upset.all), each(Upset.all), each(Upset.all)]
+  cy_joins = each(true, false)
+  play(() => {
+    party = dealt(["Ann", "Bo", "Cy", "Di"])
+    party.sieve_out(["Ann", "Cy", "Di"])
+    (ann, again) = (party.client("Ann"), Server.ending.play_again(party.id, things))
+    cy = party.board("Cy").seats.first_where(seat => seat.is_you) else never
+    id = ann.send(again)
+    for name in ["Bo", "Di"] { _ = party.client(name).send(again) }
+    if cy_joins { _ = party.client("Cy").send(again) }
+
+    for upset in upsets {
+      _ = match upset {
+        :removal => ann.post_call(Server.invitations.remove(id, cy.id))
+        :deal => ann.post_call(Server.deal.start(id))
+        :cy_plays_again => party.client("Cy").post_call(again)
+      }
+
+      for name in ["Ann", "Bo", "Di"] {
+        expect party.board(name).rematch_host?.name == "Ann"
+        expect party.client(name).send(again) == id
+      }
+    }
   })
 }
 
