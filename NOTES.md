@@ -48,5 +48,5 @@
 - A turn waits two minutes for its sieve and two for its ballots, or a day each at the slower pace. Nothing then happens by itself, but any player who isn't being waited for can carry on. That skips a missing writer, or shakes the tray with the ballots that are in. With fewer than two, the sieve is set aside.
 - Whoever was left out is "away" until they vote, write, carry on or say that they're back. Their bead stays in play. They aren't waited for unless a vote would be short of two ballots, and don't write unless every owner who's left is away.
 - A game that's called off has no winner, and shows no more owners.
-- The first player to press Play again hosts the rematch, with a fresh tray. The others join it by the same button, until it's dealt or its code changes.
+- The first player to press Play again hosts the rematch, with a fresh tray. The others join it by the same button, until it's dealt or its code changes. After that it still leads the rematch's own players there while that game lasts, and anyone else who presses it starts another.
 - Scores count only the games that you were in and that someone won. A shared win counts in full for each winner.

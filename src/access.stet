@@ -51,9 +51,12 @@ pub fn invited_game(db: State, code: Str) -> (Text, Game) {
     else fail calls.not_found("No game has that code. Ask the host for the latest one.")
 }
 
-// The game that followed this one, if the user is in it or could still join. It's found by its
-// code, so the way in closes when its host removes someone.
-pub fn rematch(games: Games, user_id: Str, earlier: Game) -> Game? {
+// The game that followed this one, if the user is in it or could still join. Without a seat it's
+// found by its code, so the way in closes when its host removes someone.
+pub fn rematch(games: Games, user_id: Str, id: Str, earlier: Game) -> Game? {
+  seated = games.all_with_key(it => it.rematch_seat, (id, user_id)).values()
+  if seated.first() is some(own_game) { return own_game }
+
   (_, next) = try games.find(it => it.code, try earlier.rematch_code)
   if next.stage is :gathering or next.players.has(user_id) { next } else { none }
 }

@@ -55,7 +55,7 @@ export query get(user: User, db: State, id: Text) -> Board {
   game = access.game(db, user, id)
   onlooker = Onlooker {
     game,
-    rematch: access.rematch(db.games, user.id, game),
+    rematch: access.rematch(db.games, user.id, id, game),
     turns: access.turns(db, user, id),
     names: db.names,
     user_id: user.id,

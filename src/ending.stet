@@ -35,11 +35,13 @@ export mutation play_again(
 ) -> Text {
   game = access.game(db, user, id)
   if not game.is_over() { fail calls.invalid("This game isn't over yet.") }
-  if access.rematch(db.games, user.id, game) is some(next) {
+  if access.rematch(db.games, user.id, id, game) is some(next) {
     return invitations.join(user, edit db, next.code)
   }
 
   next_id = lobby.host(user, edit db, edit tx, Setup { ..game.setup(), labels })
-  db.games.put(id, Game { ..game, rematch_code: access.game(db, user, next_id).code })
+  hosted = access.game(db, user, next_id)
+  db.games.put(id, Game { ..game, rematch_code: hosted.code })
+  db.games.put(next_id, Game { ..hosted, rematch_of: id })
   next_id
 }

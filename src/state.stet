@@ -9,12 +9,19 @@ import ./game { Game, Turn }
 import ./rules
 import ./sieve { Ballot }
 
-pub data GameIndexes { player: store.Index<Text>, code: store.Index<Text> }
+pub data GameIndexes {
+  player: store.Index<Text>,
+  code: store.Index<Text>,
+  rematch_seat: store.Index<(Text, Text)>,  // by earlier game and player, until the rematch is over
+}
 
 pub GameIndexes is store.Indexes<Text, Game> {
   fn add_keys(edit self, _id: Text, game: Game) {
     @code.add_unique(game.code)
     for player in game.players { @player.add(player) }
+    if game.rematch_of is some(earlier) and not game.is_over() {
+      for player in game.players { @rematch_seat.add((earlier, player)) }
+    }
   }
 }
 
