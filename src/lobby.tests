@@ -89,3 +89,13 @@ test "friends see the tray as the host changes it, until the host deletes it" wi
     expect party.board("Bo") fails e and e.kind is :not_found
   })
 }
+
+test "a label that the host typed is still there after a reload" with test_tabs {
+  play(() => {
+    tab = signed_up("Ann").open_tab("/new")
+    tab.type("Bead 3", "Grandma's vase")
+    tab.reload()
+    if tab.is_visible("Continue here") { tab.click("Continue here") }
+    expect tab.value("Bead 3") == "Grandma's vase"
+  })
+}

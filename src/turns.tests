@@ -116,3 +116,15 @@ test "ticks that were never handed in don't carry over to the next sieve" with t
     expect tab.texts(css("h1")) == ["yellow things"] and not tab.is_checked("banana")
   })
 }
+
+test "ticks that aren't handed in yet outlast a look at another screen" with test_tabs {
+  play(() => {
+    party = dealt(["Ann", "Bo", "Cy"])
+    tab = party.tab(party.write()[0])
+    for label in ["banana", "egg", "kite"] { tab.click(label) }
+    tab.click("Your account")
+    tab.back()
+    expect tab.texts(css(".choice:has(:checked) .tag")) == ["banana", "egg", "kite"]
+    expect tab.is_visible("3 of 20 ticked")
+  })
+}
