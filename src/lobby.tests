@@ -1,4 +1,4 @@
-import test_tabs { css }
+import test_tabs { BrowserTab, css }
 import server/scenarios { anonymous, becomes_true }
 import ./account { signed_up }
 import ./main { play }
@@ -97,5 +97,42 @@ test "a label that the host typed is still there after a reload" with test_tabs 
     tab.reload()
     if tab.is_visible("Continue here") { tab.click("Continue here") }
     expect tab.value("Bead 3") == "Grandma's vase"
+  })
+}
+
+fn setup_shown(tab: BrowserTab) -> List<Text> {
+  List.filled_by(20, i => tab.value("Bead {i + 1}"))
+    + [tab.value("Name of the game"), tab.value(css("select"))]
+}
+
+test "however a host is interrupted, they get back the whole tray and can save it" with test_tabs {
+  set_time_limit(2m)
+  (is_new, scoops, reloads) = (each(true, false), each(true, false), each(true, false))
+  play(() => {
+    party = gather(["Ann"])
+    ann = party.client("Ann")
+    tab = ann.open_tab(if is_new { "/new" } else { "/games/{party.id}/tray" })
+    if scoops { tab.click("Kitchen") }
+    tab.type("Name of the game", "Sunday")
+    tab.type(css("select"), "over_days")
+    tab.type("Bead 3", "Grandma's vase")
+    filled = setup_shown(tab)
+
+    if reloads {
+      tab.reload()
+    } else {
+      tab.click("Your account")
+      tab.back()
+    }
+
+    if tab.is_visible("Continue here") { tab.click("Continue here") }
+    expect setup_shown(tab) == filled
+    tab.click(if is_new { "Set out the tray" } else { "Save" })
+    saved = ann.send(Server.lobby.setup(ann.send(Server.home.games())[0].id))
+    expect saved.labels.join(",") == filled[..20].join(",")
+
+    // What has been saved isn't offered again.
+    tab.visit("/new")
+    expect tab.value("Name of the game") == "Ann's tray" and not tab.is_visible("Continue here")
   })
 }

@@ -2,7 +2,10 @@ import test_tabs { css }
 import server/scenarios { becomes_true, wait }
 import ./account { signed_up }
 import ./main { play }
-import ./party { dealt, gather }
+import ./party { Party, dealt, gather, usual_setup }
+import ./deal
+import ./invitations
+import ./lobby
 
 with scenarios
 
@@ -126,5 +129,31 @@ test "ticks that aren't handed in yet outlast a look at another screen" with tes
     tab.back()
     expect tab.texts(css(".choice:has(:checked) .tag")) == ["banana", "egg", "kite"]
     expect tab.is_visible("3 of 20 ticked")
+  })
+}
+
+test "a voter who goes between two games finds each one's ticks as they left them" with test_tabs {
+  play(() => {
+    first = dealt(["Ann", "Bo", "Cy"])
+    second = Party { ..first, id: first.client("Ann").send(Server.lobby.host(usual_setup())) }
+    code = second.board("Ann").code
+    for name in ["Bo", "Cy"] { _ = second.client(name).send(Server.invitations.join(code)) }
+    second.client("Ann").send(Server.deal.start(second.id))
+    voters = first.write()
+    voter = second.write().first_where(name => voters.has(name)) else never
+    tab = first.client(voter).open_tab("/")
+
+    ticks: List<List<Text>> = [["banana", "egg"], ["teapot", "kite"]]
+    for is_back in [false, true] {
+      for at, id in [copy first.id, copy second.id] {
+        tab.click(css("a[href='/games/{id}']"))
+        if not is_back {
+          for label in ticks[at] { tab.click(label) }
+        }
+
+        expect tab.texts(css(".choice:has(:checked) .tag")) == ticks[at]
+        tab.click(css(".brand"))
+      }
+    }
   })
 }
