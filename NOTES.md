@@ -42,6 +42,7 @@
 ## Other rules that a player would notice
 - A name is unique whatever its case, and has up to 20 characters. A game's name has up to 40, a label 24 and a sieve 100.
 - Labels that differ only in case, or in the spaces round them, count as the same.
+- A tray that the host hasn't saved is kept on their device. Ticks that aren't handed in are secret, so they're kept only until the page is reloaded.
 - Before the deal a friend can leave, and the host can delete the game. Removing a player changes the game's code.
 - The order of play is drawn at the deal, and the turn goes round the table in that order.
 - Everyone sees who has voted. The tray is shaken as soon as the last awaited ballot is in, and an empty ballot counts.

@@ -136,3 +136,14 @@ test "however a host is interrupted, they get back the whole tray and can save i
     expect tab.value("Name of the game") == "Ann's tray" and not tab.is_visible("Continue here")
   })
 }
+
+test "a change to the tray that was canceled doesn't come back" with test_tabs {
+  play(() => {
+    tab = gather(["Ann"]).tab("Ann")
+    tab.click("Change the tray")
+    tab.type("Bead 1", "walrus")
+    tab.click("Cancel")
+    tab.click("Change the tray")
+    expect tab.value("Bead 1") == "teapot" and not tab.screen().contains("walrus")
+  })
+}

@@ -4,22 +4,26 @@ import ../../src/board { Board }
 import ../../src/turns
 import ./tray { BallotTray }
 
+// Ticks that haven't been handed in, by game and turn. They outlast a visit to another screen, but
+// they're secret, so they aren't stored on the device.
+var unsent = Map<(Text, Int), List<Bead>>()
+
 pub view BallotForm(board: Board, marked: Bead?) {
-  var unsent: List<Bead>? = none
-  live ticked = (@unsent else board.my_ballot else []).sorted()
+  live place = (copy board.id, board.turn)
+  live ticked = (@unsent.get(@place) else board.my_ballot else []).sorted()
   live is_handed_in = board.my_ballot == some(@ticked)
   live held = board.slots.filter(slot => not slot.has_fallen).map(slot => slot.bead)
 
   fn tick(bead: Bead, is_on: Bool) {
     others = @ticked.filter(other => other != bead)
-    @unsent = if is_on { others + [bead] } else { others }
+    @unsent[@place] = if is_on { others + [bead] } else { others }
   }
 
   <form
     data-never-store=""
     on.submit={
       await Server.turns.vote(board.id, board.turn, @ticked)
-      @unsent = none
+      _ = @unsent.swap_remove(@place)
     }
   >
     <BallotTray board={board} marked={marked} ticked={@ticked} on.tick={tick(value.0, value.1)}/>
@@ -27,9 +31,9 @@ pub view BallotForm(board: Board, marked: Bead?) {
       <p role="status">
         <strong>"{@ticked.size} of {@held.size} ticked"</strong>
         if @ticked.size < @held.size {
-          <button type="button" class="link" on.click={@unsent = @held}>"Tick all"</button>
+          <button type="button" class="link" on.click={@unsent[@place] = @held}>"Tick all"</button>
         } else {
-          <button type="button" class="link" on.click={@unsent = some([])}>"Clear"</button>
+          <button type="button" class="link" on.click={@unsent[@place] = []}>"Clear"</button>
         }
         if @is_handed_in {
           <small class="muted">"Your ballot is in. You can change it until the shake."</small>

@@ -1,5 +1,6 @@
 // What the screens share.
 import avatar { Avatar }
+import drafts
 import widgets/dialog
 import widgets/toasts
 import ../../src/account
@@ -37,6 +38,7 @@ pub view Shell(children: view()) in Layout {
         </a>
       </div>
     </header>
+    <drafts.UnsavedDrafts/>
     children()
   </div>
 }

@@ -1,4 +1,5 @@
 // Where a host names a game and fills its tray, or changes them before the deal.
+import drafts
 import editing { Draft }
 import icons { Icon }
 import router
@@ -30,6 +31,7 @@ view NewGameScreen() at "/new" in Shell {
       }
     >
       <SetupFields setup={edit @draft}/>
+      <drafts.Autosave name="new tray"/>
       <footer><button class="primary">"Set out the tray"</button></footer>
     </form>
   </main>
@@ -56,8 +58,12 @@ view ChangeTrayScreen(id: Text) at "/games/{id}/tray" in Shell {
       }
     >
       <SetupFields setup={edit @draft}/>
+      <drafts.Autosave name="tray"/>
       <footer>
-        <button type="button" on.click={router.push("/games/{id}")}>"Cancel"</button>
+        <button type="button" on.click={
+          form.reset()
+          router.push("/games/{id}")
+        }>"Cancel"</button>
         <button class="primary">"Save"</button>
       </footer>
     </form>
