@@ -192,3 +192,14 @@ test "the page says what carrying on will do to a vote, and who is left out" wit
     )
   })
 }
+
+test "an away player whose ballot is needed isn't told that nobody is waiting" with test_tabs {
+  play(() => {
+    party = dealt(["Ann", "Bo", "Cy"])
+    order = party.seated()
+    wait(2m)
+    go_ahead(party, order[1])
+    _ = party.write()
+    expect not party.tab(order[0]).screen().contains("has stopped waiting")
+  })
+}
