@@ -203,3 +203,19 @@ test "an away player whose ballot is needed isn't told that nobody is waiting" w
     expect not party.tab(order[0]).screen().contains("has stopped waiting")
   })
 }
+
+test "the notice for someone who is away agrees with whom the others are waiting for"
+    with test_tabs {
+  names: List<Text> = ["Ann", "Bo", "Cy", "Di"]
+  (players, has_sieve) = (names[..each(3, 4)], each(false, true))
+  play(() => {
+    party = dealt(players)
+    order = party.seated()
+    wait(2m)
+    go_ahead(party, order[1])
+    if has_sieve { _ = party.write() }
+    (tab, is_awaited) = (party.tab(order[0]), party.board(order[1]).seats[0].is_awaited)
+    expect tab.has_text(css(".alert"), "has stopped waiting") == not is_awaited
+    expect tab.has_text(css(".alert"), "needs your move") == is_awaited
+  })
+}
