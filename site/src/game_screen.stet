@@ -36,7 +36,7 @@ view GameScreen(id: Text) at "/games/{id}" in Shell {
   <main class="flow">
     <div class="game">
       <div class="play">
-        if @is_under_way and @me.is_away { <AwayNotice game_id={id}/> }
+        if @is_under_way and @me.is_away { <AwayNotice game_id={id} is_awaited={@me.is_awaited}/> }
         match @game.phase {
           :gathering => <LobbyPanel board={@game}/>
           :writing(writer) => <WritingPanel board={@game} writer={writer}/>

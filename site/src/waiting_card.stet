@@ -44,9 +44,15 @@ fn consequence(board: Board) -> Text {
   }
 }
 
-pub view AwayNotice(game_id: Text) {
+pub view AwayNotice(game_id: Text, is_awaited: Bool) {
   <div class="alert warning row">
-    <span>"The game carried on without you, and has stopped waiting for your moves."</span>
+    <span>
+      if is_awaited {
+        "The game carried on without you, but now it needs your move."
+      } else {
+        "The game carried on without you, and has stopped waiting for your moves."
+      }
+    </span>
     <button class="small end" on.click={await Server.waiting.come_back(game_id)}>"I'm back"</button>
   </div>
 }
