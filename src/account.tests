@@ -49,3 +49,10 @@ test "a name that can't be used is explained" with scenarios, test_tabs {
     expect tab.is_visible("That name has a character that can't be used, such as a slash.")
   })
 }
+
+test "a second space doesn't get someone a name that looks like another's" with scenarios {
+  play(() => {
+    _ = signed_up("Mary Ann")
+    expect anonymous().post_call(Server.account.sign_up("Mary  Ann", "a-password")).status() == 400
+  })
+}
