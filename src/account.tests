@@ -56,3 +56,17 @@ test "a second space doesn't get someone a name that looks like another's" with 
     expect anonymous().post_call(Server.account.sign_up("Mary  Ann", "a-password")).status() == 400
   })
 }
+
+// Returns "Mary Ann" with each run of one or two blanks that a page would draw as a gap.
+pub fn respaced() -> Text {
+  "Mary{each(" ", "\t", "\n", "\u{a0}")}{each("", " ", "\t", "\u{2009}")}Ann"
+}
+
+test "no two accounts have names that differ only in their spacing" with scenarios {
+  name = PlayerName.of(respaced()) else never
+  names: List<PlayerName> = if each(true, false) { [name, "Mary Ann"] } else { ["Mary Ann", name] }
+  play(() => {
+    replies = names.map(one => anonymous().post_call(Server.account.sign_up(one, "a-password")))
+    expect replies.map(reply => reply.status()).sorted() == [200, 400]
+  })
+}

@@ -1,6 +1,6 @@
 import test_tabs { BrowserTab, css }
 import server/scenarios { anonymous, becomes_true }
-import ./account { signed_up }
+import ./account { respaced, signed_up }
 import ./main { play }
 import ./party { gather, things, usual_setup }
 import ./home
@@ -24,6 +24,16 @@ test "two beads can't have the same label, even in another case" {
     expect ann.send(Server.lobby.host(repeated)) fails e
       and e.message.contains("Another bead has this label.")
     expect ann.send(Server.lobby.change_setup(id, Edit.of(usual_setup(), repeated))) fails e
+      and e.message.contains("Another bead has this label.")
+  })
+}
+
+test "no two beads have labels that differ only in their spacing" {
+  var repeated = usual_setup()
+  repeated.labels[3] = "Mary Ann"
+  repeated.labels[19] = terms.Label.of(respaced()) else never
+  play(() => {
+    expect signed_up("Ann").send(Server.lobby.host(repeated)) fails e
       and e.message.contains("Another bead has this label.")
   })
 }
