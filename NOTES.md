@@ -40,8 +40,8 @@
 - The last owner with a bead in the tray wins, and a game that's over stays over.
 
 ## Other rules that a player would notice
-- A name is unique whatever its case, and has up to 20 characters. A game's name has up to 40, a label 24 and a sieve 100.
-- Labels that differ only in case, or in the spaces round them, count as the same.
+- A name is unique whatever its case, and has up to 20 characters, with no two spaces together. A game's name has up to 40, a label 24 and a sieve 100.
+- Labels that differ only in case or spacing count as the same.
 - A tray that the host hasn't saved is kept on their device. Ticks that aren't handed in are secret, so they're kept only until the page is reloaded.
 - Before the deal a friend can leave, and the host can delete the game. Removing a player changes the game's code.
 - The order of play is drawn at the deal, and the turn goes round the table in that order.

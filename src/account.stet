@@ -16,6 +16,12 @@ export query my_name(user: User, db: State) -> Text { name_of(db.names, user.id)
 export mutation sign_up(edit session: Session, name: PlayerName, password: Password) by anyone {
   trimmed =
     PlayerName.of(unicode.trim(name)) else fail calls.invalid("Enter a name.", field: "name")
+
+  // A page draws two spaces as one, so such a name could pass for someone else's.
+  if trimmed.contains("  ") {
+    fail calls.invalid("Put just one space between words.", field: "name")
+  }
+
   backend.sign_up(edit session, trimmed, password, database, (draft, user) => {
     draft.state.names.insert(user.id, trimmed)
   })

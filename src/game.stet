@@ -102,18 +102,21 @@ pub fn already_dealt() -> calls.CallError { calls.invalid("The beads have alread
 
 // Returns the position of the first label that's the same as an earlier one.
 pub fn first_repeat(labels: [Label]) -> Int? {
-  claim (result is none) == labels.all_distinct(label => unicode.name_key(label))
+  claim (result is none) == labels.all_distinct(label => label_key(label))
 
   var seen = Set<Text>()
   for at, label in labels {
     invariant every key: Text {
-      seen.has(key) == any i in 0..at { unicode.name_key(labels[i]) == key }
+      seen.has(key) == any i in 0..at { label_key(labels[i]) == key }
     }
 
-    invariant labels[..at].all_distinct(earlier => unicode.name_key(earlier))
+    invariant labels[..at].all_distinct(earlier => label_key(earlier))
 
-    if not seen.add(unicode.name_key(label)) { return at }
+    if not seen.add(label_key(label)) { return at }
   }
 
   none
 }
+
+// A page draws any run of blanks as one gap, so spacing doesn't tell two labels apart.
+fn label_key(label: Str) -> Text { unicode.words(unicode.name_key(label)).join(" ") }
