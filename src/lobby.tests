@@ -49,6 +49,14 @@ test "a stranger can't see or change a tray" {
   })
 }
 
+test "one account can't host games without end" {
+  play(() => {
+    mal = signed_up("Mal")
+    for _ in 0..150 { _ = mal.post_call(Server.lobby.host(usual_setup())) }
+    expect mal.send(Server.home.games()).size == 100
+  })
+}
+
 // ## Through the page
 
 test "a host scoops up a theme, and types over one bead" with test_tabs {
