@@ -1,8 +1,12 @@
 import test_tabs { BrowserTab, css }
-import server/scenarios { anonymous, becomes_true }
+import server/scenarios { anonymous, becomes_true, move_clock }
 import ./account { respaced, signed_up }
 import ./main { play }
-import ./party { gather, things, usual_setup }
+import ./party { dealt, gather, things, usual_setup }
+import ./board
+import ./deal
+import ./ending
+import ./invitations
 import ./home
 
 with scenarios
@@ -54,6 +58,45 @@ test "one account can't host games without end" {
     mal = signed_up("Mal")
     for _ in 0..150 { _ = mal.post_call(Server.lobby.host(usual_setup())) }
     expect mal.send(Server.home.games()).size == 100
+  })
+}
+
+type Leftover = lobby | under_way | called_off
+
+test "a host gets a hundred games at a time, by any route, and can always make room" {
+  set_time_limit(2m)
+  leftover = each(Leftover.all)
+  play(() => {
+    first = dealt(["Ann", "Bo", "Cy"])
+    (ann, hosting) = (first.client("Ann"), Server.lobby.host(usual_setup()))
+    ann.send(Server.ending.call_off(first.id))
+    var id = ""
+    for _ in 1..100 {
+      id = ann.send(hosting)
+      if leftover is :lobby { continue }
+      code = ann.send(Server.board.get(id)).code
+      for name in ["Bo", "Cy"] { _ = first.client(name).send(Server.invitations.join(code)) }
+      ann.send(Server.deal.start(id))
+      if leftover is :called_off { ann.send(Server.ending.call_off(id)) }
+    }
+
+    move_clock(23h)
+    expect ann.send(hosting) fails e and e.message.contains("100 games")
+    expect ann.send(Server.ending.play_again(first.id, things)) fails e
+      and e.message.contains("100 games")
+    _ = first.client("Bo").send(hosting)
+
+    // A day on, the games that are over no longer count, and the rest still do.
+    move_clock(2h)
+    for _ in 0..(if leftover is :called_off { 100 } else { 1 }) { _ = ann.send(hosting) }
+    expect ann.send(hosting) fails e and e.message.contains("100 games")
+    match leftover {
+      :lobby => ann.send(Server.lobby.delete(id))
+      :under_way => ann.send(Server.ending.call_off(id))
+      :called_off => return
+    }
+
+    _ = ann.send(hosting)
   })
 }
 
