@@ -43,6 +43,7 @@
 - A name is unique whatever its case, and has up to 20 characters, with no two spaces together. A game's name has up to 40, a label 24 and a sieve 100.
 - Labels that differ only in case or spacing count as the same.
 - A tray that the host hasn't saved is kept on their device. Ticks that aren't handed in are secret, so they're kept only until the page is reloaded.
+- A host can have 100 games that are unfinished, or were played in the past day. That includes rematches, but not the games that they've joined.
 - Before the deal a friend can leave, and the host can delete the game. Removing a player changes the game's code.
 - The order of play is drawn at the deal, and the turn goes round the table in that order.
 - Everyone sees who has voted. The tray is shaken as soon as the last awaited ballot is in, and an empty ballot counts.

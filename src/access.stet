@@ -14,6 +14,10 @@ pub fn own_games(db: State, user: User) -> List<(Text, Game)> {
   db.games.all_with_key(it => it.player, user.id).reversed().to_list()
 }
 
+pub fn hosted_games(db: State, user: User) -> List<Game> {
+  db.games.all_with_key(it => it.player, user.id).values().filter(own => own.host == user.id)
+}
+
 // A stranger gets the same answer as for a game that doesn't exist.
 pub fn game(db: State, user: User, id: Str) -> Game {
   claim if succeeds {

@@ -1,6 +1,6 @@
 // Calling a game off, and what its players can do once it's over.
 import calls
-import server/backend { Tx, User }
+import server/backend { Now, Tx, User }
 import ../share/terms { Label, Setup }
 import ./access
 import ./game { Game }
@@ -30,6 +30,7 @@ export mutation play_again(
   user: User,
   edit db: State,
   edit tx: Tx,
+  now: Now,
   id: Text,
   labels: List<Label>,
 ) -> Text {
@@ -39,7 +40,7 @@ export mutation play_again(
     return invitations.join(user, edit db, next.code)
   }
 
-  next_id = lobby.host(user, edit db, edit tx, Setup { ..game.setup(), labels })
+  next_id = lobby.host(user, edit db, edit tx, now, Setup { ..game.setup(), labels })
   hosted = access.game(db, user, next_id)
   db.games.put(id, Game { ..game, rematch_code: hosted.code })
   db.games.put(next_id, Game { ..hosted, rematch_of: id })

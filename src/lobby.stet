@@ -1,14 +1,18 @@
 // Everything that happens before the first sieve.
 import calls { Edit }
-import server/backend { Tx, User }
+import server/backend { Now, Tx, User }
 import ../share/terms { Setup, tray_size }
 import ./access
 import ./codes
 import ./game { Game, first_repeat }
 import ./state { State }
 
+// Anyone can sign up, and every game is held in memory. This is far more than friends can play.
+const max_hosted = 100
+
 // Returns the new game's id.
-export mutation host(user: User, edit db: State, edit tx: Tx, setup: Setup) -> Text {
+export mutation host(user: User, edit db: State, edit tx: Tx, now: Now, setup: Setup) -> Text {
+  check_room(db, user, now)
   check_labels(setup)
   Setup { title, pace, labels } = setup
   (id, code) = (tx.new_id(), codes.unused(db))
@@ -34,6 +38,16 @@ export mutation change_setup(user: User, edit db: State, id: Text, change: Edit<
 export mutation delete(user: User, edit db: State, id: Text) {
   access.hosted_game(db, user, id).check_gathering()
   db.games.remove(id)
+}
+
+// A game that's over counts for a day more, or calling each one off would get round the limit.
+fn check_room(db: State, user: User, now: Moment) {
+  hosted = access.hosted_games(db, user)
+  if hosted.count(game => not game.is_over() or now < game.since + 24h) >= max_hosted {
+    fail calls.invalid(
+      "You have {max_hosted} games that are unfinished, or were played in the past day. Delete one, call an old one off, or try tomorrow."
+    )
+  }
 }
 
 fn check_labels(chosen: Setup) {
