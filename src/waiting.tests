@@ -219,3 +219,27 @@ test "the notice for someone who is away agrees with whom the others are waiting
     expect tab.has_text(css(".alert"), "needs your move") == is_awaited
   })
 }
+
+shared type SkewedClock { ahead: Duration }
+
+SkewedClock is Clock {
+  forward monotonic, monotonic_micros
+
+  fn now(self) -> Moment { Clock.now() + @ahead }
+}
+
+// Runs a scene in which the server's clock is this far ahead of the players' devices.
+fn play_with_skew(ahead: Duration, scene: fn()) {
+  scenarios.run(() => {
+    with Clock = SkewedClock { ahead } { main.main() }
+  }, scene)
+}
+
+test "a player whose clock is an hour slow can carry on after two minutes" with test_tabs {
+  play_with_skew(1h, () => {
+    party = dealt(["Ann", "Bo", "Cy"])
+    tab = party.tab(party.seated()[1])
+    wait(125s)
+    expect tab.is_visible("Carry on without them")
+  })
+}
