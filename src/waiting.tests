@@ -243,3 +243,21 @@ test "a player whose clock is an hour slow can carry on after two minutes" with 
     expect tab.is_visible("Carry on without them")
   })
 }
+
+test "whatever a device's clock says, it offers to carry on just when the server allows it"
+    with test_tabs {
+  set_time_limit(2m)
+  (ahead, reloads) = (each(-25h, -40s, 40s, 25h), each(false, true))
+  play_with_skew(ahead, () => {
+    party = dealt(["Ann", "Bo", "Cy"])
+    tab = party.tab(party.seated()[1])
+    wait(30s)
+    if reloads { tab.reload() }
+    expect tab.is_visible("You can carry on without them in 1 minute.")
+    wait(80s)
+    expect not tab.is_visible("Carry on without them")
+    wait(15s)
+    tab.click("Carry on without them")
+    expect party.board("Ann").turn == 2
+  })
+}
