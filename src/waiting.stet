@@ -38,3 +38,6 @@ export mutation come_back(user: User, edit db: State, id: Text) {
   game.welcome_back(user.id)
   db.games.put(id, game)
 }
+
+// The page counts down by this, since a device's own clock may be wrong.
+export query server_time(_user: User, now: Now) -> Moment { now }

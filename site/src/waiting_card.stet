@@ -7,6 +7,7 @@ import ../../share/terms
 
 pub view WaitingCard(board: Board) {
   var is_overdue = false
+  var deadline = board.patience_ends  // by this device's clock
   live names = words.few(board.seats.filter(seat => seat.is_awaited).map(seat => copy seat.name))
   live patience_ends = board.patience_ends
 
@@ -15,7 +16,11 @@ pub view WaitingCard(board: Board) {
     restart on @patience_ends
 
     @is_overdue = false
-    while Clock.now() < @patience_ends { await sleep(min(@patience_ends - Clock.now(), 30s)) }
+
+    // If the server can't be reached, the device's own time is the best guess.
+    server_time = await Server.waiting.server_time() catch _ { Clock.now() }
+    @deadline = Clock.now() + (@patience_ends - server_time)
+    while Clock.now() < @deadline { await sleep(min(@deadline - Clock.now(), 30s)) }
     @is_overdue = true
   }
 
@@ -28,7 +33,7 @@ pub view WaitingCard(board: Board) {
       <small class="muted">{consequence(board)}</small>
     } else {
       <small class="muted">
-        "You can carry on without them " <RelativeTime at={@patience_ends}/> "."
+        "You can carry on without them " <RelativeTime at={@deadline}/> "."
       </small>
     }
   </div>
