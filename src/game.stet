@@ -29,7 +29,7 @@ pub data Game {
   tray: List<Bead> = all_beads,    // the beads that haven't fallen
   shown: Map<Text, Bead> = Map(),  // the beads whose owners are no longer secret, by owner
   rematch_code: Text? = none,      // the invitation to the game that these players went on to
-  rematch_of: Text? = none,  // the id of the game that this one follows
+  rematch_of: Text? = none,        // the id of the game that this one follows
 } where labels.size == tray_size and players.size <= max_players
 
 // The record of a turn that's over.

@@ -60,10 +60,15 @@ view ChangeTrayScreen(id: Text) at "/games/{id}/tray" in Shell {
       <SetupFields setup={edit @draft}/>
       <drafts.Autosave name="tray"/>
       <footer>
-        <button type="button" on.click={
-          form.reset()
-          router.push("/games/{id}")
-        }>"Cancel"</button>
+        <button
+          type="button"
+          on.click={
+            form.reset()
+            router.push("/games/{id}")
+          }
+        >
+          "Cancel"
+        </button>
         <button class="primary">"Save"</button>
       </footer>
     </form>
