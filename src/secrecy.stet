@@ -1,11 +1,13 @@
 // Proofs that what a player is sent doesn't depend on anyone else's secrets. Nothing calls these
 // functions. Each runs the real code with two different secrets, and compares what it gives. List a
 // new query or move here too.
-import server/backend { Now, User }
+import calls { Edit }
+import server/backend { Now, Tx, User }
 import server/private_rows { Private }
-import ../share/terms { Bead, Sieve }
+import ../share/terms { Bead, Setup, Sieve }
 import ./account
 import ./board
+import ./deal
 import ./ending
 import ./game { Game }
 import ./home
@@ -103,7 +105,7 @@ fn make(move: Move, user: User, edit db: State, now: Now, id: Text) {
 }
 
 // A move gets the same reply whatever another player holds or has ticked. Unless it ends the turn,
-// it also saves the same game, so it can't copy a secret to where the queries would find it.
+// it also saves the same game, so it can't copy their secret to where the queries would find it.
 pub fn moves_keep_secrets(
   edit db: State,
   user: User,
@@ -130,6 +132,40 @@ pub fn moves_keep_secrets(
   (saved, other_saved) = (db.games.get(id), other.games.get(id))
   both_ended = saved?.turn != turn_before and other_saved?.turn != turn_before
   proof_only(identical(first, second) and (both_ended or identical(saved, other_saved)))
+}
+
+// The secrets nearest to hand are the mover's own. Unless a move ends the turn or is a winner
+// showing their bead, the game that it saves doesn't depend on what they hold, or tick.
+pub fn moves_keep_own_secrets(
+  edit db: State,
+  user: User,
+  now: Now,
+  id: Text,
+  move: Move,
+  bead: Bead,
+  turn: Int,
+  ballot: Ballot,
+  other_ticks: List<Bead>,
+) -> ProofOnly<Bool> fails nothing {
+  claim result
+
+  other_move: Move = match move {
+    :show_bead => return proof_only(true)
+    :vote(voted_turn, _) => :vote(voted_turn, other_ticks)
+    else => move
+  }
+
+  var other = copy db
+
+  // allow(lost-edit): this copy is only there to compare.
+  other.beads.put((id, user.id), Private(user.id, bead))
+  other.ballots.put((id, turn, user.id), Private(user.id, ballot))
+  turn_before = db.games.get(id)?.turn
+  _ = reply(() => make(move, user, edit db, now, id))
+  _ = reply(() => make(other_move, user, edit other, now, id))
+  (saved, other_saved) = (db.games.get(id), other.games.get(id))
+  both_ended = saved?.turn != turn_before and other_saved?.turn != turn_before
+  proof_only(both_ended or identical(saved, other_saved))
 }
 
 // Nor does the end of a turn tell apart two beads that both stay in the tray.
@@ -176,6 +212,28 @@ pub fn shake_keeps_beads_secret(
   proof_only(
     other_saved == saved and other.turns.get((id, game.turn)) == db.turns.get((id, game.turn))
   )
+}
+
+// The other mutations of a game can't look inside any saved secret, even the caller's own.
+pub fn other_mutations_ignore_secrets(
+  edit db: State,
+  edit tx: Tx,
+  user: User,
+  now: Now,
+  id: Text,
+  setup: Setup,
+  change: Edit<Setup>,
+) {
+  claim never uses private_rows.read_as
+
+  _ = lobby.host(user, edit db, edit tx, now, setup)
+  _ = lobby.change_setup(user, edit db, id, change)
+  lobby.delete(user, edit db, id)
+  _ = invitations.join(user, edit db, id)
+  invitations.leave(user, edit db, id)
+  invitations.remove(user, edit db, id, id)
+  deal.start(user, edit db, now, id)
+  _ = ending.play_again(user, edit db, edit tx, now, id, setup.labels)
 }
 
 // A refusal could give a secret away too, so it's compared as a reply is.
