@@ -1,9 +1,10 @@
 import tasks
-import server/scenarios { kill, start }
+import server/scenarios { kill, move_clock, start }
 import ../share/terms { Bead }
 import ./main { play }
 import ./party { dealt }
 import ./turns
+import ./waiting
 
 with scenarios
 
@@ -63,6 +64,28 @@ test "ballots that arrive at once are all counted, and the tray is shaken once" 
         i => party.client(voters[i]).send(Server.turns.vote(party.id, 1, ticks[i])),
       )
       expect party.tray() == [1, 2, 3] and party.board("Ann").turn == 2
+    })
+  })
+}
+
+test "a last ballot that races with Carry on is either counted or refused, and the turn ends once" {
+  play(() => {
+    party = dealt(["Ann", "Bo", "Cy"])
+    voters = party.write()
+    party.vote(voters[0], terms.all_beads[1..])
+    move_clock(2m)
+    (early, late) = (party.client(voters[0]), party.client(voters[1]))
+    simulate(only: [], () => {
+      replies = tasks.map_index(2, i => if i == 0 {
+        late.post_call(Server.turns.vote(party.id, 1, []))
+      } else {
+        early.post_call(Server.waiting.carry_on(party.id, 1))
+      })
+
+      were_refused = replies.map(reply => reply.contains("That turn is over."))
+      expect were_refused[0] != were_refused[1]
+      [turn] = party.board("Ann").history else panic("one turn has ended")
+      expect if were_refused[0] { turn.outcome is :set_aside } else { turn.outcome is :shaken([0]) }
     })
   })
 }
