@@ -214,6 +214,43 @@ pub fn shake_keeps_beads_secret(
   )
 }
 
+// Or tell apart two ballots, if the same beads get half the votes with either.
+pub fn shake_keeps_ballots_secret(
+  edit db: State,
+  id: Text,
+  game: Game,
+  now: Now,
+  voter: Text,
+  ballot: Ballot,
+  other_ballot: Ballot,
+) -> ProofOnly<Bool> fails nothing {
+  claim result
+
+  var other = copy db
+  db.ballots.put((id, game.turn, voter), Private(voter, ballot))
+
+  // allow(lost-edit): this copy is only there to compare.
+  other.ballots.put((id, game.turn, voter), Private(voter, other_ballot))
+  cast = rules.ballots_on(db.ballots, id, game.turn, game.players)
+  other_cast = rules.ballots_on(other.ballots, id, game.turn, game.players)
+  if cast.size != other_cast.size
+      or rules.held_by(cast, game.tray) != rules.held_by(other_cast, game.tray) {
+    return proof_only(true)
+  }
+
+  referee.end_turn(edit db, id, game, now)
+  referee.end_turn(edit other, id, game, now)
+  saved = db.games.get(id) else return proof_only(false)
+  other_saved = other.games.get(id) else return proof_only(false)
+  prove saved.tray == other_saved.tray
+  prove other.turns.row((id, game.turn)) == db.turns.row((id, game.turn))
+  prove saved.stage == other_saved.stage
+  prove saved.shown == other_saved.shown
+  proof_only(
+    other_saved == saved and other.turns.get((id, game.turn)) == db.turns.get((id, game.turn))
+  )
+}
+
 // The other mutations of a game can't look inside any saved secret, even the caller's own.
 pub fn other_mutations_ignore_secrets(
   edit db: State,
