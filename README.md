@@ -25,10 +25,11 @@ It needs no settings. Sign up with a name and a password, host a game, and send 
 **Of secrets** (src/secrecy.stet):
 - No query's reply or refusal depends on which bead another player holds, or on what they've ticked.
 - Nor does the reply to a sieve, a ballot, carrying on, coming back, calling off or showing a bead. Unless it ends the turn, nor does the game that it saves.
-- The end of a turn saves the same game and record whichever bead a player holds, of those that stay in the tray.
-- The compiler checks that only three functions can look inside a secret: one gives a player their own, one ends a turn, and one holds the store's rules.
+- Nor does that saved game depend on the mover's own bead or ticks, unless they're a winner showing their bead.
+- The referee, which ends a turn, saves the same game and record whichever bead a player holds, of those that stay in the tray. It also does whatever a voter ticked, as long as the same beads get half the votes.
+- The compiler checks that only three functions can look inside a secret: one gives a player their own, one ends a turn, and one holds the store's rules. It also checks that the lobby's mutations, the deal and the rematch look inside none that's saved.
 
-**Where the proofs stop.** They're about calls that return, so they don't rule out a panic, which saves nothing. They take the word of Stet's store for how it keeps rows, and of its server for who is calling and what time it is. They cover this release's changes, and not rows that an earlier one saved. The proofs about secrets list their routes by hand, leave out the lobby's mutations, the deal and the rematch, and say nothing of timing. What falls does tell something about the ballots (see NOTES.md).
+**Where the proofs stop.** They're about calls that return, so they don't rule out a panic, which saves nothing. They take the word of Stet's store for how it keeps rows, and of its server for who is calling and what time it is. They cover this release's changes, and not rows that an earlier one saved. The proofs about secrets list their routes by hand. Of what a move saves, they compare only that game, and they leave out what a move that ends a turn hands to the referee, and what the deal does with the beads that it has just drawn. They say nothing of timing, or of what the length of a player's own replies tells someone who watches their network. What falls does tell something about the ballots, and with two voters it can tell everything (see NOTES.md).
 
 ## What's checked at run time
 Each rule about the saved game is also checked at every save, and a change that breaks one saves nothing. The proof that a turn doesn't end early needs everyone who's shown as having voted to have a ballot, so a new release checks that of the saved games as it starts.
@@ -37,7 +38,7 @@ Each rule about the saved game is also checked at every save, and a change that 
 - That the deal can't be guessed. Over thousands of deals, every order of play and every bead comes up about as often as any other, whatever the player's seat or another's bead.
 - That no route at all gives away a bead or a ballot, by playing a scene with two deals, or two ballots, and comparing all that the others are sent. Leaving, removing a player and a rematch in mid-game are only compared as refusals.
 - That the board shows what's saved, and everything on the page, by scenes that read back what each player sees.
-- How long each pace waits, coming back, not waiting for someone who is away, invitations, rematches, scores, and that a stranger learns nothing of a game by any other route.
+- How long each pace waits, coming back, not waiting for someone who is away, waiting for them when a vote is short of ballots, invitations, rematches, scores, the limit on a host's games, spacing in names and labels, and that a stranger learns nothing of a game by any other route.
 - Races, lost replies, crashes and restarts, and whole random games against a plain model, with their history, writers and clock.
 
 Whoever runs the server can read the beads and ballots in its files.
@@ -47,7 +48,7 @@ Whoever runs the server can read the beads and ballots in its files.
 - A game goes through src/lobby, invitations, deal, turns, waiting and ending.stet. src/board.stet and src/home.stet are what the page reads.
 - site/ is the page, which starts in site/src/app.stet, and share/terms.stet has the limits that both sides use.
 
-The page uses Stet's look, icons, avatars, dialog, toasts, relative time and data table. The tray is a grid of checkboxes and the turns are a plain list, since neither is a table to sort.
+The page uses Stet's look, icons, avatars, dialog, toasts, drafts, relative time and data table. The tray is a grid of checkboxes and the turns are a plain list, since neither is a table to sort.
 
 ## Putting it online
 For a hosting service, run `stet release --verify --target x86_64-linux-gnu` and then `stet deploy docker`, which adds a Dockerfile and out/backup. Ship everything in out/, and give it these settings. `stet doc DEPLOY BACKUPS` has the rest. Run `stet accept` whenever a saved type changes.
