@@ -25,3 +25,11 @@ section { border-top-color: var(--border) }
 .sign-in-again[open] { display: grid; gap: 1rem }
 .sign-in-again > .row { order: -1 }
 .sign-in-again::backdrop { background: var(--background) }
+
+/* An unsaved tray has twenty fields, so its notice runs their text together. */
+.draft:has(> dl) { padding: 1rem; border: 1px solid var(--border); border-radius: var(--radius); background: var(--card) }
+.draft > dl { display: block }
+.draft dt { display: none }
+.draft dd { display: inline; margin: 0; color: var(--muted-foreground) }
+.draft dd:not(:last-child)::after { content: ", " }
+.draft > button + button { margin-inline-start: 0.5rem }

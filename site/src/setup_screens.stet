@@ -30,8 +30,8 @@ view NewGameScreen() at "/new" in Shell {
         router.push("/games/{id}")
       }
     >
-      <SetupFields setup={edit @draft}/>
       <drafts.Autosave name="new tray"/>
+      <SetupFields setup={edit @draft}/>
       <footer><button class="primary">"Set out the tray"</button></footer>
     </form>
   </main>
