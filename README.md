@@ -51,6 +51,12 @@ Whoever runs the server can read the beads and ballots in its files.
 The page uses Stet's look, icons, avatars, dialog, toasts, drafts, relative time and data table. The tray is a grid of checkboxes and the turns are a plain list, since neither is a table to sort.
 
 ## Putting it online
+This is a server for a circle of friends, so a game's code never expires and neither does a game. A public site would lack:
+- A limit on guesses at a code, or longer codes. There are 25 billion, so with 100 open lobbies, a script that tries 3,000 a second finds one in about a day.
+- A limit on sign-ups or on a game's turns, and a way to delete old games. Someone with many accounts could fill the server.
+- A way to reset a password, and a check on names that look alike in different alphabets, such as "Ann" with a Cyrillic А.
+- Anyone in charge, who could remove an account or what it wrote.
+
 For a hosting service, run `stet release --verify --target x86_64-linux-gnu` and then `stet deploy docker`, which adds a Dockerfile and out/backup. Ship everything in out/, and give it these settings. `stet doc DEPLOY BACKUPS` has the rest. Run `stet accept` whenever a saved type changes.
 - HOST=0.0.0.0 serves other machines, and PORT is 8080 by default. HOSTS lists the names that people call it by, separated by commas, such as sieve.example.com. The server refuses any other, apart from an address or a local name such as localhost.
 - STET_BEHIND_PROXY=https says that a proxy in front of it handles TLS. With no proxy, as on a local network, set it to `none`. Passwords and cookies then travel unencrypted.
