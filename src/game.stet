@@ -85,6 +85,25 @@ pub fn Game.awaited(self) -> List<Text> {
     }
   }
 
+  // It never settles for fewer than two ballots while there's a voter that it could wait for.
+  claim if @stage is :voting(vote) and vote.voted.size + result.size < 2 {
+    every player in @players {
+      player == vote.writer or vote.voted.has(player) or result.has(player)
+    }
+  }
+
+  // It waits for every missing voter who is away if the others can't make two ballots, and
+  // otherwise for none of them.
+  claim if @stage is :voting(vote) {
+    every player in @players {
+      if player != vote.writer and not vote.voted.has(player) and @away.has(player) {
+        result.has(player) == (vote.voted.size + @players.count(other => {
+          other != vote.writer and not vote.voted.has(other) and not @away.has(other)
+        }) < 2)
+      }
+    }
+  }
+
   match @stage {
     :writing(writer) => [writer]
     :voting(vote) => {

@@ -1,6 +1,6 @@
 // Helpers that set a game up for a scene, and play it by calling the server as the page would.
 import test_tabs { BrowserTab }
-import server/scenarios { TestClient }
+import server/scenarios { TestClient, wait }
 import ../share/terms { Bead, Label, Setup, Sieve }
 import ./account { signed_up }
 import ./board { Board }
@@ -14,6 +14,11 @@ import ./waiting
 pub const things: List<Label> = [
   "teapot", "umbrella", "banana", "ladder", "candle", "sock", "guitar", "cactus", "key", "bicycle",
   "toothbrush", "book", "hammer", "egg", "balloon", "chair", "scissors", "soap", "kite", "bucket",
+]
+
+// Enough for the largest table.
+pub const friends: List<Text> = [
+  "Ann", "Bo", "Cy", "Di", "Ed", "Flo", "Gus", "Hal", "Ida", "Jo", "Kit", "Lou",
 ]
 
 pub fn usual_setup() -> Setup {
@@ -67,6 +72,20 @@ pub fn Party.vote(self, name: Str, ticked: List<Bead>) {
 pub fn Party.sieve_out(self, names: [Text], sieve: Sieve = "round things") {
   kept = @all_but(names)
   for voter in @write(sieve) { @vote(voter, kept) }
+}
+
+// Plays turns that these players miss, until they're all away. Nothing falls.
+pub fn Party.play_without(self, names: [Text]) {
+  host = @clients.key_at(0)
+  stayer = @seated().first_where(name => not names.has(name)) else panic("someone has to stay")
+  while @board(host).seats.any(seat => names.has(seat.name) and not seat.is_away) {
+    if @board(host).phase is :writing(writer) and not names.has(writer.name) {
+      for voter in @write().filter(name => not names.has(name)) { @vote(voter, terms.all_beads) }
+    }
+
+    wait(2m)
+    @client(stayer).send(Server.waiting.carry_on(@id, @board(host).turn))
+  }
 }
 
 // Makes calls that two_worlds can't find arguments for by itself, so that it compares the replies.

@@ -4,7 +4,7 @@ import test_tabs { css }
 import server/scenarios { becomes_true, wait }
 import ../share/terms { Setup }
 import ./main { play }
-import ./party { Party, dealt, gather, usual_setup }
+import ./party { Party, dealt, friends, gather, usual_setup }
 import ./lobby
 import ./deal
 
@@ -117,6 +117,25 @@ test "a lone ballot never shakes the tray, even when everyone else is away" {
     party.vote(order[0], [1])
     expect party.board("Ann").turn == 2
     party.vote(order[2], [2])
+    expect party.tray() == [1, 2]
+  })
+}
+
+fn awaited(party: Party) -> List<Text> {
+  party.board("Ann").seats.filter(seat => seat.is_awaited).map(seat => copy seat.name)
+}
+
+test "at any size of table, a lone voter's ballot waits for one from those who are away" {
+  set_time_limit(2m)
+  players = friends[..each(3..=12)]
+  play(() => {
+    party = dealt(players)
+    order = party.seated()
+    party.play_without(order[2..])
+    expect party.write() == [copy order[0]] + order[2..]
+    party.vote(order[0], [1])
+    expect party.board("Ann").turn == 2 and awaited(party) == order[2..]
+    party.vote(order[order.size - 1], [2])
     expect party.tray() == [1, 2]
   })
 }
