@@ -28,6 +28,17 @@ test "only the host calls a game off, which ends it and shows nobody's bead" {
   })
 }
 
+test "a host whose bead has fallen can't stop the others from winning" {
+  play(() => {
+    party = dealt(["Ann", "Bo", "Cy", "Di"])
+    party.sieve_out(["Ann"])
+    expect party.client("Ann").send(Server.ending.call_off(party.id)) fails e
+      and e.kind is :forbidden
+    party.sieve_out(["Bo", "Cy"])
+    expect party.board("Ann").phase is :won([winner]) and winner.name == "Di"
+  })
+}
+
 test "a host who has lost can't call the game off, or act as its winner" {
   play(() => {
     party = won_by_bo()
