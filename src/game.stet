@@ -30,6 +30,7 @@ pub data Game {
   shown: Map<Text, Bead> = Map(),  // the beads whose owners are no longer secret, by owner
   rematch_code: Text? = none,      // the invitation to the game that these players went on to
   rematch_of: Text? = none,        // the id of the game that this one follows
+  asking_to_stop: List<Text> = [],  // who has asked, on this turn, to call the game off
 } where labels.size == tray_size and players.size <= max_players
 
 // The record of a turn that's over.

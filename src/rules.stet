@@ -18,7 +18,6 @@ pub fn only_host_sets_up(old_game: Game?, new_game: Game?, user_id: Str) -> Bool
     and now.pace == was.pace
     and now.labels == was.labels
     and (now.stage is :gathering) == (was.stage is :gathering)
-    and (now.stage is :called_off) == (was.stage is :called_off)
   now.host == was.host and (is_same or was.host == user_id)
 }
 
@@ -138,6 +137,27 @@ pub fn last_owner_wins(db: State, id: Str, old_game: Game?, new_game: Game?) -> 
     owners_in(db.beads, id, was.players, was.tray),
     owners_in(db.beads, id, now.players, now.tray),
   )
+}
+
+// A request to call the game off is made or taken back only by its own player, and lasts no longer
+// than its turn.
+pub fn players_ask_for_themselves(old_game: Game?, new_game: Game?, user_id: Str) -> Bool {
+  now = new_game else return true
+  was = old_game else return now.asking_to_stop.is_empty()
+  if now.turn != was.turn { return now.asking_to_stop.is_empty() }
+  now.asking_to_stop.all(player => player == user_id or was.asking_to_stop.has(player))
+    and was.asking_to_stop.all(player => player == user_id or now.asking_to_stop.has(player))
+}
+
+// Until a game is over, the owners who are shown are those whose beads have fallen.
+pub fn owners_agree_to_call_off(old_game: Game?, new_game: Game?, user_id: Str) -> Bool {
+  (some(was), some(now)) = (old_game, new_game) else return true
+  if now.stage is not :called_off or was.stage is :called_off { return true }
+  now.asking_to_stop.has(user_id) and was.players.all(player => {
+    was.shown.has(player)
+      or was.away.has(player)
+      or (now.asking_to_stop.has(player) and not was.shown.has(user_id))
+  })
 }
 
 // Whether a turn may lead to this stage, given the owners who were in before it and those who are

@@ -74,7 +74,7 @@ pub State is saved_state.Stored {
       before.games,
       (_, was, now) => rules.only_host_sets_up(was, now, tx.user_id),
     )
-    kept_by_host = tx.keeps_rule("only its host sets a game up or calls it off", by_host)
+    kept_by_host = tx.keeps_rule("only its host sets a game up", by_host)
     proved require kept_by_host
 
     own_seats = games.all_changes(
@@ -196,6 +196,24 @@ pub State is saved_state.Stored {
     kept_ends_fairly =
       tx.keeps_rule("the last owner wins, and the game then stays over", ends_fairly)
     proved require kept_ends_fairly
+
+    own_requests = games.all_changes(
+      before.games,
+      (_, was, now) => rules.players_ask_for_themselves(was, now, tx.user_id),
+    )
+    kept_own_requests = tx.keeps_rule(
+      "a request to call off is its player's own, and lapses with the turn",
+      own_requests,
+    )
+    proved require kept_own_requests
+
+    is_agreed = games.all_changes(
+      before.games,
+      (_, was, now) => rules.owners_agree_to_call_off(was, now, tx.user_id),
+    )
+    kept_is_agreed =
+      tx.keeps_rule("calling off takes every owner who's still in and isn't away", is_agreed)
+    proved require kept_is_agreed
 
     is_recorded =
       games.all_changes(before.games, (id, was, now) => rules.turn_is_recorded(after, id, was, now))

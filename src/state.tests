@@ -80,13 +80,12 @@ test "nobody can set someone else's name" {
 }
 
 test "only its host sets a game up" {
-  rule = "only its host sets a game up or calls it off"
+  rule = "only its host sets a game up"
   expect broken_by(gathered(), "ann", game => { game.labels[0] = "spoon" }) == ""
   expect broken_by(gathered(), "bo", game => { game.labels[0] = "spoon" }) == rule
   expect broken_by(gathered(), "bo", game => { game.host = "bo" }) == rule
   expect broken_rule(gathered(), "bo", db => db.games.remove("g")) == rule
   expect broken_rule(gathered(), "bo", db => deal_out(edit db, [0, 1, 2])) == rule
-  expect broken_by(started(), "bo", game => { game.stage = :called_off }) == rule
 }
 
 test "only its players change a game" {
@@ -291,6 +290,62 @@ test "the last owner wins, and the game then stays over" {
 
   expect broken_by(won_by_bo(), "ann", game => { game.stage = :won(["ann"]) }) == rule
   expect broken_by(won_by_bo(), "ann", game => { game.stage = :called_off }) == rule
+}
+
+fn asked_by(take db: State, players: List<Text>) -> State {
+  _ = db.games.update("g", game => { game.asking_to_stop = players })
+  db
+}
+
+test "a request to call off is its player's own, and lapses with the turn" {
+  rule = "a request to call off is its player's own, and lapses with the turn"
+  user_id = each("ann", "bo")
+  verdict = if user_id == "bo" { "" } else { rule }
+  expect broken_by(started(), user_id, game => game.asking_to_stop.push("bo")) == verdict
+  before = asked_by(voted([], []), ["bo"])
+  expect broken_by(before, user_id, game => game.asking_to_stop.clear()) == verdict
+
+  expect broken_by(before, user_id, game => end_turn(edit game, terms.all_beads), outcome: :jammed)
+    == rule
+  expect broken_by(before, user_id, game => {
+    end_turn(edit game, terms.all_beads)
+    game.asking_to_stop = []
+  }, outcome: :jammed) == ""
+
+  fresh = Game { ..gathered().games.get("g") else never, players: ["ann"], asking_to_stop: ["bo"] }
+  expect broken_rule(State {}, "ann", db => db.games.put("g", fresh)) == rule
+}
+
+// Ann is the host, and her bead has fallen.
+fn without_ann(away: List<Text>) -> State {
+  var db = started()
+  _ = db.games.update("g", game => {
+    end_turn(edit game, [1, 2])
+    game.away = away
+  })
+
+  db
+}
+
+fn broken_by_calling_off(before: State, user_id: Str) -> Text {
+  broken_by(before, user_id, game => {
+    game.asking_to_stop.push(user_id)
+    game.stage = :called_off
+  })
+}
+
+test "calling off takes every owner who's still in and isn't away" {
+  rule = "calling off takes every owner who's still in and isn't away"
+  expect broken_by_calling_off(started(), each("ann", "bo")) == rule
+  expect broken_by_calling_off(asked_by(started(), ["bo"]), "ann") == rule
+  expect broken_by_calling_off(asked_by(started(), ["ann", "cy"]), "bo") == ""
+
+  expect broken_by_calling_off(asked_by(without_ann([]), ["cy"]), "bo") == ""
+  expect broken_by_calling_off(asked_by(without_ann([]), ["bo", "cy"]), "ann") == rule
+  expect broken_by_calling_off(without_ann(["cy"]), "bo") == ""
+  expect broken_by_calling_off(without_ann(["cy"]), "ann") == rule
+  expect broken_by_calling_off(without_ann(["bo", "cy"]), "ann") == ""
+  expect broken_by(without_ann(["bo", "cy"]), "ann", game => { game.stage = :called_off }) == rule
 }
 
 test "nobody is left out of a turn before their time is up" {
