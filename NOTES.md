@@ -1,7 +1,7 @@
 # Notes
 
 ## Open questions about the spec
-None.
+- **Does a vote wait for an away owner who asks to call off?** Asking "brings an away owner back", and "doesn't hold up the turn". Today the vote waits for their ballot until its usual deadline, as if they'd said that they're back, since nobody who is here may be left out before their time is up. The request itself holds nothing up.
 
 ## Rules that must always hold
 
@@ -9,7 +9,7 @@ None.
 - A visitor can only sign up or sign in. Nobody is in charge of the site.
 - Anyone who is signed in can host a game. With a game's code they can see its name, its host and who has joined, and can join until the beads are dealt.
 - Only a game's players can see its tray and its turns, or change anything in it.
-- Only the host can change the tray, remove a player, deal, or call the game off. The host sees no more than any other player.
+- Only the host can change the tray, remove a player or deal. The host sees no more than any other player.
 
 ### The tray and the deal
 - A tray has twenty beads, each with a different label.
@@ -32,6 +32,9 @@ None.
 
 ### The end
 - The last owner with a bead in the tray wins. If the last owners all fall through the same sieve, they share the win.
+- While my bead is in and I'm not away, the game is never called off unless I've asked on this turn and haven't taken it back. The host has no special say.
+- A player who is out can't ask, unless every owner who's left is away. Then their request ends the game at once.
+- Asking to call off tells nobody anything about a bead or a ballot.
 - A game that's over stays over.
 
 ## Other rules that a player would notice
@@ -47,8 +50,8 @@ None.
 - Everyone sees who has voted, but never a count of ticks. The tray is shaken as soon as the last awaited ballot is in, and an empty ballot counts.
 - A game needs three players, and a shake two ballots. With just two ballots, a voter who ticks nothing sees the other's whole ballot in the tray.
 - A turn waits two minutes for its sieve and two for its ballots, or a day each at the slower pace. Nothing then happens by itself, but any player who isn't being waited for can carry on. That skips a missing writer, or shakes the tray with the ballots that are in. With fewer than two, the sieve is set aside.
-- Whoever was left out is "away" until they vote, write, carry on or say that they're back. Their bead stays in play. They aren't waited for unless a vote would be short of two ballots, and don't write unless every owner who's left is away.
+- Whoever was left out is "away" until they vote, write, carry on, ask to call off or say that they're back. Their bead stays in play. They aren't waited for unless a vote would be short of two ballots, and don't write unless every owner who's left is away.
 - The winner's bead stays hidden, unless they choose to show it after the game.
-- A game that's called off has no winner, and shows no more owners.
+- Everyone sees who has asked to call the game off, and who is still needed. The request that leaves nobody missing ends it, with no winner and no more owners shown. Requests lapse when the turn ends, and don't move its clock or hold it up.
 - The first player to press Play again hosts the rematch, with a fresh tray. The others join it by the same button, until it's dealt or its code changes. After that it still leads the rematch's own players there while that game lasts, and anyone else who presses it starts another.
 - Scores count only the games that you were in and that someone won. A shared win counts in full for each winner.

@@ -49,6 +49,11 @@ pub fn is_voter(current: Game, user_id: Str) -> Bool {
   current.stage is :voting(vote) and vote.writer != user_id
 }
 
+// A player who is out has no say, unless there's no owner here to decide.
+pub fn may_call_off(current: Game, user_id: Str) -> Bool {
+  not current.is_out(user_id) or current.present_owners().is_empty()
+}
+
 // Holding its code lets anyone look at a game from the doorway, and ask to join.
 pub fn invited_game(db: State, code: Str) -> (Text, Game) {
   db.games.find(it => it.code, codes.tidy(code))

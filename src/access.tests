@@ -70,6 +70,8 @@ fn half_voted(name: Str) -> Party {
   wait(2m)
   party.client(party.seated()[1]).send(Server.waiting.carry_on(party.id, 1))
   party.vote(party.write("things that {name} likes")[0], [0])
+  for player in ["{name} 5", "{name} 6"] { party.ask_to_stop(player) }
+  party.client("{name} 6").send(Server.ending.keep_playing(party.id, 2))
   party
 }
 

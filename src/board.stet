@@ -20,6 +20,7 @@ pub data Board {
   seats: List<Seat>,
   history: List<PastTurn>,  // newest first
   may_vote: Bool,
+  may_call_off: Bool,
   rematch_host: Seat?,
   my_bead: Bead? = none,
   my_ballot: List<Bead>? = none,  // for this turn
@@ -44,6 +45,8 @@ pub data Seat {
   is_away: Bool,
   is_awaited: Bool,
   has_voted: Bool,
+  asks_to_stop: Bool,
+  is_needed_to_stop: Bool,
 }
 
 pub data PastTurn { key number: Int, writer: Text, sieve: Text?, outcome: Outcome }
@@ -86,6 +89,7 @@ fn Onlooker.board(self, id: Str) -> Board {
     seats: @game.players.map(player => @seat(player)),
     history: @history(),
     may_vote: access.is_voter(@game, @user_id),
+    may_call_off: access.may_call_off(@game, @user_id),
     rematch_host: @rematch.map(next => @seat(next.host)),
   }
 }
@@ -135,5 +139,7 @@ fn Onlooker.seat(self, player: Str) -> Seat {
     is_away: @game.away.has(player),
     is_awaited: @game.awaited().has(player),
     has_voted: @game.stage is :voting(vote) and vote.voted.has(player),
+    asks_to_stop: @game.asking_to_stop.has(player),
+    is_needed_to_stop: @game.needed_to_stop().has(player),
   }
 }

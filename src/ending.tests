@@ -4,6 +4,7 @@ import server/scenarios { becomes_true, wait }
 import ./account { signed_up }
 import ./main { play }
 import ./deal
+import ./home
 import ./waiting
 import ./party { Party, dealt, things }
 
@@ -15,12 +16,127 @@ fn won_by_bo() -> Party {
   party
 }
 
-test "only the host calls a game off, which ends it and shows nobody's bead" {
+fn take_back(party: Party, name: Str) {
+  party.client(name).send(Server.ending.keep_playing(party.id, party.board(name).turn))
+}
+
+fn is_called_off(party: Party) -> Bool { party.board("Ann").phase is :called_off }
+
+// Whether the game goes on, and every player's board says that these have asked and those are
+// needed.
+fn all_see(party: Party, asked: [Text], needed: [Text]) -> Bool {
+  not is_called_off(party) and party.seated().all(name => {
+    seats = party.board(name).seats.sorted_by(seat => seat.name[..])
+    seats.filter(seat => seat.asks_to_stop).map(seat => copy seat.name) == asked
+      and seats.filter(seat => seat.is_needed_to_stop).map(seat => copy seat.name) == needed
+  })
+}
+
+test "the owners who are left call a game off together, and it isn't scored" {
+  play(() => {
+    party = dealt(["Ann", "Bo", "Cy", "Di"])
+    party.sieve_out(["Ann"])
+    expect party.ask_to_stop("Ann") fails e and e.kind is :forbidden
+    for name in ["Bo", "Cy"] { party.ask_to_stop(name) }
+    expect all_see(party, ["Bo", "Cy"], ["Di"])
+    party.ask_to_stop("Di")
+    expect is_called_off(party)
+    for name in party.seated() {
+      expect party.board(name).slots.filter_map(slot => slot.owner) == ["Ann"]
+      expect party.client(name).send(Server.home.scores()).is_empty()
+    }
+  })
+}
+
+test "a request can be taken back, and lapses when the turn ends" {
+  play(() => {
+    party = dealt(["Ann", "Bo", "Cy", "Di"])
+    for name in ["Ann", "Bo", "Bo", "Cy"] { party.ask_to_stop(name) }
+    take_back(party, "Bo")
+    party.ask_to_stop("Di")
+    expect all_see(party, ["Ann", "Cy", "Di"], ["Bo"])
+    party.sieve_out([])
+    expect party.client("Ann").send(Server.ending.call_off(party.id, 1)) fails e
+      and e.message == "That turn is over."
+    party.ask_to_stop("Bo")
+    expect all_see(party, ["Bo"], ["Ann", "Cy", "Di"])
+  })
+}
+
+test "an owner who is away isn't needed, unless they come back in time" {
+  comes_back = each(false, true)
+  play(() => {
+    party = dealt(["Ann", "Bo", "Cy", "Di"])
+    party.play_without(["Ann"])
+    for name in ["Bo", "Cy"] { party.ask_to_stop(name) }
+    if comes_back { party.client("Ann").send(Server.waiting.come_back(party.id)) }
+    party.ask_to_stop("Di")
+    expect if comes_back {
+      all_see(party, ["Bo", "Cy", "Di"], ["Ann"])
+    } else {
+      is_called_off(party)
+    }
+  })
+}
+
+test "a player who is out can only call a game off if every owner who's left is away" {
+  di_is_away = each(true, false)
+  play(() => {
+    party = dealt(["Ann", "Bo", "Cy", "Di"])
+    party.sieve_out(["Ann", "Bo"])
+    party.play_without(if di_is_away { ["Cy", "Di"] } else { ["Cy"] })
+    if di_is_away {
+      party.ask_to_stop("Bo")
+    } else {
+      expect party.ask_to_stop("Bo") fails e and e.kind is :forbidden
+      party.ask_to_stop("Di")
+    }
+
+    expect is_called_off(party)
+  })
+}
+
+test "asking brings an away owner back, and neither moves the clock nor holds up the turn" {
+  play(() => {
+    party = dealt(["Ann", "Bo", "Cy", "Di"])
+    party.play_without(["Ann"])
+    (voters, before) = (party.write(), party.board("Ann"))
+    wait(1m)
+    party.ask_to_stop("Ann")
+    board = party.board("Ann")
+    expect board.seats.all(seat => not seat.is_away) and board.patience_ends == before.patience_ends
+    for voter in voters { party.vote(voter, terms.all_beads) }
+    expect party.board("Ann").turn == before.turn + 1
+  })
+}
+
+test "a last request that races with a change of mind either ends the game first or leaves it going" {
   play(() => {
     party = dealt(["Ann", "Bo", "Cy"])
-    (voters, calling_off) = (party.write(), Server.ending.call_off(party.id))
-    expect party.client("Bo").send(calling_off) fails e and e.kind is :forbidden
-    party.client("Ann").send(calling_off)
+    for name in ["Ann", "Bo"] { party.ask_to_stop(name) }
+    simulate(only: [], () => {
+      replies = tasks.map_index(2, i => if i == 0 {
+        party.client("Bo").post_call(Server.ending.keep_playing(party.id, 1))
+      } else {
+        party.client("Cy").post_call(Server.ending.call_off(party.id, 1))
+      })
+
+      expect replies[1].status() == 200
+      expect if replies[0].status() == 200 {
+        all_see(party, ["Ann", "Cy"], ["Bo"])
+      } else {
+        replies[0].contains("This game is over.") and is_called_off(party)
+      }
+    })
+  })
+}
+
+test "a game that's called off takes no more moves, and shows nobody's bead" {
+  play(() => {
+    party = dealt(["Ann", "Bo", "Cy"])
+    voters = party.write()
+    party.call_off()
+    expect take_back(party, "Bo") fails e and e.message == "This game is over."
     expect party.vote(voters[0], [0]) fails e and e.message == "This game is over."
     expect party.client("Bo").send(Server.waiting.come_back(party.id)) fails e
       and e.message == "This game is over."
@@ -32,8 +148,7 @@ test "a host whose bead has fallen can't stop the others from winning" {
   play(() => {
     party = dealt(["Ann", "Bo", "Cy", "Di"])
     party.sieve_out(["Ann"])
-    expect party.client("Ann").send(Server.ending.call_off(party.id)) fails e
-      and e.kind is :forbidden
+    expect party.ask_to_stop("Ann") fails e and e.kind is :forbidden
     party.sieve_out(["Bo", "Cy"])
     expect party.board("Ann").phase is :won([winner]) and winner.name == "Di"
   })
@@ -44,8 +159,7 @@ test "a host who has lost can't call the game off, or act as its winner" {
     party = won_by_bo()
     expect party.client("Ann").send(Server.ending.show_bead(party.id)) fails e
       and e.kind is :forbidden
-    expect party.client("Ann").send(Server.ending.call_off(party.id)) fails e
-      and e.message == "This game is over."
+    expect party.ask_to_stop("Ann") fails e and e.message == "This game is over."
   })
 }
 
@@ -143,13 +257,15 @@ test "the winner shows their bead, and then hosts a rematch" with test_tabs {
   })
 }
 
-test "the host calls a game off, and everyone is told" with test_tabs {
+test "the last owner to ask calls the game off, and everyone is told" with test_tabs {
   play(() => {
     party = dealt(["Ann", "Bo", "Cy"])
+    party.sieve_out(["Ann"])
+    party.ask_to_stop("Cy")
     (ann, bo) = (party.tab("Ann"), party.tab("Bo"))
-    expect not bo.is_visible("Call the game off")
-    ann.click("Call the game off")
-    ann.click("Call it off")
-    expect becomes_true(2s, () => bo.texts(css("h1")) == ["Ann called the game off"])
+    expect not ann.is_visible("Ask to call the game off")
+    bo.click("Ask to call the game off")
+    bo.click("Ask to call it off")
+    expect becomes_true(2s, () => ann.texts(css("h1")) == ["The game was called off"])
   })
 }

@@ -116,6 +116,15 @@ pub fn Game.awaited(self) -> List<Text> {
   }
 }
 
+// The owners who are still in and aren't away. Calling the game off takes them all.
+pub fn Game.present_owners(self) -> List<Text> {
+  @players.filter(player => not @is_out(player) and not @away.has(player))
+}
+
+pub fn Game.needed_to_stop(self) -> List<Text> {
+  @present_owners().filter(owner => not @asking_to_stop.has(owner))
+}
+
 pub fn Game.patience_ends(self) -> Moment { @since + @pace.patience }
 
 pub fn already_dealt() -> calls.CallError { calls.invalid("The beads have already been dealt.") }

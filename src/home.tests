@@ -65,7 +65,7 @@ test "the scores count shared wins, but not games that were called off or that y
     second.sieve_out(["Ann"])
     second.sieve_out(["Bo", "Cy"])
     third = rematch(second, ["Ann", "Bo", "Cy"])
-    third.client("Ann").send(Server.ending.call_off(third.id))
+    third.call_off()
 
     ann = first.client("Ann").open_tab("/")
     expect ann.texts(css("td")).join(" ") == "Bo 2 2 Cy 2 1 Di 1 0 Ann 2 0"
@@ -80,7 +80,7 @@ test "finished games beyond the latest five are a press away" {
   play(() => {
     var party = dealt(["Ann", "Bo", "Cy"])
     for _ in 0..6 {
-      party.client("Ann").send(Server.ending.call_off(party.id))
+      party.call_off()
       party = rematch(party, ["Ann", "Bo", "Cy"])
     }
 

@@ -45,7 +45,7 @@ fn check_room(db: State, user: User, now: Moment) {
   hosted = access.hosted_games(db, user)
   if hosted.count(game => not game.is_over() or now < game.since + 24h) >= max_hosted {
     fail calls.invalid(
-      "You have {max_hosted} games that are unfinished, or were played in the past day. Delete one, call an old one off, or try tomorrow."
+      "You have {max_hosted} games that are unfinished, or were played in the past day. Delete one, ask to call an old one off, or try tomorrow."
     )
   }
 }

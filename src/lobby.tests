@@ -2,7 +2,7 @@ import test_tabs { BrowserTab, css }
 import server/scenarios { anonymous, becomes_true, move_clock }
 import ./account { respaced, signed_up }
 import ./main { play }
-import ./party { dealt, gather, things, usual_setup }
+import ./party { Party, dealt, gather, things, usual_setup }
 import ./board
 import ./deal
 import ./ending
@@ -69,7 +69,7 @@ test "a host gets a hundred games at a time, by any route, and can always make r
   play(() => {
     first = dealt(["Ann", "Bo", "Cy"])
     (ann, hosting) = (first.client("Ann"), Server.lobby.host(usual_setup()))
-    ann.send(Server.ending.call_off(first.id))
+    first.call_off()
     var id = ""
     for _ in 1..100 {
       id = ann.send(hosting)
@@ -77,7 +77,7 @@ test "a host gets a hundred games at a time, by any route, and can always make r
       code = ann.send(Server.board.get(id)).code
       for name in ["Bo", "Cy"] { _ = first.client(name).send(Server.invitations.join(code)) }
       ann.send(Server.deal.start(id))
-      if leftover is :called_off { ann.send(Server.ending.call_off(id)) }
+      if leftover is :called_off { Party { ..first, id }.call_off() }
     }
 
     move_clock(23h)
@@ -92,7 +92,7 @@ test "a host gets a hundred games at a time, by any route, and can always make r
     expect ann.send(hosting) fails e and e.message.contains("100 games")
     match leftover {
       :lobby => ann.send(Server.lobby.delete(id))
-      :under_way => ann.send(Server.ending.call_off(id))
+      :under_way => Party { ..first, id }.call_off()
       :called_off => return
     }
 

@@ -74,6 +74,17 @@ pub fn Party.sieve_out(self, names: [Text], sieve: Sieve = "round things") {
   for voter in @write(sieve) { @vote(voter, kept) }
 }
 
+pub fn Party.ask_to_stop(self, name: Str) {
+  @client(name).send(Server.ending.call_off(@id, @board(name).turn))
+}
+
+// Has each owner who is needed ask, which ends the game.
+pub fn Party.call_off(self) {
+  for seat in @board(@clients.key_at(0)).seats {
+    if seat.is_needed_to_stop { @ask_to_stop(seat.name) }
+  }
+}
+
 // Plays turns that these players miss, until they're all away. Nothing falls.
 pub fn Party.play_without(self, names: [Text]) {
   host = @clients.key_at(0)
@@ -99,6 +110,8 @@ pub fn Party.try_what_is_refused(self, name: Str) {
 
   _ = client.post_call(Server.waiting.carry_on(@id, board.turn - 1))
   _ = client.post_call(Server.turns.vote(@id, board.turn - 1, terms.all_beads))
+  _ = client.post_call(Server.ending.call_off(@id, board.turn - 1))
+  _ = client.post_call(Server.ending.keep_playing(@id, board.turn - 1))
   _ = client.post_call(Server.ending.play_again(@id, things))
 }
 

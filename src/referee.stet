@@ -26,6 +26,7 @@ pub fn end_turn(edit db: State, id: Str, game: Game, now: Moment) {
     shown: saved.shown,
     stage: saved.stage,
     since: now,
+    asking_to_stop: [],
   })
 
   (turn, tray) = match game.stage {
@@ -55,7 +56,7 @@ pub fn end_turn(edit db: State, id: Str, game: Game, now: Moment) {
   }
 
   db.turns.insert((id, game.turn), turn)
-  db.games.put(id, Game { ..next, since: now })
+  db.games.put(id, Game { ..next, since: now, asking_to_stop: [] })
 }
 
 spec fn tray_after(game: Game, ballots: [Ballot]) -> [Bead] {

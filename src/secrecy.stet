@@ -90,7 +90,8 @@ pub type Move =
   | vote(turn: Int, ticked: List<Bead>)
   | carry_on(turn: Int)
   | come_back
-  | call_off
+  | call_off(turn: Int)
+  | keep_playing(turn: Int)
   | show_bead
 
 fn make(move: Move, user: User, edit db: State, now: Now, id: Text) {
@@ -99,7 +100,8 @@ fn make(move: Move, user: User, edit db: State, now: Now, id: Text) {
     :vote(turn, ticked) => turns.vote(user, edit db, now, id, turn, ticked)
     :carry_on(turn) => waiting.carry_on(user, edit db, now, id, turn)
     :come_back => waiting.come_back(user, edit db, id)
-    :call_off => ending.call_off(user, edit db, id)
+    :call_off(turn) => ending.call_off(user, edit db, id, turn)
+    :keep_playing(turn) => ending.keep_playing(user, edit db, id, turn)
     :show_bead => ending.show_bead(user, edit db, id)
   }
 }
@@ -251,7 +253,8 @@ pub fn shake_keeps_ballots_secret(
   )
 }
 
-// The other mutations of a game can't look inside any saved secret, even the caller's own.
+// The other mutations of a game can't look inside any saved secret, even the caller's own. Nor can
+// a request to call it off.
 pub fn other_mutations_ignore_secrets(
   edit db: State,
   edit tx: Tx,
@@ -260,6 +263,7 @@ pub fn other_mutations_ignore_secrets(
   id: Text,
   setup: Setup,
   change: Edit<Setup>,
+  turn: Int,
 ) {
   claim never uses private_rows.read_as
 
@@ -270,6 +274,8 @@ pub fn other_mutations_ignore_secrets(
   invitations.leave(user, edit db, id)
   invitations.remove(user, edit db, id, id)
   deal.start(user, edit db, now, id)
+  ending.call_off(user, edit db, id, turn)
+  ending.keep_playing(user, edit db, id, turn)
   _ = ending.play_again(user, edit db, edit tx, now, id, setup.labels)
 }
 

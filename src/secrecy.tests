@@ -71,14 +71,19 @@ test "nobody can tell which bead another player holds, not even the host" {
       wait(2m)
       party.client("Di").send(Server.waiting.carry_on(party.id, 2))
       party.client("Bo").send(Server.waiting.come_back(party.id))
+      party.ask_to_stop("Bo")
       match ending {
         :still_writing => {}
         :half_voted => for voter in party.write()[..2] { party.vote(voter, [0, 1, 2, 19]) }
-        :called_off => party.client("Ann").send(Server.ending.call_off(party.id))
+        :called_off => party.call_off()
         :won_by_bo => for voter in party.write() { party.vote(voter, [1, 9, 19]) }
       }
 
-      for name in others { party.try_what_is_refused(name) }
+      for name in others {
+        party.try_what_is_refused(name)
+        _ = party.client(name).post_call(Server.ending.keep_playing(party.id, 3))
+      }
+
       wait(2m)
       expect party.board("Ann").turn == if ending is :won_by_bo { 4 } else { 3 }
     },

@@ -43,7 +43,7 @@ fn epilogue(board: Board, winners: [Seat]) -> Text {
 pub view CalledOffPanel(board: Board) {
   <div class="card ending">
     <div role="status">
-      <h1>"{board.host_name} called the game off"</h1>
+      <h1>"The game was called off"</h1>
       <p class="muted">"Nobody wins, and the beads that are left keep their secrets."</p>
     </div>
     <RematchButton board={board}/>
@@ -66,22 +66,22 @@ view RematchButton(board: Board) {
   </button>
 }
 
-pub view CallOffButton(game_id: Text) {
+pub view CallOffButton(board: Board) {
   <button
     class="ghost small"
     on.click={
-      detail = "It ends for everyone, with no winner."
+      turn = board.turn
       if await dialog.confirm(
-        "Call this game off?",
-        detail: detail,
-        accept: "Call it off",
+        "Ask to call this game off?",
+        detail: "It ends with no winner, as soon as every owner who's still in and isn't away has asked.",
+        accept: "Ask to call it off",
         decline: "Keep playing",
         is_destructive: true,
       ) {
-        await Server.ending.call_off(game_id)
+        await Server.ending.call_off(board.id, turn)
       }
     }
   >
-    "Call the game off"
+    "Ask to call the game off"
   </button>
 }
