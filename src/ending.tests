@@ -257,15 +257,55 @@ test "the winner shows their bead, and then hosts a rematch" with test_tabs {
   })
 }
 
-test "the last owner to ask calls the game off, and everyone is told" with test_tabs {
+test "everyone sees who has asked to call off and who is needed, and is told when it ends"
+    with test_tabs {
+  play(() => {
+    party = dealt(["Ann", "Bo", "Cy", "Di"])
+    party.sieve_out(["Ann"])
+    owners = party.seated().filter(name => name != "Ann")
+    (ann, tabs) = (party.tab("Ann"), owners.map(name => party.tab(name)))
+    everyone = tabs + [copy ann]
+    notice = css(".requests [role=status]")
+    expect not ann.is_visible("Ask to call the game off") and ann.count(notice) == 0
+
+    tabs[0].click("Ask to call the game off")
+    tabs[0].click("Ask to call it off")
+    first = "{owners[0]} asked to call the game off. {owners[1]} and {owners[2]} are still needed this turn."
+    expect becomes_true(2s, () => everyone.all(tab => tab.texts(notice) == [copy first]))
+    expect ann.count(css(".requests button")) == 0
+
+    party.ask_to_stop(owners[1])
+    second = "{owners[0]} and {owners[1]} asked to call the game off. {owners[2]} is still needed this turn."
+    expect becomes_true(2s, () => everyone.all(tab => tab.texts(notice) == [copy second]))
+    wait(1s)
+    tabs[2].click("Ask too")
+    tabs[2].click("Ask to call it off")
+    expect becomes_true(2s, () => ann.texts(css("h1")) == ["The game was called off"])
+    expect ann.count(notice) == 0
+  })
+}
+
+test "an owner takes their request back, and the notice goes" with test_tabs {
   play(() => {
     party = dealt(["Ann", "Bo", "Cy"])
-    party.sieve_out(["Ann"])
-    party.ask_to_stop("Cy")
+    party.ask_to_stop("Bo")
     (ann, bo) = (party.tab("Ann"), party.tab("Bo"))
-    expect not ann.is_visible("Ask to call the game off")
+    expect ann.count(css(".requests")) == 1 and not ann.is_visible("Take my request back")
+    bo.click("Take my request back")
+    expect becomes_true(2s, () => ann.count(css(".requests")) == 0)
+    expect bo.is_visible("Ask to call the game off")
+  })
+}
+
+test "a player who is out can end a game from the page once its owners have all gone"
+    with test_tabs {
+  play(() => {
+    party = dealt(["Ann", "Bo", "Cy"])
+    party.sieve_out(["Bo"])
+    party.play_without(["Ann", "Cy"])
+    bo = party.tab("Bo")
     bo.click("Ask to call the game off")
     bo.click("Ask to call it off")
-    expect becomes_true(2s, () => ann.texts(css("h1")) == ["The game was called off"])
+    expect bo.texts(css("h1")) == ["The game was called off"]
   })
 }

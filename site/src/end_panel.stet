@@ -1,7 +1,6 @@
 // How a game ends, and what's shown above the tray once it has.
 import icons { Icon }
 import router
-import widgets/dialog
 import ../../src/board { Board, Seat }
 import ../../src/ending
 import ./things { Theme }
@@ -63,25 +62,5 @@ view RematchButton(board: Board) {
       some(host) => "Join {host.name}'s rematch"
       none => "Play again"
     }
-  </button>
-}
-
-pub view CallOffButton(board: Board) {
-  <button
-    class="ghost small"
-    on.click={
-      turn = board.turn
-      if await dialog.confirm(
-        "Ask to call this game off?",
-        detail: "It ends with no winner, as soon as every owner who's still in and isn't away has asked.",
-        accept: "Ask to call it off",
-        decline: "Keep playing",
-        is_destructive: true,
-      ) {
-        await Server.ending.call_off(board.id, turn)
-      }
-    }
-  >
-    "Ask to call the game off"
   </button>
 }

@@ -2,7 +2,8 @@
 import tab
 import ../../src/board
 import ./ballot { BallotForm }
-import ./end_panel { CallOffButton, CalledOffPanel, WonPanel }
+import ./calling_off { CallOffButton, CallOffNotice }
+import ./end_panel { CalledOffPanel, WonPanel }
 import ./history { History, News }
 import ./how_to_play { HowToPlay }
 import ./layout { Shell }
@@ -18,6 +19,7 @@ view GameScreen(id: Text) at "/games/{id}" in Shell {
   var is_peeking = false
   live me = @game.seats.first_where(seat => seat.is_you) else panic("only a player gets a board")
   live is_under_way = @game.phase is :writing(_) | :voting(_, _)
+  live has_requests = @game.seats.any(seat => seat.asks_to_stop)
   live marked = if @is_peeking { @game.my_bead } else { none }
 
   // A hidden tab doesn't follow changes, but its title should still say when it's your turn.
@@ -37,6 +39,7 @@ view GameScreen(id: Text) at "/games/{id}" in Shell {
     <div class="game">
       <div class="play">
         if @is_under_way and @me.is_away { <AwayNotice game_id={id} is_awaited={@me.is_awaited}/> }
+        if @is_under_way and @has_requests { <CallOffNotice board={@game} me={@me}/> }
         match @game.phase {
           :gathering => <LobbyPanel board={@game}/>
           :writing(writer) => <WritingPanel board={@game} writer={writer}/>
@@ -67,7 +70,7 @@ view GameScreen(id: Text) at "/games/{id}" in Shell {
         <details open={@game.phase is :gathering}>
           <summary>"How to play"</summary><HowToPlay/>
         </details>
-        if @is_under_way and @game.may_call_off and not @me.asks_to_stop { <CallOffButton board={@game}/> }
+        if @is_under_way and @game.may_call_off and not @has_requests { <CallOffButton board={@game}/> }
       </aside>
       if not @game.history.is_empty() { <div class="past"><History board={@game}/></div> }
     </div>
