@@ -2,10 +2,11 @@
 import random { Rng }
 import server/scenarios { wait }
 import ../share/terms { Bead, Sieve }
-import ./board { PastTurn }
+import ./board { Board, PastTurn }
+import ./ending
 import ./game { Outcome }
 import ./main { play }
-import ./party { Party, dealt }
+import ./party { Party, dealt, friends }
 import ./turns
 import ./waiting
 
@@ -19,6 +20,8 @@ data Model {
   away: Set<Text> = Set(),
   history: List<PastTurn> = [],  // newest first
   winners: List<Text> = [],
+  asking: Set<Text> = Set(),  // to call the game off
+  is_called_off: Bool = false,
 }
 
 fn Model.turn(self) -> Int { @history.size + 1 }
@@ -30,6 +33,23 @@ fn Model.awaited(self, voted: [Text]) -> List<Text> {
   voters = @order.filter(name => name != @writer)
   counted_on = voters.filter(name => voted.has(name) or not @away.has(name))
   (if counted_on.size < 2 { voters } else { counted_on }).filter(name => not voted.has(name))
+}
+
+fn Model.needed(self) -> List<Text> {
+  @order.filter(name => @owners_left().has(name) and not @away.has(name) and not @asking.has(name))
+}
+
+// Returns false if the request is refused.
+fn Model.ask(edit self, name: Str) -> Bool {
+  if @owners_left().has(name) {
+    _ = @away.swap_remove(name)
+    @asking.add(name)
+    @is_called_off = @needed().is_empty()
+    return true
+  }
+
+  @is_called_off = @owners_left().all(owner => @away.has(owner))
+  @is_called_off
 }
 
 fn Model.shake(edit self, ballots: [List<Bead>]) -> Outcome {
@@ -51,6 +71,7 @@ fn Model.shake(edit self, ballots: [List<Bead>]) -> Outcome {
 
 fn Model.end_turn(edit self, sieve: Text?, outcome: Outcome) {
   @history.insert(0, PastTurn { number: @turn(), writer: @writer, sieve, outcome })
+  @asking = Set()
   seat = @order.find(@writer) else never
   round = (@order[seat + 1..] + @order[..seat + 1]).filter(name => @owners_left().has(name))
   @writer = round.first_where(name => not @away.has(name)) else round.first() else ""
@@ -69,14 +90,48 @@ fn outwait(party: Party, edit model: Model, edit dice: Rng, late: [Text]) {
   _ = model.away.swap_remove(name)
 }
 
+// Some players ask to call the game off, or take that back, whether or not they have a say.
+fn haggle(party: Party, edit model: Model, edit dice: Rng, chance_of_asking: F64) {
+  if chance_of_asking == 0.0 { return }
+  for name in copy model.order {
+    if not dice.chance(chance_of_asking) { continue }
+    if dice.chance(0.25) {
+      party.client(name).send(Server.ending.keep_playing(party.id, model.turn()))
+      _ = model.asking.swap_remove(name)
+    } else if model.ask(name) {
+      party.ask_to_stop(name)
+    } else {
+      expect party.ask_to_stop(name) fails e and e.kind is :forbidden
+    }
+
+    if model.is_called_off { return }
+    expect_requests(party.board(name), model)
+  }
+}
+
+fn expect_requests(board: Board, model: Model) {
+  expect board.seats.all(seat => seat.asks_to_stop == model.asking.has(seat.name))
+  expect board.seats.filter(seat => seat.is_needed_to_stop).map(seat => copy seat.name)
+    == model.needed()
+}
+
 // The writer and each voter may be missing, and a voter may tick any bead, even one that has
 // fallen.
-fn play_turn(party: Party, edit model: Model, edit dice: Rng, chance_of_return: F64) {
+fn play_turn(
+  party: Party,
+  edit model: Model,
+  edit dice: Rng,
+  chance_of_return: F64,
+  chance_of_asking: F64,
+) {
   for name in copy model.order {
     if not dice.chance(chance_of_return) { continue }
     party.client(name).send(Server.waiting.come_back(party.id))
     _ = model.away.swap_remove(name)
   }
+
+  haggle(party, edit model, edit dice, chance_of_asking)
+  if model.is_called_off { return }
 
   writer = copy model.writer
   if dice.chance(0.15) {
@@ -88,6 +143,8 @@ fn play_turn(party: Party, edit model: Model, edit dice: Rng, chance_of_return: 
   wait(30s)
   party.client(writer).send(Server.turns.write_sieve(party.id, model.turn(), sieve))
   _ = model.away.swap_remove(writer)
+  haggle(party, edit model, edit dice, chance_of_asking)
+  if model.is_called_off { return }
 
   generosity = [0.05, 0.6, 0.8, 0.9][dice.below(4)]
   var voted = List<Text>(), ballots = List<List<Bead>>()
@@ -102,6 +159,7 @@ fn play_turn(party: Party, edit model: Model, edit dice: Rng, chance_of_return: 
 
   late = model.awaited(voted)
   if not late.is_empty() {
+    expect_requests(party.board(writer), model)
     seats = party.board(writer).seats
     expect seats.filter(seat => seat.is_awaited).map(seat => copy seat.name) == late
     expect seats.filter(seat => seat.has_voted).map(seat => copy seat.name) == voted
@@ -122,6 +180,9 @@ fn expect_board(party: Party, model: Model, name: Str) {
     expect slot.owner == if slot.has_fallen { owner.first() } else { none }
   }
 
+  expect (board.phase is :called_off) == model.is_called_off
+  if model.is_called_off { return }
+
   expect board.seats.map(seat => copy seat.name) == model.order
   for seat in board.seats {
     expect seat.is_away == model.away.has(seat.name)
@@ -132,14 +193,14 @@ fn expect_board(party: Party, model: Model, name: Str) {
   expect winners.sorted() == model.winners.sorted()
   if winners.is_empty() {
     expect board.phase is :writing(writer) and writer.name == model.writer
+    expect_requests(board, model)
   }
 }
 
-const names: List<Text> = ["Ann", "Bo", "Cy", "Di", "Ed", "Flo"]
-
 test "after every turn of a random game, each player's board agrees with the model" {
   set_time_limit(2m)
-  (players, seed, chance_of_return) = (names[..each(3..=6)], each(0..8), each(1.0, 0.1))
+  (players, seed) = (friends[..each(3..=6)], each(0..8))
+  (chance_of_return, chance_of_asking) = each((1.0, 0.0), (0.1, 0.0), (0.1, 0.4))
   play(() => {
     party = dealt(players)
     order = party.seated()
@@ -151,8 +212,8 @@ test "after every turn of a random game, each player's board agrees with the mod
       beads: Map.of(players, name => (copy name, party.bead(name))),
     }
 
-    while model.winners.is_empty() {
-      play_turn(party, edit model, edit dice, chance_of_return)
+    while model.winners.is_empty() and not model.is_called_off {
+      play_turn(party, edit model, edit dice, chance_of_return, chance_of_asking)
       for name in players { expect_board(party, model, name) }
     }
   })
