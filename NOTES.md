@@ -49,6 +49,7 @@
 - A player whose bead has fallen still votes, but writes no more sieves.
 - Everyone sees who has voted, but never a count of ticks. The tray is shaken as soon as the last awaited ballot is in, and an empty ballot counts.
 - A game needs three players, and a shake two ballots. With just two ballots, a voter who ticks nothing sees the other's whole ballot in the tray.
+- Wherever the page speaks of secret ballots, it says that they're never shown, but what falls can give ticks away. A ballot also warns that the other voter may work it out, when at most two of the turn's voters aren't away, and so does a lobby of exactly three. Carrying on past late voters can leave two ballots without that warning.
 - A turn waits two minutes for its sieve and two for its ballots, or a day each at the slower pace. Nothing then happens by itself, but any player who isn't being waited for can carry on. That skips a missing writer, or shakes the tray with the ballots that are in. With fewer than two, the sieve is set aside.
 - Whoever was left out is "away" until they vote, write, carry on, ask to call off or say that they're back. Their bead stays in play. They aren't waited for unless a vote would be short of two ballots, and don't write unless every owner who's left is away.
 - The winner's bead stays hidden, unless they choose to show it after the game.

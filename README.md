@@ -1,6 +1,6 @@
 # Through the Sieve
 
-A describing game for 3 to 12 friends, in one room or over a few days. The host fills a tray with twenty beads, each labeled with an ordinary thing, and everyone is secretly dealt one. On a turn, a player writes a sieve, such as "things you could take on a train". Everyone else ticks the beads that fit, in secret, and those with under half the votes fall out. The last owner with a bead in the tray wins.
+A describing game for 3 to 12 friends, in one room or over a few days. The host fills a tray with twenty beads, each labeled with an ordinary thing, and everyone is secretly dealt one. On a turn, a player writes a sieve, such as "things you could take on a train". Everyone else ticks the beads that fit, and those with under half the votes fall out. Ballots are never shown, but what falls can give ticks away. The last owner with a bead in the tray wins.
 
     stet run --watch    # serves it at http://127.0.0.1:8081, and needs Node 22.15 or later
     stet test           # runs the tests, some of them in Chromium

@@ -24,7 +24,9 @@ export mutation start(user: User, edit db: State, now: Now, id: Text) {
   var game = access.hosted_game(db, user, id)
   game.check_gathering()
   if game.players.size < min_players {
-    fail calls.invalid("A game takes at least {min_players} players, to keep the ballots secret.")
+    fail calls.invalid(
+      "A game takes at least {min_players} players, since a shake needs two ballots."
+    )
   }
 
   // The order of play is public, so it's drawn apart from the beads.

@@ -2,6 +2,7 @@
 import ../../share/terms { Bead }
 import ../../src/board { Board }
 import ../../src/turns
+import ./ballot_secrecy { TwoVotersWarning }
 import ./tray { BallotTray }
 
 // Ticks that haven't been handed in, by game and turn. They outlast a visit to another screen, but
@@ -26,6 +27,7 @@ pub view BallotForm(board: Board, marked: Bead?) {
       _ = @unsent.swap_remove(@place)
     }
   >
+    if voters_here(board) <= 2 { <TwoVotersWarning/> }
     <BallotTray board={board} marked={marked} ticked={@ticked} on.tick={tick(value.0, value.1)}/>
     <div class="card bar">
       <p role="status">
@@ -56,4 +58,9 @@ pub view BallotForm(board: Board, marked: Bead?) {
       </button>
     </div>
   </form>
+}
+
+fn voters_here(board: Board) -> Int {
+  :voting(writer, _) = board.phase else return 0
+  board.seats.count(seat => seat.id != writer.id and not seat.is_away)
 }

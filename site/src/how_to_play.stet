@@ -1,4 +1,5 @@
 // The rules, for someone who has never played.
+import ./ballot_secrecy
 
 pub view HowToPlay() {
   <ol class="steps">
@@ -12,7 +13,7 @@ pub view HowToPlay() {
     </li>
     <li>
       <strong>"Everyone else ticks what fits."</strong>
-      "Ballots are secret, so bend your judgment if you must. A bead stays if at least half the voters tick it, and the rest fall. If all would fall, none do."
+      "Bend your judgment if you must. {ballot_secrecy.promise} A bead stays if at least half the voters tick it, and the rest fall. If all would fall, none do."
     </li>
     <li>
       <strong>"Stay in the tray."</strong>

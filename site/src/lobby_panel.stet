@@ -9,6 +9,7 @@ import ../../src/board { Board }
 import ../../src/deal
 import ../../src/invitations
 import ../../src/lobby
+import ./ballot_secrecy { TwoVotersWarning }
 
 pub view LobbyPanel(board: Board) {
   <header class="row">
@@ -37,6 +38,7 @@ pub view LobbyPanel(board: Board) {
     <button on.click={await copy_link(board.code)}><Icon name={icons.link}/>"Copy the link"</button>
     <DealButton board={board}/>
   </div>
+  if board.seats.size == 3 { <TwoVotersWarning/> }
 }
 
 view DealButton(board: Board) {

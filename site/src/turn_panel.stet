@@ -2,6 +2,7 @@
 import icons { Icon }
 import ../../src/board { Board, Seat }
 import ../../src/turns
+import ./ballot_secrecy
 import ./ideas
 
 pub view WritingPanel(board: Board, writer: Seat) {
@@ -42,7 +43,7 @@ pub view VotingPanel(board: Board, writer: Seat, sieve: Text) {
     if writer.is_you {
       "That's your sieve. Everyone else is ticking the beads that fit."
     } else {
-      "That's {writer.name}'s sieve. Tick every bead that fits it. Nobody will see your ballot."
+      "That's {writer.name}'s sieve. Tick every bead that fits it. {ballot_secrecy.promise}"
     }
   </Headline>
 }
