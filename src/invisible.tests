@@ -1,10 +1,13 @@
+import calls { Edit }
 import test_tabs { css }
 import server/scenarios
-import ../share/terms { Label, Setup }
+import ../share/terms { Label, Setup, Sieve, Title }
 import ./account { signed_up }
+import ./ending
 import ./lobby
 import ./main { play }
 import ./party { dealt, things, usual_setup }
+import ./turns
 
 with scenarios
 
@@ -51,4 +54,81 @@ test "emoji that have invisible parts are saved whole" {
     (ann, setup) = (signed_up("Ann"), tray_with(["❤️", "⭐️", "👨‍👩‍👧"]))
     expect ann.send(Server.lobby.setup(ann.send(Server.lobby.host(setup)))) == setup
   })
+}
+
+// Returns one character of each kind that draws nothing.
+fn unseen() -> Text {
+  each(
+    "\u{1}",
+    "\u{7f}",
+    "\u{ad}",
+    "\u{34f}",
+    "\u{61c}",
+    "\u{115f}",
+    "\u{17b4}",
+    "\u{180e}",
+    "\u{200b}",
+    "\u{200d}",
+    "\u{200e}",
+    "\u{202e}",
+    "\u{2063}",
+    "\u{2800}",
+    "\u{3164}",
+    "\u{fe0f}",
+    "\u{feff}",
+    "\u{ffa0}",
+    "\u{fff9}",
+    "\u{1d173}",
+    "\u{e0067}",
+    "\u{e0100}",
+  )
+}
+
+// Expects each route that takes a tray to refuse this one, and at this bead.
+fn expect_refused(labels: [Label], bead: Int, message: Str) {
+  party = dealt(["Ann", "Bo", "Cy"])
+  party.sieve_out(["Ann", "Cy"])
+  (ann, setup) = (party.client("Ann"), tray_with(labels))
+  id = ann.send(Server.lobby.host(usual_setup()))
+  for reply in [
+    ann.post_call(Server.lobby.host(setup)),
+    ann.post_call(Server.lobby.change_setup(id, Edit.of(usual_setup(), setup))),
+    ann.post_call(Server.ending.play_again(party.id, setup.labels)),
+  ] {
+    expect reply.status() == 400 and reply.contains(message) and reply.contains("labels[{bead}]")
+  }
+}
+
+test "no route takes a label of only invisible characters and spaces" {
+  set_time_limit(2m)
+  label = Label.of("{unseen()}{each("\u{2800}", " \u{ad}\t")}") else never
+  play(() => expect_refused(["vase", label], 1, "Label this bead, in up to 24 characters."))
+}
+
+test "no route takes such a name for a game, or such a sieve" {
+  set_time_limit(2m)
+  text = "{unseen()} \u{200e}"
+  (title, sieve) = (Title.of(text) else never, Sieve.of(text) else never)
+  play(() => {
+    party = dealt(["Ann", "Bo", "Cy"])
+    (ann, setup) = (party.client("Ann"), Setup { ..usual_setup(), title })
+    id = ann.send(Server.lobby.host(usual_setup()))
+    expect ann.send(Server.lobby.host(setup)) fails e and e.message.contains("Name the game")
+    expect ann.send(Server.lobby.change_setup(id, Edit.of(usual_setup(), setup))) fails e
+      and e.message.contains("Name the game")
+    expect party.write(sieve) fails e and e.message.contains("Write a sieve")
+  })
+}
+
+test "wherever an invisible character is put, it doesn't tell two labels apart" {
+  set_time_limit(2m)
+  c = unseen()
+  twin = each("{c} Café noir", "ca{c}fé noir{c}", "cafe{c}\u{301} noir", "café {c} noir")
+  labels: List<Label> = ["café noir", "vase", Label.of(twin) else never]
+  play(() => expect_refused(labels, 2, "Another bead has this label."))
+}
+
+test "letters, marks, digits and signs of any script are kept" {
+  text = each("a b", "e\u{301}", "한글", "ㄱ", "می", "१", "⠁", "_", "·", "❤", "🥚", "\u{e000}")
+  expect strip(text) == text and not looks_blank(text)
 }

@@ -5,6 +5,7 @@ import server/private_rows { Private }
 import server/store
 import ../share/terms { Bead, Label }
 import ./game { Game, Stage, Turn }
+import ./invisible
 import ./sieve { Ballot }
 import ./state { State }
 
@@ -22,7 +23,23 @@ pub fn only_host_sets_up(old_game: Game?, new_game: Game?, user_id: Str) -> Bool
 }
 
 pub fn all_differ(labels: [Label]) -> Bool {
-  Set.of(labels.map(label => unicode.name_key(label))).size == labels.size
+  Set.of(labels.map(label => unicode.name_key(invisible.strip(label)))).size == labels.size
+}
+
+// What an earlier release saved may stay as it is, and a rematch may keep its game's name.
+pub fn new_words_can_be_seen(before: State, old_game: Game?, new_game: Game?) -> Bool {
+  now = new_game else return true
+  title_passes = old_game?.title == now.title
+    or (now.rematch_of is some(earlier) and before.games.get(earlier)?.title == now.title)
+    or not invisible.looks_blank(now.title)
+  labels_pass =
+    old_game?.labels == now.labels or not now.labels.any(label => invisible.looks_blank(label))
+  sieve_passes = match (old_game?.stage, now.stage) {
+    (some(:writing(_)), :voting(vote)) => not invisible.looks_blank(vote.sieve)
+    _ => true
+  }
+
+  title_passes and labels_pass and sieve_passes
 }
 
 // The other rules say how a game changes, so they rest on how it begins.

@@ -137,6 +137,13 @@ pub State is saved_state.Stored {
     kept_labels_differ = tx.keeps_rule("each bead has a different label", labels_differ)
     proved require kept_labels_differ
 
+    can_be_seen = games.all_changes(
+      before.games,
+      (_, was, now) => rules.new_words_can_be_seen(before, was, now),
+    )
+    kept_can_be_seen = tx.keeps_rule("a new name, label or sieve can be seen", can_be_seen)
+    proved require kept_can_be_seen
+
     is_fair =
       games.all_changes(before.games, (id, was, now) => rules.deal_is_fair(after, id, was, now))
     kept_is_fair =

@@ -105,6 +105,22 @@ test "a game starts at turn 1, with a full tray and nobody away" {
 test "each bead has a different label" {
   rule = "each bead has a different label"
   expect broken_by(gathered(), "ann", game => { game.labels[0] = "Banana" }) == rule
+  expect broken_by(gathered(), "ann", game => { game.labels[0] = "ban\u{200b}ana" }) == rule
+}
+
+test "a new name, label or sieve can be seen" {
+  rule = "a new name, label or sieve can be seen"
+  expect broken_by(gathered(), "ann", game => { game.title = "\u{3164}" }) == rule
+  expect broken_by(gathered(), "ann", game => { game.labels[9] = "\u{3164}" }) == rule
+  expect broken_by(started(), "ann", game => { game.stage = vote_on("\u{3164}") }) == rule
+
+  fresh = Game { ..gathered().games.get("g") else never, code: "new", players: ["ann"] }
+  unseen = each(
+    Game { ..fresh, title: "\u{3164}" },
+    Game { ..fresh, title: "\u{3164}", rematch_of: "g" },
+    Game { ..fresh, labels: things[1..] + ["\u{3164}"] },
+  )
+  expect broken_rule(gathered(), "ann", db => db.games.put("h", unseen)) == rule
 }
 
 test "players seat themselves, and only the host removes another" {
