@@ -8,6 +8,8 @@ A describing game for 3 to 12 friends, in one room or over a few days. The host 
 
 It needs no settings. Sign up with a name and a password, host a game, and send your friends its link or read out its code. There's no email, so a forgotten password can't be reset. [NOTES.md](NOTES.md) has the rules, and what was decided where the brief is silent.
 
+**Characters that draw nothing are ignored** in deciding whether a label, a game's name or a sieve is blank, and whether two labels are the same. They're Unicode's default-ignorable, format and control characters, apart from whitespace, and the blank Braille cell, U+2800. Text is still saved as it was typed, so "❤️" and "👨‍👩‍👧" are good labels, though "❤️" and "❤" count as the same one.
+
 ## What's proved
 **Of the saved game, whichever mutation changes it** (src/state.stet and src/rules.stet):
 - Nobody changes a game unless they're in it or joining it, and nobody seats someone else. Only the host changes the labels, deals, removes another player or calls the game off.

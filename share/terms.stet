@@ -1,5 +1,5 @@
 // The game's limits, and the types that both the server and the page use. A form shows the message
-// that follows each `where`.
+// that follows each `where`. The server says the same of text that only looks blank.
 
 pub const tray_size = 20
 

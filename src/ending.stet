@@ -92,7 +92,7 @@ export mutation play_again(
     return invitations.join(user, edit db, next.code)
   }
 
-  next_id = lobby.host(user, edit db, edit tx, now, Setup { ..game.setup(), labels })
+  next_id = lobby.set_out(user, edit db, edit tx, now, Setup { ..game.setup(), labels })
   hosted = access.game(db, user, next_id)
   db.games.put(id, Game { ..game, rematch_code: hosted.code })
   db.games.put(next_id, Game { ..hosted, rematch_of: id })

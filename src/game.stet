@@ -4,6 +4,7 @@ import unicode
 import ../share/terms {
   Bead, Label, Pace, Setup, Sieve, Title, all_beads, max_players, min_ballots, tray_size,
 }
+import ./invisible
 
 pub type Stage =
   | gathering
@@ -148,4 +149,6 @@ pub fn first_repeat(labels: [Label]) -> Int? {
 }
 
 // A page draws any run of blanks as one gap, so spacing doesn't tell two labels apart.
-fn label_key(label: Str) -> Text { unicode.words(unicode.name_key(label)).join(" ") }
+fn label_key(label: Str) -> Text {
+  unicode.words(unicode.name_key(invisible.strip(label))).join(" ")
+}

@@ -1,12 +1,17 @@
 import calls { Edit }
 import test_tabs { css }
+import server/backend { Tx, User }
+import server/saved_state
 import server/scenarios
 import ../share/terms { Label, Setup, Sieve, Title }
 import ./account { signed_up }
+import ./deal
 import ./ending
+import ./game { Game, Vote }
 import ./lobby
 import ./main { play }
 import ./party { dealt, things, usual_setup }
+import ./state { State }
 import ./turns
 
 with scenarios
@@ -131,4 +136,48 @@ test "wherever an invisible character is put, it doesn't tell two labels apart" 
 test "letters, marks, digits and signs of any script are kept" {
   text = each("a b", "e\u{301}", "한글", "ㄱ", "می", "१", "⠁", "_", "·", "❤", "🥚", "\u{e000}")
   expect strip(text) == text and not looks_blank(text)
+}
+
+// Makes a change as this player, and expects it to pass the store's rules.
+fn change(edit db: State, player: Str, mutation: fn(User, edit State, edit Tx)) {
+  before = copy db
+  var tx = saved_state.fake_tx(player, Moment.epoch())
+  mutation(backend.fake_user(player), edit db, edit tx)
+  saved_state.run_rules(before, db, edit tx)
+  expect tx.broken_rule is none
+}
+
+test "a game that was saved with invisible words plays on, from its lobby to its rematch" {
+  now = Moment.epoch()
+  saved = Setup { ..tray_with(["\u{3164}", "\u{2800}", "egg\u{200b}"]), title: "\u{ad}" }
+  Setup { title, pace, labels } = saved
+  var db = State {}
+  db.games.put("g", Game {
+    title,
+    pace,
+    labels,
+    code: "",
+    host: "ann",
+    players: ["ann", "bo", "cy"],
+  })
+
+  slower = Edit.of(saved, Setup { ..saved, pace: :over_days })
+  change(edit db, "ann", (ann, draft, _) => {
+    _ = lobby.change_setup(ann, edit draft, "g", slower)
+  })
+
+  change(edit db, "ann", (ann, draft, _) => deal.start(ann, edit draft, now, "g"))
+  _ = db.games.update("g", game => {
+    game.stage = :voting(Vote { writer: "ann", sieve: "\u{200e}" })
+  })
+
+  for voter in ["bo", "cy"] {
+    change(edit db, voter, (user, draft, _) => turns.vote(user, edit draft, now, "g", 1, [0]))
+  }
+
+  change(edit db, "bo", (bo, draft, tx) => {
+    _ = ending.play_again(bo, edit draft, edit tx, now, "g", things)
+  })
+
+  expect db.games.all().values().map(game => copy game.title) == [title, title]
 }

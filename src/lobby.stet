@@ -5,6 +5,7 @@ import ../share/terms { Setup, tray_size }
 import ./access
 import ./codes
 import ./game { Game, first_repeat }
+import ./invisible
 import ./state { State }
 
 // Anyone can sign up, and every game is held in memory. This is far more than friends can play.
@@ -12,6 +13,12 @@ const max_hosted = 100
 
 // Returns the new game's id.
 export mutation host(user: User, edit db: State, edit tx: Tx, now: Now, setup: Setup) -> Text {
+  check_title(setup)
+  set_out(user, edit db, edit tx, now, setup)
+}
+
+// This takes the game's name as it is, since a rematch keeps the one that was saved.
+pub fn set_out(user: User, edit db: State, edit tx: Tx, now: Now, setup: Setup) -> Text {
   check_room(db, user, now)
   check_labels(setup)
   Setup { title, pace, labels } = setup
@@ -30,7 +37,10 @@ export mutation change_setup(user: User, edit db: State, id: Text, change: Edit<
   game = access.hosted_game(db, user, id)
   game.check_gathering()
   chosen = change.over(game.setup())
-  check_labels(chosen)
+
+  // A name or a tray that an earlier release let through can stay, as long as it's left alone.
+  if chosen.title != game.title { check_title(chosen) }
+  if chosen.labels != game.labels { check_labels(chosen) }
   db.games.put(id, Game { ..game, title: chosen.title, pace: chosen.pace, labels: chosen.labels })
   chosen
 }
@@ -50,8 +60,18 @@ fn check_room(db: State, user: User, now: Moment) {
   }
 }
 
+fn check_title(chosen: Setup) {
+  if invisible.looks_blank(chosen.title) {
+    fail calls.invalid("Name the game, in up to 40 characters.", field: "title")
+  }
+}
+
 fn check_labels(chosen: Setup) {
   if chosen.labels.size != tray_size { fail calls.invalid("A tray takes {tray_size} beads.") }
+  if chosen.labels.find_where(label => invisible.looks_blank(label)) is some(at) {
+    fail calls.invalid("Label this bead, in up to 24 characters.", field: "labels[{at}]")
+  }
+
   if first_repeat(chosen.labels) is some(at) {
     fail calls.invalid("Another bead has this label.", field: "labels[{at}]")
   }

@@ -6,6 +6,7 @@ import server/private_rows { Private }
 import ../share/terms { Bead, Sieve }
 import ./access
 import ./game { Vote }
+import ./invisible
 import ./referee
 import ./rules
 import ./sieve { Ballot }
@@ -19,13 +20,15 @@ export mutation write_sieve(
   turn: Int,
   sieve: Sieve,
 ) {
-  // The writer's sieve is always taken, and is put to the vote in their own words.
+  // The writer's sieve is always taken if it can be seen, and is put to the vote in their own
+  // words.
   claim succeeds
     == ((old db).games.row(id) is some(was)
       and was.players.has(user.id)
       and was.turn == turn
       and was.stage is :writing(name)
-      and name == user.id)
+      and name == user.id
+      and not invisible.looks_blank(sieve))
   claim if succeeds {
     db.games.row(id) is some(saved)
       and saved.stage is :voting(vote)
@@ -37,6 +40,10 @@ export mutation write_sieve(
   game.check_turn(turn)
   :writing(writer) = game.stage else fail calls.invalid("This turn already has its sieve.")
   access.check_writer(user, writer)
+  if invisible.looks_blank(sieve) {
+    fail calls.invalid("Write a sieve, in up to 100 characters.", field: "sieve")
+  }
+
   game.stage = :voting(Vote { writer, sieve })
   game.since = now
   game.welcome_back(user.id)
