@@ -1,5 +1,6 @@
 // What may happen to a saved game, whichever mutation changes it. `State.rules` applies these. None
-// of them calls the code that the mutations use, so a slip there can't also change a rule.
+// of them calls the code that the mutations use, so a slip there can't also change a rule. They
+// only share the definition of an invisible character.
 import unicode
 import server/private_rows { Private }
 import server/store

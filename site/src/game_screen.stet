@@ -70,7 +70,9 @@ view GameScreen(id: Text) at "/games/{id}" in Shell {
         <details open={@game.phase is :gathering}>
           <summary>"How to play"</summary><HowToPlay/>
         </details>
-        if @is_under_way and @game.may_call_off and not @has_requests { <CallOffButton board={@game}/> }
+        if @is_under_way and @game.may_call_off and not @has_requests {
+          <CallOffButton board={@game}/>
+        }
       </aside>
       if not @game.history.is_empty() { <div class="past"><History board={@game}/></div> }
     </div>
