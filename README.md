@@ -25,7 +25,7 @@ It needs no settings. Sign up with a name and a password, host a game, and send 
 **Of today's routes:**
 - A fair request is accepted, and no other: a deal, a sieve, a ballot, carrying on once time is up, asking to call off, taking that back, or a player's request for their board. The sieve and the ticks are saved as they were sent, apart from ticks for fallen beads. No ballot leaves a vote open with nobody to wait for.
 - A request to call off is saved and brings its player back. It ends the game if nobody else is needed, and otherwise leaves the turn as it was. One that's taken back is gone.
-- The voters who are away are waited for just when the others can't make two ballots, at any size of table (src/game.stet).
+- The voters who are away are waited for just when the others can't make two ballots, at any size of table (src/game.stet). A turn's first ballot never ends it while there's another voter.
 - When a turn ends, the next writer is the next owner round the table who's still in and isn't away, unless they're all away (src/standing.stet).
 
 **Of secrets** (src/secrecy.stet):

@@ -75,6 +75,15 @@ export mutation vote(
     db.games.row(id) is some(saved) and (saved.turn != turn or not saved.awaited().is_empty())
   }
 
+  // A first ballot never ends the turn while there's another voter, even one who is away.
+  claim if succeeds
+      and (old db).games.row(id) is some(was)
+      and was.stage is :voting(open)
+      and open.voted.is_empty()
+      and was.players.any(player => player != open.writer and player != user.id) {
+    db.games.row(id)?.turn == turn
+  }
+
   var game = access.game(db, user, id)
   game.check_turn(turn)
   if game.stage is not :voting(_) { fail calls.invalid("There's no sieve to vote on yet.") }
