@@ -1,7 +1,7 @@
 # Notes
 
 ## Open questions about the spec
-- **Does a vote wait for an away owner who asks to call off?** Asking "brings an away owner back", and "doesn't hold up the turn". Today the vote waits for their ballot until its usual deadline, as if they'd said that they're back, since nobody who is here may be left out before their time is up. The request itself holds nothing up.
+None.
 
 ## Rules that must always hold
 
@@ -21,7 +21,7 @@
 - Nobody learns whose a bead is until it falls, or its owner has won and shows it.
 
 ### A turn
-- Only the player whose turn it is writes the sieve, and it can't be reworded once the voting has begun.
+- Only the player whose turn it is writes the sieve or names a bead. A sieve can't be reworded once the voting has begun.
 - Everyone else has one ballot, which they can change until the tray is shaken. Nobody votes on their own sieve, for someone else, or on a turn that's over.
 - Nobody is ever sent another player's ballot, during the game or after it.
 - A bead stays when at least half the voters tick it, and otherwise it falls. The voters are those who handed in a ballot.
@@ -29,7 +29,16 @@
 - Nobody is left out of a turn before their time is up, not even by the host. The clock starts at the deal, at each sieve and at the end of each turn, and nothing else moves it. Only someone who missed their move is marked as away.
 - A single ballot never shakes the tray, since that would show it to everyone.
 - A bead that has fallen never comes back.
-- Each turn that ends has one record, with its number, its writer, its sieve and what fell, or why nothing did. That record is never rewritten.
+- Each turn that ends has one record, with its number, its writer, its sieve or naming, and what fell, or why nothing did. That record is never rewritten.
+
+### Naming
+- In place of a sieve, the writer may name one bead in the tray as one rival's. A rival is any other owner who's still in, away or not. Nobody votes, and the turn ends at once.
+- Naming opens once the tray has been shaken three times. A sieve that held every bead counts, and so does one that would have emptied the tray. A skipped turn, a sieve that was set aside and a naming don't. Shakes from before there was naming count too.
+- A naming drops the named bead, the namer's too just when it's wrong, and no other. So it always puts someone out, and never everyone.
+- A naming is right if the bead is that rival's, and the next turn is then the namer's too. Otherwise the turn goes round the table from them.
+- A naming is a whole turn, even when the namer goes again. It brings an away namer back, and changes nobody else's being away.
+- Beyond who owned the beads that fell, a naming tells nobody anything about who holds what, whether it's accepted or refused.
+- Nothing in picking or confirming a naming sets your own bead apart, unless you're peeking.
 
 ### The end
 - The last owner with a bead in the tray wins. If the last owners all fall through the same sieve, they share the win.
@@ -44,6 +53,7 @@
 - An older game keeps a name or labels that would now be refused, and its rematch keeps the name. If its host changes any label, the whole tray has to pass.
 - A tray that the host hasn't saved is kept on their device. Ticks that aren't handed in are secret, so they're kept only until the page is reloaded.
 - A host can have 100 games that are unfinished, or were played in the past day. That includes rematches, but not the games that they've joined.
+- The code box also takes a pasted invitation link, as its code.
 - A code never expires, and guesses at one aren't limited. Once a game has begun, its code still shows its name and its players.
 - No game expires. One that has been dealt is kept for good with its ballots, and can have any number of turns.
 - Before the deal a friend can leave, and the host can delete the game. Removing a player changes the game's code.
@@ -52,9 +62,10 @@
 - Everyone sees who has voted, but never a count of ticks. The tray is shaken as soon as the last awaited ballot is in, and an empty ballot counts.
 - A game needs three players, and a shake two ballots. With just two ballots, a voter who ticks nothing sees the other's whole ballot in the tray.
 - Wherever the page speaks of secret ballots, it says that they're never shown, but what falls can give ticks away. A ballot also warns that the other voter may work it out, when at most two of the turn's voters aren't away, and so does a lobby of exactly three. Carrying on past late voters can leave two ballots without that warning.
-- A turn waits two minutes for its sieve and two for its ballots, or a day each at the slower pace. Nothing then happens by itself, but any player who isn't being waited for can carry on. That skips a missing writer, or shakes the tray with the ballots that are in. With fewer than two, the sieve is set aside.
-- Whoever was left out is "away" until they vote, write, carry on, ask to call off or say that they're back. Their bead stays in play. They aren't waited for unless a vote would be short of two ballots, and don't write unless every owner who's left is away.
+- A turn waits two minutes for its sieve and two for its ballots, or a day each at the slower pace. Nothing then happens by itself, but any player who isn't being waited for can carry on. That skips a missing writer, or shakes the tray with the ballots that are in. With fewer than two, the sieve is set aside. A player who is being waited for sees when that will be, and can still move until someone has carried on.
+- Whoever was left out is "away" until they vote, write, name a bead, carry on, ask to call off or say that they're back. Their bead stays in play. They aren't waited for unless a vote would be short of two ballots, and don't write unless every owner who's left is away.
+- A refused naming changes nothing, and says why. Naming your own bead isn't refused: it's wrong, and that bead alone falls.
 - The winner's bead stays hidden, unless they choose to show it after the game.
-- Everyone sees who has asked to call the game off, and who is still needed. The request that leaves nobody missing ends it, with no winner and no more owners shown. Requests lapse when the turn ends, and don't move its clock or hold it up.
+- Everyone sees who has asked to call the game off, and who is still needed. The request that leaves nobody missing ends it, with no winner and no more owners shown. Requests lapse when the turn ends, and don't move its clock. An away owner who asks is back, so an open vote waits for their ballot until its usual deadline.
 - The first player to press Play again hosts the rematch, with a fresh tray. The others join it by the same button, until it's dealt or its code changes. After that it still leads the rematch's own players there while that game lasts, and anyone else who presses it starts another.
-- Scores count only the games that you were in and that someone won. A shared win counts in full for each winner.
+- Scores count only the games that you were in and that someone won. A shared win counts in full for each winner. Right namings are counted for the same games, and don't affect the order.
