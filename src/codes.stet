@@ -15,12 +15,27 @@ fn four_letters() -> Text {
   List.filled_by(4, _ => "{Char(letters[Random.below(letters.size)])}").join("")
 }
 
-// Writes a code as it's saved, whatever case, spaces or hyphens it was typed with.
+// Writes a code as it's saved, whatever case, spaces or hyphens it was typed with. An invitation's
+// link stands for its code.
 pub fn tidy(typed: Str) -> Text {
-  bare = typed.upper_ascii().replace("-", "").replace(" ", "")
+  upper = typed.upper_ascii()
+  bare = (code_in_link(upper) else upper).replace("-", "").replace(" ", "")
   head = bare.first_bytes(4)
   "{head}-{bare[head.size..]}"
 }
 
+const code_characters = ascii_set_where(c => c is 'A'..='Z' | '0'..='9' | '-')
+
+// A link that has been through a chat may have picked up a query or a full stop.
+fn code_in_link(upper: Str) -> Str? {
+  rest = try upper.cut_text("/JOIN/").1
+  rest.first_bytes(rest.bytes.skip(0, code_characters))
+}
+
 expect tidy(each("KXTB-MRFD", "kxtbmrfd", " kxtb mrfd ")) == "KXTB-MRFD"
 expect tidy("") == "-" and tidy("abcé") == "ABC-é"
+
+expect tidy("https://example.com/join/KXTB-MRFD" + each("", " ", "\n", "\u{a0}", "/", ".", "?a=b"))
+  == "KXTB-MRFD"
+
+expect tidy(" example.com:8080/join/kxtbmrfd") == "KXTB-MRFD" and tidy("example.com/join/") == "-"

@@ -22,7 +22,7 @@ test "joining twice takes one seat, however the code is typed" {
 test "a wrong code opens nothing" {
   play(() => {
     party = gather(["Ann"])
-    wrong = each("", "BBBB-BBBB", party.id)
+    wrong = each("", "BBBB-BBBB", party.id, "https://example.com/join/BBBB-BBBB")
     expect signed_up("Mal").send(Server.invitations.join(wrong)) fails e
       and e.message.contains("No game has that code.")
   })
@@ -104,6 +104,18 @@ test "a friend types the code, is told of a slip, and can leave again" with test
     expect bo.is_visible("Friday night") and not bo.is_visible("Change the tray")
     bo.click("Leave")
     expect bo.address() == "/" and party.seated() == ["Ann"]
+  })
+}
+
+test "a friend pastes the link into the code box, with a space after it, and is seated"
+    with test_tabs {
+  play(() => {
+    party = gather(["Ann", "Di"])
+    (di, ed) = (party.tab("Di"), signed_up("Ed").open_tab("/"))
+    di.click("Copy the link")
+    ed.type("Game code", "{di.copied() else ""} ")
+    ed.click("Join")
+    expect ed.address() == "/games/{party.id}" and party.seated() == ["Ann", "Di", "Ed"]
   })
 }
 
