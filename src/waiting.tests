@@ -1,6 +1,6 @@
 import calls { Edit }
 import tasks
-import test_tabs { css }
+import test_tabs { BrowserTab, css }
 import server/scenarios { becomes_true, wait }
 import ../share/terms { Setup }
 import ./main { play }
@@ -239,6 +239,35 @@ test "the notice for someone who is away agrees with whom the others are waiting
   })
 }
 
+fn own_clock(tab: BrowserTab) -> Text { tab.texts(css(".clock")).join("") }
+
+test "the writer, and each voter who is awaited, sees when the others can carry on" with test_tabs {
+  play(() => {
+    party = dealt(["Ann", "Bo", "Cy", "Di"])
+    tabs = party.seated().map(name => party.tab(name))
+    in_a_minute = "The others can carry on without you in 1 minute."
+    wait(30s)
+    expect tabs.map(tab => own_clock(tab)) == [Text(in_a_minute), "", "", ""]
+    wait(2m)
+    expect own_clock(tabs[0]).ends_with("without you now. You can still move until they do.")
+
+    party.vote(party.write()[0], [0])
+    wait(30s)
+    expect tabs.map(tab => own_clock(tab)) == ["", "", Text(in_a_minute), Text(in_a_minute)]
+  })
+}
+
+test "in a slow game, the writer's clock counts in hours" with test_tabs {
+  play(() => {
+    party = gather(["Ann", "Bo", "Cy"])
+    slow = Edit.of(usual_setup(), Setup { ..usual_setup(), pace: :over_days })
+    _ = party.client("Ann").send(Server.lobby.change_setup(party.id, slow))
+    party.client("Ann").send(Server.deal.start(party.id))
+    wait(90m)
+    expect own_clock(party.tab(party.seated()[0])).ends_with("without you in 22 hours.")
+  })
+}
+
 shared type SkewedClock { ahead: Duration }
 
 SkewedClock is Clock {
@@ -278,5 +307,21 @@ test "whatever a device's clock says, it offers to carry on just when the server
     wait(15s)
     tab.click("Carry on without them")
     expect party.board("Ann").turn == 2
+  })
+}
+
+test "whatever a device's clock says, its player is told of their last minute by the server's"
+    with test_tabs {
+  set_time_limit(2m)
+  play_with_skew(each(-25h, 0s, 40s), () => {
+    party = dealt(["Ann", "Bo", "Cy"])
+    dealt_at = Clock.now()
+    tab = party.tab(party.seated()[0])
+    wait(dealt_at + 75.5s - Clock.now())
+    expect own_clock(tab) == "The others can carry on without you in 45 seconds."
+    wait(44s)
+    expect own_clock(tab) == "The others can carry on without you in 1 second."
+    wait(1s)
+    expect own_clock(tab).contains("without you now.")
   })
 }

@@ -12,7 +12,7 @@ import ./seats { Seats }
 import ./secret_bead { SecretBead }
 import ./tray { Tray }
 import ./turn_panel { VotingPanel, WritingPanel }
-import ./waiting_card { AwayNotice, WaitingCard }
+import ./waiting_card { AwayNotice, OwnClock, WaitingCard }
 
 view GameScreen(id: Text) at "/games/{id}" in Shell {
   live game = await Server.board.get(id)
@@ -47,6 +47,7 @@ view GameScreen(id: Text) at "/games/{id}" in Shell {
           :won(winners) => <WonPanel board={@game} winners={winners}/>
           :called_off => <CalledOffPanel board={@game}/>
         }
+        if @me.is_awaited { <OwnClock patience_ends={@game.patience_ends}/> }
         if @game.phase is not :voting(_, _) and @game.history.first() is some(last) {
           <News board={@game} turn={last}/>
         }
