@@ -3,49 +3,12 @@
 // itself, and compares the bytes that are sent.
 import server/scenarios { wait }
 import server/two_worlds
-import ./deal
 import ./ending
-import ./main
-import ./party { Party, gather }
+import ./party { gather }
+import ./rigging { FakeRigging, Rigging, play_with_loaded_dice, rigged_deal }
 import ./waiting
 
-// How a scene tells the server's dice which seat's bead to swap for the last one in the tray.
-port Rigging {
-  seat_to_swap() -> Int?
-}
-
-shared type FakeRigging { seat: Int? = none }
-
-FakeRigging is Rigging {
-  fn seat_to_swap(self) -> Int? { @seat }
-}
-
-// While they're rigged, a shuffle leaves everything else in its place.
-shared type LoadedDice {}
-
-LoadedDice is Random {
-  forward bytes
-
-  fn below(self, n: Int) -> Int {
-    seat = Rigging.seat_to_swap() else return Random.below(n)
-    if n == terms.tray_size { seat } else { n - 1 }
-  }
-}
-
 with scenarios, Rigging = FakeRigging {}
-
-fn play_with_loaded_dice(scene: fn()) {
-  scenarios.run(() => {
-    with Random = LoadedDice {} { main.main() }
-  }, scene)
-}
-
-fn rigged_deal(party: Party, seat: Int) -> scenarios.Reply {
-  Rigging.seat = seat
-  dealt = party.client("Ann").post_call(Server.deal.start(party.id))
-  Rigging.seat = none
-  dealt
-}
 
 type Ending = still_writing | half_voted | called_off | won_by_bo
 
@@ -62,8 +25,8 @@ test "nobody can tell which bead another player holds, not even the host" {
       _ = worlds.secretly_either(
         owner: party.client("Bo"),
         outsiders: others.map(name => party.client(name)),
-        () => rigged_deal(party, 1),
-        () => rigged_deal(party, 19),
+        () => rigged_deal(party, [0, 19, 2, 3, 4]),
+        () => rigged_deal(party, [0, 1, 2, 3, 4]),
       )
 
       // Ed falls, and Bo's turn is skipped.
