@@ -42,6 +42,10 @@ pub type Outcome =
   | jammed     // The sieve would have emptied the tray.
   | set_aside  // Too few ballots came in.
   | skipped    // No sieve was written.
+  | named(naming: Naming)
+
+// The writer said that `bead` was `rival`'s, in place of writing a sieve.
+pub data Naming { bead: Bead, rival: Text, is_right: Bool, fallen: List<Bead> }
 
 pub fn Game.setup(self) -> Setup { Setup { title: @title, pace: @pace, labels: @labels } }
 

@@ -5,7 +5,7 @@ import unicode
 import server/private_rows { Private }
 import server/store
 import ../share/terms { Bead, Label }
-import ./game { Game, Stage, Turn }
+import ./game { Game, Naming, Stage, Turn }
 import ./invisible
 import ./sieve { Ballot }
 import ./state { State }
@@ -111,11 +111,64 @@ pub fn voters_have_ballots(ballots: Ballots, id: Str, new_game: Game?) -> Bool {
 
 pub fn tray_follows_the_ballots(db: State, id: Str, old_game: Game?, new_game: Game?) -> Bool {
   (some(was), some(now)) = (old_game, new_game) else return true
+  if naming_between(db, id, was, now) is not none { return true }
   ballots = ballots_on(db.ballots, id, was.turn, was.players)
   is_shaken = now.turn != was.turn and was.stage is :voting(_) and ballots.size >= 2
   if not is_shaken { return now.tray == was.tray }
   held = held_by(ballots, was.tray)
   if held.is_empty() { now.tray == was.tray } else { now.tray == held }
+}
+
+// The naming that this change has ended a turn with, if any. The next three rules judge it.
+fn naming_between(db: State, id: Str, was: Game, now: Game) -> Naming? {
+  if now.turn == was.turn { return none }
+  :named(naming) = (try db.turns.get((id, was.turn))).outcome else return none
+  naming
+}
+
+// Until a game is over, the owners who are shown are those who are out.
+pub fn naming_is_allowed(
+  before: State,
+  after: State,
+  id: Str,
+  old_game: Game?,
+  new_game: Game?,
+  user_id: Str,
+) -> Bool {
+  (some(was), some(now)) = (old_game, new_game) else return true
+  naming = naming_between(after, id, was, now) else return true
+  may_name(before, id, was, user_id, naming.bead, naming.rival)
+    and now.away == was.away.filter(player => player != user_id)
+}
+
+pub fn may_name(db: State, id: Str, game: Game, namer: Str, bead: Bead, rival: Str) -> Bool {
+  game.stage is :writing(writer)
+    and writer == namer
+    and db.turns.all().under(id).values().count(turn => turn.outcome is :shaken(_) | :jammed) >= 3
+    and game.tray.has(bead)
+    and game.players.has(rival)
+    and rival != namer
+    and not game.shown.has(rival)
+}
+
+pub fn naming_drops_its_beads(
+  db: State,
+  id: Str,
+  old_game: Game?,
+  new_game: Game?,
+  user_id: Str,
+) -> Bool {
+  (some(was), some(now)) = (old_game, new_game) else return true
+  naming = naming_between(db, id, was, now) else return true
+  now.tray == left_by_naming(db.beads, id, was.tray, user_id, naming.bead, naming.rival)
+}
+
+// This doesn't look at what was named, so it holds even if the rule above is mistaken.
+pub fn naming_puts_some_out(db: State, id: Str, old_game: Game?, new_game: Game?) -> Bool {
+  (some(was), some(now)) = (old_game, new_game) else return true
+  if naming_between(db, id, was, now) is none { return true }
+  was.players.any(player => not was.shown.has(player) and now.shown.has(player))
+    and was.players.any(player => not now.shown.has(player))
 }
 
 pub fn owners_stay_hidden(
@@ -195,12 +248,21 @@ pub fn turn_is_recorded(db: State, id: Str, old_game: Game?, new_game: Game?) ->
   record = db.turns.get((id, was.turn)) else return false
   now.turn > was.turn
     and now.turn - 1 == was.turn
-    and is_true_record(
-      record,
-      was.stage,
-      was.tray,
-      ballots_on(db.ballots, id, was.turn, was.players),
-    )
+    and if record.outcome is :named(_) {
+      is_true_naming(record, was, now.tray, db.beads, id)
+    } else {
+      is_true_record(record, was.stage, was.tray, ballots_on(db.ballots, id, was.turn, was.players))
+    }
+}
+
+// Whether this is the record of a naming that was made in this game, and left these beads.
+pub fn is_true_naming(record: Turn, game: Game, left: [Bead], beads: Beads, id: Str) -> Bool {
+  game.stage is :writing(writer)
+    and record.writer == writer
+    and record.sieve is none
+    and record.outcome is :named(naming)
+    and naming.is_right == (bead_of(beads, id, naming.rival) == some(naming.bead))
+    and naming.fallen == game.tray.filter(bead => not left.has(bead))
 }
 
 // Whether this is the record of a turn that ended at this stage, with this tray and these ballots.
@@ -212,7 +274,7 @@ pub fn is_true_record(record: Turn, stage: Stage, tray: [Bead], ballots: [Ballot
     :voting(vote) => record.writer == vote.writer
       and record.sieve == some(vote.sieve)
       and match record.outcome {
-        :skipped => false
+        :skipped | :named(_) => false
         :set_aside => ballots.size < 2
         :jammed => ballots.size >= 2 and held.is_empty()
         :shaken(fallen) => ballots.size >= 2
@@ -259,7 +321,9 @@ pub fn nobody_is_hurried(
     player == vote.writer or was.away.has(player) or db.ballots.has((id, was.turn, player))
   })
 
-  now.away.all(player => was.away.has(player)) and (now.turn == was.turn or all_voted)
+  // A naming is the writer's own move, and has no voters.
+  now.away.all(player => was.away.has(player))
+    and (now.turn == was.turn or all_voted or naming_between(db, id, was, now) is not none)
 }
 
 // Proofs elsewhere name the functions below, but main.stet doesn't let any code look at a secret
@@ -279,6 +343,19 @@ pub fn ballots_on(ballots: Ballots, id: Str, turn: Int, players: [Text]) -> List
 
 pub fn ballot_of(ballots: Ballots, id: Str, turn: Int, voter: Str) -> Ballot? {
   (try ballots.get((id, turn, voter))).read(private_rows.read_as(voter))
+}
+
+// The beads that stay when `namer` says that `named` is `rival`'s.
+pub fn left_by_naming(
+  beads: Beads,
+  id: Str,
+  tray: [Bead],
+  namer: Str,
+  named: Bead,
+  rival: Str,
+) -> List<Bead> {
+  is_right = bead_of(beads, id, rival) == some(named)
+  tray.filter(bead => bead != named and (is_right or bead_of(beads, id, namer) != some(bead)))
 }
 
 // The beads that at least half the voters ticked.

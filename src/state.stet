@@ -154,8 +154,33 @@ pub State is saved_state.Stored {
       before.games,
       (id, was, now) => rules.tray_follows_the_ballots(after, id, was, now),
     )
-    kept_as_voted = tx.keeps_rule("the tray changes only as two or more ballots say", as_voted)
+    kept_as_voted =
+      tx.keeps_rule("the tray changes only as two or more ballots say, or by a naming", as_voted)
     proved require kept_as_voted
+
+    may_name = games.all_changes(
+      before.games,
+      (id, was, now) => rules.naming_is_allowed(before, after, id, was, now, tx.user_id),
+    )
+    kept_may_name = tx.keeps_rule(
+      "after three shakes, the writer may name a bead in the tray as a rival's, and is then back",
+      may_name,
+    )
+    proved require kept_may_name
+
+    as_named = games.all_changes(
+      before.games,
+      (id, was, now) => rules.naming_drops_its_beads(after, id, was, now, tx.user_id),
+    )
+    kept_as_named =
+      tx.keeps_rule("a naming drops the named bead, and the namer's just when it's wrong", as_named)
+    proved require kept_as_named
+
+    some_are_out = games.all_changes(
+      before.games,
+      (id, was, now) => rules.naming_puts_some_out(after, id, was, now),
+    )
+    tx.guard_rule("a naming puts someone out, and never everyone", some_are_out)
 
     is_counted_in = ballots.all_changes(
       before.ballots,

@@ -1,6 +1,6 @@
 // These tests break each rule in `State.rules` on purpose. The mutations never do, so nothing else
 // would notice if a rule were weakened or removed.
-import ./game { Outcome, Stage, Vote }
+import ./game { Naming, Outcome, Stage, Vote }
 import ./party { things }
 
 // Returns the rule that `user_id` breaks by making this edit, or "" if it's allowed.
@@ -223,7 +223,7 @@ fn won_by_bo() -> State {
 }
 
 test "the tray changes only as two or more ballots say" {
-  rule = "the tray changes only as two or more ballots say"
+  rule = "the tray changes only as two or more ballots say, or by a naming"
   before = voted([0, 1], [1, 2])
   expect broken_by(before, "cy", game => end_turn(edit game, [0, 1, 2]), outcome: shaken_to([
     0, 1, 2,
@@ -471,4 +471,105 @@ test "a turn is only recorded as it ends" {
   verdict =
     broken_rule(voting(), "ann", db => db.turns.put(("g", each(0, 1, 2)), anns_turn(:jammed)))
   expect verdict == "a turn is only recorded as it ends"
+}
+
+// ## Naming
+
+// Ann is to write turn 4, after turns that came to these.
+fn after_turns(outcomes: List<Outcome> = [:shaken([]), :jammed, :shaken([])]) -> State {
+  var db = started()
+  for at, outcome in outcomes { db.turns.put(("g", at + 1), anns_turn(outcome)) }
+  _ = db.games.update("g", game => { game.turn = 4 })
+  db
+}
+
+// Ends turn 4 with this record of Ann's, and drops the beads that it says fell, or else `dropped`.
+fn broken_by_naming(
+  before: State,
+  naming: Naming,
+  stage: Stage,
+  user_id: Str = "ann",
+  dropped: List<Bead>? = none,
+  away: List<Text> = [],
+) -> Text {
+  broken_rule(before, user_id, db => {
+    _ = db.games.update("g", game => {
+      left = game.tray.filter(bead => not (dropped else naming.fallen).has(bead))
+      end_turn(edit game, left, stage)
+      game.away = away
+    })
+
+    db.turns.put(("g", 4), Turn { writer: "ann", sieve: none, outcome: :named(naming) })
+  })
+}
+
+const bos_bead = Naming { bead: 1, rival: "bo", is_right: true, fallen: [1] }
+const nobodys_bead = Naming { bead: 9, rival: "bo", is_right: false, fallen: [0, 9] }
+
+test "after three shakes, the writer may name a bead in the tray as a rival's, and is then back" {
+  rule = "after three shakes, the writer may name a bead in the tray as a rival's, and is then back"
+  again = Stage.writing("ann")
+  expect broken_by_naming(after_turns(), bos_bead, again) == ""
+  expect broken_by_naming(after_turns(), bos_bead, again, user_id: "cy") == rule
+  no_shake: Outcome = each(:skipped, :set_aside, :named(bos_bead))
+  expect broken_by_naming(after_turns([:jammed, no_shake, :jammed]), bos_bead, again) == rule
+  expect broken_by_naming(after_waiting(after_turns(), 2m), bos_bead, again, away: ["ann"]) == rule
+  for rival in ["ann", "di"] {
+    expect broken_by_naming(after_turns(), Naming { ..nobodys_bead, rival }, :writing("bo")) == rule
+  }
+
+  for spoil in 0..4 {
+    var before = after_turns()
+    _ = before.games.update("g", game => match spoil {
+      0 => { game.stage = vote_on("round things") }
+      1 => game.tray.retain(bead => bead != 9)
+      2 => { game.shown["bo"] = 1 }
+      else => game.away.push("bo")
+    })
+
+    expect broken_by_naming(before, nobodys_bead, :writing("bo")) == rule
+  }
+}
+
+test "a naming drops the named bead, and the namer's just when it's wrong" {
+  rule = "a naming drops the named bead, and the namer's just when it's wrong"
+  expect broken_by_naming(after_turns(), nobodys_bead, :writing("bo")) == ""
+  (naming, fallen): (Naming, List<Bead>) = each(
+    (bos_bead, []),
+    (bos_bead, [0, 1]),
+    (bos_bead, [1, 9]),
+    (nobodys_bead, [0]),
+    (nobodys_bead, [9]),
+    (nobodys_bead, [0, 1, 9]),
+  )
+  expect broken_by_naming(after_turns(), Naming { ..naming, fallen }, :writing("cy")) == rule
+}
+
+// No deal leads to these games, so the other rules about naming have nothing against them.
+test "a naming puts someone out, and never everyone" {
+  rule = "a naming puts someone out, and never everyone"
+  var shared_bead = after_turns()
+  for player in ["ann", "cy"] { shared_bead.beads.put(("g", player), Private(player, 1)) }
+  expect broken_rule(shared_bead, "ann", db => {
+    _ = db.games.update("g", game => {
+      game.tray.retain(bead => bead != 1)
+      (game.turn, game.shown) = (5, Map.of(game.players, player => (copy player, 1)))
+    })
+
+    db.turns.put(("g", 4), Turn { writer: "ann", sieve: none, outcome: :named(bos_bead) })
+  }) == rule
+
+  var already_out = after_turns()
+  _ = already_out.games.update("g", game => {
+    game.tray.retain(bead => bead != 0)
+    game.shown["ann"] = 0
+  })
+
+  expect broken_by_naming(already_out, nobodys_bead, :writing("bo")) == rule
+}
+
+test "a naming's record says whether it was right, and what fell" {
+  rule = "each turn that ends is recorded as it went"
+  lie = each(Naming { ..bos_bead, is_right: false }, Naming { ..bos_bead, fallen: [0, 1] })
+  expect broken_by_naming(after_turns(), lie, :writing("ann"), dropped: [1]) == rule
 }

@@ -1,5 +1,6 @@
 // The turns that have been played.
 import icons { Icon }
+import ../../share/terms { Bead }
 import ../../src/board { Board, PastTurn, Slot }
 import ./bead { Glass }
 
@@ -52,7 +53,12 @@ view Chip(slot: Slot) {
 }
 
 fn fallen(board: Board, turn: PastTurn) -> List<Slot> {
-  :shaken(beads) = turn.outcome else return []
+  beads: List<Bead> = match turn.outcome {
+    :shaken(shaken_out) => shaken_out
+    :named(naming) => naming.fallen
+    :jammed | :set_aside | :skipped => []
+  }
+
   beads.map(bead => copy board.slots[bead])
 }
 
@@ -63,5 +69,6 @@ fn summary(turn: PastTurn) -> Text {
     :jammed => "would have emptied the tray, so nothing fell."
     :set_aside => "got fewer than two ballots, so nothing fell."
     :skipped => "was skipped."
+    :named(_) => "was a naming."
   }
 }
