@@ -12,6 +12,9 @@ pub const min_players = min_ballots + 1
 // This leaves plenty of beads that nobody owns, for the owned ones to hide among.
 pub const max_players = 12
 
+// This is a describing game first, so nobody may name a bead until there's something to go on.
+pub const shakes_before_naming = 3
+
 // A bead is known by its place in the tray.
 pub type Bead = Int where 0 <= it < tray_size
 

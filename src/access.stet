@@ -44,6 +44,23 @@ pub fn check_writer(user: User, writer: Str) {
   if user.id != writer { fail calls.forbidden("It isn't your turn to write a sieve.") }
 }
 
+pub fn check_namer(user: User, current: Game) {
+  is_theirs = match current.stage {
+    :writing(writer) => writer == user.id
+    :voting(vote) => vote.writer == user.id
+    else => false
+  }
+
+  if not is_theirs { fail calls.forbidden("It isn't your turn to name a bead.") }
+}
+
+// A rival is any other owner who's still in, away or not.
+pub fn check_rival(user: User, current: Game, rival_id: Str) {
+  if rival_id == user.id { fail calls.invalid("You can't be your own rival.") }
+  if not current.players.has(rival_id) { fail calls.invalid("That player isn't in this game.") }
+  if current.is_out(rival_id) { fail calls.invalid("That player is already out.") }
+}
+
 // Everyone but the sieve's writer votes on it.
 pub fn is_voter(current: Game, user_id: Str) -> Bool {
   current.stage is :voting(vote) and vote.writer != user_id

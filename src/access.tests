@@ -21,6 +21,7 @@ test "each route keeps users apart" with scenarios {
     :shared_input("/_calls/invitations/*", "code"),
     // Every tray numbers its beads from 0 to 19, so those aren't anyone's ids.
     :shared_input("/_calls/turns/vote", "ticked"),
+    :shared_input("/_calls/naming/name_bead", "bead"),
     // Being removed from one game leaves someone their invitations to the host's others.
     // invitations.tests shows that the code of the game that they were removed from stops working.
     :outlives_removal("/_calls/invitations/look_up"),
@@ -45,7 +46,8 @@ fn set_up_users(name: Str) -> Customer {
   Customer {
     people: [copy host, lobby_party.client("{name} 2")]
       + playing.clients.values()
-      + over.clients.values(),
+      + over.clients.values()
+      + named_once(name).clients.values(),
     refused: [(signed_out, "/_calls/account/my_name")],
     leavers: [(spare, host.new_call(Server.invitations.remove(lobby_party.id, spare_id)))],
   }
@@ -72,6 +74,15 @@ fn half_voted(name: Str) -> Party {
   party.vote(party.write("things that {name} likes")[0], [0])
   for player in ["{name} 5", "{name} 6"] { party.ask_to_stop(player) }
   party.client("{name} 6").send(Server.ending.keep_playing(party.id, 2))
+  party
+}
+
+// The writer has named one bead rightly, and may name another.
+fn named_once(name: Str) -> Party {
+  party = dealt(["{name} 11", "{name} 12", "{name} 13"])
+  for _ in 0..3 { party.sieve_out([]) }
+  order = party.seated()
+  party.name_bead(order[0], party.bead(order[1]), order[1])
   party
 }
 

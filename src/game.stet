@@ -2,7 +2,7 @@
 import calls
 import unicode
 import ../share/terms {
-  Bead, Label, Pace, Setup, Sieve, Title, all_beads, max_players, min_ballots, tray_size,
+  Bead, Label, Pace, Setup, Sieve, Title, all_beads, max_players, min_ballots, shakes_before_naming, tray_size,
 }
 import ./invisible
 
@@ -46,6 +46,8 @@ pub type Outcome =
 
 // The writer said that `bead` was `rival`'s, in place of writing a sieve.
 pub data Naming { bead: Bead, rival: Text, is_right: Bool, fallen: List<Bead> }
+
+pub fn Turn.is_right_naming(self) -> Bool { @outcome is :named(naming) and naming.is_right }
 
 pub fn Game.setup(self) -> Setup { Setup { title: @title, pace: @pace, labels: @labels } }
 
@@ -132,6 +134,11 @@ pub fn Game.needed_to_stop(self) -> List<Text> {
 }
 
 pub fn Game.patience_ends(self) -> Moment { @since + @pace.patience }
+
+// How many more shakes a game needs, after these turns, before a bead may be named.
+pub fn shakes_needed(turns: [Turn]) -> Int {
+  max(shakes_before_naming - turns.count(turn => turn.outcome is :shaken(_) | :jammed), 0)
+}
 
 pub fn already_dealt() -> calls.CallError { calls.invalid("The beads have already been dealt.") }
 

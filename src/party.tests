@@ -6,6 +6,7 @@ import ./account { signed_up }
 import ./board { Board }
 import ./invitations
 import ./lobby
+import ./naming
 import ./deal
 import ./ending
 import ./turns
@@ -74,6 +75,14 @@ pub fn Party.sieve_out(self, names: [Text], sieve: Sieve = "round things") {
   for voter in @write(sieve) { @vote(voter, kept) }
 }
 
+pub fn Party.id_of(self, name: Str) -> Text {
+  @board(name).seats.first_where(seat => seat.is_you)?.id else panic("not seated")
+}
+
+pub fn Party.name_bead(self, name: Str, bead: Bead, rival: Str) {
+  @client(name).send(Server.naming.name_bead(@id, @board(name).turn, bead, @id_of(rival)))
+}
+
 pub fn Party.ask_to_stop(self, name: Str) {
   @client(name).send(Server.ending.call_off(@id, @board(name).turn))
 }
@@ -110,6 +119,7 @@ pub fn Party.try_what_is_refused(self, name: Str) {
 
   _ = client.post_call(Server.waiting.carry_on(@id, board.turn - 1))
   _ = client.post_call(Server.turns.vote(@id, board.turn - 1, terms.all_beads))
+  _ = client.post_call(Server.naming.name_bead(@id, board.turn - 1, 0, board.seats[0].id))
   _ = client.post_call(Server.ending.call_off(@id, board.turn - 1))
   _ = client.post_call(Server.ending.keep_playing(@id, board.turn - 1))
   _ = client.post_call(Server.ending.play_again(@id, things))

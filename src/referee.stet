@@ -2,7 +2,7 @@
 // whole table may know.
 import server/private_rows
 import ../share/terms { Bead, min_ballots }
-import ./game { Game, Outcome, Turn }
+import ./game { Game, Naming, Outcome, Turn }
 import ./rules
 import ./sieve { Ballot }
 import ./standing { Owners }
@@ -40,8 +40,23 @@ pub fn end_turn(edit db: State, id: Str, game: Game, now: Moment) {
     else => panic("a turn is being played")
   }
 
+  save_turn(edit db, id, game, now, turn, tray)
+}
+
+// The same, for a turn on which the writer says that `bead` is `rival`'s.
+pub fn judge_naming(edit db: State, id: Str, game: Game, now: Moment, bead: Bead, rival: Str) {
+  :writing(writer) = game.stage else panic("a naming takes the place of a sieve")
+  is_right = bead_of(db, id, rival) == some(bead)
+  forfeit = if is_right { none } else { bead_of(db, id, writer) }
+  tray = game.tray.filter(held => held != bead and some(held) != forfeit)
+  naming = Naming { bead, rival, is_right, fallen: game.tray.filter(held => not tray.has(held)) }
+  save_turn(edit db, id, game, now, Turn { writer, sieve: none, outcome: :named(naming) }, tray)
+}
+
+// Saves a turn's record, and the game that follows from the beads that it has left in the tray.
+fn save_turn(edit db: State, id: Str, game: Game, now: Moment, take turn: Turn, tray: [Bead]) {
   dealt = owners(db, id, game)
-  next = standing.after_turn(game, turn.writer, tray, dealt)
+  next = standing.after_turn(game, turn.writer, tray, dealt, goes_again: turn.is_right_naming())
   prove identical(
     standing.survivors(game.players, game.tray, dealt),
     rules.owners_in(db.beads, id, game.players, game.tray),
@@ -72,7 +87,7 @@ spec fn tray_after(game: Game, ballots: [Ballot]) -> [Bead] {
 spec fn follows_from_tray(saved: Game, game: Game, writer: Str, db: State, id: Str) -> Bool {
   were_in = rules.owners_in(db.beads, id, game.players, game.tray)
   left = rules.owners_in(db.beads, id, game.players, saved.tray)
-  identical(saved.stage, standing.next_stage(game, writer, were_in, left))
+  identical(saved.stage, standing.next_stage(game, writer, were_in, left, false))
     and rules.is_fair_stage(saved.stage, were_in, left)
     and every player: Text {
       saved.shown.get(player)

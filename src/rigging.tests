@@ -3,7 +3,7 @@ import server/scenarios
 import ../share/terms { Bead }
 import ./deal
 import ./main
-import ./party { Party, gather }
+import ./party { Party, friends, gather }
 
 // How a scene tells the server's dice what to roll.
 pub port Rigging {
@@ -40,6 +40,21 @@ pub fn rigged_deal(party: Party, beads: [Bead]) -> scenarios.Reply {
     rolls_for(List.filled_by(beads.size, seat => seat)) + rolls_for(tray.map(bead => Int(bead)))
   )
   party.client("Ann").post_call(Server.deal.start(party.id))
+}
+
+pub const teapot: Bead = 0
+pub const umbrella: Bead = 1
+pub const banana: Bead = 2
+pub const ladder: Bead = 3
+pub const candle: Bead = 4
+
+// Ann, Bo, Cy, Di and any others play in that order, and hold the beads above in theirs. Each
+// player's sieve has held all twenty, so naming is open and it's Ann's turn again.
+pub fn ready_to_name(players: Size = 4) -> Party {
+  party = gather(friends[..players])
+  _ = rigged_deal(party, terms.all_beads[..players])
+  for _ in 0..players { party.sieve_out([]) }
+  party
 }
 
 // The rolls that make the deal's shuffle put 0, 1, 2 and so on in this order.

@@ -8,6 +8,7 @@ import ./ending
 import ./home
 import ./invitations
 import ./lobby
+import ./naming
 import ./state { database }
 import ./turns
 import ./waiting
@@ -28,6 +29,7 @@ pub fn add(edit router: backend.Router) {
   home.add_routes(edit router)
   invitations.add_routes(edit router)
   lobby.add_routes(edit router)
+  naming.add_routes(edit router)
   turns.add_routes(edit router)
   waiting.add_routes(edit router)
   backend.add_sign_out(edit router, database)

@@ -1,4 +1,4 @@
-// What a shake means for the players: who is out, who has won, and who writes next.
+// What a turn means for the players: who is out, who has won, and who writes next.
 import ../share/terms { Bead }
 import ./game { Game, Stage }
 import ./rules
@@ -6,8 +6,15 @@ import ./rules
 // Each player's bead.
 pub type Owners = Map<Text, Bead>
 
-// Returns the game at the start of its next turn, given the beads that are left in its tray.
-pub fn after_turn(game: Game, writer: Str, tray: [Bead], owners: Owners) -> Game {
+// Returns the game at the start of its next turn, given the beads that are left in its tray. A
+// writer `goes_again` after a right naming.
+pub fn after_turn(
+  game: Game,
+  writer: Str,
+  tray: [Bead],
+  owners: Owners,
+  goes_again: Bool = false,
+) -> Game {
   claim result.tray == tray and result.turn == game.turn + 1
 
   // An owner is shown exactly when their bead has fallen.
@@ -22,8 +29,18 @@ pub fn after_turn(game: Game, writer: Str, tray: [Bead], owners: Owners) -> Game
     result.stage is :won(_)
   }
 
-  // The turn goes round the table, and passes over nobody who may write.
-  claim if result.stage is :writing(next) and game.players.find(writer) is some(from) {
+  // A writer who goes again has the next turn too, as long as they're in.
+  claim if goes_again
+      and result.stage is :writing(next)
+      and game.players.has(writer)
+      and is_in(writer, tray, owners) {
+    next == writer
+  }
+
+  // Otherwise the turn goes round the table, and passes over nobody who may write.
+  claim if not goes_again
+      and result.stage is :writing(next)
+      and game.players.find(writer) is some(from) {
     may_write(next, game, tray, owners) and any to in 0..game.players.size {
       game.players[to] == next and every seat, player in game.players {
         if is_between(from, seat, to) { not may_write(player, game, tray, owners) }
@@ -46,7 +63,7 @@ pub fn after_turn(game: Game, writer: Str, tray: [Bead], owners: Owners) -> Game
 
   // Which bead an owner holds makes no other difference.
   spec were_in = survivors(game.players, game.tray, owners)
-  spec stage = next_stage(game, writer, were_in, survivors(game.players, tray, owners))
+  spec stage = next_stage(game, writer, were_in, survivors(game.players, tray, owners), goes_again)
   claim identical(result, Game {
     ..game,
     tray: result.tray,
@@ -67,6 +84,7 @@ pub fn after_turn(game: Game, writer: Str, tray: [Bead], owners: Owners) -> Game
       writer,
       survivors(game.players, game.tray, owners),
       survivors(game.players, tray, owners),
+      goes_again,
     ),
   }
 }
@@ -89,12 +107,19 @@ spec fn is_between(from: Int, seat: Int, to: Int) -> Bool {
 }
 
 // This is told who is in, and not which beads they hold.
-pub fn next_stage(game: Game, writer: Str, were_in: [Text], left: [Text]) -> Stage {
+pub fn next_stage(
+  game: Game,
+  writer: Str,
+  were_in: [Text],
+  left: [Text],
+  goes_again: Bool,
+) -> Stage {
   claim rules.is_fair_stage(result, were_in, left)
 
   match left.size {
     0 => :won(were_in)
     1 => :won(left)
+    _ if goes_again and left.has(writer) => :writing(writer)
     else => :writing(next_writer(game.players, writer, prefer_present(left, game.away)))
   }
 }

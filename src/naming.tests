@@ -1,0 +1,269 @@
+import tasks
+import server/scenarios { move_clock, wait }
+import ./game { Naming }
+import ./party { Party, gather }
+import ./rigging {
+  FakeRigging, Rigging, banana, candle, ladder, play_with_loaded_dice, ready_to_name, rigged_deal,
+  teapot, umbrella,
+}
+import ./ending
+import ./waiting
+
+with scenarios, Rigging = FakeRigging {}
+
+// Each bead that has fallen or whose owner is shown, as in "umbrella: Bo".
+fn revealed(party: Party) -> List<Text> {
+  party.board("Ann").slots
+    .filter(slot => slot.has_fallen or slot.owner is not none)
+    .map(slot => "{slot.label}: {slot.owner else "nobody"}")
+}
+
+fn standing(party: Party) -> Text {
+  board = party.board("Ann")
+  match board.phase {
+    :writing(writer) => "turn {board.turn} is {writer.name}'s"
+    :won(winners) => "{winners.map(winner => copy winner.name).join(" and ")} won"
+    else => "neither writing nor won"
+  }
+}
+
+fn out(party: Party) -> List<Text> {
+  party.board("Ann").seats.filter(seat => seat.is_out).map(seat => copy seat.name)
+}
+
+fn away(party: Party) -> List<Text> {
+  party.board("Ann").seats.filter(seat => seat.is_away).map(seat => copy seat.name)
+}
+
+// Returns why a move was refused, having checked that nobody's board changed.
+fn refusal(party: Party, move: fn() fails calls.CallError) -> Text {
+  before = party.seated().map(name => party.board(name))
+  move() catch refused {
+    expect party.seated().map(name => party.board(name)) == before
+    return refused.message
+  }
+
+  "accepted"
+}
+
+// It's turn 5 and Ann's, as usual, but `name` missed Di's sieve.
+fn ready_without(name: Str) -> Party {
+  party = gather(["Ann", "Bo", "Cy", "Di"])
+  _ = rigged_deal(party, [teapot, umbrella, banana, ladder])
+  for _ in 0..3 { party.sieve_out([]) }
+  party.play_without([Text(name)])
+  party
+}
+
+test "a right naming drops only that bead, and is a whole turn after which the namer goes again" {
+  play_with_loaded_dice(() => {
+    party = ready_to_name()
+    party.ask_to_stop("Cy")
+    wait(90s)
+    naming = Server.naming.name_bead(party.id, 5, umbrella, party.id_of("Bo"))
+    sent_at = Clock.now()
+    party.client("Ann").send(naming)
+    board = party.board("Cy")
+    expect revealed(party) == ["umbrella: Bo"] and standing(party) == "turn 6 is Ann's"
+    expect board.seats.all(seat => not seat.asks_to_stop)
+    expect (sent_at + 2m).ms() <= board.patience_ends.ms() <= (Clock.now() + 2m).ms()
+    expect board.history[0].number == 5 and board.history[0].writer == "Ann"
+    expect board.history[0].outcome == :named(Naming {
+      bead: umbrella,
+      rival: party.id_of("Bo"),
+      is_right: true,
+      fallen: [umbrella],
+    })
+
+    expect refusal(party, () => party.client("Ann").send(naming)) == "That turn is over."
+
+    voters = party.write()
+    expect voters == ["Bo", "Cy", "Di"]
+    for voter in voters { party.vote(voter, terms.all_beads) }
+    expect party.tray().size == 19 and standing(party) == "turn 7 is Cy's"
+  })
+}
+
+test "a wrong naming drops the namer's bead too, and the turn goes round the table" {
+  bo_is_away = each(false, true)
+  play_with_loaded_dice(() => {
+    party = if bo_is_away { ready_without("Bo") } else { ready_to_name() }
+    party.name_bead("Ann", candle, "Bo")
+    expect revealed(party) == ["teapot: Ann", "candle: nobody"] and out(party) == ["Ann"]
+    expect standing(party) == if bo_is_away { "turn 6 is Cy's" } else { "turn 6 is Bo's" }
+    expect away(party).has("Bo") == bo_is_away
+  })
+}
+
+test "naming your own bead is wrong, and it alone falls" {
+  play_with_loaded_dice(() => {
+    party = ready_to_name()
+    party.name_bead("Ann", teapot, "Bo")
+    expect revealed(party) == ["teapot: Ann"] and out(party) == ["Ann"] and party.tray().size == 19
+    expect party.board("Bo").history[0].outcome is :named(naming) and not naming.is_right
+    expect standing(party) == "turn 6 is Bo's"
+  })
+}
+
+test "a wrong naming can put two out, and a winner by naming keeps their bead to show" {
+  play_with_loaded_dice(() => {
+    party = ready_to_name()
+    party.name_bead("Ann", banana, "Bo")
+    expect revealed(party) == ["teapot: Ann", "banana: Cy"] and out(party) == ["Ann", "Cy"]
+    party.name_bead("Bo", ladder, "Di")
+    expect standing(party) == "Bo won"
+    expect revealed(party) == ["teapot: Ann", "banana: Cy", "ladder: Di"]
+    party.client("Bo").send(Server.ending.show_bead(party.id))
+    expect revealed(party).has("umbrella: Bo") and party.tray().has(umbrella)
+  })
+}
+
+test "with three beads left, two right namings win, and a wrong one hands the rival the game" {
+  is_right = each(true, false)
+  play_with_loaded_dice(() => {
+    party = ready_to_name(players: 3)
+    for _ in 0..3 {
+      for voter in party.write() { party.vote(voter, [teapot, umbrella, banana]) }
+    }
+
+    if is_right { party.name_bead("Ann", umbrella, "Bo") }
+    party.name_bead("Ann", banana, if is_right { "Cy" } else { "Bo" })
+    expect standing(party) == if is_right { "Ann won" } else { "Bo won" }
+    expect party.tray() == [if is_right { teapot } else { umbrella }]
+  })
+}
+
+test "naming opens after three shakes, which a skipped turn or a sieve set aside isn't" {
+  play_with_loaded_dice(() => {
+    party = gather(["Ann", "Bo", "Cy", "Di"])
+    _ = rigged_deal(party, [teapot, umbrella, banana, ladder])
+    expect refusal(party, () => party.name_bead("Ann", umbrella, "Bo"))
+      == "Naming opens after 3 more shakes."
+    for voter in party.write() {
+      party.vote(voter, terms.all_beads.filter(bead => bead != candle))
+    }
+
+    party.play_without(["Bo"])
+    _ = party.write()
+    wait(2m)
+    party.client("Cy").send(Server.waiting.carry_on(party.id, 3))
+    for name in party.seated() { party.client(name).send(Server.waiting.come_back(party.id)) }
+    for voter in party.write() { party.vote(voter, []) }
+    expect party.board("Ann").history.map(turn => copy turn.outcome)
+      == [:jammed, :set_aside, :skipped, :shaken([candle])]
+    expect standing(party) == "turn 5 is Di's"
+
+    expect refusal(party, () => party.name_bead("Di", umbrella, "Bo"))
+      == "Naming opens after 1 more shake."
+    party.sieve_out([])
+    party.name_bead("Ann", umbrella, "Bo")
+    expect standing(party) == "turn 7 is Ann's"
+  })
+}
+
+test "a refused naming says why, and changes nothing" {
+  play_with_loaded_dice(() => {
+    party = ready_to_name()
+    party.name_bead("Ann", umbrella, "Bo")
+    (ann, strangers) = (party.client("Ann"), gather(["Mal"]))
+    expect refusal(party, () => party.name_bead("Cy", teapot, "Ann"))
+      == "It isn't your turn to name a bead."
+    expect refusal(party, () => party.name_bead("Ann", umbrella, "Cy"))
+      == "That bead isn't in the tray."
+    expect refusal(party, () => party.name_bead("Ann", banana, "Bo"))
+      == "That player is already out."
+    expect refusal(party, () => party.name_bead("Ann", banana, "Ann"))
+      == "You can't be your own rival."
+    for rival_id in [strangers.id_of("Mal"), ""] {
+      expect refusal(party, () => ann.send(Server.naming.name_bead(party.id, 6, banana, rival_id)))
+        == "That player isn't in this game."
+    }
+
+    expect strangers.client("Mal")
+        .send(Server.naming.name_bead(party.id, 6, banana, party.id_of("Cy"))) fails e
+      and e.kind is :not_found
+
+    _ = party.write()
+    expect refusal(party, () => party.name_bead("Ann", banana, "Cy"))
+      == "Your sieve has already gone round."
+    expect refusal(party, () => party.name_bead("Cy", teapot, "Ann"))
+      == "It isn't your turn to name a bead."
+  })
+}
+
+test "nobody names a bead before the deal, or once the game is over" {
+  play_with_loaded_dice(() => {
+    party = ready_to_name()
+    party.call_off()
+    expect refusal(party, () => party.name_bead("Ann", umbrella, "Bo")) == "This game is over."
+    expect gather(["Ed", "Flo"]).name_bead("Ed", umbrella, "Flo") fails e
+      and e.message == "The beads haven't been dealt yet."
+  })
+}
+
+test "a late naming stands, leaves its rival away, and starts the clock afresh" {
+  play_with_loaded_dice(() => {
+    party = ready_without("Bo")
+    wait(3m)
+    party.name_bead("Ann", umbrella, "Bo")
+    expect out(party) == ["Bo"] and away(party) == ["Bo"] and standing(party) == "turn 6 is Ann's"
+    carrying_on = Server.waiting.carry_on(party.id, 6)
+    wait(115s)
+    expect refusal(party, () => party.client("Cy").send(carrying_on)).contains("a little longer")
+    wait(5s)
+    party.client("Cy").send(carrying_on)
+  })
+}
+
+test "a naming brings an away namer back" {
+  play_with_loaded_dice(() => {
+    party = ready_to_name()
+    party.sieve_out(["Di"])
+    party.play_without(["Ann", "Bo", "Cy"])
+    expect standing(party) == "turn 9 is Bo's"
+    party.name_bead("Bo", banana, "Cy")
+    expect away(party) == ["Ann", "Cy"] and standing(party) == "turn 10 is Bo's"
+  })
+}
+
+test "a naming that arrives just after someone has carried on is refused" {
+  play_with_loaded_dice(() => {
+    party = ready_without("Bo")
+    wait(2m)
+    party.client("Cy").send(Server.waiting.carry_on(party.id, 5))
+    naming = Server.naming.name_bead(party.id, 5, umbrella, party.id_of("Bo"))
+    expect refusal(party, () => party.client("Ann").send(naming)) == "That turn is over."
+    expect party.tray().size == 20
+  })
+}
+
+test "of two namings and Carry on that race, just one ends the turn" {
+  play_with_loaded_dice(() => {
+    party = ready_to_name()
+    (ann, cy) = (party.client("Ann"), party.client("Cy"))
+    (bo_id, cy_id) = (party.id_of("Bo"), party.id_of("Cy"))
+    move_clock(2m)
+    simulate(only: [], () => {
+      replies = tasks.map_index(3, i => match i {
+        0 => ann.post_call(Server.naming.name_bead(party.id, 5, umbrella, bo_id))
+        1 => ann.post_call(Server.naming.name_bead(party.id, 5, banana, cy_id))
+        else => cy.post_call(Server.waiting.carry_on(party.id, 5))
+      })
+
+      were_late = replies.map(reply => reply.contains("That turn is over."))
+      expect were_late.count(is_late => is_late) == 2 and party.board("Ann").turn == 6
+      expect party.tray().has(umbrella) == were_late[0] and party.tray().has(banana) == were_late[1]
+    })
+  })
+}
+
+test "a naming counts once, even if the server crashes or its disk fails" {
+  play_with_loaded_dice(() => {
+    party = ready_to_name()
+    naming = Server.naming.name_bead(party.id, 5, umbrella, party.id_of("Bo"))
+    same_call = party.client("Ann").with_header("idempotency-key", "naming")
+    _ = simulate(() => same_call.post_call(naming))
+    same_call.send(naming)
+    expect revealed(party) == ["umbrella: Bo"] and standing(party) == "turn 6 is Ann's"
+  })
+}
