@@ -4,8 +4,9 @@ import server/scenarios { wait }
 import ../share/terms { Bead, Sieve }
 import ./board { Board, PastTurn }
 import ./ending
-import ./game { Outcome }
+import ./game { Naming, Outcome }
 import ./main { play }
+import ./naming
 import ./party { Party, dealt, friends }
 import ./turns
 import ./waiting
@@ -69,6 +70,28 @@ fn Model.shake(edit self, ballots: [List<Bead>]) -> Outcome {
   :shaken(fallen)
 }
 
+fn Model.shakes(self) -> Int {
+  @history.count(turn => turn.sieve is not none and turn.outcome is not :set_aside)
+}
+
+// Returns false if the naming is refused.
+fn Model.name(edit self, bead: Bead, rival: Str, rival_id: Str) -> Bool {
+  namer = copy @writer
+  if @shakes() < 3 or not @tray.has(bead) or rival == namer or not @owners_left().has(rival) {
+    return false
+  }
+
+  is_right = @beads[rival] == bead
+  var fallen: List<Bead> = [bead]
+  if not is_right and @beads[namer] != bead { fallen.push(@beads[namer]) }
+  @tray.retain(held => not fallen.has(held))
+  if @owners_left().size == 1 { @winners = @owners_left() }
+  _ = @away.swap_remove(namer)
+  @end_turn(none, :named(Naming { bead, rival: rival_id, is_right, fallen: fallen.sorted() }))
+  if is_right { @writer = namer }
+  true
+}
+
 fn Model.end_turn(edit self, sieve: Text?, outcome: Outcome) {
   @history.insert(0, PastTurn { number: @turn(), writer: @writer, sieve, outcome })
   @asking = Set()
@@ -115,6 +138,23 @@ fn expect_requests(board: Board, model: Model) {
     == model.needed()
 }
 
+// The writer names any player, and that player's bead, another's or any at all. Returns false if
+// that's refused.
+fn try_naming(party: Party, edit model: Model, edit dice: Rng) -> Bool {
+  (namer, turn) = (copy model.writer, model.turn())
+  (rival, other) =
+    (copy model.order[dice.below(model.order.size)], copy model.order[dice.below(model.order.size)])
+  bead = [model.beads[rival], model.beads[other], terms.all_beads[dice.below(20)]][dice.below(3)]
+  naming = Server.naming.name_bead(party.id, turn, bead, party.id_of(rival))
+  if model.name(bead, rival, party.id_of(rival)) {
+    party.client(namer).send(naming)
+    return true
+  }
+
+  expect party.client(namer).send(naming) fails e and e.kind is :invalid
+  false
+}
+
 // The writer and each voter may be missing, and a voter may tick any bead, even one that has
 // fallen.
 fn play_turn(
@@ -123,6 +163,7 @@ fn play_turn(
   edit dice: Rng,
   chance_of_return: F64,
   chance_of_asking: F64,
+  is_naming: Bool,
 ) {
   for name in copy model.order {
     if not dice.chance(chance_of_return) { continue }
@@ -139,6 +180,8 @@ fn play_turn(
     return model.end_turn(none, :skipped)
   }
 
+  if is_naming and dice.chance(0.7) and try_naming(party, edit model, edit dice) { return }
+
   sieve = Sieve.of("sieve {model.turn()}") else never
   wait(30s)
   party.client(writer).send(Server.turns.write_sieve(party.id, model.turn(), sieve))
@@ -146,7 +189,9 @@ fn play_turn(
   haggle(party, edit model, edit dice, chance_of_asking)
   if model.is_called_off { return }
 
-  generosity = [0.05, 0.6, 0.8, 0.9][dice.below(4)]
+  // Kinder voters let a game last until naming opens.
+  generosity =
+    (if is_naming { [0.0, 0.9, 0.97, 1.0] } else { [0.05, 0.6, 0.8, 0.9] })[dice.below(4)]
   var voted = List<Text>(), ballots = List<List<Bead>>()
   for voter in model.order.filter(name => name != writer) {
     if model.awaited(voted).is_empty() or dice.chance(0.15) { continue }
@@ -200,7 +245,8 @@ fn expect_board(party: Party, model: Model, name: Str) {
 test "after every turn of a random game, each player's board agrees with the model" {
   set_time_limit(2m)
   (players, seed) = (friends[..each(3..=6)], each(0..8))
-  (chance_of_return, chance_of_asking) = each((1.0, 0.0), (0.1, 0.0), (0.1, 0.4))
+  (chance_of_return, chance_of_asking, is_naming) =
+    each((1.0, 0.0, false), (0.1, 0.0, false), (0.1, 0.4, false), (0.1, 0.1, true))
   play(() => {
     party = dealt(players)
     order = party.seated()
@@ -213,7 +259,7 @@ test "after every turn of a random game, each player's board agrees with the mod
     }
 
     while model.winners.is_empty() and not model.is_called_off {
-      play_turn(party, edit model, edit dice, chance_of_return, chance_of_asking)
+      play_turn(party, edit model, edit dice, chance_of_return, chance_of_asking, is_naming)
       for name in players { expect_board(party, model, name) }
     }
   })
