@@ -54,18 +54,19 @@ fn named(names: Names, players: [Text]) -> List<Text> {
   players.map(player => name_of(names, player))
 }
 
-pub data Score { name: Text, played: Int = 0, won: Int = 0 }
+pub data Score { name: Text, played: Int = 0, won: Int = 0, right_namings: Int = 0 }
 pub Score is fields.Fields
 
 // Counts only the games that the user was in, and that someone won. The most wins come first.
 export query scores(user: User, db: State) -> List<Score> {
   var by_player = Map<Text, Score>()
-  for (_, game) in access.own_games(db, user) {
+  for (id, game) in access.own_games(db, user) {
     if game.stage is not :won(_) { continue }
     for player in game.players {
       edit score = by_player.get_or_insert(player, Score { name: name_of(db.names, player) })
       score.played += 1
       if game.has_won(player) { score.won += 1 }
+      score.right_namings += db.turns.count_by(it => it.right_naming, (id, player))
     }
   }
 

@@ -3,11 +3,14 @@ import server/scenarios { becomes_true }
 import ./account { sign_up_by_form }
 import ./main { play }
 import ./party { Party, dealt, gather, things, usual_setup }
+import ./rigging {
+  FakeRigging, Rigging, banana, ladder, play_with_loaded_dice, ready_to_name, umbrella,
+}
 import ./ending
 import ./deal
 import ./lobby
 
-with scenarios, test_tabs
+with scenarios, test_tabs, Rigging = FakeRigging {}
 
 // Gathers these players of a game that's over for the next one, and deals.
 fn rematch(party: Party, names: [Text]) -> Party {
@@ -68,11 +71,72 @@ test "the scores count shared wins, but not games that were called off or that y
     third.call_off()
 
     ann = first.client("Ann").open_tab("/")
-    expect ann.texts(css("td")).join(" ") == "Bo 2 2 Cy 2 1 Di 1 0 Ann 2 0"
+    expect ann.texts(css("td")).join(" ") == "Bo 2 2 0 Cy 2 1 0 Di 1 0 0 Ann 2 0 0"
     results = ann.texts(css(".finished .badge"))
     expect results.size == 3 and results[0] == "Called off" and results[2] == "Bo won"
     expect first.client("Di").open_tab("/").texts(css("td")).join(" ")
-      == "Bo 1 1 Ann 1 0 Cy 1 0 Di 1 0"
+      == "Bo 1 1 0 Ann 1 0 0 Cy 1 0 0 Di 1 0 0"
+  })
+}
+
+// Ann's scores, with each row's name, games, wins and right namings.
+fn score_rows(party: Party) -> List<Text> {
+  party.client("Ann").open_tab("/").texts(css("td")).chunks(4).map(row => row.join(" "))
+}
+
+test "the scores count a right naming, and not a wrong one" {
+  play_with_loaded_dice(() => {
+    party = ready_to_name()
+    party.name_bead("Ann", banana, "Bo")
+    party.name_bead("Bo", ladder, "Di")
+    expect score_rows(party) == ["Bo 1 1 1", "Ann 1 0 0", "Cy 1 0 0", "Di 1 0 0"]
+  })
+}
+
+test "a win by two namings scores both, and a win by a rival's mistake scores none" {
+  is_right = each(true, false)
+  play_with_loaded_dice(() => {
+    party = ready_to_name(players: 3)
+    if is_right { party.name_bead("Ann", umbrella, "Bo") }
+    party.name_bead("Ann", banana, if is_right { "Cy" } else { "Bo" })
+    expect score_rows(party)
+      == if is_right {
+        ["Ann 1 1 2", "Bo 1 0 0", "Cy 1 0 0"]
+      } else {
+        ["Bo 1 1 0", "Ann 1 0 0", "Cy 1 0 0"]
+      }
+  })
+}
+
+test "the scores leave out a naming in a game that's still going, or was called off" {
+  play_with_loaded_dice(() => {
+    party = ready_to_name()
+    party.name_bead("Ann", umbrella, "Bo")
+    expect party.client("Ann").send(Server.home.scores()).is_empty()
+    party.call_off()
+    expect party.client("Ann").send(Server.home.scores()).is_empty()
+  })
+}
+
+test "right namings add up over games, and don't change the order of the scores" {
+  play_with_loaded_dice(() => {
+    first = ready_to_name()
+    first.sieve_out([])
+    first.sieve_out([])
+    first.name_bead("Cy", ladder, "Di")
+    first.sieve_out(["Ann", "Cy"])
+    expect score_rows(first) == ["Bo 1 1 0", "Ann 1 0 0", "Cy 1 0 1", "Di 1 0 0"]
+
+    // Cy names Ann's bead in two more games, and the first of them is called off.
+    var party = first
+    for is_won in [false, true] {
+      party = rematch(party, ["Ann", "Bo", "Cy"])
+      for _ in 0..3 + (party.seated().find("Cy") else never) { party.sieve_out([]) }
+      party.name_bead("Cy", party.bead("Ann"), "Ann")
+      if is_won { party.sieve_out(["Cy"]) } else { party.call_off() }
+    }
+
+    expect score_rows(party) == ["Bo 2 2 0", "Di 1 0 0", "Ann 2 0 0", "Cy 2 0 2"]
   })
 }
 

@@ -25,6 +25,15 @@ pub GameIndexes is store.Indexes<Text, Game> {
   }
 }
 
+// By game and namer, so that the scores needn't read every turn of every game.
+pub data TurnIndexes { right_naming: store.Index<(Text, Text)> }
+
+pub TurnIndexes is store.Indexes<(Text, Int), Turn> {
+  fn add_keys(edit self, place: (Text, Int), turn: Turn) {
+    if turn.is_right_naming() { @right_naming.add((place.0, turn.writer)) }
+  }
+}
+
 pub type Names = store.Table<Text, PlayerName>
 
 pub type Games = store.Table<Text, Game, store.InMemory, GameIndexes>
@@ -32,7 +41,9 @@ pub type Games = store.Table<Text, Game, store.InMemory, GameIndexes>
 pub type State {
   pub names: Names = store.Table(),                           // by user id
   pub games: Games = store.Table(),                           // by id
-  pub turns: store.Table<(Text, Int), Turn> = store.Table(),  // by game and number
+
+  // By game and number.
+  pub turns: store.Table<(Text, Int), Turn, store.InMemory, TurnIndexes> = store.Table(),
 
   // Each player's secret bead, by game and player.
   pub beads: store.Table<(Text, Text), Private<Bead>> = store.Table(),

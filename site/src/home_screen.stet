@@ -84,6 +84,7 @@ view Scoreboard(scores: List<Score>) {
     data_table.column("name", "Player"),
     data_table.column("played", "Played"),
     data_table.column("won", "Won"),
+    data_table.column("right_namings", "Right namings"),
   ]
   live table = data_table.table(scores, score => copy score.name, @columns, is_paged: false)
 
