@@ -1,5 +1,6 @@
 import tasks
-import server/scenarios { move_clock, wait }
+import test_tabs { css }
+import server/scenarios { becomes_true, move_clock, wait }
 import ./game { Naming }
 import ./party { Party, gather }
 import ./rigging {
@@ -265,5 +266,50 @@ test "a naming counts once, even if the server crashes or its disk fails" {
     _ = simulate(() => same_call.post_call(naming))
     same_call.send(naming)
     expect revealed(party) == ["umbrella: Bo"] and standing(party) == "turn 6 is Ann's"
+  })
+}
+
+// ## Through the page
+
+test "the whole table is told of a right naming, in the news, the tray and the history"
+    with test_tabs {
+  play_with_loaded_dice(() => {
+    party = ready_to_name()
+    tabs = party.seated().map(name => party.tab(name))
+    party.name_bead("Ann", umbrella, "Bo")
+    for tab in tabs {
+      expect becomes_true(2s, () => tab.texts(css(".news .stamp")) == ["Right!"])
+      expect tab.texts(css(".news p"))
+        == ["Ann named “umbrella” as Bo's.", "“umbrella” fell, and was Bo's!", "Ann goes again."]
+      expect tab.texts(css(".named .tag")) == ["umbrella"] and tab.count(css(".dropping")) == 1
+      expect tab.texts(css(".history h3"))[0] == "Ann named “umbrella” as Bo's"
+      expect tab.texts(css(".history p"))[0] == "Ann was right, and 1 bead fell."
+      expect tab.texts(css(".chip .words")) == ["umbrella · Bo's"]
+    }
+  })
+}
+
+test "a wrong naming says what it cost, and stays in the history when the next one wins"
+    with test_tabs {
+  play_with_loaded_dice(() => {
+    party = ready_to_name()
+    party.name_bead("Ann", candle, "Di")
+    tab = party.tab("Cy")
+    expect tab.texts(css(".news .stamp")) == ["Wrong!"] and tab.count(css(".dropping")) == 2
+    expect tab.texts(css(".news p")) == [
+      "Ann named “candle” as Di's.",
+      "“candle” fell, and was nobody's.",
+      "“teapot” fell, and was Ann's!",
+    ]
+
+    party.name_bead("Bo", banana, "Cy")
+    party.name_bead("Bo", ladder, "Di")
+    expect becomes_true(2s, () => tab.texts(css("h1")) == ["Bo wins!"])
+    expect tab.texts(css(".news p"))
+      == ["Bo named “ladder” as Di's.", "“ladder” fell, and was Di's!"]
+    expect tab.texts(css(".history p"))[2] == "Ann was wrong, and 2 beads fell."
+    expect tab.texts(css(".chip .words"))
+      == ["ladder · Di's", "banana · Cy's", "candle · nobody's", "teapot · Ann's"]
+    expect tab.texts(css(".named .tag")) == ["ladder"] and tab.count(css(".dropping")) == 1
   })
 }

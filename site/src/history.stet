@@ -1,39 +1,65 @@
 // The turns that have been played.
 import icons { Icon }
-import ../../share/terms { Bead }
 import ../../src/board { Board, PastTurn, Slot }
+import ../../src/game { Naming }
 import ./bead { Glass }
 
 // What the last turn did, in a sentence or two.
 pub view News(board: Board, turn: PastTurn) {
-  <p class="news" role="status">
-    <Icon name={icons.waves}/>
-    <span>
-      if turn.sieve is some(sieve) { <i>"“{sieve}”"</i> } else { "{turn.writer}'s turn" }
-      " {summary(turn)}"
+  <div class="news" role="status">
+    if turn.outcome is :named(naming) {
+      <Verdict board={board} turn={turn} naming={naming} key={turn.number}/>
+    } else {
+      <Icon name={icons.waves}/>
+      <span>
+        if turn.sieve is some(sieve) { <i>"“{sieve}”"</i> } else { "{turn.writer}'s turn" }
+        " {summary(turn)}"
+        for slot in fallen(board, turn) {
+          if slot.owner is some(owner) { <strong>" “{slot.label}” was {owner}'s!"</strong> }
+        }
+      </span>
+    }
+  </div>
+}
+
+view Verdict(board: Board, turn: PastTurn, naming: Naming) {
+  <div class="verdict" class.right={naming.is_right}>
+    <Glass place={naming.bead} label={board.slots[naming.bead].label}/>
+    <div>
+      <p class="guess">"{turn.writer} named {guess(board, naming)}."</p>
       for slot in fallen(board, turn) {
-        if slot.owner is some(owner) { <strong>" “{slot.label}” was {owner}'s!"</strong> }
+        <p>
+          "“{slot.label}” fell, and was "
+          if slot.owner is some(owner) { <strong>"{owner}'s!"</strong> } else { "nobody's." }
+        </p>
       }
-    </span>
-  </p>
+      if naming.is_right and board.phase is :writing(_) { <p>"{turn.writer} goes again."</p> }
+    </div>
+    <strong class="stamp">if naming.is_right { "Right!" } else { "Wrong!" }</strong>
+  </div>
 }
 
 pub view History(board: Board) {
   <section class="stack">
-    <h2>"Sieves so far"</h2>
+    <h2>"Turns so far"</h2>
     <ol class="history">
       for turn in board.history {
         <li>
           <span class="number">{turn.number}</span>
           <div>
-            if turn.sieve is some(sieve) {
+            if turn.outcome is :named(naming) {
+              <h3 class="guess">"{turn.writer} named {guess(board, naming)}"</h3>
+              <p class="muted">"{turn.writer} {summary(turn)}"</p>
+            } else if turn.sieve is some(sieve) {
               <h3>"“{sieve}”"</h3>
               <p class="muted">"{turn.writer}'s sieve {summary(turn)}"</p>
             } else {
               <p class="muted">"{turn.writer}'s turn {summary(turn)}"</p>
             }
             <ul class="chips">
-              for slot in fallen(board, turn) { <Chip slot={slot}/> }
+              for slot in fallen(board, turn) {
+                <Chip slot={slot} says_nobody={turn.outcome is :named(_)}/>
+              }
             </ul>
           </div>
         </li>
@@ -42,20 +68,30 @@ pub view History(board: Board) {
   </section>
 }
 
-view Chip(slot: Slot) {
+view Chip(slot: Slot, says_nobody: Bool) {
   <li class="chip" class.owned={slot.owner is not none}>
     <Glass place={slot.bead} label={slot.label}/>
     <span class="words">
       {slot.label}
-      if slot.owner is some(owner) { <strong>" · {owner}'s"</strong> }
+      if slot.owner is some(owner) {
+        <strong>" · {owner}'s"</strong>
+      } else if says_nobody {
+        " · nobody's"
+      }
     </span>
   </li>
 }
 
+fn guess(board: Board, naming: Naming) -> Text {
+  rival = board.seats.first_where(seat => seat.id == naming.rival) else panic("a rival has a seat")
+  "“{board.slots[naming.bead].label}” as {rival.name}'s"
+}
+
+// A bead that was named comes before the one that it cost.
 fn fallen(board: Board, turn: PastTurn) -> List<Slot> {
-  beads: List<Bead> = match turn.outcome {
+  beads = match turn.outcome {
     :shaken(shaken_out) => shaken_out
-    :named(naming) => naming.fallen
+    :named(naming) => naming.fallen.sorted_by(bead => bead != naming.bead)
     :jammed | :set_aside | :skipped => []
   }
 
@@ -69,6 +105,9 @@ fn summary(turn: PastTurn) -> Text {
     :jammed => "would have emptied the tray, so nothing fell."
     :set_aside => "got fewer than two ballots, so nothing fell."
     :skipped => "was skipped."
-    :named(_) => "was a naming."
+    :named(naming) => {
+      verdict = if naming.is_right { "right" } else { "wrong" }
+      "was {verdict}, and {naming.fallen.size.with_noun("bead", "beads")} fell."
+    }
   }
 }

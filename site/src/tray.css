@@ -101,6 +101,8 @@
   box-shadow: inset 0 0.15rem 0.4rem #4a2a0c33;
 }
 
+.named > .hole { outline: 3px solid var(--primary); outline-offset: 2px }
+
 .owner {
   position: absolute;
   top: calc(var(--bead-size) / 2 - 0.25rem);
@@ -126,6 +128,7 @@
 @media (prefers-reduced-motion: no-preference) {
   .shaking { animation: rattle 0.9s ease-in-out }
   .dropping { animation: drop 0.6s ease-in backwards }
+  .named > .hole { animation: close-in 0.7s ease-out }
   .hole:has(.dropping) ~ .owner { animation: stamp 0.3s 2s ease-out backwards }
 }
 
@@ -138,6 +141,10 @@
   from { opacity: 1 }
   70% { opacity: 1 }
   to { opacity: 0; scale: 0.15; rotate: 120deg; translate: 0 1rem }
+}
+
+@keyframes close-in {
+  from { outline-color: #0000; outline-offset: 2.5rem }
 }
 
 @keyframes stamp {

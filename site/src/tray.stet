@@ -3,18 +3,18 @@
 import icons { Icon }
 import ../../share/terms { Bead }
 import ../../src/board { Board, Slot }
+import ../../src/game { Outcome }
 import ./bead { Glass }
 
-// Until the next sieve is written, this plays the last shake once.
+// Until the next sieve is written, this plays the last shake or naming once.
 pub view Tray(board: Board, marked: Bead?) {
   live last = if board.phase is :voting(_, _) { none } else { board.history.first()?.outcome }
-  live dropping = if @last is some(:shaken(beads)) { beads } else { [] }
 
   <ul class="tray" class.shaking={@last is some(:shaken(_) | :jammed)} aria-label="The tray">
     for slot in board.slots {
       <li>
         if slot.has_fallen {
-          <Hole slot={slot} is_dropping={@dropping.has(slot.bead)}/>
+          <Hole slot={slot} last={@last}/>
         } else {
           <div class="place held" class.mine={marked == some(slot.bead)}><Face slot={slot}/></div>
         }
@@ -29,7 +29,7 @@ pub view BallotTray(board: Board, marked: Bead?, ticked: List<Bead>, on.tick: (B
     for slot in board.slots {
       <li>
         if slot.has_fallen {
-          <Hole slot={slot} is_dropping={false}/>
+          <Hole slot={slot} last={none}/>
         } else {
           <label class="place held choice" class.mine={marked == some(slot.bead)}>
             <input
@@ -53,16 +53,16 @@ view Face(slot: Slot) {
   if slot.owner is some(winner) { <span class="owner winner">"{winner}'s"</span> }
 }
 
-// Where a bead used to be.
-view Hole(slot: Slot, is_dropping: Bool) {
-  <div class="place fallen">
+// Where a bead used to be. It's seen to drop if it fell by `last`.
+view Hole(slot: Slot, last: Outcome?) {
+  <div class="place fallen" class.named={last is some(:named(naming)) and naming.bead == slot.bead}>
     <span class="hole">
-      if is_dropping {
+      if drop_delay(slot.bead, last) is some(delay) {
         <Glass
           class="dropping"
           place={slot.bead}
           label={slot.label}
-          style.animation-delay="{700 + slot.bead * 45}ms"
+          style.animation-delay="{delay.ms()}ms"
         />
       }
     </span>
@@ -70,4 +70,14 @@ view Hole(slot: Slot, is_dropping: Bool) {
     <span class="sr-only">"has fallen"</span>
     if slot.owner is some(owner) { <span class="owner">"{owner}'s"</span> }
   </div>
+}
+
+// A shake drops its beads in the tray's order. A named bead drops first, and then the one it cost.
+fn drop_delay(bead: Bead, last: Outcome?) -> Duration? {
+  match try last {
+    :shaken(fallen) if fallen.has(bead) => 700ms + 45ms * bead
+    :named(naming) if naming.bead == bead => 700ms
+    :named(naming) if naming.fallen.has(bead) => 1400ms
+    else => none
+  }
 }
