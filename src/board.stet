@@ -3,7 +3,7 @@ import server/backend { User }
 import ../share/terms { Bead, Pace }
 import ./access
 import ./account { name_of }
-import ./game { Game, Outcome, Turn }
+import ./game { Game, Outcome, Turn, shakes_needed }
 import ./state { Names, State }
 
 pub data Board {
@@ -19,6 +19,7 @@ pub data Board {
   slots: List<Slot>,
   seats: List<Seat>,
   history: List<PastTurn>,  // newest first
+  shakes_needed: Int,  // before a bead may be named
   may_vote: Bool,
   may_call_off: Bool,
   rematch_host: Seat?,
@@ -88,6 +89,7 @@ fn Onlooker.board(self, id: Str) -> Board {
     slots: terms.all_beads.map(bead => @slot(bead)),
     seats: @game.players.map(player => @seat(player)),
     history: @history(),
+    shakes_needed: shakes_needed(@turns),
     may_vote: access.is_voter(@game, @user_id),
     may_call_off: access.may_call_off(@game, @user_id),
     rematch_host: @rematch.map(next => @seat(next.host)),

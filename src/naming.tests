@@ -1,5 +1,5 @@
 import tasks
-import test_tabs { css }
+import test_tabs { BrowserTab, css }
 import server/scenarios { becomes_true, move_clock, wait }
 import ./game { Naming }
 import ./party { Party, gather }
@@ -156,6 +156,7 @@ test "naming opens after three shakes, which a skipped turn or a sieve set aside
 
     expect refusal(party, () => party.name_bead("Di", umbrella, "Bo"))
       == "Naming opens after 1 more shake."
+    expect party.board("Di").shakes_needed == 1
     party.sieve_out([])
     party.name_bead("Ann", umbrella, "Bo")
     expect standing(party) == "turn 7 is Ann's"
@@ -311,5 +312,125 @@ test "a wrong naming says what it cost, and stays in the history when the next o
     expect tab.texts(css(".chip .words"))
       == ["ladder · Di's", "banana · Cy's", "candle · nobody's", "teapot · Ann's"]
     expect tab.texts(css(".named .tag")) == ["ladder"] and tab.count(css(".dropping")) == 1
+  })
+}
+
+fn pick(tab: BrowserTab, label: Str, whose: Str) {
+  tab.click("Name a bead")
+  tab.click(label)
+  tab.type("Whose is it?", whose)
+  tab.click("Name this bead…")
+}
+
+test "the writer alone sees how many shakes are needed, and is then offered naming" with test_tabs {
+  play_with_loaded_dice(() => {
+    party = gather(["Ann", "Bo", "Cy", "Di"])
+    _ = rigged_deal(party, [teapot, umbrella, banana, ladder])
+    tabs = party.seated().map(name => party.tab(name))
+    for writer, needed in ["3 more shakes", "2 more shakes", "1 more shake"] {
+      expect tabs[writer].texts(css(".offer")) == ["Naming a rival's bead opens after {needed}."]
+      expect tabs.count(tab => tab.count(css(".offer")) > 0) == 1
+      party.sieve_out([])
+      wait(2s)
+    }
+
+    expect tabs.map(tab => tab.is_visible("Name a bead")) == [false, false, false, true]
+    expect tabs[3].texts(css("main button.primary")) == ["Send it round"]
+    tabs[3].click("How to play")
+    expect tabs[3].screen().contains("Or name a rival's bead.")
+    _ = party.write()
+    expect becomes_true(2s, () => not tabs[3].is_visible("Name a bead"))
+  })
+}
+
+test "the writer picks a bead and a rival, is told the price, and can think again" with test_tabs {
+  play_with_loaded_dice(() => {
+    party = ready_without("Cy")
+    tab = party.tab("Ann")
+    tab.type("Your sieve", "things that")
+    pick(tab, "candle", "Di's")
+    expect tab.is_visible("Name “candle” as Di's?")
+    expect tab.has_text(css("dialog"), "If you're wrong, your own bead falls too, and you're out.")
+    tab.click("Think again")
+    tab.click("Cancel")
+    expect party.tray().size == 20 and tab.count(css(".tray input")) == 0
+    expect tab.value("Your sieve") == "things that"
+
+    pick(tab, "umbrella", "Bo's")
+    tab.click("Name it")
+    expect revealed(party) == ["umbrella: Bo"] and tab.texts(css(".news .stamp")) == ["Right!"]
+    expect tab.texts(css("h1")) == ["Your turn to write a sieve"]
+
+    // The next turn starts afresh, without the bead or the rival that's gone. Cy is only away.
+    tab.click("Name a bead")
+    expect tab.count(css(".tray input")) == 19 and tab.count(css(":checked:not(option)")) == 0
+    expect tab.texts(css("option")) == ["Whose?", "Cy's", "Di's"]
+    expect tab.is_disabled("Name this bead…")
+  })
+}
+
+test "a bead can be named by keyboard alone" with test_tabs {
+  play_with_loaded_dice(() => {
+    party = ready_to_name()
+    tab = party.tab("Ann")
+    tab.press_in("Name a bead", "enter")
+    for key in ["tab", "right", "tab"] { tab.press(key) }
+    expect tab.is_checked("umbrella") and tab.is_focused("Whose is it?")
+    for key in ["down", "tab", "enter"] { tab.press(key) }
+    expect tab.is_visible("Name “umbrella” as Bo's?")
+    tab.press("escape")
+    expect party.tray().size == 20 and tab.is_focused("Name this bead…")
+    tab.press("enter")
+    tab.press_in("Name it", "enter")
+    expect revealed(party) == ["umbrella: Bo"] and tab.is_focused(css(".news"))
+  })
+}
+
+test "a naming from the page counts once, whatever the network does" with test_tabs {
+  play_with_loaded_dice(() => {
+    party = ready_to_name()
+    tab = party.tab("Ann")
+    pick(tab, "umbrella", "Bo's")
+    tab.set_network(each(:lost_request(1), :lost_reply(1), :repeat(5s)))
+    tab.click("Name it")
+    wait(45s)
+    expect revealed(party) == ["umbrella: Bo"] and tab.is_visible("Friday night · Turn 6")
+    expect not tab.is_visible("That turn is over.")
+  })
+}
+
+test "a question that's left open doesn't name a bead on a later turn" with test_tabs {
+  play_with_loaded_dice(() => {
+    party = ready_to_name()
+    tab = party.tab("Ann")
+    pick(tab, "candle", "Cy's")
+    party.name_bead("Ann", umbrella, "Bo")
+    wait(2s)
+    if tab.is_visible("Name it") { tab.click("Name it") }
+    expect revealed(party) == ["umbrella: Bo"] and standing(party) == "turn 6 is Ann's"
+  })
+}
+
+test "on a phone, the whole tray comes into view to pick from, and the scores show every column"
+    with test_tabs {
+  play_with_loaded_dice(() => {
+    party = ready_to_name(players: 3)
+    party.name_bead("Ann", umbrella, "Bo")
+    tab = party.tab("Ann")
+    tab.resize(360, 720)
+    tab.click("Name a bead")
+    (tray, bar) = (tab.bounding_box(css(".tray")), tab.bounding_box(css(".bar")))
+    expect 0.0 < tray.y and tray.y + tray.height <= bar.y and bar.y + bar.height <= 720.5
+    tab.click("banana")
+    tab.type("Whose is it?", "Cy's")
+    expect not tab.overflows_horizontally(css("html"))
+    for button in ["Name this bead…", "Name it"] { tab.click(button) }
+    (header, news) = (tab.bounding_box(css(".shell > header")), tab.bounding_box(css(".news")))
+    expect header.y + header.height <= tab.bounding_box(css("h1")).y
+      and news.y + news.height <= 720.0
+
+    tab.click(css(".brand"))
+    column = tab.bounding_box(css("th:last-child"))
+    expect tab.has_text(css("th:last-child"), "Right namings") and column.x + column.width <= 360.0
   })
 }

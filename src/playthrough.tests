@@ -219,6 +219,7 @@ fn expect_board(party: Party, model: Model, name: Str) {
   board = party.board(name)
   expect board.my_bead == model.beads.get(name) and board.my_ballot is none
   expect board.turn == model.turn() and board.history == model.history
+  expect board.shakes_needed == 3 - min(model.shakes(), 3)
   for slot in board.slots {
     expect slot.has_fallen == not model.tray.has(slot.bead)
     owner = model.beads.filter((_, bead) => bead == slot.bead).keys()

@@ -6,7 +6,7 @@
 }
 
 .play, aside { display: grid; grid-template-columns: minmax(0, 1fr); gap: 1rem }
-.play { grid-area: play }
+.play { grid-area: play; scroll-margin-top: 5.5rem }  /* clear of the top bar */
 .past { grid-area: past }
 aside { grid-area: side }
 

@@ -8,6 +8,7 @@ import ./history { History, News }
 import ./how_to_play { HowToPlay }
 import ./layout { Shell }
 import ./lobby_panel { LobbyPanel }
+import ./naming_form { NamingForm }
 import ./seats { Seats }
 import ./secret_bead { SecretBead }
 import ./tray { Tray }
@@ -37,7 +38,7 @@ view GameScreen(id: Text) at "/games/{id}" in Shell {
   </title>
   <main class="flow">
     <div class="game">
-      <div class="play">
+      <div id="play" class="play">
         if @is_under_way and @me.is_away { <AwayNotice game_id={id} is_awaited={@me.is_awaited}/> }
         if @is_under_way and @has_requests { <CallOffNotice board={@game} me={@me}/> }
         match @game.phase {
@@ -53,6 +54,8 @@ view GameScreen(id: Text) at "/games/{id}" in Shell {
         }
         if @game.may_vote {
           <BallotForm board={@game} marked={@marked} key={@game.turn}/>
+        } else if @game.phase is :writing(writer) and writer.is_you {
+          <NamingForm board={@game} marked={@marked} key={@game.turn}/>
         } else {
           <Tray board={@game} marked={@marked}/>
         }

@@ -6,7 +6,7 @@ import ./bead { Glass }
 
 // What the last turn did, in a sentence or two.
 pub view News(board: Board, turn: PastTurn) {
-  <div class="news" role="status">
+  <div id="news" class="news" role="status" tabindex="-1">
     if turn.outcome is :named(naming) {
       <Verdict board={board} turn={turn} naming={naming} key={turn.number}/>
     } else {

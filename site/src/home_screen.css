@@ -22,3 +22,9 @@
 .badge { height: auto; white-space: normal }
 .beads { --bead-size: 1.75rem; display: flex; flex-wrap: wrap; gap: 0.2rem }
 .columns { align-items: start }
+
+/* All four columns fit on a phone, if their headings and a long name may wrap. */
+.scores :global(table) { width: 100%; min-width: 0; table-layout: auto }
+.scores :global(:is(th, th *, td)) { white-space: normal }
+.scores :global(th button) { height: auto; line-height: 1.2; text-align: inherit }
+.scores :global(td:first-child) { overflow-wrap: anywhere }

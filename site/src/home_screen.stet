@@ -88,7 +88,7 @@ view Scoreboard(scores: List<Score>) {
   ]
   live table = data_table.table(scores, score => copy score.name, @columns, is_paged: false)
 
-  <section class="stack">
+  <section class="stack scores">
     <h2>"Scores in your games"</h2>
     <data_table.Table
       table={@table}

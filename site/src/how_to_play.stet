@@ -16,6 +16,10 @@ pub view HowToPlay() {
       "Bend your judgment if you must. {ballot_secrecy.promise} A bead stays if at least half the voters tick it, and the rest fall. If all would fall, none do."
     </li>
     <li>
+      <strong>"Or name a rival's bead."</strong>
+      "After three shakes, you can say whose a bead is in place of writing a sieve. That bead falls. If you're right, you go again. If you're wrong, yours falls too."
+    </li>
+    <li>
       <strong>"Stay in the tray."</strong>
       "When a bead falls, everyone sees whose it was. The last owner with one left wins."
     </li>

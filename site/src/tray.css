@@ -73,6 +73,9 @@
 
 :checked ~ .tick { border-color: #2f7a40; background: #2f7a40; color: #fff }
 
+.pick:has(:checked) { background: light-dark(#fffdf8d9, #5d3a2a99); box-shadow: inset 0 0 0 2px var(--primary) }
+.pick > :checked ~ .tick { border-color: var(--primary); background: var(--primary); color: var(--primary-foreground) }
+
 .mine .tag { background: var(--foreground); color: var(--background) }
 
 .mine::before {

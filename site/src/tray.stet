@@ -6,8 +6,9 @@ import ../../src/board { Board, Slot }
 import ../../src/game { Outcome }
 import ./bead { Glass }
 
-// Until the next sieve is written, this plays the last shake or naming once.
-pub view Tray(board: Board, marked: Bead?) {
+// Until the next sieve is written, this plays the last shake or naming once. While a writer
+// `is_picking` one to name, its beads are radio buttons.
+pub view Tray(board: Board, marked: Bead?, is_picking: Bool = false, picked: Bead? = none, on.pick: Bead) {
   live last = if board.phase is :voting(_, _) { none } else { board.history.first()?.outcome }
 
   <ul class="tray" class.shaking={@last is some(:shaken(_) | :jammed)} aria-label="The tray">
@@ -15,6 +16,18 @@ pub view Tray(board: Board, marked: Bead?) {
       <li>
         if slot.has_fallen {
           <Hole slot={slot} last={@last}/>
+        } else if is_picking {
+          <label class="place held choice pick" class.mine={marked == some(slot.bead)}>
+            <input
+              type="radio"
+              name="bead"
+              aria-label={slot.label}
+              checked={picked == some(slot.bead)}
+              on.change={on.pick(slot.bead)}
+            />
+            <Face slot={slot}/>
+            <span class="tick"><Icon name={icons.crosshair}/></span>
+          </label>
         } else {
           <div class="place held" class.mine={marked == some(slot.bead)}><Face slot={slot}/></div>
         }
