@@ -2,12 +2,14 @@ import tasks
 import test_tabs { BrowserTab, css }
 import server/scenarios { becomes_true, move_clock, wait }
 import ./game { Naming }
-import ./party { Party, gather }
+import ./party { Party, gather, usual_setup }
 import ./rigging {
   FakeRigging, Rigging, banana, candle, ladder, play_with_loaded_dice, ready_to_name, rigged_deal,
   teapot, umbrella,
 }
 import ./ending
+import ./invitations
+import ./lobby
 import ./waiting
 
 with scenarios, Rigging = FakeRigging {}
@@ -366,6 +368,39 @@ test "the writer picks a bead and a rival, is told the price, and can think agai
     expect tab.count(css(".tray input")) == 19 and tab.count(css(":checked:not(option)")) == 0
     expect tab.texts(css("option")) == ["Whose?", "Cy's", "Di's"]
     expect tab.is_disabled("Name this bead…")
+  })
+}
+
+// All that a neighbor could see of Ann's screen, as she picks the teapot and is asked to confirm.
+fn overlooked(party: Party) -> List<Text> {
+  tab = party.tab("Ann")
+  var seen = List<Text>()
+  for step in ["Name a bead", "teapot", "Name this bead…"] {
+    tab.click(step)
+    if step == "teapot" { tab.type("Whose is it?", "Bo's") }
+    seen.push(tab.screen().replace(party.id, ""))
+    seen.push(tab.attribute(css(".tray li:first-child > *"), "class") else "")
+  }
+
+  seen
+}
+
+test "picking your own bead looks just like picking another, unless you peek" with test_tabs {
+  play_with_loaded_dice(() => {
+    own = ready_to_name()
+    other = Party { ..own, id: own.client("Ann").send(Server.lobby.host(usual_setup())) }
+    code = other.board("Ann").code
+    for name in ["Bo", "Cy", "Di"] { _ = other.client(name).send(Server.invitations.join(code)) }
+    _ = rigged_deal(other, [candle, umbrella, banana, ladder])
+    for _ in 0..4 { other.sieve_out([]) }
+    wait(1s)
+    expect overlooked(own) == overlooked(other)
+
+    tab = own.tab("Ann")
+    tab.click("Name a bead")
+    expect tab.count(css(".mine")) == 0
+    tab.click("Peek")
+    expect tab.texts(css(".mine .tag")) == ["teapot"]
   })
 }
 

@@ -1,11 +1,14 @@
-// Each scene is played after two deals that differ in one player's bead, and fails if any route
+// Each scene is played after two deals that differ in who holds what, and fails if any route
 // then sends one of the others something different. Unlike the proofs, this finds every route by
 // itself, and compares the bytes that are sent.
 import server/scenarios { wait }
 import server/two_worlds
 import ./ending
-import ./party { gather }
-import ./rigging { FakeRigging, Rigging, play_with_loaded_dice, rigged_deal }
+import ./naming
+import ./party { Party, gather }
+import ./rigging {
+  FakeRigging, Rigging, play_with_loaded_dice, rigged_deal, banana, ladder, teapot, umbrella,
+}
 import ./waiting
 
 with scenarios, Rigging = FakeRigging {}
@@ -49,6 +52,47 @@ test "nobody can tell which bead another player holds, not even the host" {
 
       wait(2m)
       expect party.board("Ann").turn == if ending is :won_by_bo { 4 } else { 3 }
+    },
+  )
+}
+
+// Has this player try a true guess and a false one, neither of which is allowed.
+fn probe(party: Party, name: Str) {
+  (turn, bo_id) = (party.board(name).turn, party.id_of("Bo"))
+  for bead in [umbrella, ladder] {
+    expect party.client(name)
+        .post_call(Server.naming.name_bead(party.id, turn, bead, bo_id))
+        .status()
+      >= 400
+  }
+}
+
+test "a naming tells nothing of the beads that stay, whether it's accepted or refused" {
+  set_time_limit(5m)
+  is_right = each(false, true)
+  two_worlds.run(
+    scene => play_with_loaded_dice(scene),
+    worlds => {
+      // Bo and Di have the umbrella and the ladder, one way round in each world.
+      party = gather(["Ann", "Bo", "Cy", "Di"])
+      _ = worlds.secretly_either(
+        owner: party.client("Bo"),
+        outsiders: [party.client("Ann"), party.client("Cy")],
+        () => rigged_deal(party, [teapot, umbrella, banana, ladder]),
+        () => rigged_deal(party, [teapot, ladder, banana, umbrella]),
+      )
+
+      probe(party, "Ann")
+      for _ in 0..4 { party.sieve_out([]) }
+      probe(party, "Cy")
+      party.name_bead("Ann", banana, if is_right { "Cy" } else { "Bo" })
+      if is_right { _ = party.write() }
+      for name in ["Ann", "Cy"] {
+        probe(party, name)
+        party.try_what_is_refused(name)
+      }
+
+      expect party.board("Ann").turn == 6
     },
   )
 }
