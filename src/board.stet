@@ -19,7 +19,7 @@ pub data Board {
   slots: List<Slot>,
   seats: List<Seat>,
   history: List<PastTurn>,  // newest first
-  shakes_needed: Int,  // before a bead may be named
+  shakes_needed: Int,       // before a bead may be named
   may_vote: Bool,
   may_call_off: Bool,
   rematch_host: Seat?,

@@ -2,7 +2,8 @@
 import calls
 import unicode
 import ../share/terms {
-  Bead, Label, Pace, Setup, Sieve, Title, all_beads, max_players, min_ballots, shakes_before_naming, tray_size,
+  Bead, Label, Pace, Setup, Sieve, Title, all_beads, max_players, min_ballots, shakes_before_naming,
+  tray_size,
 }
 import ./invisible
 

@@ -20,7 +20,12 @@ import ./state { database }
 
 // Only these can look at a secret. The first gives a player their own, and the others return
 // nothing.
-claim never uses private_rows.read_as except [access.own, referee.end_turn, referee.judge_naming, state.State.rules]
+claim never uses private_rows.read_as except [
+  access.own,
+  referee.end_turn,
+  referee.judge_naming,
+  state.State.rules,
+]
 
 fn main() {
   system.private_file_modes()  // so that this machine's other users can't read what it saves

@@ -16,18 +16,8 @@ pub fn end_turn(edit db: State, id: Str, game: Game, now: Moment) {
     and db.games.row(id) is some(saved)
     and rules.is_true_record(record, game.stage, game.tray, cast)
     and saved.tray == tray_after(game, cast)
-    and follows_from_tray(saved, game, record.writer, db, id)
-
-  // Nothing else in the game changes, so nothing else can carry a secret.
-  claim db.games.row(id) is some(saved) and saved.turn == game.turn + 1 and identical(saved, Game {
-    ..game,
-    turn: saved.turn,
-    tray: saved.tray,
-    shown: saved.shown,
-    stage: saved.stage,
-    since: now,
-    asking_to_stop: [],
-  })
+    and follows_from_tray(saved, game, record, db, id)
+  claim db.games.row(id) is some(saved) and changes_nothing_else(saved, game, now)
 
   (turn, tray) = match game.stage {
     :writing(writer) => (Turn { writer, sieve: none, outcome: :skipped }, copy game.tray)
@@ -45,6 +35,30 @@ pub fn end_turn(edit db: State, id: Str, game: Game, now: Moment) {
 
 // The same, for a turn on which the writer says that `bead` is `rival`'s.
 pub fn judge_naming(edit db: State, id: Str, game: Game, now: Moment, bead: Bead, rival: Str) {
+  claim db.turns.row((id, game.turn)) is some(record)
+    and db.games.row(id) is some(saved)
+    and rules.is_true_naming(record, game, saved.tray, db.beads, id)
+    and record.outcome is :named(said)
+    and said.bead == bead
+    and said.rival == rival
+    and saved.tray == rules.left_by_naming(db.beads, id, game.tray, record.writer, bead, rival)
+    and follows_from_tray(saved, game, record, db, id)
+  claim db.games.row(id) is some(saved) and changes_nothing_else(saved, game, now)
+
+  // The rival stays in if the naming is wrong, and the writer if it's right.
+  claim if game.stage is :writing(namer)
+      and rules.bead_of(db.beads, id, namer) is some(own)
+      and rules.bead_of(db.beads, id, rival) is some(rivals)
+      and own != rivals
+      and game.tray.has(own)
+      and game.tray.has(rivals)
+      and game.players.has(namer)
+      and game.players.has(rival) {
+    db.games.row(id) is some(saved)
+      and saved.shown.has(rival) == (rivals == bead)
+      and saved.shown.has(namer) == (rivals != bead)
+  }
+
   :writing(writer) = game.stage else panic("a naming takes the place of a sieve")
   is_right = bead_of(db, id, rival) == some(bead)
   forfeit = if is_right { none } else { bead_of(db, id, writer) }
@@ -55,6 +69,13 @@ pub fn judge_naming(edit db: State, id: Str, game: Game, now: Moment, bead: Bead
 
 // Saves a turn's record, and the game that follows from the beads that it has left in the tray.
 fn save_turn(edit db: State, id: Str, game: Game, now: Moment, take turn: Turn, tray: [Bead]) {
+  claim db.turns.row((id, game.turn)) is some(record)
+    and identical(record, old turn)
+    and db.games.row(id) is some(saved)
+    and saved.tray == tray
+    and follows_from_tray(saved, game, record, db, id)
+    and changes_nothing_else(saved, game, now)
+
   dealt = owners(db, id, game)
   next = standing.after_turn(game, turn.writer, tray, dealt, goes_again: turn.is_right_naming())
   prove identical(
@@ -74,6 +95,19 @@ fn save_turn(edit db: State, id: Str, game: Game, now: Moment, take turn: Turn, 
   db.games.put(id, Game { ..next, since: now, asking_to_stop: [] })
 }
 
+// Nothing else in the game changes, so nothing else can carry a secret.
+spec fn changes_nothing_else(saved: Game, game: Game, now: Moment) -> Bool {
+  saved.turn == game.turn + 1 and identical(saved, Game {
+    ..game,
+    turn: saved.turn,
+    tray: saved.tray,
+    shown: saved.shown,
+    stage: saved.stage,
+    since: now,
+    asking_to_stop: [],
+  })
+}
+
 spec fn tray_after(game: Game, ballots: [Ballot]) -> [Bead] {
   held = rules.held_by(ballots, game.tray)
   if game.stage is :voting(_) and ballots.size >= 2 and not held.is_empty() {
@@ -84,10 +118,11 @@ spec fn tray_after(game: Game, ballots: [Ballot]) -> [Bead] {
 }
 
 // Whether the stage and the owners who are shown are those that the saved tray calls for.
-spec fn follows_from_tray(saved: Game, game: Game, writer: Str, db: State, id: Str) -> Bool {
+spec fn follows_from_tray(saved: Game, game: Game, record: Turn, db: State, id: Str) -> Bool {
   were_in = rules.owners_in(db.beads, id, game.players, game.tray)
   left = rules.owners_in(db.beads, id, game.players, saved.tray)
-  identical(saved.stage, standing.next_stage(game, writer, were_in, left, false))
+  goes_again = record.outcome is :named(naming) and naming.is_right
+  identical(saved.stage, standing.next_stage(game, record.writer, were_in, left, goes_again))
     and rules.is_fair_stage(saved.stage, were_in, left)
     and every player: Text {
       saved.shown.get(player)

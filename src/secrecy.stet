@@ -13,6 +13,7 @@ import ./game { Game }
 import ./home
 import ./invitations
 import ./lobby
+import ./naming
 import ./referee
 import ./rules
 import ./sieve { Ballot }
@@ -88,6 +89,7 @@ pub fn other_queries_ignore_secrets(
 pub type Move =
   | write_sieve(turn: Int, sieve: Sieve)
   | vote(turn: Int, ticked: List<Bead>)
+  | name_bead(turn: Int, bead: Bead, rival: Text)
   | carry_on(turn: Int)
   | come_back
   | call_off(turn: Int)
@@ -98,6 +100,7 @@ fn make(move: Move, user: User, edit db: State, now: Now, id: Text) {
   match move {
     :write_sieve(turn, sieve) => turns.write_sieve(user, edit db, now, id, turn, sieve)
     :vote(turn, ticked) => turns.vote(user, edit db, now, id, turn, ticked)
+    :name_bead(turn, bead, rival) => naming.name_bead(user, edit db, now, id, turn, bead, rival)
     :carry_on(turn) => waiting.carry_on(user, edit db, now, id, turn)
     :come_back => waiting.come_back(user, edit db, id)
     :call_off(turn) => ending.call_off(user, edit db, id, turn)
@@ -250,6 +253,99 @@ pub fn shake_keeps_ballots_secret(
   prove saved.shown == other_saved.shown
   proof_only(
     other_saved == saved and other.turns.get((id, game.turn)) == db.turns.get((id, game.turn))
+  )
+}
+
+// Take any two deals, with any ballots, that agree on who owned the beads that a naming drops. It
+// gets the same reply with both, and saves the same game and record.
+pub fn naming_keeps_secrets(
+  edit db: State,
+  user: User,
+  now: Now,
+  id: Text,
+  turn: Int,
+  bead: Bead,
+  rival: Text,
+  secrets: State,
+) -> ProofOnly<Bool> fails nothing {
+  claim result
+
+  var other = copy db
+
+  // allow(lost-edit): this copy is only there to compare.
+  (other.beads, other.ballots) = (copy secrets.beads, copy secrets.ballots)
+  game = db.games.get(id) else return proof_only(true)
+  first = reply(() => naming.name_bead(user, edit db, now, id, turn, bead, rival))
+  second = reply(() => naming.name_bead(user, edit other, now, id, turn, bead, rival))
+  (some(saved), some(other_saved)) =
+    (db.games.get(id), other.games.get(id)) else return proof_only(false)
+  prove identical(first, second)
+  if first is :refused(_) {
+    return proof_only(identical(first, second) and other_saved == saved)
+  }
+
+  if not game.players.all(
+    player => looks_the_same(
+      rules.bead_of(db.beads, id, player),
+      rules.bead_of(other.beads, id, player),
+      saved.tray,
+    )
+  ) {
+    return proof_only(identical(first, second))
+  }
+
+  prove not saved.tray.has(bead)
+  prove (rules.bead_of(db.beads, id, rival) == some(bead))
+    == (rules.bead_of(other.beads, id, rival) == some(bead))
+  prove saved.tray == other_saved.tray
+  prove every held in saved.tray { game.tray.has(held) }
+  proof same_owners_in(db, other, id, game.players, saved.tray, game.tray)
+  proof same_owners_in(db, other, id, game.players, saved.tray, saved.tray)
+  prove other.turns.row((id, turn)) == db.turns.row((id, turn))
+  prove saved.stage == other_saved.stage
+  prove every player in game.players { saved.shown.get(player) == other_saved.shown.get(player) }
+  prove every player: Text { saved.shown.get(player) == other_saved.shown.get(player) }
+  prove saved.shown == other_saved.shown
+  proof_only(
+    identical(first, second)
+      and other_saved == saved
+      and other.turns.get((id, turn)) == db.turns.get((id, turn))
+  )
+}
+
+// Whether these are the same bead, or two that are both still in the tray.
+fn looks_the_same(held: Bead?, other_held: Bead?, tray: [Bead]) -> Bool {
+  held == other_held
+    or (held is some(one) and other_held is some(another) and tray.has(one) and tray.has(another))
+}
+
+// Two deals that look the same once `left` is left have the same owners in any larger tray.
+proof fn same_owners_in(
+  db: State,
+  other: State,
+  id: Str,
+  players: [Text],
+  left: [Bead],
+  tray: [Bead],
+) {
+  require every player in players {
+    looks_the_same(
+      rules.bead_of(db.beads, id, player),
+      rules.bead_of(other.beads, id, player),
+      left,
+    )
+  }
+
+  require every bead in left { tray.has(bead) }
+  claim identical(
+    rules.owners_in(db.beads, id, players, tray),
+    rules.owners_in(other.beads, id, players, tray),
+  )
+
+  proof filter_same(
+    players,
+    player => rules.bead_of(db.beads, id, player) is some(bead) and tray.has(bead),
+    player => rules.bead_of(other.beads, id, player) is some(bead) and tray.has(bead),
   )
 }
 

@@ -39,8 +39,8 @@ pub type Names = store.Table<Text, PlayerName>
 pub type Games = store.Table<Text, Game, store.InMemory, GameIndexes>
 
 pub type State {
-  pub names: Names = store.Table(),                           // by user id
-  pub games: Games = store.Table(),                           // by id
+  pub names: Names = store.Table(),  // by user id
+  pub games: Games = store.Table(),  // by id
 
   // By game and number.
   pub turns: store.Table<(Text, Int), Turn, store.InMemory, TurnIndexes> = store.Table(),
@@ -192,6 +192,10 @@ pub State is saved_state.Stored {
       (id, was, now) => rules.naming_puts_some_out(after, id, was, now),
     )
     tx.guard_rule("a naming puts someone out, and never everyone", some_are_out)
+    if not tx.skips_proof {
+      proved require if before.owners_are_sound() { some_are_out }
+      proved require if before.owners_are_sound() { after.owners_are_sound() }
+    }
 
     is_counted_in = ballots.all_changes(
       before.ballots,
@@ -291,4 +295,24 @@ spec fn State.is_valid(self) -> Bool {
   }
 }
 
-pub proof fn new_state_is_valid() { claim State {}.is_valid() }
+// A lobby has a full tray. While a game is under way, no two players share a bead, an owner who
+// isn't shown has theirs in the tray, and the writer is one of those. Every change keeps this too.
+spec fn State.owners_are_sound(self) -> Bool {
+  every id: Text {
+    if @games.row(id) is some(game) {
+      (if game.stage is :gathering { game.tray == terms.all_beads and game.shown.is_empty() })
+        and (if game.stage is :writing(writer) { not game.shown.has(writer) })
+        and if game.stage is :writing(_) | :voting(_) {
+          every player in game.players {
+            rules.bead_of(@beads, id, player) is some(bead)
+              and (game.shown.has(player) or game.tray.has(bead))
+              and every other in game.players {
+                other == player or rules.bead_of(@beads, id, other) != some(bead)
+              }
+          }
+        }
+    }
+  }
+}
+
+pub proof fn new_state_is_valid() { claim State {}.is_valid() and State {}.owners_are_sound() }

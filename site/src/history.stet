@@ -35,7 +35,9 @@ view Verdict(board: Board, turn: PastTurn, naming: Naming) {
       }
       if naming.is_right and board.phase is :writing(_) { <p>"{turn.writer} goes again."</p> }
     </div>
-    <strong class="stamp">if naming.is_right { "Right!" } else { "Wrong!" }</strong>
+    <strong class="stamp">
+      if naming.is_right { "Right!" } else { "Wrong!" }
+    </strong>
   </div>
 }
 

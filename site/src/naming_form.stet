@@ -47,18 +47,32 @@ pub view NamingForm(board: Board, marked: Bead?) {
         </p>
       } else {
         <p class="muted">
-          if @is_picking { "Pick a bead, and say whose it is. {price}" } else { "Or have you worked out whose a bead is?" }
+          if @is_picking {
+            "Pick a bead, and say whose it is. {price}"
+          } else {
+            "Or have you worked out whose a bead is?"
+          }
         </p>
         <button type="button" class="small" on.click={toggle()}>
           if @is_picking { "Cancel" } else { <Icon name={icons.crosshair}/>"Name a bead" }
         </button>
       }
     </div>
-    <Tray board={board} marked={marked} is_picking={@is_picking} picked={@picked} on.pick={@picked = value}/>
+    <Tray
+      board={board}
+      marked={marked}
+      is_picking={@is_picking}
+      picked={@picked}
+      on.pick={@picked = value}
+    />
     if @is_picking {
       <div class="card bar">
         <p role="status">
-          if @picked is some(bead) { <strong>"“{board.slots[bead].label}”"</strong> " is" } else { "Pick a bead" }
+          if @picked is some(bead) {
+            <strong>"“{board.slots[bead].label}”"</strong> " is"
+          } else {
+            "Pick a bead"
+          }
         </p>
         <select aria-label="Whose is it?" value={edit @rival_id}>
           <option value="">"Whose?"</option>

@@ -8,7 +8,13 @@ import ./bead { Glass }
 
 // Until the next sieve is written, this plays the last shake or naming once. While a writer
 // `is_picking` one to name, its beads are radio buttons.
-pub view Tray(board: Board, marked: Bead?, is_picking: Bool = false, picked: Bead? = none, on.pick: Bead) {
+pub view Tray(
+  board: Board,
+  marked: Bead?,
+  is_picking: Bool = false,
+  picked: Bead? = none,
+  on.pick: Bead,
+) {
   live last = if board.phase is :voting(_, _) { none } else { board.history.first()?.outcome }
 
   <ul class="tray" class.shaking={@last is some(:shaken(_) | :jammed)} aria-label="The tray">
