@@ -1,6 +1,6 @@
 # Through the Sieve
 
-A describing game for 3 to 12 friends, in one room or over a few days. The host fills a tray with twenty beads, each labeled with an ordinary thing, and everyone is secretly dealt one. On a turn, a player writes a sieve, such as "things you could take on a train". Everyone else ticks the beads that fit, and those with under half the votes fall out. Ballots are never shown, but what falls can give ticks away. The last owner with a bead in the tray wins.
+A describing game for 3 to 12 friends, in one room or over a few days. The host fills a tray with twenty beads, each labeled with an ordinary thing, and everyone is secretly dealt one. On a turn, a player writes a sieve, such as "things you could take on a train". Everyone else ticks the beads that fit, and those with under half the votes fall out. Ballots are never shown, but what falls can give ticks away. After three shakes, a player may name a bead as a rival's in place of a sieve. That bead falls, and they go again if they're right, or lose their own if they're wrong. The last owner with a bead in the tray wins.
 
     stet run --watch    # serves it at http://127.0.0.1:8081, and needs Node 22.15 or later
     stet test           # runs the tests, some of them in Chromium
@@ -16,46 +16,49 @@ It needs no settings. Sign up with a name and a password, host a game, and send 
 - A game starts with a full tray of different labels. No new label, game name or sieve is made only of characters that draw nothing, and those never tell labels apart. Which characters they are is only tested.
 - The deal gives three or more players a different bead each. After it, no bead is swapped, and the labels, the players and the pace don't change.
 - Only its writer sets a sieve, and it's never reworded. Nobody votes for someone else, on their own sieve or on a turn that's over. Handing in a ballot marks a player as having voted, and nobody is marked without one.
-- A shake leaves just the beads that at least half the saved ballots ticked, or all of them if it would otherwise leave none. With fewer than two ballots nothing falls, and nothing else changes the tray.
+- A shake leaves just the beads that at least half the saved ballots ticked, or all of them if it would otherwise leave none. With fewer than two ballots nothing falls, and nothing but a shake or a naming changes the tray.
+- Only the writer names a bead, in place of a sieve and after three shakes. The bead is in the tray, and the rival is another owner who's still in. It brings the namer back, and leaves the others away or here as they were.
+- A naming drops the named bead, the namer's too just when it's wrong, and no other. It always puts someone out, and never everyone.
 - An owner is shown when their bead falls, and not before, unless they've won and show it. The game goes on while two owners are in. The last owner wins, or the last owners share the win if they fall together, and the game then stays over.
 - A game is only called off once every owner who's still in and isn't away has a request standing, and by a player who is out only if all those owners are away. Nobody makes or takes back another's request, and none outlasts its turn.
-- Each turn that ends has one record, with its number, its writer, its sieve and what fell, or why nothing did. No record is rewritten.
-- The clock starts at the deal, at each sieve and at the end of each turn, and at no other time. Until it runs out, a turn only ends once every voter who isn't away has voted, and nobody is marked as away. Only someone who missed their move ever is.
+- Each turn that ends has one record, with its number, its writer, its sieve or naming, and what fell, or why nothing did. A naming's says truly whether it was right. No record is rewritten.
+- The clock starts at the deal, at each sieve and at the end of each turn, and at no other time. Until it runs out, a turn only ends by its writer's naming or once every voter who isn't away has voted, and nobody is marked as away. Only someone who missed their move ever is.
 
 **Of today's routes:**
-- A fair request is accepted, and no other: a deal, a sieve, a ballot, carrying on once time is up, asking to call off, taking that back, or a player's request for their board. The sieve and the ticks are saved as they were sent, apart from ticks for fallen beads. No ballot leaves a vote open with nobody to wait for.
+- A fair request is accepted, and no other: a deal, a sieve, a naming, a ballot, carrying on once time is up, asking to call off, taking that back, or a player's request for their board. The sieve, the naming and the ticks are saved as they were sent, apart from ticks for fallen beads. No ballot leaves a vote open with nobody to wait for.
 - A request to call off is saved and brings its player back. It ends the game if nobody else is needed, and otherwise leaves the turn as it was. One that's taken back is gone.
 - The voters who are away are waited for just when the others can't make two ballots, at any size of table (src/game.stet). A turn's first ballot never ends it while there's another voter.
-- When a turn ends, the next writer is the next owner round the table who's still in and isn't away, unless they're all away (src/standing.stet).
+- After a right naming, the namer has the next turn, if there is one. When any other turn ends, the next writer is the next owner round the table who's still in and isn't away, unless they're all away (src/standing.stet).
 
 **Of secrets** (src/secrecy.stet):
 - No query's reply or refusal depends on which bead another player holds, or on what they've ticked.
-- Nor does the reply to a sieve, a ballot, carrying on, coming back, asking to call off, taking that back or showing a bead. Unless it ends the turn, nor does the game that it saves.
+- Nor does the reply to a sieve, a naming, a ballot, carrying on, coming back, asking to call off, taking that back or showing a bead. Unless it ends the turn, nor does the game that it saves.
 - Nor does that saved game depend on the mover's own bead or ticks, unless they're a winner showing their bead.
-- The referee, which ends a turn, saves the same game and record whichever bead a player holds, of those that stay in the tray. It also does whatever a voter ticked, as long as the same beads get half the votes.
-- The compiler checks that only three functions can look inside a secret: one gives a player their own, one ends a turn, and one holds the store's rules. It also checks that the lobby's mutations, the deal, the rematch, and asking to call off or taking that back look inside none that's saved.
+- A naming gets the same reply whatever anyone holds or has ticked. It saves the same game and record for any two deals that differ only in who holds the beads that stay.
+- When the referee ends any other turn, it saves the same game and record whichever bead a player holds, of those that stay in the tray. It also does whatever a voter ticked, as long as the same beads get half the votes.
+- The compiler checks that only four functions can look inside a secret: one gives a player their own, one judges a naming, one ends any other turn, and one holds the store's rules. It also checks that the lobby's mutations, the deal, the rematch, and asking to call off or taking that back look inside none that's saved.
 
-**Where the proofs stop.** They're about calls that return, so they don't rule out a panic, which saves nothing. They take the word of Stet's store for how it keeps rows, and of its server for who is calling and what time it is. They cover this release's changes, and not rows that an earlier one saved. The proofs about secrets list their routes by hand. Of what a move saves, they compare only that game, and they leave out what a move that ends a turn hands to the referee, and what the deal does with the beads that it has just drawn. They say nothing of timing, or of what the length of a player's own replies tells someone who watches their network. What falls does tell something about the ballots, and with two voters it can tell everything (see NOTES.md).
+**Where the proofs stop.** They're about calls that return, so they don't rule out a panic, which saves nothing. They take the word of Stet's store for how it keeps rows, and of its server for who is calling and what time it is. They cover this release's changes, and not rows that an earlier one saved. The proofs about secrets list their routes by hand. Of what a move saves, they compare only that game and a naming's record, and they leave out what a ballot or carrying on hands to the referee, and what the deal does with the beads that it has just drawn. They say nothing of timing, or of what the length of a player's own replies tells someone who watches their network. What falls does tell something about the ballots, and with two voters it can tell everything (see NOTES.md).
 
 ## What's checked at run time
-Each rule about the saved game is also checked at every save, and a change that breaks one saves nothing. The proof that a turn doesn't end early needs everyone who's shown as having voted to have a ballot, so a new release checks that of the saved games as it starts.
+Each rule about the saved game is also checked at every save, and a change that breaks one saves nothing. The proof that a turn doesn't end early needs everyone who's shown as having voted to have a ballot, so a new release checks that of the saved games as it starts. The proof that a naming puts someone out, and never everyone, needs the players' beads to differ, and the writer and every owner who isn't shown to be in. Every change is proved to keep that so. It isn't checked of older games at the start, so for those the rule rests on its check at each naming.
 
 ## What's only tested
 - That the deal can't be guessed. Over thousands of deals, every order of play and every bead comes up about as often as any other, whatever the player's seat or another's bead.
-- That no route at all gives away a bead or a ballot, by playing a scene with two deals, or two ballots, and comparing all that the others are sent. Leaving, removing a player and a rematch in mid-game are only compared as refusals.
-- That the board shows what's saved, and everything on the page, such as the warning about two voters, by scenes that read back what each player sees.
-- How long each pace waits, coming back, that no other move counts as asking to call off, invitations, rematches, scores, the limit on a host's games, spacing in names and labels, that older games with invisible labels play on, and that a stranger learns nothing of a game by any other route.
-- Races, lost replies, crashes and restarts, and whole random games against a plain model, with their history, writers, clock and requests to call off.
+- That no route at all gives away a bead or a ballot, by playing a scene with two deals, or two ballots, and comparing all that the others are sent. One scene has right, wrong and refused namings. Leaving, removing a player and a rematch in mid-game are only compared as refusals.
+- That the board shows what's saved, and everything on the page, such as the warning about two voters, the clock, and that picking your own bead to name looks like picking another, by scenes that read back what each player sees.
+- Which reason a refused naming gives, how long each pace waits, coming back, that no other move counts as asking to call off, invitations and their pasted links, rematches, scores and their right namings, the limit on a host's games, spacing in names and labels, that older games with invisible labels play on, and that a stranger learns nothing of a game by any other route.
+- Races, lost replies, crashes and restarts, and whole random games against a plain model, with their history, writers, namings, clock and requests to call off.
 
 Whoever runs the server can read the beads and ballots in its files.
 
 ## Finding your way
 - src/game.stet is a game as it's saved. src/state.stet has the tables and applies src/rules.stet to every change, and src/access.stet says who may see and do what.
-- A game goes through src/lobby, invitations, deal, turns, waiting and ending.stet. src/board.stet and src/home.stet are what the page reads.
+- A game goes through src/lobby, invitations, deal, turns, naming, waiting and ending.stet. src/board.stet and src/home.stet are what the page reads.
 - src/invisible.stet says which characters draw nothing.
 - site/ is the page, which starts in site/src/app.stet, and share/terms.stet has the limits that both sides use.
 
-The page uses Stet's look, icons, avatars, dialog, toasts, drafts, relative time and data table. The tray is a grid of checkboxes and the turns are a plain list, since neither is a table to sort.
+The page uses Stet's look, icons, avatars, dialog, toasts, drafts, relative time and data table. The tray is a grid of checkboxes or radio buttons and the turns are a plain list, since neither is a table to sort. A rival is picked from the browser's own select, since a few plain names need no search. The last minute of a player's own clock is counted by hand, since relative time calls all of it "now".
 
 ## Putting it online
 This is a server for a circle of friends, so a game's code never expires and neither does a game. A public site would lack:
