@@ -28,3 +28,8 @@
 .scores :global(:is(th, th *, td)) { white-space: normal }
 .scores :global(th button) { height: auto; line-height: 1.2; text-align: inherit }
 .scores :global(td:first-child) { overflow-wrap: anywhere }
+
+@media (max-width: 40rem) {
+  .scores :global(:is(th, td):not(:first-child)) { padding-inline-start: 0 }
+  .scores :global(:is(th, td):not(:last-child)) { padding-inline-end: 0.25rem }
+}

@@ -1,6 +1,6 @@
 .steps {
   display: grid;
-  grid-template-columns: repeat(auto-fit, minmax(min(14rem, 100%), 1fr));
+  grid-template-columns: repeat(auto-fit, minmax(min(12.5rem, 100%), 1fr));
   gap: 1rem 1.75rem;
   max-width: none;
   padding: 0;
