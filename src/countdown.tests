@@ -1,0 +1,121 @@
+// What each player is told of the time that a turn has left.
+import calls { Edit }
+import test_tabs { BrowserTab, css }
+import server/scenarios { becomes_true, wait }
+import ../share/terms { Pace, Setup }
+import ./main { play }
+import ./party { Party, gather, usual_setup }
+import ./rigging {
+  FakeRigging, Rigging, banana, ladder, play_with_loaded_dice, rigged_deal, teapot, umbrella,
+}
+import ./deal
+import ./lobby
+
+with scenarios, test_tabs, Rigging = FakeRigging {}
+
+const button = "Carry on without them"
+const your_time_is_up = "The others can carry on without you now. You can still move until they do."
+
+fn waiting(time: Str) -> Text { "You can carry on without them in {time}." }
+
+fn awaited(time: Str) -> Text { "The others can carry on without you in {time}." }
+
+// All that a page says of carrying on, which is one sentence or the button.
+fn told(tab: BrowserTab) -> Text {
+  tab.texts(css(".clock, aside .card > small, aside .card > button"))
+    .filter(text => text.lower_ascii().contains("carry on"))
+    .join(" ")
+}
+
+fn dealt_at(pace: Pace) -> Party {
+  party = gather(["Ann", "Bo", "Cy", "Di"])
+  change = Edit.of(usual_setup(), Setup { ..usual_setup(), pace })
+  _ = party.client("Ann").send(Server.lobby.change_setup(party.id, change))
+  party.client("Ann").send(Server.deal.start(party.id))
+  party
+}
+
+// The pages of the first players in the order of play.
+fn first_tabs(party: Party, count: Size) -> List<BrowserTab> {
+  party.seated()[..count].map(name => party.tab(name))
+}
+
+fn wait_until(moment: Moment) { wait(moment - Clock.now()) }
+
+test "the writer and a player who's waiting count down together, and only then is it now" {
+  set_time_limit(2m)
+  play(() => {
+    party = dealt_at(:together)
+    began = Clock.now()
+    tabs = first_tabs(party, 2)
+    for (after, time) in [
+      (1.5s, "1 minute 59 seconds"),
+      (30.5s, "1 minute 30 seconds"),
+      (59.5s, "1 minute 1 second"),
+      (60.5s, "1 minute"),
+      (75.5s, "45 seconds"),
+      (119.5s, "1 second"),
+    ] {
+      wait_until(began + after)
+      expect tabs.map(tab => told(tab)) == [awaited(time), waiting(time)]
+    }
+
+    wait_until(began + 120.5s)
+    expect told(tabs[0]) == your_time_is_up and told(tabs[1]) == button
+  })
+}
+
+test "a sieve starts everyone's count again, and a voter's goes on once they've voted" {
+  set_time_limit(2m)
+  play(() => {
+    party = dealt_at(:together)
+    wait(95s)
+    tabs = first_tabs(party, 4)
+    wait(5s)
+    voters = party.write()
+    began = Clock.now()
+    party.vote(voters[0], [0])
+    wait_until(began + 30.5s)
+    (theirs, mine) = (waiting("1 minute 30 seconds"), awaited("1 minute 30 seconds"))
+    expect tabs.map(tab => told(tab)) == [theirs, theirs, mine, mine]
+
+    tabs[2].click("None of these fit")
+    wait_until(began + 31.5s)
+    expect told(tabs[2]) == waiting("1 minute 29 seconds")
+  })
+}
+
+test "a slow game counts in hours, then in minutes, and then in seconds" {
+  set_time_limit(2m)
+  play(() => {
+    party = dealt_at(:over_days)
+    ends = Clock.now() + 24h
+    wait(90m)
+    tabs = first_tabs(party, 2)
+    for (left, time) in [
+      (22h + 29m, "22 hours"),
+      (150s, "2 minutes"),
+      (89.5s, "1 minute 30 seconds"),
+      (29.5s, "30 seconds"),
+    ] {
+      wait_until(ends - left)
+      expect tabs.map(tab => told(tab)) == [awaited(time), waiting(time)]
+    }
+  })
+}
+
+test "a right naming takes the button away, and starts the count again for the same writer" {
+  set_time_limit(2m)
+  play_with_loaded_dice(() => {
+    party = gather(["Ann", "Bo", "Cy", "Di"])
+    _ = rigged_deal(party, [teapot, banana, umbrella, ladder])
+    for _ in 0..4 { party.sieve_out([]) }
+    wait(2m)
+    tabs = first_tabs(party, 2)
+    expect becomes_true(1s, () => told(tabs[1]) == button)
+    party.name_bead("Ann", umbrella, "Cy")
+    wait(10.5s)
+    time = "1 minute 50 seconds"
+    expect tabs.map(tab => told(tab)) == [awaited(time), waiting(time)]
+  })
+}
