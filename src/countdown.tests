@@ -10,15 +10,16 @@ import ./rigging {
 }
 import ./deal
 import ./lobby
+import ./waiting
 
 with scenarios, test_tabs, Rigging = FakeRigging {}
 
 const button = "Carry on without them"
 const your_time_is_up = "The others can carry on without you now. You can still move until they do."
 
-fn waiting(time: Str) -> Text { "You can carry on without them in {time}." }
+fn for_waiting(time: Str) -> Text { "You can carry on without them in {time}." }
 
-fn awaited(time: Str) -> Text { "The others can carry on without you in {time}." }
+fn for_awaited(time: Str) -> Text { "The others can carry on without you in {time}." }
 
 // All that a page says of carrying on, which is one sentence or the button.
 fn told(tab: BrowserTab) -> Text {
@@ -57,7 +58,7 @@ test "the writer and a player who's waiting count down together, and only then i
       (119.5s, "1 second"),
     ] {
       wait_until(began + after)
-      expect tabs.map(tab => told(tab)) == [awaited(time), waiting(time)]
+      expect tabs.map(tab => told(tab)) == [for_awaited(time), for_waiting(time)]
     }
 
     wait_until(began + 120.5s)
@@ -76,12 +77,12 @@ test "a sieve starts everyone's count again, and a voter's goes on once they've 
     began = Clock.now()
     party.vote(voters[0], [0])
     wait_until(began + 30.5s)
-    (theirs, mine) = (waiting("1 minute 30 seconds"), awaited("1 minute 30 seconds"))
+    (theirs, mine) = (for_waiting("1 minute 30 seconds"), for_awaited("1 minute 30 seconds"))
     expect tabs.map(tab => told(tab)) == [theirs, theirs, mine, mine]
 
     tabs[2].click("None of these fit")
     wait_until(began + 31.5s)
-    expect told(tabs[2]) == waiting("1 minute 29 seconds")
+    expect told(tabs[2]) == for_waiting("1 minute 29 seconds")
   })
 }
 
@@ -99,7 +100,7 @@ test "a slow game counts in hours, then in minutes, and then in seconds" {
       (29.5s, "30 seconds"),
     ] {
       wait_until(ends - left)
-      expect tabs.map(tab => told(tab)) == [awaited(time), waiting(time)]
+      expect tabs.map(tab => told(tab)) == [for_awaited(time), for_waiting(time)]
     }
   })
 }
@@ -116,6 +117,63 @@ test "a right naming takes the button away, and starts the count again for the s
     party.name_bead("Ann", umbrella, "Cy")
     wait(10.5s)
     time = "1 minute 50 seconds"
-    expect tabs.map(tab => told(tab)) == [awaited(time), waiting(time)]
+    expect tabs.map(tab => told(tab)) == [for_awaited(time), for_waiting(time)]
+  })
+}
+
+// ## Against the server's own clock
+
+// Reads "… in 1 minute 30 seconds." as 90s. It's none if the sentence gives no time.
+fn time_in(sentence: Str) -> Duration? {
+  words = (try sentence.cut_text(" in ").1).split(' ').list()
+  var time = 0s
+  for at in 0..words.size by 2 {
+    unit = match words[at + 1].first_bytes(4) {
+      "hour" => 1h
+      "minu" => 1m
+      "seco" => 1s
+      else => return none
+    }
+
+    time += unit * try words[at].to_int()
+  }
+
+  time
+}
+
+fn time_left(party: Party) -> Duration {
+  party.board("Ann").patience_ends - party.client("Ann").send(Server.waiting.server_time())
+}
+
+// Whether a page may say this with so much time left. The first few moments after time is up are
+// allowed for the news to arrive.
+fn is_true(sentence: Str, left: Duration) -> Bool {
+  if sentence == button or sentence == your_time_is_up { return left <= 0s }
+  shown = time_in(sentence) else return false
+  if left > 2m {
+    return shown <= left + 1s and left - shown < if left < 1h { 1m } else { 1h }
+  }
+
+  left > -100ms and (shown - left).abs() <= 1s
+}
+
+test "all through a turn's end, each player is told the time that's really left" {
+  set_time_limit(3m)
+  (pace, has_sieve) = (each(Pace.all), each(false, true))
+  play(() => {
+    party = dealt_at(pace)
+    if has_sieve { _ = party.write() }
+    wait(max(time_left(party) - 185s, 0s))
+
+    // One of these two is waited for, and the other waits.
+    tabs = first_tabs(party, 2)
+    var left = time_left(party)
+    while left > -3s {
+      for tab in tabs { expect is_true(told(tab), left) }
+
+      // An odd step comes to look at every part of a second.
+      wait(if left > 125s { 9.7s } else { 1.37s })
+      left = time_left(party)
+    }
   })
 }
