@@ -1,7 +1,7 @@
 // What each player is told of the time that a turn has left.
 import calls { Edit }
 import test_tabs { BrowserTab, css }
-import server/scenarios { becomes_true, wait }
+import server/scenarios { becomes_true, move_clock, wait }
 import ../share/terms { Pace, Setup }
 import ./main { play }
 import ./party { Party, gather, usual_setup }
@@ -93,8 +93,11 @@ test "a slow game counts in hours, then in minutes, and then in seconds" {
     ends = Clock.now() + 24h
     wait(90m)
     tabs = first_tabs(party, 2)
+    expect tabs.map(tab => told(tab)) == [for_awaited("22 hours"), for_waiting("22 hours")]
+
+    // The date moves on while timers stand still, as when a laptop's lid is shut.
+    move_clock(ends - 155s - Clock.now())
     for (left, time) in [
-      (22h + 29m, "22 hours"),
       (150s, "2 minutes"),
       (89.5s, "1 minute 30 seconds"),
       (29.5s, "30 seconds"),

@@ -168,9 +168,10 @@ test "the way past a missing writer appears after two minutes, and they can come
   play(() => {
     party = dealt(["Ann", "Bo", "Cy"])
     order = party.seated()
+    dealt_at = Clock.now()
     tab = party.tab(order[2])
-    wait(30s)
-    expect tab.is_visible("You can carry on without them in 1 minute.")
+    wait(dealt_at + 30.5s - Clock.now())
+    expect tab.is_visible("You can carry on without them in 1 minute 30 seconds.")
     wait(80s)
     expect tab.is_visible("Waiting for {order[0]}.") and not tab.is_visible("Carry on without them")
     wait(15s)
@@ -242,17 +243,19 @@ test "the notice for someone who is away agrees with whom the others are waiting
 fn own_clock(tab: BrowserTab) -> Text { tab.texts(css(".clock")).join("") }
 
 test "the writer, and each voter who is awaited, sees when the others can carry on" with test_tabs {
+  set_time_limit(2m)
   play(() => {
     party = dealt(["Ann", "Bo", "Cy", "Di"])
+    dealt_at = Clock.now()
     tabs = party.seated().map(name => party.tab(name))
     in_a_minute = "The others can carry on without you in 1 minute."
-    wait(30s)
+    wait(dealt_at + 60.5s - Clock.now())
     expect tabs.map(tab => own_clock(tab)) == [Text(in_a_minute), "", "", ""]
-    wait(2m)
+    wait(1m)
     expect own_clock(tabs[0]).ends_with("without you now. You can still move until they do.")
 
     party.vote(party.write()[0], [0])
-    wait(30s)
+    wait(60.5s)
     expect tabs.map(tab => own_clock(tab)) == ["", "", Text(in_a_minute), Text(in_a_minute)]
   })
 }
@@ -298,10 +301,12 @@ test "whatever a device's clock says, it offers to carry on just when the server
   (ahead, reloads) = (each(-25h, -40s, 40s, 25h), each(false, true))
   play_with_skew(ahead, () => {
     party = dealt(["Ann", "Bo", "Cy"])
+    dealt_at = Clock.now()
     tab = party.tab(party.seated()[1])
-    wait(30s)
+    wait(29s)
     if reloads { tab.reload() }
-    expect tab.is_visible("You can carry on without them in 1 minute.")
+    wait(dealt_at + 30.5s - Clock.now())
+    expect tab.is_visible("You can carry on without them in 1 minute 30 seconds.")
     wait(80s)
     expect not tab.is_visible("Carry on without them")
     wait(15s)

@@ -1,36 +1,30 @@
 // Who the game is waiting for, and the way past them once they've had their time.
 import icons { Icon }
-import widgets/relative_time { RelativeTime }
+import locale
 import ../../src/board { Board }
 import ../../src/waiting
+import ./time_left
 import ./words
 import ../../share/terms
 
 // Counts down to a moment on the server's clock.
 helper countdown(patience_ends: Moment) {
-  var local_end = patience_ends
-  var last_seconds: Int? = none
-  live server_end = patience_ends
-  pub live deadline = @local_end         // by this device's clock
-  pub live seconds_left = @last_seconds  // none until the last minute
-  pub live is_overdue = @last_seconds == some(0)
+  var told = time_left.of(patience_ends - Clock.now())
+  live ends = patience_ends
+  pub live left = @told
 
   // This sleeps in short steps, since a timer stands still while a laptop's lid is shut.
   task watch_the_clock {
-    restart on @server_end
-
-    @last_seconds = none
+    restart on @ends
 
     // If the server can't be reached, the device's own time is the best guess.
     server_time = await Server.waiting.server_time() catch _ { Clock.now() }
-    @local_end = Clock.now() + (@server_end - server_time)
-    while Clock.now() < @local_end {
-      left = @local_end - Clock.now()
-      @last_seconds = if left <= 1m { left.ms().ceil_div(1000) } else { none }
-      await sleep(if left <= 1m { min(left, 1s) } else { min(left - 1m, 30s) })
+    local_end = Clock.now() + (@ends - server_time)
+    loop {
+      rest = local_end - Clock.now()
+      @told = time_left.of(rest)
+      await sleep(rest - rest.round_up(1s) + 1s)
     }
-
-    @last_seconds = 0
   }
 }
 
@@ -40,15 +34,17 @@ pub view WaitingCard(board: Board) {
 
   <div class="card stack">
     <p>"Waiting for " <strong>{@names}</strong> "."</p>
-    if @clock.is_overdue {
-      <button on.click={await Server.waiting.carry_on(board.id, board.turn)}>
-        "Carry on without them"
-      </button>
-      <small class="muted">{consequence(board)}</small>
-    } else {
-      <small class="muted">
-        "You can carry on without them " <RelativeTime at={@clock.deadline}/> "."
-      </small>
+    match @clock.left {
+      :running(shown) =>
+        <small class="muted" role="timer">
+          "You can carry on without them " <Count shown={shown} ends={board.patience_ends}/> "."
+        </small>
+      :up => {
+        <button on.click={await Server.waiting.carry_on(board.id, board.turn)}>
+          "Carry on without them"
+        </button>
+        <small class="muted">{consequence(board)}</small>
+      }
     }
   </div>
 }
@@ -63,21 +59,25 @@ fn consequence(board: Board) -> Text {
   }
 }
 
-// For a player who is being waited for. RelativeTime would call all of the last minute "now".
+// For a player who is being waited for.
 pub view OwnClock(patience_ends: Moment) {
   live clock = countdown(patience_ends)
+  live is_late = match @clock.left { :running(shown) => shown <= 1m; :up => true }
 
-  <p class="clock" class.late={@clock.seconds_left is not none} role="timer">
+  <p class="clock" class.late={@is_late} role="timer">
     <Icon name={icons.timer}/>
     <span>
       "The others can carry on without you "
-      match @clock.seconds_left {
-        none => <RelativeTime at={@clock.deadline}/> "."
-        some(0) => "now. You can still move until they do."
-        some(seconds) => "in {seconds.with_noun("second", "seconds")}."
+      match @clock.left {
+        :running(shown) => <Count shown={shown} ends={patience_ends}/> "."
+        :up => "now. You can still move until they do."
       }
     </span>
   </p>
+}
+
+view Count(shown: Duration, ends: Moment) {
+  <time datetime="{ends}" title={locale.date_time(ends)}>"in {words.duration(shown)}"</time>
 }
 
 pub view AwayNotice(game_id: Text, is_awaited: Bool) {
