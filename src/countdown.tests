@@ -1,5 +1,6 @@
 // What each player is told of the time that a turn has left.
 import calls { Edit }
+import test_server { NetworkMode }
 import test_tabs { BrowserTab, css }
 import server/scenarios { becomes_true, move_clock, wait }
 import ../share/terms { Pace, Setup }
@@ -8,11 +9,12 @@ import ./party { Party, gather, usual_setup }
 import ./rigging {
   FakeRigging, Rigging, banana, ladder, play_with_loaded_dice, rigged_deal, teapot, umbrella,
 }
+import ./skew { FakeSkew, Skew, move_devices, play_with_skew }
 import ./deal
 import ./lobby
 import ./waiting
 
-with scenarios, test_tabs, Rigging = FakeRigging {}
+with scenarios, test_tabs, Rigging = FakeRigging {}, Skew = FakeSkew {}
 
 const button = "Carry on without them"
 const your_time_is_up = "The others can carry on without you now. You can still move until they do."
@@ -178,5 +180,66 @@ test "all through a turn's end, each player is told the time that's really left"
       wait(if left > 125s { 9.7s } else { 1.37s })
       left = time_left(party)
     }
+  })
+}
+
+// ## Devices and networks that go wrong
+
+test "a device whose clock is wrong tells no other time, even as the page loads" {
+  set_time_limit(2m)
+  (fast_by, seat) = (each(25h, -25h, 40s), each(0, 1))
+  play_with_skew(-fast_by, () => {
+    party = dealt_at(:together)
+    began = Clock.now()
+    tab = party.client(party.seated()[seat]).open_tab("/")
+    wait_until(began + 70s)
+    tab.set_network(:late_reply(400ms), only: "server_time")
+    tab.visit("/games/{party.id}")
+    for _ in 0..10 {
+      expect told(tab).contains(" once ") or is_true(told(tab), time_left(party))
+      wait(100ms)
+    }
+
+    wait_until(began + 75.5s)
+    expect told(tab)
+      == if seat == 0 { for_awaited("45 seconds") } else { for_waiting("45 seconds") }
+  })
+}
+
+test "a device whose clock is put forward in mid-turn doesn't offer the button early" {
+  play_with_skew(0s, () => {
+    party = dealt_at(:together)
+    wait(70s)
+    tab = party.tab(party.seated()[1])
+    move_devices(1h)
+    wait(time_left(party) - 44.5s)
+    expect told(tab) == for_waiting("45 seconds")
+  })
+}
+
+test "a page that couldn't get the server's time at first goes by it once it can" {
+  play_with_skew(-25h, () => {
+    party = dealt_at(:together)
+    wait(60s)
+    tab = party.client(party.seated()[1]).open_tab("/")
+    tab.set_network(:lost_request(1000), only: "server_time")
+    tab.visit("/games/{party.id}")
+    wait(10s)
+    tab.set_network(:ok)
+    wait(time_left(party) - 44.5s)
+    expect told(tab) == for_waiting("45 seconds")
+  })
+}
+
+test "a slow answer from the server doesn't put the count out" {
+  slowness: NetworkMode = each(:late_reply(1.8s), :late_request(1.8s))
+  play_with_skew(40s, () => {
+    party = dealt_at(:together)
+    wait(70s)
+    tab = party.client(party.seated()[1]).open_tab("/")
+    tab.set_network(slowness, only: "server_time")
+    tab.visit("/games/{party.id}")
+    wait(time_left(party) - 44.5s)
+    expect told(tab) == for_waiting("45 seconds")
   })
 }

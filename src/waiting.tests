@@ -5,10 +5,11 @@ import server/scenarios { becomes_true, wait }
 import ../share/terms { Setup }
 import ./main { play }
 import ./party { Party, dealt, friends, gather, usual_setup }
+import ./skew { FakeSkew, Skew, play_with_skew }
 import ./lobby
 import ./deal
 
-with scenarios
+with scenarios, Skew = FakeSkew {}
 
 fn go_ahead(party: Party, name: Str) {
   party.client(name).send(Server.waiting.carry_on(party.id, party.board(name).turn))
@@ -269,21 +270,6 @@ test "in a slow game, the writer's clock counts in hours" with test_tabs {
     wait(90m)
     expect own_clock(party.tab(party.seated()[0])).ends_with("without you in 22 hours.")
   })
-}
-
-shared type SkewedClock { ahead: Duration }
-
-SkewedClock is Clock {
-  forward monotonic, monotonic_micros
-
-  fn now(self) -> Moment { Clock.now() + @ahead }
-}
-
-// Runs a scene in which the server's clock is this far ahead of the players' devices.
-fn play_with_skew(ahead: Duration, scene: fn()) {
-  scenarios.run(() => {
-    with Clock = SkewedClock { ahead } { main.main() }
-  }, scene)
 }
 
 test "a player whose clock is an hour slow can carry on after two minutes" with test_tabs {
