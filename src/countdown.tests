@@ -185,6 +185,8 @@ test "all through a turn's end, each player is told the time that's really left"
 
 // ## Devices and networks that go wrong
 
+fn has_no_count(sentence: Str) -> Bool { sentence.ends_with(" time is up.") }
+
 test "a device whose clock is wrong tells no other time, even as the page loads" {
   set_time_limit(2m)
   (fast_by, seat) = (each(25h, -25h, 40s), each(0, 1))
@@ -196,7 +198,7 @@ test "a device whose clock is wrong tells no other time, even as the page loads"
     tab.set_network(:late_reply(400ms), only: "server_time")
     tab.visit("/games/{party.id}")
     for _ in 0..10 {
-      expect told(tab).contains(" once ") or is_true(told(tab), time_left(party))
+      expect has_no_count(told(tab)) or is_true(told(tab), time_left(party))
       wait(100ms)
     }
 
@@ -241,5 +243,68 @@ test "a slow answer from the server doesn't put the count out" {
     tab.visit("/games/{party.id}")
     wait(time_left(party) - 44.5s)
     expect told(tab) == for_waiting("45 seconds")
+  })
+}
+
+// `settling` is how long the page may take to get its count right again.
+table Mishap         | settling: Duration {
+  device_put_forward | 0s
+  device_put_back    | 0s
+  device_asleep      | 1s
+  server_put_back    | 11s
+  offline            | 0s
+  slow_request       | 0s
+  slow_reply         | 0s
+  lost_requests      | 0s
+  sieve_goes_unheard | 15s
+}
+
+fn suffer(mishap: Mishap, party: Party, tab: BrowserTab) {
+  match mishap {
+    :device_put_forward => move_devices(1h)
+    :device_put_back => move_devices(-3s)
+    :device_asleep => move_clock(3s)
+    :server_put_back => Skew.add(-3s)
+    :offline => {
+      tab.set_network(:offline, optional: true)
+      wait(1s)
+      tab.set_network(:ok)
+    }
+    :slow_request => reload_on(:late_request(1.8s), tab)
+    :slow_reply => reload_on(:late_reply(1.8s), tab)
+    :lost_requests => reload_on(:lost_request(6), tab)
+    :sieve_goes_unheard => {
+      tab.set_network(:hold_streams)
+      _ = party.write()
+    }
+  }
+}
+
+fn reload_on(network: NetworkMode, tab: BrowserTab) {
+  tab.set_network(network, only: "server_time")
+  tab.reload()
+}
+
+test "whatever goes wrong, no page is early with the button, and it soon has the true time again" {
+  set_time_limit(3m)
+  (mishap, left_before) = (each(Mishap.all), each(14s, 1.5s))
+  play_with_skew(-25h, () => {
+    party = dealt_at(:together)
+    wait(time_left(party) - left_before - 1s)
+    tab = party.tab(party.seated()[1])
+    wait(1s)
+    suffer(mishap, party, tab)
+    began = Clock.now()
+    while Clock.now() < began + 17s {
+      (left, sentence) = (time_left(party), told(tab))
+      if sentence == button or sentence == your_time_is_up { expect left <= 0s }
+      if Clock.now() >= began + mishap.settling and not has_no_count(sentence) {
+        expect is_true(sentence, left)
+      }
+
+      wait(370ms)
+    }
+
+    expect is_true(told(tab), time_left(party))
   })
 }
