@@ -198,7 +198,8 @@ test "a device whose clock is wrong tells no other time, even as the page loads"
     tab.set_network(:late_reply(400ms), only: "server_time")
     tab.visit("/games/{party.id}")
     for _ in 0..10 {
-      expect has_no_count(told(tab)) or is_true(told(tab), time_left(party))
+      (left, sentence) = (time_left(party), told(tab))
+      expect has_no_count(sentence) or is_true(sentence, left)
       wait(100ms)
     }
 
@@ -274,7 +275,7 @@ fn suffer(mishap: Mishap, party: Party, tab: BrowserTab) {
     :slow_reply => reload_on(:late_reply(1.8s), tab)
     :lost_requests => reload_on(:lost_request(6), tab)
     :sieve_goes_unheard => {
-      tab.set_network(:hold_streams)
+      tab.hide()  // so that it doesn't follow changes
       _ = party.write()
     }
   }
@@ -305,6 +306,32 @@ test "whatever goes wrong, no page is early with the button, and it soon has the
       wait(370ms)
     }
 
-    expect is_true(told(tab), time_left(party))
+    left = time_left(party)
+    expect is_true(told(tab), left)
+  })
+}
+
+test "a page tells no time until the server has answered, and counts on through an outage" {
+  set_time_limit(2m)
+  play_with_skew(-25h, () => {
+    party = dealt_at(:together)
+    wait(95s)
+    tabs = party.seated()[..2].map(name => party.client(name).open_tab("/"))
+    for tab in tabs {
+      tab.set_network(:lost_request(1000), only: "server_time")
+      tab.visit("/games/{party.id}")
+    }
+
+    wait(5s)
+    expect told(tabs[0]) == "The others can carry on without you once your time is up."
+    expect told(tabs[1]) == "You can carry on without them once their time is up."
+
+    for tab in tabs { tab.set_network(:ok) }
+    wait(3s)
+    for tab in tabs { tab.set_network(:offline) }
+    wait(time_left(party) - 1.5s)
+    expect tabs.map(tab => told(tab)) == [for_awaited("2 seconds"), for_waiting("2 seconds")]
+    wait(2s)
+    expect told(tabs[0]) == your_time_is_up and told(tabs[1]) == button
   })
 }

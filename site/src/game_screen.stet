@@ -3,6 +3,7 @@ import tab
 import ../../src/board
 import ./ballot { BallotForm }
 import ./calling_off { CallOffButton, CallOffNotice }
+import ./countdown { countdown }
 import ./end_panel { CalledOffPanel, WonPanel }
 import ./history { History, News }
 import ./how_to_play { HowToPlay }
@@ -22,6 +23,7 @@ view GameScreen(id: Text) at "/games/{id}" in Shell {
   live is_under_way = @game.phase is :writing(_) | :voting(_, _)
   live has_requests = @game.seats.any(seat => seat.asks_to_stop)
   live marked = if @is_peeking { @game.my_bead } else { none }
+  live clock = countdown(@game.patience_ends, @is_under_way)
 
   // A hidden tab doesn't follow changes, but its title should still say when it's your turn.
   task keep_title_fresh {
@@ -48,7 +50,7 @@ view GameScreen(id: Text) at "/games/{id}" in Shell {
           :won(winners) => <WonPanel board={@game} winners={winners}/>
           :called_off => <CalledOffPanel board={@game}/>
         }
-        if @me.is_awaited { <OwnClock patience_ends={@game.patience_ends}/> }
+        if @me.is_awaited { <OwnClock clock={@clock}/> }
         if @game.phase is not :voting(_, _) and @game.history.first() is some(last) {
           <News board={@game} turn={last}/>
         }
@@ -69,7 +71,7 @@ view GameScreen(id: Text) at "/games/{id}" in Shell {
             is_peeking={edit @is_peeking}
           />
         }
-        if @is_under_way and not @me.is_awaited { <WaitingCard board={@game}/> }
+        if @is_under_way and not @me.is_awaited { <WaitingCard board={@game} clock={@clock}/> }
         <Seats board={@game}/>
         <details open={@game.phase is :gathering}>
           <summary>"How to play"</summary><HowToPlay/>
