@@ -335,3 +335,29 @@ test "a page tells no time until the server has answered, and counts on through 
     expect told(tabs[0]) == your_time_is_up and told(tabs[1]) == button
   })
 }
+
+// ## On a phone, and to a screen reader
+
+test "the count moves nothing on a phone, and is a timer that isn't read out as it changes" {
+  set_time_limit(3m)
+  width = each(320, 390, 430)
+  play(() => {
+    party = dealt_at(:together)
+    tabs = first_tabs(party, 2)
+    for tab in tabs {
+      tab.resize(width, 800)
+      expect tab.texts(css("[role=timer]")) == [told(tab)]
+      expect tab.count(css(":is([aria-live], [role=status], [role=alert]) [role=timer]")) == 0
+    }
+
+    places = tabs.map(tab => tab.bounding_box(css(".seats")))
+    for left in [118.5s, 60.5s, 59.5s, 58.5s, 8.5s, 0.5s] {
+      wait(time_left(party) - left)
+      expect tabs.map(tab => tab.bounding_box(css(".seats"))) == places
+    }
+
+    // Nor does the writer's tray move under their finger as time runs out.
+    wait(1s)
+    expect told(tabs[0]) == your_time_is_up and tabs[0].bounding_box(css(".seats")) == places[0]
+  })
+}

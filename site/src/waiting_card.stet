@@ -18,8 +18,8 @@ pub view WaitingCard(board: Board, clock: countdown) {
       </button>
       <small class="muted">{consequence(board)}</small>
     } else {
-      <small class="muted" role="timer">
-        "You can carry on without them " <When clock={clock} whose="their"/>
+      <small class="muted steady" role="timer">
+        <span>"You can carry on without them " <When clock={clock} whose="their"/></span>
       </small>
     }
   </div>
@@ -41,7 +41,9 @@ pub view OwnClock(clock: countdown) {
 
   <p class="clock" class.late={@is_late} role="timer">
     <Icon name={icons.timer}/>
-    <span>"The others can carry on without you " <When clock={clock} whose="your"/></span>
+    <span class="steady">
+      <span>"The others can carry on without you " <When clock={clock} whose="your"/></span>
+    </span>
   </p>
 }
 
