@@ -1,7 +1,7 @@
 # Notes
 
 ## Open questions about the spec
-None.
+- If every request takes over a second to reach the server, no page can know the time left to within a second. Should it then show no count? For now it shows its best one, which errs on the short side. It's still never early with the button.
 
 ## Rules that must always hold
 
@@ -27,6 +27,8 @@ None.
 - A bead stays when at least half the voters tick it, and otherwise it falls. The voters are those who handed in a ballot.
 - A sieve that would empty the tray removes nothing.
 - Nobody is left out of a turn before their time is up, not even by the host. The clock starts at the deal, at each sieve and at the end of each turn, and nothing else moves it. Only someone who missed their move is marked as away.
+- While it can reach the server, the page never says that anyone can carry on before they can.
+- In the last two minutes, the time that any player is shown is the time that's left by the server's clock, to within a second. README.md gives the limits of these two rules.
 - A single ballot never shakes the tray, since that would show it to everyone.
 - A bead that has fallen never comes back.
 - Each turn that ends has one record, with its number, its writer, its sieve or naming, and what fell, or why nothing did. That record is never rewritten.
@@ -62,7 +64,8 @@ None.
 - Everyone sees who has voted, but never a count of ticks. The tray is shaken as soon as the last awaited ballot is in, and an empty ballot counts.
 - A game needs three players, and a shake two ballots. With just two ballots, a voter who ticks nothing sees the other's whole ballot in the tray.
 - Wherever the page speaks of secret ballots, it says that they're never shown, but what falls can give ticks away. A ballot also warns that the other voter may work it out, when at most two of the turn's voters aren't away, and so does a lobby of exactly three. Carrying on past late voters can leave two ballots without that warning.
-- A turn waits two minutes for its sieve and two for its ballots, or a day each at the slower pace. Nothing then happens by itself, but any player who isn't being waited for can carry on. That skips a missing writer, or shakes the tray with the ballots that are in. With fewer than two, the sieve is set aside. A player who is being waited for sees when that will be, and can still move until someone has carried on.
+- A turn waits two minutes for its sieve and two for its ballots, or a day each at the slower pace. Nothing then happens by itself, but any player who isn't being waited for can carry on. That skips a missing writer, or shakes the tray with the ballots that are in. With fewer than two, the sieve is set aside. A player who is being waited for can still move until someone has carried on.
+- Those who wait and those who are waited for are told the same time left. With two minutes or less it's to the second, rounded up, and with more it's in whole minutes or hours, rounded down. Until a page knows the server's time, it says "once their time is up", or "your". The count isn't read out as it changes, and doesn't move the page.
 - Whoever was left out is "away" until they vote, write, name a bead, carry on, ask to call off or say that they're back. Their bead stays in play. They aren't waited for unless a vote would be short of two ballots, and don't write unless every owner who's left is away.
 - A refused naming changes nothing, and says why. Naming your own bead isn't refused: it's wrong, and that bead alone falls.
 - The winner's bead stays hidden, unless they choose to show it after the game.

@@ -10,6 +10,12 @@ It needs no settings. Sign up with a name and a password, host a game, and send 
 
 **Characters that draw nothing are ignored** in deciding whether a label, a game's name or a sieve is blank, and whether two labels are the same. They're Unicode's default-ignorable, format and control characters, apart from whitespace, and the blank Braille cell, U+2800. Text is still saved as it was typed, so "❤️" and "👨‍👩‍👧" are good labels, though "❤️" and "❤" count as the same one.
 
+**The countdown goes by the server's clock.** A page asks the server the time, and counts on from its answer. It asks again as the end draws near, if the device sleeps or its clock is set, and before it says that time is up. That has these limits:
+- If the server can't be reached, the count goes on by the device's clock, which may be wrong, and may then say "now" too soon. It stays at "1 second" until the request has failed, which can take 30 seconds. A page that has never had an answer gives no time.
+- The count is short by as long as a request takes to reach the server. So it can be over a second out on a connection where that always takes over a second.
+- A page counts for the last move that it has heard of. One that has been hidden, or whose connection has died, can show an earlier move's count or button until it catches up.
+- A device that wakes up shows its old count for up to a second. If the server's own clock is set, a page learns of that when it next asks, which is every ten seconds at the end, and otherwise when half the time left has passed.
+
 ## What's proved
 **Of the saved game, whichever mutation changes it** (src/state.stet and src/rules.stet):
 - Nobody changes a game unless they're in it or joining it, and nobody seats someone else. Only the host changes the labels, deals or removes another player.
@@ -38,6 +44,10 @@ It needs no settings. Sign up with a name and a password, host a game, and send 
 - When the referee ends any other turn, it saves the same game and record whichever bead a player holds, of those that stay in the tray. It also does whatever a voter ticked, as long as the same beads get half the votes.
 - The compiler checks that only four functions can look inside a secret: one gives a player their own, one judges a naming, one ends any other turn, and one holds the store's rules. It also checks that the lobby's mutations, the deal, the rematch, and asking to call off or taking that back look inside none that's saved.
 
+**Of the time that a page works out** (site/src/time_left.stet):
+- Unless its last request for the time failed, time is up just when the server has answered with the turn's deadline or a later time.
+- In the last two minutes, the time that it gives is within a second of what's left. That assumes that the server answered within a second, that its clock and the device's have since kept pace, and that no earlier answer had left the page behind the server. When the page asks, and how it puts the time in words, are only tested.
+
 **Where the proofs stop.** They're about calls that return, so they don't rule out a panic, which saves nothing. They take the word of Stet's store for how it keeps rows, and of its server for who is calling and what time it is. They cover this release's changes, and not rows that an earlier one saved. The proofs about secrets list their routes by hand. Of what a move saves, they compare only that game and a naming's record, and they leave out what a ballot or carrying on hands to the referee, and what the deal does with the beads that it has just drawn. They say nothing of timing, or of what the length of a player's own replies tells someone who watches their network. What falls does tell something about the ballots, and with two voters it can tell everything (see NOTES.md).
 
 ## What's checked at run time
@@ -46,7 +56,8 @@ Each rule about the saved game is also checked at every save, and a change that 
 ## What's only tested
 - That the deal can't be guessed. Over thousands of deals, every order of play and every bead comes up about as often as any other, whatever the player's seat or another's bead.
 - That no route at all gives away a bead or a ballot, by playing a scene with two deals, or two ballots, and comparing all that the others are sent. One scene has right, wrong and refused namings. Leaving, removing a player and a rematch in mid-game are only compared as refusals.
-- That the board shows what's saved, and everything on the page, such as the warning about two voters, the clock, and that picking your own bead to name looks like picking another, by scenes that read back what each player sees.
+- That the board shows what's saved, and everything on the page, such as the warning about two voters, and that picking your own bead to name looks like picking another, by scenes that read back what each player sees.
+- That the countdown on each player's page is true, by reading it against the server's clock at both paces, with devices whose clocks are wrong, jump or sleep, and with slow and lost requests. Also that it moves nothing on a phone, and is marked as a timer, which screen readers don't read out as it changes. No real screen reader was tried.
 - Which reason a refused naming gives, how long each pace waits, coming back, that no other move counts as asking to call off, invitations and their pasted links, rematches, scores and their right namings, the limit on a host's games, spacing in names and labels, that older games with invisible labels play on, and that a stranger learns nothing of a game by any other route.
 - Races, lost replies, crashes and restarts, and whole random games against a plain model, with their history, writers, namings, clock and requests to call off.
 
@@ -56,9 +67,9 @@ Whoever runs the server can read the beads and ballots in its files.
 - src/game.stet is a game as it's saved. src/state.stet has the tables and applies src/rules.stet to every change, and src/access.stet says who may see and do what.
 - A game goes through src/lobby, invitations, deal, turns, naming, waiting and ending.stet. src/board.stet and src/home.stet are what the page reads.
 - src/invisible.stet says which characters draw nothing.
-- site/ is the page, which starts in site/src/app.stet, and share/terms.stet has the limits that both sides use.
+- site/ is the page, which starts in site/src/app.stet, and share/terms.stet has the limits that both sides use. site/src/countdown.stet keeps a turn's time.
 
-The page uses Stet's look, icons, avatars, dialog, toasts, drafts, relative time and data table. The tray is a grid of checkboxes or radio buttons and the turns are a plain list, since neither is a table to sort. A rival is picked from the browser's own select, since a few plain names need no search. The last minute of a player's own clock is counted by hand, since relative time calls all of it "now".
+The page uses Stet's look, icons, avatars, dialog, toasts, drafts, relative time and data table. The tray is a grid of checkboxes or radio buttons and the turns are a plain list, since neither is a table to sort. A rival is picked from the browser's own select, since a few plain names need no search. The countdown is written by hand, since relative time goes by the device's clock, has no seconds and calls the last minute "now".
 
 ## Putting it online
 This is a server for a circle of friends, so a game's code never expires and neither does a game. A public site would lack:
