@@ -1,7 +1,7 @@
 # Notes
 
 ## Open questions about the spec
-- If every request takes over a second to reach the server, no page can know the time left to within a second. Should it then show no count? For now it shows its best one, which errs on the short side. It's still never early with the button.
+None.
 
 ## Rules that must always hold
 
@@ -49,6 +49,13 @@
 - Asking to call off tells nobody anything about a bead or a ballot.
 - A game that's over stays over.
 
+### Guessing the winner's bead
+- When a game has one winner, each other player, away or not, may guess one bead that's still in the tray. There's no guessing during play, after a shared win or in a game that was called off.
+- Each player but the winner has at most one guess in a game. Only they can make it, and it never changes.
+- No guess is taken once the winner has shown their bead. Nothing else closes the guessing, not even a rematch.
+- Until the winner shows their bead, nothing tells anyone whether a guess is right, not even the scores. So a right guess at a bead that's never shown is never counted.
+- A guess doesn't change who won, or when the game finished.
+
 ## Other rules that a player would notice
 - A name is unique whatever its case, and has up to 20 characters, with no two spaces together. Letters of different alphabets count as different, even if they look alike. A game's name has up to 40, a label 24 and a sieve 100.
 - Labels that differ only in case, spacing or characters that draw nothing count as the same.
@@ -66,9 +73,12 @@
 - Wherever the page speaks of secret ballots, it says that they're never shown, but what falls can give ticks away. A ballot also warns that the other voter may work it out, when at most two of the turn's voters aren't away, and so does a lobby of exactly three. Carrying on past late voters can leave two ballots without that warning.
 - A turn waits two minutes for its sieve and two for its ballots, or a day each at the slower pace. Nothing then happens by itself, but any player who isn't being waited for can carry on. That skips a missing writer, or shakes the tray with the ballots that are in. With fewer than two, the sieve is set aside. A player who is being waited for can still move until someone has carried on.
 - Those who wait and those who are waited for are told the same time left. With two minutes or less it's to the second, rounded up, and with more it's in whole minutes or hours, rounded down. Until a page knows the server's time, it says "once their time is up", or "your". The count isn't read out as it changes, and doesn't move the page.
+- On a line so slow that no page could know the time to a second, the page still shows its best count, which errs on the short side.
 - Whoever was left out is "away" until they vote, write, name a bead, carry on, ask to call off or say that they're back. Their bead stays in play. They aren't waited for unless a vote would be short of two ballots, and don't write unless every owner who's left is away.
 - A refused naming changes nothing, and says why. Naming your own bead isn't refused: it's wrong, and that bead alone falls.
-- The winner's bead stays hidden, unless they choose to show it after the game.
+- The winner's bead stays hidden, unless they choose to show it after the game. They needn't wait for anyone's guess.
+- A guess is picked in the tray and then confirmed. Several players may guess the same bead. A refused guess changes nothing, and says why. Games that were won before there was guessing take guesses too, unless the bead has been shown.
+- Everyone in the game sees each guess as it's made. Guesses are listed in the order of play, followed by who hasn't guessed, and are marked right or wrong once the bead is shown.
 - Everyone sees who has asked to call the game off, and who is still needed. The request that leaves nobody missing ends it, with no winner and no more owners shown. Requests lapse when the turn ends, and don't move its clock. An away owner who asks is back, so an open vote waits for their ballot until its usual deadline.
 - The first player to press Play again hosts the rematch, with a fresh tray. The others join it by the same button, until it's dealt or its code changes. After that it still leads the rematch's own players there while that game lasts, and anyone else who presses it starts another.
-- Scores count only the games that you were in and that someone won. A shared win counts in full for each winner. Right namings are counted for the same games, and don't affect the order.
+- Scores count only the games that you were in and that someone won. A shared win counts in full for each winner. Right namings and right guesses are counted for the same games, and don't affect the order. The table fits a small phone.
