@@ -33,6 +33,7 @@ pub data Game {
   rematch_code: Text? = none,       // the invitation to the game that these players went on to
   rematch_of: Text? = none,         // the id of the game that this one follows
   asking_to_stop: List<Text> = [],  // who has asked, on this turn, to call the game off
+  guesses: Map<Text, Bead> = Map(),  // at the winner's bead, by guesser
 } where labels.size == tray_size and players.size <= max_players
 
 // The record of a turn that's over.

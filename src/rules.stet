@@ -231,6 +231,27 @@ pub fn owners_agree_to_call_off(old_game: Game?, new_game: Game?, user_id: Str) 
   })
 }
 
+// A game has room for one guess under each player's id, so this also keeps them to one each.
+pub fn guesses_are_own_and_final(old_game: Game?, new_game: Game?, user_id: Str) -> Bool {
+  now = new_game else return true
+  was = old_game else return now.guesses.is_empty()
+  now.guesses.all((player, _) => player == user_id or was.guesses.has(player))
+    and was.guesses.all((player, bead) => now.guesses.get(player) == some(bead))
+}
+
+pub fn new_guesses_are_allowed(old_game: Game?, new_game: Game?) -> Bool {
+  (some(was), some(now)) = (old_game, new_game) else return true
+  now.guesses.all((player, bead) => was.guesses.has(player) or may_guess(was, player, bead))
+}
+
+pub fn may_guess(game: Game, guesser: Str, bead: Bead) -> Bool {
+  game.stage is :won([winner])
+    and not game.shown.has(winner)
+    and game.players.has(guesser)
+    and guesser != winner
+    and game.tray.has(bead)
+}
+
 // Whether a turn may lead to this stage, given the owners who were in before it and those who are
 // left.
 pub fn is_fair_stage(stage: Stage, were_in: [Text], left: [Text]) -> Bool {

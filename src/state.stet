@@ -262,6 +262,21 @@ pub State is saved_state.Stored {
       tx.keeps_rule("calling off takes every owner who's still in and isn't away", is_agreed)
     proved require kept_is_agreed
 
+    own_guesses = games.all_changes(
+      before.games,
+      (_, was, now) => rules.guesses_are_own_and_final(was, now, tx.user_id),
+    )
+    kept_own_guesses = tx.keeps_rule("a guess is its player's own, and never changes", own_guesses)
+    proved require kept_own_guesses
+
+    may_guess =
+      games.all_changes(before.games, (_, was, now) => rules.new_guesses_are_allowed(was, now))
+    kept_may_guess = tx.keeps_rule(
+      "until a lone winner shows their bead, the others may guess one that's in the tray",
+      may_guess,
+    )
+    proved require kept_may_guess
+
     is_recorded =
       games.all_changes(before.games, (id, was, now) => rules.turn_is_recorded(after, id, was, now))
     kept_is_recorded = tx.keeps_rule("each turn that ends is recorded as it went", is_recorded)

@@ -573,3 +573,46 @@ test "a naming's record says whether it was right, and what fell" {
   lie = each(Naming { ..bos_bead, is_right: false }, Naming { ..bos_bead, fallen: [0, 1] })
   expect broken_by_naming(after_turns(), lie, :writing("ann"), dropped: [1]) == rule
 }
+
+// ## Guessing
+
+// Bo has won with bead 1, and Ann has guessed bead 9. No other is left in the tray.
+fn guessed_by_ann() -> State {
+  var db = won_by_bo()
+  _ = db.games.update("g", game => { game.guesses["ann"] = 9 })
+  db
+}
+
+test "a guess is its player's own, and never changes" {
+  rule = "a guess is its player's own, and never changes"
+  user_id = each("ann", "bo", "cy")
+  expect broken_by(guessed_by_ann(), user_id, game => { game.guesses["cy"] = 9 })
+    == if user_id == "cy" { "" } else { rule }
+  expect broken_by(guessed_by_ann(), user_id, game => { game.guesses["ann"] = 1 }) == rule
+  expect broken_by(guessed_by_ann(), user_id, game => { game.guesses = Map() }) == rule
+
+  var fresh = Game { ..gathered().games.get("g") else never, players: ["ann"] }
+  fresh.guesses["ann"] = 9
+  expect broken_rule(State {}, "ann", db => db.games.put("g", fresh)) == rule
+}
+
+test "until a lone winner shows their bead, the others may guess one that's in the tray" {
+  rule = "until a lone winner shows their bead, the others may guess one that's in the tray"
+  expect broken_by(won_by_bo(), "cy", game => { game.guesses["cy"] = 1 }) == ""
+  expect broken_by(won_by_bo(), "cy", game => { game.guesses["cy"] = 0 }) == rule
+  expect broken_by(won_by_bo(), "bo", game => { game.guesses["bo"] = 1 }) == rule
+  expect broken_by(guessed_by_ann(), "bo", game => { game.shown["bo"] = 1 }) == ""
+
+  for spoil in 0..5 {
+    var before = won_by_bo()
+    _ = before.games.update("g", game => match spoil {
+      0 => { game.shown["bo"] = 1 }
+      1 => { game.stage = :won(["ann", "bo"]) }
+      2 => { game.stage = :called_off }
+      3 => { game.stage = :writing("bo") }
+      else => { game.stage = vote_on("round things") }
+    })
+
+    expect broken_by(before, "cy", game => { game.guesses["cy"] = 9 }) == rule
+  }
+}
