@@ -71,6 +71,22 @@ pub fn may_call_off(current: Game, user_id: Str) -> Bool {
   not current.is_out(user_id) or current.present_owners().is_empty()
 }
 
+// Returns none if this player may make a guess at the winner's bead.
+pub fn why_no_guess(current: Game, user_id: Str) -> calls.CallError? {
+  match current.stage {
+    :gathering | :writing(_) | :voting(_) => calls.invalid("Guessing opens once someone has won.")
+    :called_off => calls.invalid("The game was called off, so there's no bead to guess.")
+    :won([winner]) if winner == user_id =>
+      calls.forbidden("You won, so it's for the others to guess.")
+    :won([winner]) if current.shown.has(winner) =>
+      calls.invalid("The winner has shown their bead, so it's too late to guess.")
+    :won([_]) if current.guesses.has(user_id) =>
+      calls.invalid("You've already guessed, and a guess is final.")
+    :won([_]) => none
+    :won(_) => calls.invalid("The win was shared, so there's no bead to guess.")
+  }
+}
+
 // Holding its code lets anyone look at a game from the doorway, and ask to join.
 pub fn invited_game(db: State, code: Str) -> (Text, Game) {
   db.games.find(it => it.code, codes.tidy(code))

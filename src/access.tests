@@ -22,6 +22,7 @@ test "each route keeps users apart" with scenarios {
     // Every tray numbers its beads from 0 to 19, so those aren't anyone's ids.
     :shared_input("/_calls/turns/vote", "ticked"),
     :shared_input("/_calls/naming/name_bead", "bead"),
+    :shared_input("/_calls/guessing/guess", "bead"),
     // Being removed from one game leaves someone their invitations to the host's others.
     // invitations.tests shows that the code of the game that they were removed from stops working.
     :outlives_removal("/_calls/invitations/look_up"),
@@ -47,7 +48,8 @@ fn set_up_users(name: Str) -> Customer {
     people: [copy host, lobby_party.client("{name} 2")]
       + playing.clients.values()
       + over.clients.values()
-      + named_once(name).clients.values(),
+      + named_once(name).clients.values()
+      + half_guessed(name).clients.values(),
     refused: [(signed_out, "/_calls/account/my_name")],
     leavers: [(spare, host.new_call(Server.invitations.remove(lobby_party.id, spare_id)))],
   }
@@ -83,6 +85,14 @@ fn named_once(name: Str) -> Party {
   for _ in 0..3 { party.sieve_out([]) }
   order = party.seated()
   party.name_bead(order[0], party.bead(order[1]), order[1])
+  party
+}
+
+// One of the two losers has guessed the winner's bead, and the other still may.
+fn half_guessed(name: Str) -> Party {
+  party = dealt(["{name} 14", "{name} 15", "{name} 16"])
+  party.sieve_out(["{name} 15", "{name} 16"])
+  party.guess("{name} 15", party.bead("{name} 14"))
   party
 }
 

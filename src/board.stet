@@ -22,6 +22,7 @@ pub data Board {
   shakes_needed: Int,       // before a bead may be named
   may_vote: Bool,
   may_call_off: Bool,
+  may_guess: Bool,
   rematch_host: Seat?,
   my_bead: Bead? = none,
   my_ballot: List<Bead>? = none,  // for this turn
@@ -48,7 +49,11 @@ pub data Seat {
   has_voted: Bool,
   asks_to_stop: Bool,
   is_needed_to_stop: Bool,
+  guess: Guess?,
 }
+
+// A guess at the winner's bead. `is_right` is none until they show it.
+pub data Guess { bead: Bead, is_right: Bool? }
 
 pub data PastTurn { key number: Int, writer: Text, sieve: Text?, outcome: Outcome }
 
@@ -92,6 +97,7 @@ fn Onlooker.board(self, id: Str) -> Board {
     shakes_needed: shakes_needed(@turns),
     may_vote: access.is_voter(@game, @user_id),
     may_call_off: access.may_call_off(@game, @user_id),
+    may_guess: access.why_no_guess(@game, @user_id) is none,
     rematch_host: @rematch.map(next => @seat(next.host)),
   }
 }
@@ -143,5 +149,6 @@ fn Onlooker.seat(self, player: Str) -> Seat {
     has_voted: @game.stage is :voting(vote) and vote.voted.has(player),
     asks_to_stop: @game.asking_to_stop.has(player),
     is_needed_to_stop: @game.needed_to_stop().has(player),
+    guess: @game.guesses.get(player).map(bead => Guess { bead, is_right: @game.guessed_right(player) }),
   }
 }

@@ -59,6 +59,12 @@ pub fn Game.has_won(self, player: Str) -> Bool { @stage is :won(winners) and win
 
 pub fn Game.is_out(self, player: Str) -> Bool { @shown.has(player) and not @has_won(player) }
 
+// This is none unless the player has guessed, and the winner has since shown their bead.
+pub fn Game.guessed_right(self, player: Str) -> Bool? {
+  :won([winner]) = @stage else return none
+  (try @guesses.get(player)) == (try @shown.get(winner))
+}
+
 pub fn Game.check_gathering(self) {
   if @stage is not :gathering { fail already_dealt() }
 }

@@ -4,6 +4,7 @@ import server/scenarios { TestClient, wait }
 import ../share/terms { Bead, Label, Setup, Sieve }
 import ./account { signed_up }
 import ./board { Board }
+import ./guessing
 import ./invitations
 import ./lobby
 import ./naming
@@ -82,6 +83,12 @@ pub fn Party.id_of(self, name: Str) -> Text {
 pub fn Party.name_bead(self, name: Str, bead: Bead, rival: Str) {
   @client(name).send(Server.naming.name_bead(@id, @board(name).turn, bead, @id_of(rival)))
 }
+
+pub fn Party.guess(self, name: Str, bead: Bead) {
+  @client(name).send(Server.guessing.guess(@id, bead))
+}
+
+pub fn Party.show_bead(self, name: Str) { @client(name).send(Server.ending.show_bead(@id)) }
 
 pub fn Party.ask_to_stop(self, name: Str) {
   @client(name).send(Server.ending.call_off(@id, @board(name).turn))

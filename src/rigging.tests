@@ -47,13 +47,26 @@ pub const umbrella: Bead = 1
 pub const banana: Bead = 2
 pub const ladder: Bead = 3
 pub const candle: Bead = 4
+pub const sock: Bead = 5
 
-// Ann, Bo, Cy, Di and any others play in that order, and hold the beads above in theirs. Each
-// player's sieve has held all twenty, so naming is open and it's Ann's turn again.
-pub fn ready_to_name(players: Size = 4) -> Party {
+// Ann, Bo, Cy, Di and any others play in that order, and hold the beads above in theirs.
+pub fn dealt_in_order(players: Size = 4) -> Party {
   party = gather(friends[..players])
   _ = rigged_deal(party, terms.all_beads[..players])
+  party
+}
+
+// Each player's sieve has held all twenty, so naming is open and it's Ann's turn again.
+pub fn ready_to_name(players: Size = 4) -> Party {
+  party = dealt_in_order(players: players)
   for _ in 0..players { party.sieve_out([]) }
+  party
+}
+
+// One sieve has shaken out just the umbrella, the banana and the ladder.
+pub fn won_by_ann() -> Party {
+  party = dealt_in_order()
+  party.sieve_out(["Bo", "Cy", "Di"])
   party
 }
 

@@ -5,6 +5,7 @@ import ./account
 import ./board
 import ./deal
 import ./ending
+import ./guessing
 import ./home
 import ./invitations
 import ./lobby
@@ -26,6 +27,7 @@ pub fn add(edit router: backend.Router) {
   board.add_routes(edit router)
   deal.add_routes(edit router)
   ending.add_routes(edit router)
+  guessing.add_routes(edit router)
   home.add_routes(edit router)
   invitations.add_routes(edit router)
   lobby.add_routes(edit router)
