@@ -149,6 +149,7 @@ fn Onlooker.seat(self, player: Str) -> Seat {
     has_voted: @game.stage is :voting(vote) and vote.voted.has(player),
     asks_to_stop: @game.asking_to_stop.has(player),
     is_needed_to_stop: @game.needed_to_stop().has(player),
-    guess: @game.guesses.get(player).map(bead => Guess { bead, is_right: @game.guessed_right(player) }),
+    guess: @game.guesses.get(player)
+      .map(bead => Guess { bead, is_right: @game.guessed_right(player) }),
   }
 }

@@ -1,12 +1,16 @@
+import calls { Edit }
 import tasks
-import server/scenarios
+import test_tabs { BrowserTab, css }
+import server/scenarios { becomes_true, kill, start, wait }
+import ../share/terms { Label, Setup }
 import ./account { signed_up }
-import ./party { Party, gather }
+import ./party { Party, gather, things, usual_setup }
 import ./rigging {
-  FakeRigging, Rigging, banana, candle, dealt_in_order, play_with_loaded_dice, ready_to_name, sock,
-  teapot, umbrella, won_by_ann,
+  FakeRigging, Rigging, banana, candle, dealt_in_order, play_with_loaded_dice, ready_to_name,
+  rigged_deal, sock, teapot, umbrella, won_by_ann,
 }
 import ./ending
+import ./lobby
 
 with scenarios, Rigging = FakeRigging {}
 
@@ -74,7 +78,7 @@ test "a refused guess says why, and changes nothing" {
 
 type Unwon = in_the_lobby | bo_is_out | being_voted_on | shared_win | called_off
 
-test "no guess is offered or taken unless the game has one winner" {
+test "no guess is offered or taken unless the game has one winner" with test_tabs {
   unwon = each(Unwon.all)
   play_with_loaded_dice(() => {
     party = if unwon is :in_the_lobby { gather(["Ann", "Bo", "Cy"]) } else { dealt_in_order() }
@@ -90,6 +94,8 @@ test "no guess is offered or taken unless the game has one winner" {
     }
 
     expect offered(party) == []
+    tab = party.tab("Bo")
+    expect not is_offered(tab) and tab.count(css(".guesses")) == 0
     for name in party.seated() {
       expect refusal(party, name, candle) == match unwon {
         :shared_win => "The win was shared, so there's no bead to guess."
@@ -149,5 +155,166 @@ test "a guess counts once, even if the server crashes or its disk fails" {
     _ = simulate(() => same_call.post_call(guessing))
     same_call.send(guessing)
     expect guesses(party) == ["Bo: candle"]
+  })
+}
+
+// ## Through the page
+
+fn listed(tab: BrowserTab) -> List<Text> { tab.texts(css(".guesses p")) }
+
+fn marks(tab: BrowserTab) -> List<Text> { tab.texts(css(".guesses .badge")) }
+
+// The words, the beads to pick from and the button have to agree.
+fn is_offered(tab: BrowserTab) -> Bool {
+  has_button = tab.is_visible("Confirm my guess")
+  expect tab.screen().contains("Make your guesses.") == has_button
+  expect (tab.count(css(".tray [type=radio]")) > 0) == has_button
+  has_button
+}
+
+fn guess_on(tab: BrowserTab, label: Str) {
+  tab.click(label)
+  tab.click("Confirm my guess")
+}
+
+test "everyone sees each guess as it's made, in the order of play, and after a restart"
+    with test_tabs {
+  set_time_limit(2m)
+  play_with_loaded_dice(() => {
+    party = won_by_ann()
+    tabs = party.seated().map(name => party.tab(name))
+    expect tabs.all(
+      tab => listed(tab) == ["Bo hasn't guessed.", "Cy hasn't guessed.", "Di hasn't guessed."]
+    )
+    expect tabs.map(tab => is_offered(tab)) == [false, true, true, true]
+    expect tabs[2].count(css(".tray input")) == 17 and tabs[2].is_disabled("Confirm my guess")
+
+    guess_on(tabs[2], "sock")
+    first: List<Text> = ["Cy guessed “sock”.", "Bo hasn't guessed.", "Di hasn't guessed."]
+    expect becomes_true(2s, () => tabs.all(tab => listed(tab) == first))
+    guess_on(tabs[1], "candle")
+    both: List<Text> = ["Bo guessed “candle”.", "Cy guessed “sock”.", "Di hasn't guessed."]
+    expect becomes_true(2s, () => tabs.all(tab => listed(tab) == both))
+    expect tabs.map(tab => is_offered(tab)) == [false, false, false, true]
+
+    kill()
+    start([])
+    for tab in tabs { tab.reload() }
+    expect tabs.all(tab => listed(tab) == both and marks(tab) == [])
+    expect tabs.map(tab => is_offered(tab)) == [false, false, false, true]
+  })
+}
+
+test "when the winner shows their bead, everyone reads who was right" with test_tabs {
+  set_time_limit(2m)
+  play_with_loaded_dice(() => {
+    party = won_by_ann()
+    tabs = party.seated().map(name => party.tab(name))
+    for seat, label in ["teapot", "candle", "teapot"] { guess_on(tabs[seat + 1], label) }
+    wait(2s)
+    expect tabs.all(tab => marks(tab) == [])
+    tabs[0].click("Show my bead")
+    for tab in tabs {
+      expect becomes_true(2s, () => tab.is_visible("It was “teapot” all along."))
+      expect listed(tab) == ["Bo guessed “teapot”.", "Cy guessed “candle”.", "Di guessed “teapot”."]
+      expect marks(tab) == ["Right", "Wrong", "Right"]
+    }
+  })
+}
+
+test "another's guess leaves a pick and the tray where they were, and a pick can be changed"
+    with test_tabs {
+  play_with_loaded_dice(() => {
+    party = won_by_ann()
+    tab = party.tab("Di")
+    tab.resize(each(360, 1200), 720)
+    wait(4s)
+    tab.click("teapot")
+    tray = tab.bounding_box(css(".tray"))
+    party.guess("Bo", sock)
+    wait(2s)
+    expect tab.bounding_box(css(".tray")) == tray
+    expect tab.is_checked("teapot") and tab.has_text(css(".bar"), "“teapot”")
+    guess_on(tab, "candle")
+    expect guesses(party) == ["Bo: sock", "Di: candle"]
+  })
+}
+
+test "showing the bead ends the offer, and a guess that's on its way is told why it's refused"
+    with test_tabs {
+  is_on_its_way = each(false, true)
+  play_with_loaded_dice(() => {
+    party = won_by_ann()
+    tab = party.tab("Di")
+    tab.click("teapot")
+    if is_on_its_way {
+      tab.set_network(:late_request(5s))
+      tab.click("Confirm my guess")
+      tab.set_network(:ok)
+    }
+
+    party.show_bead("Ann")
+
+    // A page doesn't follow others' changes while one of its own is on the way.
+    if is_on_its_way { wait(6s) }
+    expect becomes_true(2s, () => not is_offered(tab))
+    expect tab.is_visible(too_late) == is_on_its_way
+    expect listed(tab) == ["Bo didn't guess.", "Cy didn't guess.", "Di didn't guess."]
+      and guesses(party) == []
+  })
+}
+
+test "a guess from the page counts once, whatever the network does" with test_tabs {
+  play_with_loaded_dice(() => {
+    party = won_by_ann()
+    tab = party.tab("Bo")
+    tab.click("candle")
+    tab.set_network(each(:lost_request(1), :lost_reply(1), :repeat(5s)))
+    tab.click("Confirm my guess")
+    wait(45s)
+    expect guesses(party) == ["Bo: candle"] and not is_offered(tab) and not tab.is_visible(final)
+  })
+}
+
+test "a guess can be made by keyboard alone, and How to play says that there's guessing"
+    with test_tabs {
+  play_with_loaded_dice(() => {
+    party = won_by_ann()
+    tab = party.tab("Bo")
+    tab.press_in("teapot", "right")
+    tab.press("tab")
+    expect tab.is_checked("candle") and tab.is_focused("Confirm my guess") and guesses(party) == []
+    tab.press("enter")
+    expect guesses(party) == ["Bo: candle"] and tab.is_focused(css(".guesses > :first-child"))
+    tab.click("How to play")
+    expect tab.screen().contains("The others can then each guess which it is")
+  })
+}
+
+test "on a small phone, the largest table can guess the longest label, and is shown their guess"
+    with test_tabs {
+  set_time_limit(2m)
+  play_with_loaded_dice(() => {
+    names = List.filled_by(11, seat => "{"W".repeat(18)}{seat.zero_pad(2)}")
+    party = gather(["Ann"] + names)
+    label = Label.of("W".repeat(24)) else never
+    setup = Setup { ..usual_setup(), labels: [copy label] + things[1..] }
+    _ = party.client("Ann").send(Server.lobby.change_setup(party.id, Edit.of(usual_setup(), setup)))
+    _ = rigged_deal(party, terms.all_beads[..12])
+    party.sieve_out(names)
+    for name in names[1..] { party.guess(name, teapot) }
+
+    tab = party.tab(names[0])
+    tab.resize(320, 568)
+    tab.click(label)
+    button = tab.bounding_box(css(".bar button"))
+    expect button.x + button.width <= 320.0 and button.y + button.height <= 568.0
+    tab.click("Confirm my guess")
+    (header, own) =
+      (tab.bounding_box(css(".shell > header")), tab.bounding_box(css(".guesses > :first-child")))
+    expect header.y + header.height <= own.y and own.y + own.height <= 568.0
+    party.show_bead("Ann")
+    expect becomes_true(2s, () => marks(tab).size == 11)
+    expect not tab.overflows_horizontally(css("html"))
   })
 }

@@ -1,6 +1,6 @@
 .ending { display: flex; flex-wrap: wrap; align-items: center; gap: 1rem }
 .ending > div { flex: 1 1 12rem }
-h1, p { margin: 0 }
+h1, p { margin: 0; overflow-wrap: anywhere }
 
 .medal {
   display: grid;

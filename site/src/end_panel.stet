@@ -35,7 +35,8 @@ fn epilogue(board: Board, winners: [Seat]) -> Text {
   match board.slots.first_where(slot => slot.owner == some(winner.name)) {
     some(slot) => "It was “{slot.label}” all along."
     none if winner.is_you => "Let them guess which bead is yours."
-    none => "Which one is {winner.name}'s? Make your guesses."
+    none if board.may_guess => "Which one is {winner.name}'s? Make your guesses."
+    none => "Your guess is in. You'll see if it's right when {winner.name} shows their bead."
   }
 }
 

@@ -5,6 +5,7 @@ import ./ballot { BallotForm }
 import ./calling_off { CallOffButton, CallOffNotice }
 import ./countdown { countdown }
 import ./end_panel { CalledOffPanel, WonPanel }
+import ./guesses { Guessing }
 import ./history { History, News }
 import ./how_to_play { HowToPlay }
 import ./layout { Shell }
@@ -58,6 +59,8 @@ view GameScreen(id: Text) at "/games/{id}" in Shell {
           <BallotForm board={@game} marked={@marked} key={@game.turn}/>
         } else if @game.phase is :writing(writer) and writer.is_you {
           <NamingForm board={@game} marked={@marked} key={@game.turn}/>
+        } else if @game.phase is :won([winner]) {
+          <Guessing board={@game} winner={winner} marked={@marked}/>
         } else {
           <Tray board={@game} marked={@marked}/>
         }

@@ -45,7 +45,7 @@
 
 section { margin-top: 1rem }
 .history, .chips { margin: 0; padding: 0; list-style: none }
-.history { display: grid; gap: 1.25rem }
+.history { display: grid; gap: 1.25rem; overflow-wrap: anywhere }
 .history > li { display: grid; grid-template-columns: auto minmax(0, 1fr); gap: 0.75rem }
 h3 { margin: 0; font: italic 700 1.1rem / 1.6rem var(--font-heading); overflow-wrap: anywhere }
 h3.guess { font-style: normal }

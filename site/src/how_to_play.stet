@@ -21,7 +21,7 @@ pub view HowToPlay() {
     </li>
     <li>
       <strong>"Stay in the tray."</strong>
-      "When a bead falls, everyone sees whose it was. The last owner with one left wins."
+      "When a bead falls, everyone sees whose it was. The last owner with one left wins. The others can then each guess which it is, until the winner shows it."
     </li>
   </ol>
 }

@@ -6,8 +6,8 @@ import ../../src/board { Board, Slot }
 import ../../src/game { Outcome }
 import ./bead { Glass }
 
-// Until the next sieve is written, this plays the last shake or naming once. While a writer
-// `is_picking` one to name, its beads are radio buttons.
+// Until the next sieve is written, this plays the last shake or naming once. While a player
+// `is_picking` one to name or guess, its beads are radio buttons.
 pub view Tray(
   board: Board,
   marked: Bead?,
