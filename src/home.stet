@@ -54,7 +54,14 @@ fn named(names: Names, players: [Text]) -> List<Text> {
   players.map(player => name_of(names, player))
 }
 
-pub data Score { name: Text, played: Int = 0, won: Int = 0, right_namings: Int = 0 }
+pub data Score {
+  name: Text,
+  played: Int = 0,
+  won: Int = 0,
+  right_namings: Int = 0,
+  right_guesses: Int = 0,
+}
+
 pub Score is fields.Fields
 
 // Counts only the games that the user was in, and that someone won. The most wins come first.
@@ -67,6 +74,7 @@ export query scores(user: User, db: State) -> List<Score> {
       score.played += 1
       if game.has_won(player) { score.won += 1 }
       score.right_namings += db.turns.count_by(it => it.right_naming, (id, player))
+      if game.guessed_right(player) == some(true) { score.right_guesses += 1 }
     }
   }
 

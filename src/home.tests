@@ -1,14 +1,17 @@
 import test_tabs { css, open_tab }
-import server/scenarios { becomes_true }
-import ./account { sign_up_by_form }
+import server/scenarios { becomes_true, move_clock }
+import ./account { sign_up_by_form, signed_up }
 import ./main { play }
 import ./party { Party, dealt, gather, things, usual_setup }
 import ./rigging {
-  FakeRigging, Rigging, banana, ladder, play_with_loaded_dice, ready_to_name, umbrella,
+  FakeRigging, Rigging, banana, candle, dealt_in_order, ladder, play_with_loaded_dice,
+  ready_to_name, teapot, umbrella, won_by_ann,
 }
 import ./ending
 import ./deal
+import ./invitations
 import ./lobby
+import ./waiting
 
 with scenarios, test_tabs, Rigging = FakeRigging {}
 
@@ -71,17 +74,17 @@ test "the scores count shared wins, but not games that were called off or that y
     third.call_off()
 
     ann = first.client("Ann").open_tab("/")
-    expect ann.texts(css("td")).join(" ") == "Bo 2 2 0 Cy 2 1 0 Di 1 0 0 Ann 2 0 0"
+    expect ann.texts(css("td")).join(" ") == "Bo 2 2 0 0 Cy 2 1 0 0 Di 1 0 0 0 Ann 2 0 0 0"
     results = ann.texts(css(".finished .badge"))
     expect results.size == 3 and results[0] == "Called off" and results[2] == "Bo won"
     expect first.client("Di").open_tab("/").texts(css("td")).join(" ")
-      == "Bo 1 1 0 Ann 1 0 0 Cy 1 0 0 Di 1 0 0"
+      == "Bo 1 1 0 0 Ann 1 0 0 0 Cy 1 0 0 0 Di 1 0 0 0"
   })
 }
 
-// Ann's scores, with each row's name, games, wins and right namings.
-fn score_rows(party: Party) -> List<Text> {
-  party.client("Ann").open_tab("/").texts(css("td")).chunks(4).map(row => row.join(" "))
+// A player's scores, with each row's name, games, wins, right namings and right guesses.
+fn score_rows(party: Party, name: Str = "Ann") -> List<Text> {
+  party.client(name).open_tab("/").texts(css("td")).chunks(5).map(row => row.join(" "))
 }
 
 test "the scores count a right naming, and not a wrong one" {
@@ -89,7 +92,7 @@ test "the scores count a right naming, and not a wrong one" {
     party = ready_to_name()
     party.name_bead("Ann", banana, "Bo")
     party.name_bead("Bo", ladder, "Di")
-    expect score_rows(party) == ["Bo 1 1 1", "Ann 1 0 0", "Cy 1 0 0", "Di 1 0 0"]
+    expect score_rows(party) == ["Bo 1 1 1 0", "Ann 1 0 0 0", "Cy 1 0 0 0", "Di 1 0 0 0"]
   })
 }
 
@@ -101,9 +104,9 @@ test "a win by two namings scores both, and a win by a rival's mistake scores no
     party.name_bead("Ann", banana, if is_right { "Cy" } else { "Bo" })
     expect score_rows(party)
       == if is_right {
-        ["Ann 1 1 2", "Bo 1 0 0", "Cy 1 0 0"]
+        ["Ann 1 1 2 0", "Bo 1 0 0 0", "Cy 1 0 0 0"]
       } else {
-        ["Bo 1 1 0", "Ann 1 0 0", "Cy 1 0 0"]
+        ["Bo 1 1 0 0", "Ann 1 0 0 0", "Cy 1 0 0 0"]
       }
   })
 }
@@ -125,7 +128,7 @@ test "right namings add up over games, and don't change the order of the scores"
     first.sieve_out([])
     first.name_bead("Cy", ladder, "Di")
     first.sieve_out(["Ann", "Cy"])
-    expect score_rows(first) == ["Bo 1 1 0", "Ann 1 0 0", "Cy 1 0 1", "Di 1 0 0"]
+    expect score_rows(first) == ["Bo 1 1 0 0", "Ann 1 0 0 0", "Cy 1 0 1 0", "Di 1 0 0 0"]
 
     // Cy names Ann's bead in two more games, and the first of them is called off.
     var party = first
@@ -136,7 +139,96 @@ test "right namings add up over games, and don't change the order of the scores"
       if is_won { party.sieve_out(["Cy"]) } else { party.call_off() }
     }
 
-    expect score_rows(party) == ["Bo 2 2 0", "Di 1 0 0", "Ann 2 0 0", "Cy 2 0 2"]
+    expect score_rows(party) == ["Bo 2 2 0 0", "Di 1 0 0 0", "Ann 2 0 0 0", "Cy 2 0 2 0"]
+  })
+}
+
+test "right guesses are scored once the bead is shown, and don't change the order" {
+  play_with_loaded_dice(() => {
+    party = won_by_ann()
+    for name in ["Bo", "Di"] { party.guess(name, teapot) }
+    party.guess("Cy", candle)
+    for name in ["Ann", "Bo"] {
+      expect score_rows(party, name: name)
+        == ["Ann 1 1 0 0", "Bo 1 0 0 0", "Cy 1 0 0 0", "Di 1 0 0 0"]
+    }
+
+    party.show_bead("Ann")
+    expect score_rows(party) == ["Ann 1 1 0 0", "Bo 1 0 0 1", "Cy 1 0 0 0", "Di 1 0 0 1"]
+  })
+}
+
+test "a guess that comes after the bead is shown isn't scored" {
+  play_with_loaded_dice(() => {
+    party = won_by_ann()
+    party.show_bead("Ann")
+    expect party.guess("Di", teapot) fails _
+    expect score_rows(party) == ["Ann 1 1 0 0", "Bo 1 0 0 0", "Cy 1 0 0 0", "Di 1 0 0 0"]
+  })
+}
+
+test "a player who was away guesses a day later, after the rematch is dealt, and scores" {
+  play_with_loaded_dice(() => {
+    first = dealt_in_order()
+    _ = first.write()
+    for voter in ["Bo", "Cy"] { first.vote(voter, first.all_but(["Bo", "Cy", "Di"])) }
+    move_clock(2m)
+    first.client("Ann").send(Server.waiting.carry_on(first.id, 1))
+    expect first.board("Di").seats[3].is_away
+    second = rematch(first, ["Ann", "Bo", "Cy", "Di"])
+    listings = first.client("Di").send(Server.home.games())
+
+    move_clock(24h)
+    tab = first.client("Di").open_tab("/")
+    for target in [css(".finished a"), css("[aria-label=teapot]")] { tab.click(target) }
+    tab.click("Confirm my guess")
+    first.show_bead("Ann")
+    expect score_rows(first) == ["Ann 1 1 0 0", "Bo 1 0 0 0", "Cy 1 0 0 0", "Di 1 0 0 1"]
+    expect second.board("Di").seats.all(seat => seat.guess is none)
+
+    // These have each game's winner and its finishing time.
+    expect first.client("Di").send(Server.home.games()) == listings
+  })
+}
+
+test "right guesses add up over just the games that you were in" {
+  play_with_loaded_dice(() => {
+    first = won_by_ann()
+    first.guess("Bo", teapot)
+    first.show_bead("Ann")
+
+    var second = Party { ..first, id: first.client("Ann").send(Server.lobby.host(usual_setup())) }
+    second.clients["Eve"] = signed_up("Eve")
+    joining = Server.invitations.join(second.board("Ann").code)
+    for name in ["Bo", "Eve"] { _ = second.client(name).send(joining) }
+    second.client("Ann").send(Server.deal.start(second.id))
+    second.sieve_out(["Ann", "Eve"])
+    second.guess("Ann", second.bead("Bo"))
+    second.show_bead("Bo")
+    expect score_rows(first)
+      == ["Ann 2 1 0 1", "Bo 2 1 0 1", "Cy 1 0 0 0", "Di 1 0 0 0", "Eve 1 0 0 0"]
+    expect score_rows(first, name: "Cy")
+      == ["Ann 1 1 0 0", "Bo 1 0 0 1", "Cy 1 0 0 0", "Di 1 0 0 0"]
+
+    third = rematch(second, ["Ann", "Bo", "Eve"])
+    third.sieve_out(["Ann", "Bo"])
+    third.guess("Ann", third.bead("Eve"))
+    third.show_bead("Eve")
+    expect score_rows(first).has("Ann 3 1 0 2")
+  })
+}
+
+test "all five columns of the scores fit on a small phone, even beside the longest name" {
+  play(() => {
+    party = dealt(["Ann", "Bo", "Maximiliana Wolfgang"])
+    party.sieve_out(["Ann", "Bo"])
+    tab = party.client("Ann").open_tab("/")
+    width = each(320, 360, 700, 800, 1200)
+    tab.resize(width, 640)
+    expect tab.texts(css("th")) == ["Player", "Played", "Won", "Right namings", "Right guesses"]
+    (room, column) = (tab.bounding_box(css(".scores")), tab.bounding_box(css("th:last-child")))
+    expect column.x + column.width <= room.x + room.width + 0.5
+    expect not tab.overflows_horizontally(css("html"))
   })
 }
 

@@ -466,6 +466,7 @@ test "on a phone, the whole tray comes into view to pick from, and the scores sh
 
     tab.click(css(".brand"))
     column = tab.bounding_box(css("th:last-child"))
-    expect tab.has_text(css("th:last-child"), "Right namings") and column.x + column.width <= 360.0
+    expect tab.has_text(css("th:nth-last-child(2)"), "Right namings")
+    expect tab.has_text(css("th:last-child"), "Right guesses") and column.x + column.width <= 360.0
   })
 }

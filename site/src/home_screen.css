@@ -23,13 +23,18 @@
 .beads { --bead-size: 1.75rem; display: flex; flex-wrap: wrap; gap: 0.2rem }
 .columns { align-items: start }
 
-/* All four columns fit on a phone, if their headings and a long name may wrap. */
+/* All five columns fit on a phone, if their headings and a long name may wrap. */
+.scores { container-type: inline-size }
 .scores :global(table) { width: 100%; min-width: 0; table-layout: auto }
 .scores :global(:is(th, th *, td)) { white-space: normal }
 .scores :global(th button) { height: auto; line-height: 1.2; text-align: inherit }
 .scores :global(td:first-child) { overflow-wrap: anywhere }
 
-@media (max-width: 40rem) {
+/* The scores are as narrow beside the finished games on a tablet. A sort's arrow goes on top. */
+@container (max-width: 32rem) {
+  .scores :global(th) { font-size: 0.8rem; vertical-align: bottom }
+  .scores :global(th button) { position: relative; padding-block: 1rem 0.25rem }
+  .scores :global(th svg) { position: absolute; top: 0.1rem }
   .scores :global(:is(th, td):not(:first-child)) { padding-inline-start: 0 }
-  .scores :global(:is(th, td):not(:last-child)) { padding-inline-end: 0.25rem }
+  .scores :global(:is(th, td):not(:last-child)) { padding-inline-end: 0.5rem }
 }

@@ -85,6 +85,7 @@ view Scoreboard(scores: List<Score>) {
     data_table.column("played", "Played"),
     data_table.column("won", "Won"),
     data_table.column("right_namings", "Right namings"),
+    data_table.column("right_guesses", "Right guesses"),
   ]
   live table = data_table.table(scores, score => copy score.name, @columns, is_paged: false)
 
