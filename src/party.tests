@@ -116,7 +116,7 @@ pub fn Party.play_without(self, names: [Text]) {
 }
 
 // Makes calls that two_worlds can't find arguments for by itself, so that it compares the replies.
-// None of them changes this game, apart from giving it a rematch if it's over.
+// None of them changes this game, apart from giving it a guess and a rematch if it's over.
 pub fn Party.try_what_is_refused(self, name: Str) {
   (client, board) = (@client(name), @board(name))
   _ = client.post_call(Server.invitations.leave(@id))
@@ -129,6 +129,7 @@ pub fn Party.try_what_is_refused(self, name: Str) {
   _ = client.post_call(Server.naming.name_bead(@id, board.turn - 1, 0, board.seats[0].id))
   _ = client.post_call(Server.ending.call_off(@id, board.turn - 1))
   _ = client.post_call(Server.ending.keep_playing(@id, board.turn - 1))
+  _ = client.post_call(Server.guessing.guess(@id, 0))
   _ = client.post_call(Server.ending.play_again(@id, things))
 }
 

@@ -2,9 +2,10 @@
 import random { Rng }
 import server/scenarios { wait }
 import ../share/terms { Bead, Sieve }
-import ./board { Board, PastTurn }
+import ./board { Board, Guess, PastTurn }
 import ./ending
 import ./game { Naming, Outcome }
+import ./home
 import ./main { play }
 import ./naming
 import ./party { Party, dealt, friends }
@@ -23,6 +24,8 @@ data Model {
   winners: List<Text> = [],
   asking: Set<Text> = Set(),  // to call the game off
   is_called_off: Bool = false,
+  guesses: Map<Text, Bead> = Map(),
+  is_bead_shown: Bool = false,  // by a lone winner
 }
 
 fn Model.turn(self) -> Int { @history.size + 1 }
@@ -90,6 +93,15 @@ fn Model.name(edit self, bead: Bead, rival: Str, rival_id: Str) -> Bool {
   @end_turn(none, :named(Naming { bead, rival: rival_id, is_right, fallen: fallen.sorted() }))
   if is_right { @writer = namer }
   true
+}
+
+fn Model.may_guess(self, name: Str) -> Bool {
+  @winners.size == 1 and @winners[0] != name and not @is_bead_shown and not @guesses.has(name)
+}
+
+fn Model.guess_by(self, name: Str) -> Guess? {
+  bead = try @guesses.get(name)
+  Guess { bead, is_right: if @is_bead_shown { bead == @beads[@winners[0]] } else { none } }
 }
 
 fn Model.end_turn(edit self, sieve: Text?, outcome: Outcome) {
@@ -215,6 +227,34 @@ fn play_turn(
   model.end_turn(Text(sieve), outcome)
 }
 
+// Anyone guesses someone's bead, one in the tray or any at all. Or a lone winner shows theirs.
+fn try_guessing(party: Party, edit model: Model, edit dice: Rng) {
+  if model.winners.size == 1 and dice.chance(0.15) {
+    party.show_bead(model.winners[0])
+    model.is_bead_shown = true
+    return
+  }
+
+  name = copy model.order[dice.below(model.order.size)]
+  beads = [model.beads.values(), copy model.tray, terms.all_beads][dice.below(3)]
+  bead = beads[dice.below(beads.size)]
+  if model.may_guess(name) and model.tray.has(bead) {
+    party.guess(name, bead)
+    model.guesses[name] = bead
+  } else {
+    expect party.guess(name, bead) fails e and e.kind is :invalid | :forbidden
+  }
+}
+
+fn expect_right_guesses(party: Party, model: Model, name: Str) {
+  scores = party.client(name).send(Server.home.scores())
+  expect scores.size == if model.winners.is_empty() { 0 } else { model.order.size }
+  for score in scores {
+    is_right = model.guess_by(score.name)?.is_right == true
+    expect score.right_guesses == if is_right { 1 } else { 0 }
+  }
+}
+
 fn expect_board(party: Party, model: Model, name: Str) {
   board = party.board(name)
   expect board.my_bead == model.beads.get(name) and board.my_ballot is none
@@ -223,8 +263,11 @@ fn expect_board(party: Party, model: Model, name: Str) {
   for slot in board.slots {
     expect slot.has_fallen == not model.tray.has(slot.bead)
     owner = model.beads.filter((_, bead) => bead == slot.bead).keys()
-    expect slot.owner == if slot.has_fallen { owner.first() } else { none }
+    expect slot.owner == if slot.has_fallen or model.is_bead_shown { owner.first() } else { none }
   }
+
+  expect board.may_guess == model.may_guess(name)
+  expect board.seats.all(seat => seat.guess == model.guess_by(seat.name))
 
   expect (board.phase is :called_off) == model.is_called_off
   if model.is_called_off { return }
@@ -262,6 +305,12 @@ test "after every turn of a random game, each player's board agrees with the mod
     while model.winners.is_empty() and not model.is_called_off {
       play_turn(party, edit model, edit dice, chance_of_return, chance_of_asking, is_naming)
       for name in players { expect_board(party, model, name) }
+    }
+
+    for step in 0..2 * players.size {
+      try_guessing(party, edit model, edit dice)
+      expect_board(party, model, players[step % players.size])
+      expect_right_guesses(party, model, players[step % players.size])
     }
   })
 }

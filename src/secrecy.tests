@@ -4,6 +4,7 @@
 import server/scenarios { wait }
 import server/two_worlds
 import ./ending
+import ./guessing
 import ./naming
 import ./party { Party, gather }
 import ./rigging {
@@ -45,7 +46,10 @@ test "nobody can tell which bead another player holds, not even the host" {
         :won_by_bo => for voter in party.write() { party.vote(voter, [1, 9, 19]) }
       }
 
-      for name in others {
+      // If Bo has won, each of these guesses is right in just one world.
+      for at, name in others {
+        reply = party.client(name).post_call(Server.guessing.guess(party.id, [1, 19][at % 2]))
+        expect (reply.status() == 200) == (ending is :won_by_bo)
         party.try_what_is_refused(name)
         _ = party.client(name).post_call(Server.ending.keep_playing(party.id, 3))
       }
