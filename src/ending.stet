@@ -68,8 +68,16 @@ export mutation keep_playing(user: User, edit db: State, id: Text, turn: Int) {
   db.games.put(id, game)
 }
 
-// A winner's bead never falls, so it's theirs to show, once the others have had their guesses.
+// A winner's bead never falls, so it's theirs to show. That closes the guessing.
 export mutation show_bead(user: User, edit db: State, id: Text) {
+  // A winner needn't wait for anyone's guess.
+  claim succeeds
+    == ((old db).games.row(id) is some(was)
+      and was.players.has(user.id)
+      and was.stage is :won(winners)
+      and winners.has(user.id))
+  claim if succeeds { db.games.row(id) is some(saved) and saved.shown.has(user.id) }
+
   var game = access.game(db, user, id)
   if not game.has_won(user.id) { fail calls.forbidden("Only the winner can show their bead.") }
   game.shown[user.id] = access.own_bead(db, user, id) else panic("a winner was dealt a bead")

@@ -26,13 +26,13 @@ pub data Game {
   players: List<Text>,  // in the order of play, once the beads are dealt
   stage: Stage = :gathering,
   turn: Int = 1,
-  since: Moment = Moment.epoch(),   // when it began to wait for this sieve, or these ballots
-  away: List<Text> = [],            // the players who missed a move, and haven't been back since
-  tray: List<Bead> = all_beads,     // the beads that haven't fallen
-  shown: Map<Text, Bead> = Map(),   // the beads whose owners are no longer secret, by owner
-  rematch_code: Text? = none,       // the invitation to the game that these players went on to
-  rematch_of: Text? = none,         // the id of the game that this one follows
-  asking_to_stop: List<Text> = [],  // who has asked, on this turn, to call the game off
+  since: Moment = Moment.epoch(),    // when it began to wait for this sieve, or these ballots
+  away: List<Text> = [],             // the players who missed a move, and haven't been back since
+  tray: List<Bead> = all_beads,      // the beads that haven't fallen
+  shown: Map<Text, Bead> = Map(),    // the beads whose owners are no longer secret, by owner
+  rematch_code: Text? = none,        // the invitation to the game that these players went on to
+  rematch_of: Text? = none,          // the id of the game that this one follows
+  asking_to_stop: List<Text> = [],   // who has asked, on this turn, to call the game off
   guesses: Map<Text, Bead> = Map(),  // at the winner's bead, by guesser
 } where labels.size == tray_size and players.size <= max_players
 

@@ -10,6 +10,7 @@ import ./board
 import ./deal
 import ./ending
 import ./game { Game }
+import ./guessing
 import ./home
 import ./invitations
 import ./lobby
@@ -94,6 +95,7 @@ pub type Move =
   | come_back
   | call_off(turn: Int)
   | keep_playing(turn: Int)
+  | guess(bead: Bead)
   | show_bead
 
 fn make(move: Move, user: User, edit db: State, now: Now, id: Text) {
@@ -105,6 +107,7 @@ fn make(move: Move, user: User, edit db: State, now: Now, id: Text) {
     :come_back => waiting.come_back(user, edit db, id)
     :call_off(turn) => ending.call_off(user, edit db, id, turn)
     :keep_playing(turn) => ending.keep_playing(user, edit db, id, turn)
+    :guess(bead) => guessing.guess(user, edit db, id, bead)
     :show_bead => ending.show_bead(user, edit db, id)
   }
 }
@@ -134,6 +137,7 @@ pub fn moves_keep_secrets(
   turn_before = db.games.get(id)?.turn
   first = reply(() => make(move, user, edit db, now, id))
   second = reply(() => make(move, user, edit other, now, id))
+  prove identical(first, second)
   (saved, other_saved) = (db.games.get(id), other.games.get(id))
   both_ended = saved?.turn != turn_before and other_saved?.turn != turn_before
   proof_only(identical(first, second) and (both_ended or identical(saved, other_saved)))
@@ -350,7 +354,7 @@ proof fn same_owners_in(
 }
 
 // The other mutations of a game can't look inside any saved secret, even the caller's own. Nor can
-// a request to call it off.
+// a request to call it off, or a guess.
 pub fn other_mutations_ignore_secrets(
   edit db: State,
   edit tx: Tx,
@@ -360,6 +364,7 @@ pub fn other_mutations_ignore_secrets(
   setup: Setup,
   change: Edit<Setup>,
   turn: Int,
+  bead: Bead,
 ) {
   claim never uses private_rows.read_as
 
@@ -372,6 +377,7 @@ pub fn other_mutations_ignore_secrets(
   deal.start(user, edit db, now, id)
   ending.call_off(user, edit db, id, turn)
   ending.keep_playing(user, edit db, id, turn)
+  guessing.guess(user, edit db, id, bead)
   _ = ending.play_again(user, edit db, edit tx, now, id, setup.labels)
 }
 
