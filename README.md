@@ -1,6 +1,6 @@
 # Through the Sieve
 
-A describing game for 3 to 12 friends, in one room or over a few days. The host fills a tray with twenty beads, each labeled with an ordinary thing, and everyone is secretly dealt one. On a turn, a player writes a sieve, such as "things you could take on a train". Everyone else ticks the beads that fit, and those with under half the votes fall out. Ballots are never shown, but what falls can give ticks away. After three shakes, a player may name a bead as a rival's in place of a sieve. That bead falls, and they go again if they're right, or lose their own if they're wrong. The last owner with a bead in the tray wins.
+A describing game for 3 to 12 friends, in one room or over a few days. The host fills a tray with twenty beads, each labeled with an ordinary thing, and everyone is secretly dealt one. On a turn, a player writes a sieve, such as "things you could take on a train". Everyone else ticks the beads that fit, and those with under half the votes fall out. Ballots are never shown, but what falls can give ticks away. After three shakes, a player may name a bead as a rival's in place of a sieve. That bead falls, and they go again if they're right, or lose their own if they're wrong. The last owner with a bead in the tray wins, and the others can each guess which it is until the winner shows it.
 
     stet run --watch    # serves it at http://127.0.0.1:8081, and needs Node 22.15 or later
     stet test           # runs the tests, some of them in Chromium
@@ -12,7 +12,7 @@ It needs no settings. Sign up with a name and a password, host a game, and send 
 
 **The countdown goes by the server's clock.** A page asks the server the time, and counts on from its answer. It asks again as the end draws near, if the device sleeps or its clock is set, and before it says that time is up. That has these limits:
 - If the server can't be reached, the count goes on by the device's clock, which may be wrong, and may then say "now" too soon. It stays at "1 second" until the request has failed, which can take 30 seconds. A page that has never had an answer gives no time.
-- The count is short by as long as a request takes to reach the server. So it can be over a second out on a connection where that always takes over a second.
+- The count is short by as long as a request takes to reach the server. So it can be over a second out on a connection where that always takes over a second, and is still shown.
 - A page counts for the last move that it has heard of. One that has been hidden, or whose connection has died, can show an earlier move's count or button until it catches up.
 - A device that wakes up shows its old count for up to a second. If the server's own clock is set, a page learns of that when it next asks, which is every ten seconds at the end, and otherwise when half the time left has passed.
 
@@ -26,23 +26,25 @@ It needs no settings. Sign up with a name and a password, host a game, and send 
 - Only the writer names a bead, in place of a sieve and after three shakes. The bead is in the tray, and the rival is another owner who's still in. It brings the namer back, and leaves the others away or here as they were.
 - A naming drops the named bead, the namer's too just when it's wrong, and no other. It always puts someone out, and never everyone.
 - An owner is shown when their bead falls, and not before, unless they've won and show it. The game goes on while two owners are in. The last owner wins, or the last owners share the win if they fall together, and the game then stays over.
+- A player has at most one guess in a game. Only they make it, and it never changes. It's only taken from someone other than the winner, for a bead in the tray, in a game whose one winner hasn't shown their bead.
 - A game is only called off once every owner who's still in and isn't away has a request standing, and by a player who is out only if all those owners are away. Nobody makes or takes back another's request, and none outlasts its turn.
 - Each turn that ends has one record, with its number, its writer, its sieve or naming, and what fell, or why nothing did. A naming's says truly whether it was right. No record is rewritten.
 - The clock starts at the deal, at each sieve and at the end of each turn, and at no other time. Until it runs out, a turn only ends by its writer's naming or once every voter who isn't away has voted, and nobody is marked as away. Only someone who missed their move ever is.
 
 **Of today's routes:**
-- A fair request is accepted, and no other: a deal, a sieve, a naming, a ballot, carrying on once time is up, asking to call off, taking that back, or a player's request for their board. The sieve, the naming and the ticks are saved as they were sent, apart from ticks for fallen beads. No ballot leaves a vote open with nobody to wait for.
+- A fair request is accepted, and no other: a deal, a sieve, a naming, a ballot, carrying on once time is up, asking to call off, taking that back, a guess, a winner's showing their bead, or a player's request for their board. The sieve, the naming, the guess and the ticks are saved as they were sent, apart from ticks for fallen beads. No ballot leaves a vote open with nobody to wait for.
 - A request to call off is saved and brings its player back. It ends the game if nobody else is needed, and otherwise leaves the turn as it was. One that's taken back is gone.
+- A guess changes nothing else in its game, such as who won or when it finished.
 - The voters who are away are waited for just when the others can't make two ballots, at any size of table (src/game.stet). A turn's first ballot never ends it while there's another voter.
 - After a right naming, the namer has the next turn, if there is one. When any other turn ends, the next writer is the next owner round the table who's still in and isn't away, unless they're all away (src/standing.stet).
 
 **Of secrets** (src/secrecy.stet):
 - No query's reply or refusal depends on which bead another player holds, or on what they've ticked.
-- Nor does the reply to a sieve, a naming, a ballot, carrying on, coming back, asking to call off, taking that back or showing a bead. Unless it ends the turn, nor does the game that it saves.
+- Nor does the reply to a sieve, a naming, a ballot, carrying on, coming back, asking to call off, taking that back, a guess or showing a bead. Unless it ends the turn, nor does the game that it saves.
 - Nor does that saved game depend on the mover's own bead or ticks, unless they're a winner showing their bead.
 - A naming gets the same reply whatever anyone holds or has ticked. It saves the same game and record for any two deals that differ only in who holds the beads that stay.
 - When the referee ends any other turn, it saves the same game and record whichever bead a player holds, of those that stay in the tray. It also does whatever a voter ticked, as long as the same beads get half the votes.
-- The compiler checks that only four functions can look inside a secret: one gives a player their own, one judges a naming, one ends any other turn, and one holds the store's rules. It also checks that the lobby's mutations, the deal, the rematch, and asking to call off or taking that back look inside none that's saved.
+- The compiler checks that only four functions can look inside a secret: one gives a player their own, one judges a naming, one ends any other turn, and one holds the store's rules. It also checks that the lobby's mutations, the deal, the rematch, a guess, and asking to call off or taking that back look inside none that's saved.
 
 **Of the time that a page works out** (site/src/time_left.stet):
 - Unless its last request for the time failed, time is up just when the server has answered with the turn's deadline or a later time.
@@ -55,21 +57,22 @@ Each rule about the saved game is also checked at every save, and a change that 
 
 ## What's only tested
 - That the deal can't be guessed. Over thousands of deals, every order of play and every bead comes up about as often as any other, whatever the player's seat or another's bead.
-- That no route at all gives away a bead or a ballot, by playing a scene with two deals, or two ballots, and comparing all that the others are sent. One scene has right, wrong and refused namings. Leaving, removing a player and a rematch in mid-game are only compared as refusals.
+- That no route at all gives away a bead or a ballot, by playing a scene with two deals, or two ballots, and comparing all that the others are sent. One scene has right, wrong and refused namings, and one has right and wrong guesses at a bead that isn't shown yet. Leaving, removing a player and a rematch in mid-game are only compared as refusals.
 - That the board shows what's saved, and everything on the page, such as the warning about two voters, and that picking your own bead to name looks like picking another, by scenes that read back what each player sees.
 - That the countdown on each player's page is true, by reading it against the server's clock at both paces, with devices whose clocks are wrong, jump or sleep, and with slow and lost requests. Also that it moves nothing on a phone, and is marked as a timer, which screen readers don't read out as it changes. No real screen reader was tried.
-- Which reason a refused naming gives, how long each pace waits, coming back, that no other move counts as asking to call off, invitations and their pasted links, rematches, scores and their right namings, the limit on a host's games, spacing in names and labels, that older games with invisible labels play on, and that a stranger learns nothing of a game by any other route.
-- Races, lost replies, crashes and restarts, and whole random games against a plain model, with their history, writers, namings, clock and requests to call off.
+- That a guess is marked right or wrong correctly, and that the scores count it.
+- Which reason a refused naming or guess gives, how long each pace waits, coming back, that no other move counts as asking to call off, invitations and their pasted links, rematches, scores and their right namings, the limit on a host's games, spacing in names and labels, that older games with invisible labels play on, and that a stranger learns nothing of a game by any other route.
+- Races, lost replies, crashes and restarts, and whole random games against a plain model, with their history, writers, namings, clock, requests to call off and guesses.
 
 Whoever runs the server can read the beads and ballots in its files.
 
 ## Finding your way
 - src/game.stet is a game as it's saved. src/state.stet has the tables and applies src/rules.stet to every change, and src/access.stet says who may see and do what.
-- A game goes through src/lobby, invitations, deal, turns, naming, waiting and ending.stet. src/board.stet and src/home.stet are what the page reads.
+- A game goes through src/lobby, invitations, deal, turns, naming, waiting, ending and guessing.stet. src/board.stet and src/home.stet are what the page reads.
 - src/invisible.stet says which characters draw nothing.
 - site/ is the page, which starts in site/src/app.stet, and share/terms.stet has the limits that both sides use. site/src/countdown.stet keeps a turn's time.
 
-The page uses Stet's look, icons, avatars, dialog, toasts, drafts, relative time and data table. The tray is a grid of checkboxes or radio buttons and the turns are a plain list, since neither is a table to sort. A rival is picked from the browser's own select, since a few plain names need no search. The countdown is written by hand, since relative time goes by the device's clock, has no seconds and calls the last minute "now".
+The page uses Stet's look, icons, avatars, dialog, toasts, drafts, relative time and data table. The tray is a grid of checkboxes or radio buttons and the turns and guesses are plain lists, since none is a table to sort. A guess is confirmed under the tray, since a dialog would stay open after the winner had closed the guessing. A rival is picked from the browser's own select, since a few plain names need no search. The countdown is written by hand, since relative time goes by the device's clock, has no seconds and calls the last minute "now".
 
 ## Putting it online
 This is a server for a circle of friends, so a game's code never expires and neither does a game. A public site would lack:
