@@ -7,6 +7,7 @@ import ../share/terms { Setup }
 import ./account { signed_up }
 import ./main { play }
 import ./party { Party, dealt, gather, things, usual_setup }
+import ./deal
 import ./lobby
 import ./invitations
 import ./turns
@@ -39,6 +40,7 @@ test "no request breaks a rule or panics" (seed: request_search.Seed) with scena
 // stage, so that every route has something to work on.
 fn set_up_users(name: Str) -> Customer {
   (lobby_party, playing, over) = (busy_lobby(name), half_voted(name), won_and_replayed(name))
+  half_guessed(name, over)
   (host, spare) = (lobby_party.client(name), lobby_party.client("{name} 3"))
   spare_id = copy lobby_party.board(name).seats[1].id
 
@@ -48,8 +50,7 @@ fn set_up_users(name: Str) -> Customer {
     people: [copy host, lobby_party.client("{name} 2")]
       + playing.clients.values()
       + over.clients.values()
-      + named_once(name).clients.values()
-      + half_guessed(name).clients.values(),
+      + named_once(name).clients.values(),
     refused: [(signed_out, "/_calls/account/my_name")],
     leavers: [(spare, host.new_call(Server.invitations.remove(lobby_party.id, spare_id)))],
   }
@@ -88,12 +89,16 @@ fn named_once(name: Str) -> Party {
   party
 }
 
-// One of the two losers has guessed the winner's bead, and the other still may.
-fn half_guessed(name: Str) -> Party {
-  party = dealt(["{name} 14", "{name} 15", "{name} 16"])
-  party.sieve_out(["{name} 15", "{name} 16"])
-  party.guess("{name} 15", party.bead("{name} 14"))
-  party
+// One of the two losers has guessed the winner's bead, and the other still may. They're the players
+// of an earlier game, since each new account makes the search slower.
+fn half_guessed(name: Str, earlier: Party) {
+  (winner, losers): (Text, List<Text>) = ("{name} 8", ["{name} 9", "{name} 10"])
+  party = Party { ..earlier, id: earlier.client(winner).send(Server.lobby.host(usual_setup())) }
+  joining = Server.invitations.join(party.board(winner).code)
+  for loser in losers { _ = party.client(loser).send(joining) }
+  party.client(winner).send(Server.deal.start(party.id))
+  party.sieve_out(losers)
+  party.guess(losers[0], party.bead(winner))
 }
 
 fn won_and_replayed(name: Str) -> Party {
