@@ -17,40 +17,47 @@ It needs no settings. Sign up with a name and a password, host a game, and send 
 - A device that wakes up shows its old count for up to a second. If the server's own clock is set, a page learns of that when it next asks, which is every ten seconds at the end, and otherwise when half the time left has passed.
 
 ## What's proved
-**Of the saved game, whichever mutation changes it** (src/state.stet and src/rules.stet):
+These rules are about what the server saves and answers. Apart from the countdown's sums, what the page makes of that is only tested.
+
+**Of the saved game, whichever request changes it** (src/state.stet and src/rules.stet):
 - Nobody changes a game unless they're in it or joining it, and nobody seats someone else. Only the host changes the labels, deals or removes another player.
-- A game starts with a full tray of different labels. No new label, game name or sieve is made only of characters that draw nothing, and those never tell labels apart. Which characters they are is only tested.
+- A game starts with a full tray of different labels. No new label, game name or sieve looks blank, and characters that draw nothing never tell labels apart. Finding those characters, and judging that text looks blank, are only tested.
 - The deal gives three or more players a different bead each. After it, no bead is swapped, and the labels, the players and the pace don't change.
-- Only its writer sets a sieve, and it's never reworded. Nobody votes for someone else, on their own sieve or on a turn that's over. Handing in a ballot marks a player as having voted, and nobody is marked without one.
-- A shake leaves just the beads that at least half the saved ballots ticked, or all of them if it would otherwise leave none. With fewer than two ballots nothing falls, and nothing but a shake or a naming changes the tray.
-- Only the writer names a bead, in place of a sieve and after three shakes. The bead is in the tray, and the rival is another owner who's still in. It brings the namer back, and leaves the others away or here as they were.
-- A naming drops the named bead, the namer's too just when it's wrong, and no other. It always puts someone out, and never everyone.
-- An owner is shown when their bead falls, and not before, unless they've won and show it. The game goes on while two owners are in. The last owner wins, or the last owners share the win if they fall together, and the game then stays over.
-- A player has at most one guess in a game. Only they make it, and it never changes. It's only taken from someone other than the winner, for a bead in the tray, in a game whose one winner hasn't shown their bead.
-- A game is only called off once every owner who's still in and isn't away has a request standing, and by a player who is out only if all those owners are away. Nobody makes or takes back another's request, and none outlasts its turn.
-- Each turn that ends has one record, with its number, its writer, its sieve or naming, and what fell, or why nothing did. A naming's says truly whether it was right. No record is rewritten.
-- The clock starts at the deal, at each sieve and at the end of each turn, and at no other time. Until it runs out, a turn only ends by its writer's naming or once every voter who isn't away has voted, and nobody is marked as away. Only someone who missed their move ever is.
+- Only its writer sets a sieve, and it's never reworded. Nobody votes for someone else, on their own sieve or on a turn that's over. A player is marked as having voted just when they've handed in a ballot.
+- A shake leaves just the beads that at least half the ballots ticked, or all of them if it would otherwise leave none. With fewer than two ballots nothing falls. Nothing but a shake or a naming changes the tray.
+- Only the player whose turn it is names a bead, in place of a sieve and after three shakes. The bead is in the tray, and the rival is another owner who's still in. A namer who was away is then back, and nobody else's being away changes.
+- A naming drops the named bead. If it's wrong it drops the namer's too, and it drops no other. It always puts someone out, and never everyone.
+- An owner is shown when their bead falls, and not before, unless they've won and show it. Nobody wins while two owners are in. The last owner wins, or the last owners share the win if they fall together. A game that's over stays over.
+- A player has at most one guess in a game. Only they make it, and it never changes. A guess is at a bead in the tray, in a game whose one winner hasn't shown their bead, and is never the winner's own.
+- A game is only called off once every owner who's still in and isn't away has asked. A player who is out can only call it off if all the owners who are left are away. Nobody makes or takes back another's request, and none outlasts its turn.
+- Each turn that ends has one record, which is never rewritten. It truly gives the turn's number, its writer, its sieve or naming, whether a naming was right, and what fell or why nothing did.
+- The clock starts at the deal, at each sieve and at the end of each turn, and at no other time. Until it runs out, a turn only ends by a naming, or once every voter who isn't away has voted. A player is only marked as away if they've missed their move and their time is up.
 
-**Of today's routes:**
-- A fair request is accepted, and no other: a deal, a sieve, a naming, a ballot, carrying on once time is up, asking to call off, taking that back, a guess, a winner's showing their bead, or a player's request for their board. The sieve, the naming, the guess and the ticks are saved as they were sent, apart from ticks for fallen beads. No ballot leaves a vote open with nobody to wait for.
+**Of the requests that there are today:**
+- Each of these is accepted just when the rules allow it: a deal, a sieve, a naming, a ballot, asking to call off, taking that back, a guess, a winner's showing their bead, and a player's opening their game.
+- Carrying on is accepted just when time is up and the player isn't being waited for. Who is waited for is proved for a vote. That a turn with no sieve yet waits for its writer alone is only tested.
+- A sieve, a naming, a guess and a ballot are saved as they were sent, apart from ticks for fallen beads. A guess changes nothing else in its game, such as who won or when it finished.
 - A request to call off is saved and brings its player back. It ends the game if nobody else is needed, and otherwise leaves the turn as it was. One that's taken back is gone.
-- A guess changes nothing else in its game, such as who won or when it finished.
-- The voters who are away are waited for just when the others can't make two ballots, at any size of table (src/game.stet). A turn's first ballot never ends it while there's another voter.
-- After a right naming, the namer has the next turn, if there is one. When any other turn ends, the next writer is the next owner round the table who's still in and isn't away, unless they're all away (src/standing.stet).
+- A vote waits for every voter who is here and hasn't voted. It waits for those who are away just when the others can't make two ballots (src/game.stet). A turn's first ballot never ends it while there's another voter, and no ballot leaves a vote open with nobody to wait for.
+- After a right naming, the namer has the next turn, if there is one. Otherwise it goes to the next owner round the table who's still in. Those who are away are passed over, unless they all are (src/standing.stet).
 
-**Of secrets** (src/secrecy.stet):
-- No query's reply or refusal depends on which bead another player holds, or on what they've ticked.
-- Nor does the reply to a sieve, a naming, a ballot, carrying on, coming back, asking to call off, taking that back, a guess or showing a bead. Unless it ends the turn, nor does the game that it saves.
-- Nor does that saved game depend on the mover's own bead or ticks, unless they're a winner showing their bead.
-- A naming gets the same reply whatever anyone holds or has ticked. It saves the same game and record for any two deals that differ only in who holds the beads that stay.
-- When the referee ends any other turn, it saves the same game and record whichever bead a player holds, of those that stay in the tray. It also does whatever a voter ticked, as long as the same beads get half the votes.
-- The compiler checks that only four functions can look inside a secret: one gives a player their own, one judges a naming, one ends any other turn, and one holds the store's rules. It also checks that the lobby's mutations, the deal, the rematch, a guess, and asking to call off or taking that back look inside none that's saved.
+**Of secrets** (src/secrecy.stet). Everyone learns which beads fall and whose they were, and which bead a winner shows. What falls tells something about the ballots, and with two voters it can tell everything (see NOTES.md). Beyond that:
+- Nothing that a player can look up depends on which bead another player holds, or on what they've ticked.
+- Nor does the reply to a move, even a refusal. The moves are a sieve, a naming, a ballot, carrying on, coming back, asking to call off, taking that back, a guess and showing a bead.
+- A move that doesn't end the turn puts nobody's bead or ticks into the game that everyone sees, not even the mover's own.
+- A naming tells nothing of the ballots, or of who holds the beads that stay.
+- Ending any other turn tells nothing of which bead a player holds, among those that stay. Of the ballots, it tells only which beads got half the votes. That's proved of the code that ends the turn (src/referee.stet). That the last ballot, or carrying on, slips no secret into the game as it calls that code is only tested.
+- The compiler checks that only four functions can look inside a secret: one gives a player their own, one judges a naming, one ends any other turn, and one checks each save. It also checks that setting up a game, joining or leaving it, the deal, a rematch, a guess, and asking to call off or taking that back look inside none that's saved.
 
-**Of the time that a page works out** (site/src/time_left.stet):
-- Unless its last request for the time failed, time is up just when the server has answered with the turn's deadline or a later time.
-- In the last two minutes, the time that it gives is within a second of what's left. That assumes that the server answered within a second, that its clock and the device's have since kept pace, and that no earlier answer had left the page behind the server. When the page asks, and how it puts the time in words, are only tested.
+**Of the countdown's sums** (site/src/time_left.stet). When the page asks the server the time, and how it puts the time in words, are only tested.
+- Unless its last request for the time failed, a page counts time as up just when the server has said that it is.
+- In the last two minutes, the count is within a second of what's left. That assumes that the server answered within a second, that its clock and the device's have since kept pace, and that no earlier answer had left the page behind the server.
 
-**Where the proofs stop.** They're about calls that return, so they don't rule out a panic, which saves nothing. They take the word of Stet's store for how it keeps rows, and of its server for who is calling and what time it is. They cover this release's changes, and not rows that an earlier one saved. The proofs about secrets list their routes by hand. Of what a move saves, they compare only that game and a naming's record, and they leave out what a ballot or carrying on hands to the referee, and what the deal does with the beads that it has just drawn. They say nothing of timing, or of what the length of a player's own replies tells someone who watches their network. What falls does tell something about the ballots, and with two voters it can tell everything (see NOTES.md).
+**Where the proofs stop.**
+- They don't rule out a panic, which saves nothing.
+- They trust Stet's store to keep what's saved, and its server to say who is calling and what time it is.
+- They cover the changes that this release makes, and not what an earlier one saved.
+- The proofs about secrets list their requests by hand. Of what a move saves, they look only at that game and the record of a turn that ends. They leave out what the deal does with the beads that it has just drawn. They say nothing of timing, or of what the length of a player's replies tells someone who watches their network.
 
 ## What's checked at run time
 Each rule about the saved game is also checked at every save, and a change that breaks one saves nothing. The proof that a turn doesn't end early needs everyone who's shown as having voted to have a ballot, so a new release checks that of the saved games as it starts. The proof that a naming puts someone out, and never everyone, needs the players' beads to differ, and the writer and every owner who isn't shown to be in. Every change is proved to keep that so. It isn't checked of older games at the start, so for those the rule rests on its check at each naming.
