@@ -28,7 +28,7 @@ These rules are about what the server saves and answers. Apart from the countdow
 - Only the player whose turn it is names a bead, in place of a sieve and after three shakes. The bead is in the tray, and the rival is another owner who's still in. A namer who was away is then back, and nobody else's being away changes.
 - A naming drops the named bead. If it's wrong it drops the namer's too, and it drops no other. It always puts someone out, and never everyone.
 - An owner is shown when their bead falls, and not before, unless they've won and show it. Nobody wins while two owners are in. The last owner wins, or the last owners share the win if they fall together. A game that's over stays over.
-- A player has at most one guess in a game. Only they make it, and it never changes. A guess is at a bead in the tray, in a game whose one winner hasn't shown their bead, and is never the winner's own.
+- A player has at most one guess in a game. Only they make it, and it never changes. It's for a bead in the tray, in a game whose one winner hasn't shown their bead. The winner can't guess.
 - A game is only called off once every owner who's still in and isn't away has asked. A player who is out can only call it off if all the owners who are left are away. Nobody makes or takes back another's request, and none outlasts its turn.
 - Each turn that ends has one record, which is never rewritten. It truly gives the turn's number, its writer, its sieve or naming, whether a naming was right, and what fell or why nothing did.
 - The clock starts at the deal, at each sieve and at the end of each turn, and at no other time. Until it runs out, a turn only ends by a naming, or once every voter who isn't away has voted. A player is only marked as away if they've missed their move and their time is up.
