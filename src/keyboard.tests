@@ -1,7 +1,9 @@
 // What keys do on a bead, and what only the buttons may do.
-import test_tabs
-import server/scenarios
-import ../share/terms
+import random
+import test_tabs { BrowserTab, css }
+import server/scenarios { wait }
+import ../share/terms { Bead }
+import ./party { things }
 import ./rigging {
   FakeRigging, Rigging, banana, candle, dealt_in_order, play_with_loaded_dice, ready_to_name,
   teapot, won_by_ann,
@@ -56,5 +58,68 @@ test "Enter picks a bead, and doesn't ask whether to name it" {
 
     tab.press_in("Name this bead…", "enter")
     expect tab.is_visible("Name “sock” as Bo's?")
+  })
+}
+
+type Purpose = ballot | guess | naming
+
+type Act = click | tap | press(key: Text) | hold(key: Text)
+
+// Each of these does to a bead what Space does.
+const choosing: List<Act> = [
+  :press("space"), :press("enter"), :press("shift+enter"), :press("ctrl+enter"), :hold("space"),
+  :hold("enter"), :click, :tap,
+]
+
+const idle: List<Act> = [:press("escape"), :press("tab"), :press("backspace"), :press("ctrl+m")]
+
+fn act_on(tab: BrowserTab, label: Str, act: Act) {
+  match act {
+    :click => tab.click(label)
+    :tap => tab.tap(label)
+    :press(key) => tab.press_in(label, key)
+    :hold(key) => {
+      tab.focus(label)
+      tab.key_down(key)
+      for _ in 0..3 { tab.key_repeat(key) }
+      tab.key_up(key)
+    }
+  }
+}
+
+test "whatever is done on the beads, it only ticks or picks them" {
+  set_time_limit(2m)
+  (purpose, seed) = (each(Purpose.all), each(0..3))
+  play_with_loaded_dice(() => {
+    (party, name) = match purpose {
+      :ballot => (dealt_in_order(), "Di")
+      :guess => (won_by_ann(), "Bo")
+      :naming => (ready_to_name(), "Ann")
+    }
+
+    if purpose is :ballot { _ = party.write() }
+    (tab, before) = (party.tab(name), party.board(name))
+    if purpose is :naming {
+      tab.click("Name a bead")
+      tab.type("Whose is it?", "Bo's")
+    }
+
+    // With only three beads, an act often meets one that's already chosen.
+    var dice = random.new(seed), acts = choosing + choosing + idle, chosen = List<Bead>()
+    dice.shuffle(edit acts)
+    for act in acts {
+      bead = party.tray()[dice.below(3)]
+      act_on(tab, things[bead], act)
+      wait(1s)
+      expect party.board(name) == before and not tab.is_visible("Name it")
+
+      if choosing.has(act) {
+        others = chosen.filter(other => other != bead and purpose is :ballot)
+        chosen = if purpose is :ballot and chosen.has(bead) { others } else { others + [bead] }
+      }
+
+      expect tab.texts(css(".choice:has(:checked) .tag"))
+        == chosen.sorted().map(held => Text(things[held]))
+    }
   })
 }
