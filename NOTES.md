@@ -56,11 +56,15 @@ None.
 - Until the winner shows their bead, nothing tells anyone whether a guess is right, not even the scores. So a right guess at a bead that's never shown is never counted.
 - A guess doesn't change who won, or when the game finished.
 
+### On the page
+- Nothing that I do on a bead hands in a ballot, makes a guess or names a bead. Only the buttons for those do.
+
 ## Other rules that a player would notice
 - A name is unique whatever its case, and has up to 20 characters, with no two spaces together. Letters of different alphabets count as different, even if they look alike. A game's name has up to 40, a label 24 and a sieve 100.
 - Labels that differ only in case, spacing or characters that draw nothing count as the same.
 - An older game keeps a name or labels that would now be refused, and its rematch keeps the name. If its host changes any label, the whole tray has to pass.
 - A tray that the host hasn't saved is kept on their device. Ticks that aren't handed in are secret, so they're kept only until the page is reloaded.
+- Enter on a bead does what Space does: it ticks or unticks it on a ballot, and picks it for a guess or a naming. Holding the key down counts as one press.
 - A host can have 100 games that are unfinished, or were played in the past day. That includes rematches, but not the games that they've joined.
 - The code box also takes a pasted invitation link, as its code.
 - A code never expires, and guesses at one aren't limited. Once a game has begun, its code still shows its name and its players.

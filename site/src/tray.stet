@@ -24,12 +24,12 @@ pub view Tray(
           <Hole slot={slot} last={@last}/>
         } else if is_picking {
           <label class="place held choice pick" class.mine={marked == some(slot.bead)}>
-            <input
+            <BeadInput
               type="radio"
               name="bead"
               aria-label={slot.label}
-              checked={picked == some(slot.bead)}
-              on.change={on.pick(slot.bead)}
+              is_chosen={picked == some(slot.bead)}
+              on.choose={on.pick(slot.bead)}
             />
             <Face slot={slot}/>
             <span class="tick"><Icon name={icons.crosshair}/></span>
@@ -51,11 +51,11 @@ pub view BallotTray(board: Board, marked: Bead?, ticked: List<Bead>, on.tick: (B
           <Hole slot={slot} last={none}/>
         } else {
           <label class="place held choice" class.mine={marked == some(slot.bead)}>
-            <input
+            <BeadInput
               type="checkbox"
               aria-label={slot.label}
-              checked={ticked.has(slot.bead)}
-              on.change={on.tick((slot.bead, checked))}
+              is_chosen={ticked.has(slot.bead)}
+              on.choose={on.tick((slot.bead, value))}
             />
             <Face slot={slot}/>
             <span class="tick"><Icon name={icons.check}/></span>
@@ -64,6 +64,18 @@ pub view BallotTray(board: Board, marked: Bead?, ticked: List<Bead>, on.tick: (B
       </li>
     }
   </ul>
+}
+
+// Enter does what Space does. A browser would send the input's form at Enter, even before the
+// page's script has come, so this belongs to none.
+view BeadInput(is_chosen: Bool, on.choose: Bool, ...input) {
+  <input
+    form=""
+    checked={is_chosen}
+    on.change={on.choose(checked)}
+    on.keydown={if event.key == "Enter" and not event.repeat { on.choose(not is_chosen) }}
+    ...
+  />
 }
 
 view Face(slot: Slot) {
