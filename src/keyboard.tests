@@ -87,7 +87,7 @@ fn act_on(tab: BrowserTab, label: Str, act: Act) {
   }
 }
 
-test "whatever is done on the beads, it only ticks or picks them" {
+test "whatever is done on the beads, it only ticks or picks them, and just those are marked" {
   set_time_limit(2m)
   (purpose, seed) = (each(Purpose.all), each(0..3))
   play_with_loaded_dice(() => {
@@ -120,6 +120,10 @@ test "whatever is done on the beads, it only ticks or picks them" {
 
       expect tab.texts(css(".choice:has(:checked) .tag"))
         == chosen.sorted().map(held => Text(things[held]))
+
+      // A mark that's only transparent is still drawn, in any colors that a device forces on it.
+      expect tab.texts(css(".tick svg")).size == chosen.size
+      expect tab.texts(css(":checked ~ .tick svg")).size == chosen.size
     }
   })
 }

@@ -9,7 +9,7 @@ import { openTab, until } from "./parts/chromium.mjs";
 const { PROGRAM, SKIP_FILE, URL: site } = process.env;
 const labels = `teapot umbrella banana ladder candle sock guitar cactus key bicycle toothbrush book
   hammer egg balloon chair scissors soap kite bucket`.split(/\s+/);
-const looks = [["active", "light"], ["active", "dark"]];
+const looks = ["none", "active"].flatMap(forced => [[forced, "light"], [forced, "dark"]]);
 
 // ## The game
 
@@ -53,7 +53,6 @@ async function inEachLook(player, id, check) {
     const media = { "forced-colors": forced, "prefers-color-scheme": scheme, "prefers-reduced-motion": "reduce" };
     const features = Object.entries(media).map(([name, value]) => ({ name, value }));
     await tab.send("Emulation.setEmulatedMedia", { features });
-    await tab.send("Page.navigate", { url: "about:blank" });
     await tab.send("Page.navigate", { url: `${site}/games/${id}` });
     await until("the page", () => tab.run(() => document.readyState === "complete" && !!document.querySelector(".tray")));
     await check();
@@ -65,7 +64,7 @@ async function click(selector) {
   await tab.run(async wanted => {
     document.querySelector(wanted).click();
     await new Promise(requestAnimationFrame);
-    await Promise.allSettled(document.getAnimations().map(animation => animation.finished));
+    for (const animation of document.getAnimations()) animation.finish();
   }, selector);
 }
 
@@ -106,12 +105,25 @@ async function ballot() {
   await press("guitar");
   assert.deepEqual(await marked(), ["teapot"]);
   assert.ok(await pictureOf("guitar") === atFirst, "an unticked bead looks as it did at first");
+
+  // Each bead is seen with its tick and without it, beside neighbors that are the other way.
+  const everyOther = start => labels.filter((_, bead) => bead % 2 === start);
+  for (const label of everyOther(0).slice(1)) await press(label);
+  assert.deepEqual(await marked(), everyOther(0));
+  for (const label of labels) await press(label);
+  assert.deepEqual(await marked(), everyOther(1));
+
+  // The link first says "Tick all", and then "Clear".
+  await click(".bar .link");
+  assert.deepEqual(await marked(), labels);
+  await click(".bar .link");
+  assert.deepEqual(await marked(), []);
 }
 
 async function picking() {
   assert.deepEqual(await marked(), []);
   const held = await tab.run(() => [...document.querySelectorAll(".pick .tag")].map(tag => tag.textContent));
-  for (const label of held.slice(0, 2)) {
+  for (const label of [held[0], held[1], held.at(-1)]) {
     await press(label);
     assert.deepEqual(await marked(), [label]);
   }

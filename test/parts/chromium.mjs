@@ -35,8 +35,9 @@ export async function openTab() {
   async function send(method, params = {}) {
     const id = ++lastId;
     requests.write(JSON.stringify({ id, sessionId, method, params }) + "\0");
-    const reply = await Promise.race([new Promise(answer => pending.set(id, answer)), ended]);
-    if (!reply?.result) throw new Error(`${method}: ${reply?.error.message ?? "Chromium has gone"}`);
+    const answered = new Promise(answer => pending.set(id, answer));
+    const reply = await Promise.race([answered, ended, sleep(60_000, null, { ref: false })]);
+    if (!reply?.result) throw new Error(`${method}: ${reply?.error.message ?? "no answer"}`);
     return reply.result;
   }
 
