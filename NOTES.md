@@ -65,6 +65,7 @@ None.
 - An older game keeps a name or labels that would now be refused, and its rematch keeps the name. If its host changes any label, the whole tray has to pass.
 - A tray that the host hasn't saved is kept on their device. Ticks that aren't handed in are secret, so they're kept only until the page is reloaded.
 - Enter on a bead does what Space does: it ticks or unticks it on a ballot, and picks it for a guess or a naming. Holding the key down counts as one press.
+- Only a ticked bead shows a tick, and only a picked one its mark. That holds in light and dark contrast themes too.
 - A host can have 100 games that are unfinished, or were played in the past day. That includes rematches, but not the games that they've joined.
 - The code box also takes a pasted invitation link, as its code.
 - A code never expires, and guesses at one aren't limited. Once a game has begun, its code still shows its name and its players.

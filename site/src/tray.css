@@ -67,10 +67,11 @@
   border: 2px solid light-dark(#9a7b4f, #a98f6c);
   border-radius: 50%;
   background: var(--card);
-  color: #0000;
   font-size: 0.8rem;
 }
 
+/* A transparent mark would show when a contrast theme forces the colors. */
+input:not(:checked) ~ .tick > :global(svg) { visibility: hidden }
 :checked ~ .tick { border-color: #2f7a40; background: #2f7a40; color: #fff }
 
 .pick:has(:checked) { background: light-dark(#fffdf8d9, #5d3a2a99); box-shadow: inset 0 0 0 2px var(--primary) }
