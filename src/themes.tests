@@ -1,8 +1,10 @@
 // When a theme may replace the labels in a host's tray.
-import test_tabs { BrowserTab }
+import random
+import test_tabs { BrowserTab, css }
 import server/scenarios
 import ./account { signed_up }
 import ./main { play }
+import ./party { gather }
 
 with scenarios, test_tabs
 
@@ -70,5 +72,90 @@ test "a theme asks before it replaces a restored draft" {
     expect asks(tab, "Kitchen")
     tab.click(decline)
     expect tab.value("Bead 1") == "gran's teapot"
+  })
+}
+
+type Answer = yes | no | escape
+
+type Step =
+  | type_over(text: Text)
+  | add_space
+  | type_back
+  | rename
+  | reload
+  | look_away
+  | theme(Answer)
+
+// What's typed needn't be a label that could be saved.
+const steps: List<Step> = [
+  :type_over("gran's teapot"),
+  :type_over(""),
+  :type_over("a label that's much too long to save"),
+  :add_space,
+  :type_back,
+  :type_back,
+  :rename,
+  :reload,
+  :look_away,
+]
+
+fn whole_form(tab: BrowserTab) -> List<Text> {
+  [tab.value("Name of the game"), tab.value(css("select"))] + labels(tab)
+}
+
+test "whatever a host has done, a theme asks unless the labels are as the last scoop left them" {
+  set_time_limit(2m)
+  (is_new, seed) = (each(true, false), each(0..6))
+  play(() => {
+    party = gather(["Ann"])
+    tab = party.client("Ann").open_tab(if is_new { "/new" } else { "/games/{party.id}/tray" })
+    var dice = random.new(seed), scoop = if is_new { some(labels(tab)) } else { none }
+    for _ in 0..30 {
+      step: Step = if dice.chance(0.5) {
+        :theme(Answer.all[dice.below(3)])
+      } else {
+        steps[dice.below(steps.size)]
+      }
+
+      (bead, before) = ([0, 19][dice.below(2)], whole_form(tab))
+      field = "Bead {bead + 1}"
+      match step {
+        :type_over(text) => tab.type(field, text)
+        :add_space => tab.type(field, "{tab.value(field)} ")
+        :type_back => if scoop is some(scooped) { tab.type(field, scooped[bead]) }
+        :rename => tab.type("Name of the game", "Game {dice.below(100)}")
+        :reload | :look_away => {
+          if step is :reload {
+            tab.reload()
+          } else {
+            tab.click("Your account")
+            tab.back()
+          }
+
+          // A fresh handful is a scoop, and a draft that takes its place isn't.
+          scoop = if is_new and labels(tab) != before[2..] { some(labels(tab)) } else { none }
+          if tab.count("Continue here") == 1 { tab.click("Continue here") }
+        }
+        :theme(answer) => {
+          must_ask = some(labels(tab)) != scoop
+          expect asks(tab, "Kitchen") == must_ask
+          if must_ask {
+            expect whole_form(tab) == before
+            match answer {
+              :yes => tab.click(agree)
+              :no => tab.click(decline)
+              :escape => tab.press("escape")
+            }
+          }
+
+          if must_ask and answer is not :yes {
+            expect whole_form(tab) == before
+          } else {
+            expect is_kitchen(tab) and whole_form(tab)[..2] == before[..2]
+            scoop = labels(tab)
+          }
+        }
+      }
+    }
   })
 }
