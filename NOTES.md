@@ -58,11 +58,13 @@ None.
 
 ### On the page
 - Nothing that I do on a bead hands in a ballot, makes a guess or names a bead. Only the buttons for those do.
+- A theme never replaces a label that I typed unless I agree.
 
 ## Other rules that a player would notice
 - A name is unique whatever its case, and has up to 20 characters, with no two spaces together. Letters of different alphabets count as different, even if they look alike. A game's name has up to 40, a label 24 and a sieve 100.
 - Labels that differ only in case, spacing or characters that draw nothing count as the same.
 - An older game keeps a name or labels that would now be refused, and its rematch keeps the name. If its host changes any label, the whole tray has to pass.
+- A theme asks before it replaces the labels, unless they're just as the last scoop on that screen left them. The handful that "Host a game" starts with counts as a scoop, and a saved tray or a restored draft doesn't. Declining changes nothing.
 - A tray that the host hasn't saved is kept on their device. Ticks that aren't handed in are secret, so they're kept only until the page is reloaded.
 - Enter on a bead does what Space does: it ticks or unticks it on a ballot, and picks it for a guess or a naming. Holding the key down counts as one press.
 - Only a ticked bead shows a tick, and only a picked one its mark. That holds in light and dark contrast themes too.

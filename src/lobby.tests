@@ -174,6 +174,7 @@ test "however a host is interrupted, they get back the whole tray and can save i
     ann = party.client("Ann")
     tab = ann.open_tab(if is_new { "/new" } else { "/games/{party.id}/tray" })
     if scoops { tab.click("Kitchen") }
+    if scoops and not is_new { tab.click("Replace them") }
     tab.type("Name of the game", "Sunday")
     tab.type(css("select"), "over_days")
     tab.type("Bead 3", "Grandma's vase")

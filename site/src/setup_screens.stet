@@ -3,6 +3,7 @@ import drafts
 import editing { Draft }
 import icons { Icon }
 import router
+import widgets/dialog
 import ../../share/terms { Label, Pace, Setup }
 import ../../src/account
 import ../../src/lobby
@@ -31,7 +32,7 @@ view NewGameScreen() at "/new" in Shell {
       }
     >
       <drafts.Autosave name="new tray"/>
-      <SetupFields setup={edit @draft}/>
+      <SetupFields setup={edit @draft} handful={@handful}/>
       <footer><button class="primary">"Set out the tray"</button></footer>
     </form>
   </main>
@@ -75,7 +76,28 @@ view ChangeTrayScreen(id: Text) at "/games/{id}/tray" in Shell {
   </main>
 }
 
-view SetupFields(edit setup: Draft<Setup>) {
+// `handful` is the scoop that the screen starts with, if it has one.
+view SetupFields(edit setup: Draft<Setup>, handful: List<Label>? = none) {
+  var last_scoop: List<Label>? = none
+
+  // This goes by the fields' text, since what's typed may not be a valid label yet.
+  live is_as_scooped = (@last_scoop else handful) is some(scooped)
+    and @setup.labels.map(label => Text(label.text())) == scooped.map(label => Text(label))
+
+  fn scoop(theme: Theme) {
+    if @is_as_scooped or await dialog.confirm(
+      "Replace all twenty labels?",
+      detail: "A handful from “{theme.label}” takes their place, and any that you typed are lost.",
+      accept: "Replace them",
+      decline: "Keep my labels",
+      is_destructive: true,
+    ) {
+      labels = theme.draw()
+      @setup.labels.set(labels)
+      @last_scoop = labels
+    }
+  }
+
   <div class="columns">
     <div><label>"Name of the game" <input value={edit @setup.title} required/></label></div>
     <label>
@@ -94,7 +116,7 @@ view SetupFields(edit setup: Draft<Setup>) {
   </hgroup>
   <div class="row themes">
     for theme in Theme.all {
-      <button type="button" class="small" on.click={@setup.labels.set(theme.draw())}>
+      <button type="button" class="small" on.click={await scoop(theme)}>
         <Icon name={icons.shuffle}/>
         {theme.label}
       </button>
