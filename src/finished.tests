@@ -1,0 +1,92 @@
+// The dates and the order of a player's finished games.
+import test_tabs { BrowserTab, css }
+import time
+import server/scenarios { kill, move_clock, start }
+import ../share/terms { Setup, Title }
+import ./deal
+import ./ending
+import ./invitations
+import ./lobby
+import ./main { play }
+import ./party { Party, dealt, things, usual_setup }
+import ./waiting
+
+with scenarios, test_tabs
+
+// Ann hosts and deals another game for the same players.
+fn another(party: Party, title: Str) -> Party {
+  setup = Setup { ..usual_setup(), title: Title.of(title) else never }
+  next = Party { ..party, id: party.client("Ann").send(Server.lobby.host(setup)) }
+  joining = Server.invitations.join(next.board("Ann").code)
+  for name in party.clients.keys()[1..] { _ = next.client(name).send(joining) }
+  next.client("Ann").send(Server.deal.start(next.id))
+  next
+}
+
+fn win(party: Party, winner: Str) {
+  party.sieve_out(party.clients.keys().filter(name => name != winner))
+}
+
+fn titles(tab: BrowserTab) -> List<Text> { tab.texts(css(".finished a")) }
+
+fn ages(tab: BrowserTab) -> List<Text> { tab.texts(css(".finished time")) }
+
+fn date_of(tab: BrowserTab, party: Party) -> Moment {
+  shown = tab.attribute(css(".finished li:has([href$='{party.id}']) time"), "datetime")
+  time.parse(shown else never) else never
+}
+
+fn server_time(party: Party) -> Moment { party.client("Ann").send(Server.waiting.server_time()) }
+
+test "a game that has just been won comes first, and nothing afterwards moves an older one" {
+  set_time_limit(2m)
+  play(() => {
+    friday = dealt(["Ann", "Bo", "Cy", "Di"])
+    others = List.filled_by(5, at => another(friday, "Game {at + 1}"))
+    for other in others { win(other, "Ann") }
+    move_clock(72h)
+    win(friday, "Bo")
+
+    tab = friday.client("Ann").open_tab("/")
+    expect titles(tab) == ["Friday night", "Game 5", "Game 4", "Game 3", "Game 2"]
+    expect ages(tab) == ["now", "3 days ago", "3 days ago", "3 days ago", "3 days ago"]
+    tab.click("Show older games")
+    (order, oldest) = (titles(tab), others[0])
+    expect order.size == 6 and order[5] == "Game 1"
+    date = date_of(tab, oldest)
+
+    move_clock(1h)
+    oldest.guess("Cy", oldest.bead("Ann"))
+    oldest.show_bead("Ann")
+    _ = oldest.client("Bo").send(Server.ending.play_again(oldest.id, things))
+    tab.reload()
+    tab.click("Show older games")
+    expect titles(tab) == order and date_of(tab, oldest) == date
+  })
+}
+
+test "a game that's called off is dated by the last request, for everyone and after a restart" {
+  set_time_limit(2m)
+  play(() => {
+    party = dealt(["Ann", "Bo", "Cy", "Di"])
+    move_clock(240h)
+    for name in ["Ann", "Bo", "Cy"] { party.ask_to_stop(name) }
+    move_clock(1h)
+    earliest = server_time(party)
+    party.ask_to_stop("Di")
+    latest = server_time(party)
+
+    for is_restarted in [false, true] {
+      if is_restarted {
+        kill()
+        start([])
+      }
+
+      for name in party.seated() {
+        tab = party.client(name).open_tab("/")
+        expect ages(tab) == ["now"] and earliest <= date_of(tab, party) <= latest
+        tab.close()
+      }
+    }
+  })
+}
