@@ -1,4 +1,5 @@
 // The dates and the order of a player's finished games.
+import random
 import test_tabs { BrowserTab, css }
 import time
 import server/scenarios { kill, move_clock, start }
@@ -89,4 +90,53 @@ test "a game that's called off is dated by the last request, for everyone and af
       }
     }
   })
+}
+
+// The server's clock only tells the hour, so that games can end at the very same time.
+shared type HourlyClock {}
+
+HourlyClock is Clock {
+  forward monotonic, monotonic_micros
+
+  fn now(self) -> Moment {
+    time = Clock.now()
+    time - Duration.from_ms(time.ms() % 1h.ms())
+  }
+}
+
+data Ended { number: Int, at: Moment }
+
+test "however games end, the latest is listed first, and the others keep their order" {
+  set_time_limit(2m)
+  seed = each(0..4)
+  scenarios.run(
+    () => {
+      with Clock = HourlyClock {} { main.main() }
+    },
+    () => {
+      first = dealt(["Ann", "Bo", "Cy"])
+      games = [copy first] + List.filled_by(7, at => another(first, "Game {at + 1}"))
+      links = games.map(game => "/games/{game.id}")
+      tab = first.client("Ann").open_tab("/")
+      unfinished = tab.texts(css(".game h2"))
+
+      var dice = random.new(seed), numbers = List.filled_by(8, at => at), ended = List<Ended>()
+      dice.shuffle(edit numbers)
+      for number in numbers[..6] {
+        move_clock([0h, 0h, 1h, 72h][dice.below(4)])
+        if dice.chance(0.5) { win(games[number], "Bo") } else { games[number].call_off() }
+        ended.push(Ended { number, at: server_time(first) })
+      }
+
+      tab.reload()
+      tab.click("Show older games")
+      for place, game in ended.sorted_by(game => (game.at, game.number)).reversed() {
+        expect tab.attribute(css(".finished li:nth-child({place + 1}) a"), "href")
+          == links[game.number]
+        expect date_of(tab, games[game.number]) == game.at
+      }
+
+      expect tab.texts(css(".game h2")) == unfinished.filter(title => not titles(tab).has(title))
+    },
+  )
 }

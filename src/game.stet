@@ -141,6 +141,9 @@ pub fn Game.needed_to_stop(self) -> List<Text> {
   @present_owners().filter(owner => not @asking_to_stop.has(owner))
 }
 
+// The date that a game is listed by. For one that's over, it's when it was won or called off.
+pub fn Game.last_move(self) -> Moment { @since }
+
 pub fn Game.patience_ends(self) -> Moment { @since + @pace.patience }
 
 // How many more shakes a game needs, after these turns, before a bead may be named.

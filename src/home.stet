@@ -34,7 +34,7 @@ export query games(user: User, db: State) -> List<Listing> {
     status: status(db.names, game, user.id),
     players: named(db.names, game.players),
     tray: game.tray.map(bead => Held { bead, label: game.labels[bead] }),
-    last_move: game.since,
+    last_move: game.last_move(),
   })
 }
 

@@ -210,6 +210,13 @@ pub fn last_owner_wins(db: State, id: Str, old_game: Game?, new_game: Game?) -> 
   )
 }
 
+// This judges the date that the home screen is given, wherever that's kept.
+pub fn end_is_dated(old_game: Game?, new_game: Game?, time: Moment) -> Bool {
+  (some(was), some(now)) = (old_game, new_game) else return true
+  if was.stage is :won(_) | :called_off { return now.last_move() == was.last_move() }
+  now.stage is not :won(_) | :called_off or now.last_move() == time
+}
+
 // A request to call the game off is made or taken back only by its own player, and lasts no longer
 // than its turn.
 pub fn players_ask_for_themselves(old_game: Game?, new_game: Game?, user_id: Str) -> Bool {

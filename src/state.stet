@@ -262,6 +262,12 @@ pub State is saved_state.Stored {
       tx.keeps_rule("calling off takes every owner who's still in and isn't away", is_agreed)
     proved require kept_is_agreed
 
+    is_dated =
+      games.all_changes(before.games, (_, was, now) => rules.end_is_dated(was, now, tx.now))
+    kept_is_dated =
+      tx.keeps_rule("a game is dated as it ends, and that date never changes", is_dated)
+    proved require kept_is_dated
+
     own_guesses = games.all_changes(
       before.games,
       (_, was, now) => rules.guesses_are_own_and_final(was, now, tx.user_id),

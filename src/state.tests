@@ -350,6 +350,17 @@ fn broken_by_calling_off(before: State, user_id: Str) -> Text {
   })
 }
 
+test "a game is dated as it ends, and that date never changes" {
+  rule = "a game is dated as it ends, and that date never changes"
+  idle = after_waiting(asked_by(started(), ["ann", "cy"]), 240h)
+  verdict = broken_by(idle, "bo", game => {
+    game.asking_to_stop.push("bo")
+    game.stage = :called_off
+  })
+
+  expect verdict == rule
+}
+
 test "calling off takes every owner who's still in and isn't away" {
   rule = "calling off takes every owner who's still in and isn't away"
   expect broken_by_calling_off(started(), each("ann", "bo")) == rule
