@@ -48,6 +48,7 @@ None.
 - A player who is out can't ask, unless every owner who's left is away. Then their request ends the game at once.
 - Asking to call off tells nobody anything about a bead or a ballot.
 - A game that's over stays over.
+- A finished game's date is when it ended, and nothing afterwards changes it, not even a guess, a shown bead or a rematch. A game that was called off before that date was saved keeps the one that it showed, which is when its last wait began.
 
 ### Guessing the winner's bead
 - When a game has one winner, each other player, away or not, may guess one bead that's still in the tray. There's no guessing during play, after a shared win or in a game that was called off.
@@ -68,7 +69,7 @@ None.
 - A tray that the host hasn't saved is kept on their device. Ticks that aren't handed in are secret, so they're kept only until the page is reloaded.
 - Enter on a bead does what Space does: it ticks or unticks it on a ballot, and picks it for a guess or a naming. Holding the key down counts as one press.
 - Only a ticked bead shows a tick, and only a picked one its mark. That holds in light and dark contrast themes too.
-- A host can have 100 games that are unfinished, or were played in the past day. That includes rematches, but not the games that they've joined.
+- A host can have 100 games that are unfinished, or were played in the past day. That includes rematches, but not the games that they've joined. Calling a game off doesn't count as playing it.
 - The code box also takes a pasted invitation link, as its code.
 - A code never expires, and guesses at one aren't limited. Once a game has begun, its code still shows its name and its players.
 - No game expires. One that has been dealt is kept for good with its ballots, and can have any number of turns.
@@ -88,4 +89,5 @@ None.
 - Everyone in the game sees each guess as it's made. Guesses are listed in the order of play, followed by who hasn't guessed, and are marked right or wrong once the bead is shown.
 - Everyone sees who has asked to call the game off, and who is still needed. The request that leaves nobody missing ends it, with no winner and no more owners shown. Requests lapse when the turn ends, and don't move its clock. An away owner who asks is back, so an open vote waits for their ballot until its usual deadline.
 - The first player to press Play again hosts the rematch, with a fresh tray. The others join it by the same button, until it's dealt or its code changes. After that it still leads the rematch's own players there while that game lasts, and anyone else who presses it starts another.
+- "Finished" lists the game that was won or called off latest first, and in a tie the one that was hosted later. Unfinished games come latest hosted first, with those that need your move ahead of the rest.
 - Scores count only the games that you were in and that someone won. A shared win counts in full for each winner. Right namings and right guesses are counted for the same games, and don't affect the order. The table fits a small phone.

@@ -10,7 +10,7 @@ import ./state { State }
 
 // Asks to call the game off, and does so if nobody else is needed. Then nobody wins, and the beads
 // that are still in the tray keep their secrets.
-export mutation call_off(user: User, edit db: State, id: Text, turn: Int) {
+export mutation call_off(user: User, edit db: State, now: Now, id: Text, turn: Int) {
   // An owner who's still in can always ask, and any other player can if all of those are away.
   claim succeeds
     == ((old db).games.row(id) is some(was)
@@ -47,7 +47,7 @@ export mutation call_off(user: User, edit db: State, id: Text, turn: Int) {
 
   game.welcome_back(user.id)
   if not game.asking_to_stop.has(user.id) { game.asking_to_stop.push(user.id) }
-  if game.needed_to_stop().is_empty() { game.stage = :called_off }
+  if game.needed_to_stop().is_empty() { (game.stage, game.called_off_at) = (:called_off, now) }
   db.games.put(id, game)
 }
 

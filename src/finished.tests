@@ -2,14 +2,18 @@
 import random
 import test_tabs { BrowserTab, css }
 import time
+import server/backend
 import server/scenarios { kill, move_clock, start }
 import ../share/terms { Setup, Title }
 import ./deal
 import ./ending
+import ./game { Game }
+import ./home
 import ./invitations
 import ./lobby
 import ./main { play }
 import ./party { Party, dealt, things, usual_setup }
+import ./state { State }
 import ./waiting
 
 with scenarios, test_tabs
@@ -92,16 +96,31 @@ test "a game that's called off is dated by the last request, for everyone and af
   })
 }
 
+test "a game that an earlier release called off keeps the date that it had" {
+  since = Moment.epoch() + 240h
+  var db = State {}
+  db.names.put("ann", "Ann")
+  db.games.put("g", Game {
+    title: "Friday night",
+    pace: :together,
+    labels: things,
+    code: "",
+    host: "ann",
+    players: ["ann"],
+    stage: :called_off,
+    since,
+  })
+
+  expect home.games(backend.fake_user("ann"), db).map(game => game.last_move) == [since]
+}
+
 // The server's clock only tells the hour, so that games can end at the very same time.
 shared type HourlyClock {}
 
 HourlyClock is Clock {
   forward monotonic, monotonic_micros
 
-  fn now(self) -> Moment {
-    time = Clock.now()
-    time - Duration.from_ms(time.ms() % 1h.ms())
-  }
+  fn now(self) -> Moment { Moment.epoch() + 1h * (Clock.now().ms() / 1h.ms()) }
 }
 
 data Ended { number: Int, at: Moment }

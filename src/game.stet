@@ -34,6 +34,7 @@ pub data Game {
   rematch_of: Text? = none,          // the id of the game that this one follows
   asking_to_stop: List<Text> = [],   // who has asked, on this turn, to call the game off
   guesses: Map<Text, Bead> = Map(),  // at the winner's bead, by guesser
+  called_off_at: Moment? = none,     // An earlier release didn't save this.
 } where labels.size == tray_size and players.size <= max_players
 
 // The record of a turn that's over.
@@ -142,7 +143,10 @@ pub fn Game.needed_to_stop(self) -> List<Text> {
 }
 
 // The date that a game is listed by. For one that's over, it's when it was won or called off.
-pub fn Game.last_move(self) -> Moment { @since }
+// One that an earlier release called off goes by when its last wait began.
+pub fn Game.last_move(self) -> Moment {
+  if @stage is :called_off and @called_off_at is some(time) { time } else { @since }
+}
 
 pub fn Game.patience_ends(self) -> Moment { @since + @pace.patience }
 

@@ -105,7 +105,7 @@ fn make(move: Move, user: User, edit db: State, now: Now, id: Text) {
     :name_bead(turn, bead, rival) => naming.name_bead(user, edit db, now, id, turn, bead, rival)
     :carry_on(turn) => waiting.carry_on(user, edit db, now, id, turn)
     :come_back => waiting.come_back(user, edit db, id)
-    :call_off(turn) => ending.call_off(user, edit db, id, turn)
+    :call_off(turn) => ending.call_off(user, edit db, now, id, turn)
     :keep_playing(turn) => ending.keep_playing(user, edit db, id, turn)
     :guess(bead) => guessing.guess(user, edit db, id, bead)
     :show_bead => ending.show_bead(user, edit db, id)
@@ -375,7 +375,7 @@ pub fn other_mutations_ignore_secrets(
   invitations.leave(user, edit db, id)
   invitations.remove(user, edit db, id, id)
   deal.start(user, edit db, now, id)
-  ending.call_off(user, edit db, id, turn)
+  ending.call_off(user, edit db, now, id, turn)
   ending.keep_playing(user, edit db, id, turn)
   guessing.guess(user, edit db, id, bead)
   _ = ending.play_again(user, edit db, edit tx, now, id, setup.labels)

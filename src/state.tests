@@ -353,12 +353,18 @@ fn broken_by_calling_off(before: State, user_id: Str) -> Text {
 test "a game is dated as it ends, and that date never changes" {
   rule = "a game is dated as it ends, and that date never changes"
   idle = after_waiting(asked_by(started(), ["ann", "cy"]), 240h)
+  date: Moment? = each(none, Moment.epoch() - 1s, Moment.epoch(), Moment.epoch() + 1s)
   verdict = broken_by(idle, "bo", game => {
     game.asking_to_stop.push("bo")
-    game.stage = :called_off
+    (game.stage, game.called_off_at) = (:called_off, date)
   })
 
-  expect verdict == rule
+  expect verdict == if date == some(Moment.epoch()) { "" } else { rule }
+
+  var over = copy idle
+  _ = over.games.update("g", game => { (game.stage, game.called_off_at) = (:called_off, date) })
+  expect broken_by(over, "bo", game => { game.rematch_code = "next" }) == ""
+  expect broken_by(over, "bo", game => { game.called_off_at = Moment.epoch() + 1h }) == rule
 }
 
 test "calling off takes every owner who's still in and isn't away" {

@@ -14,7 +14,7 @@ view HomeScreen() at "/" in Shell {
   live scores = await Server.home.scores()
   live open =
     @games.filter(game => not is_over(game.status)).sorted_by(game => not is_yours(game.status))
-  live finished = @games.filter(game => is_over(game.status))
+  live finished = latest_first(@games.filter(game => is_over(game.status)))
 
   <main class="flow">
     <header>
@@ -99,6 +99,11 @@ view Scoreboard(scores: List<Score>) {
       style.max-height="24rem"
     />
   </section>
+}
+
+// Games that ended at the same time stay in their order, which is the latest hosted first.
+fn latest_first(games: [Listing]) -> List<Listing> {
+  games.reversed().sorted_by(game => game.last_move).reversed()
 }
 
 fn is_yours(status: Status) -> Bool { status is :your_sieve | :your_ballot }
