@@ -91,3 +91,4 @@ None.
 - The first player to press Play again hosts the rematch, with a fresh tray. The others join it by the same button, until it's dealt or its code changes. After that it still leads the rematch's own players there while that game lasts, and anyone else who presses it starts another.
 - "Finished" lists the game that was won or called off latest first, and in a tie the one that was hosted later. Unfinished games come latest hosted first, with those that need your move ahead of the rest.
 - Scores count only the games that you were in and that someone won. A shared win counts in full for each winner. Right namings and right guesses are counted for the same games, and don't affect the order. The table fits a small phone.
+- From 320 px up, no screen scrolls sideways, with up to twelve players and any names, labels and sieves that the limits allow. Long texts wrap, in mid-word if need be, and a run of marks that a browser can't break is cut off. An owner's tag in the tray, and the players under a finished game, end in "…" if they don't fit.

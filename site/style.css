@@ -11,8 +11,13 @@
   --card: light-dark(#fff, #251f1a);
 }
 
+/* A name, a label or a sieve may be one long word, wherever it's shown. What still can't be
+   wrapped is cut off, and so is an animation that swings past the edge. */
+body { overflow-wrap: anywhere }
+.shell { overflow-x: clip }
+
 h1, h2, .brand { font-family: var(--font-heading) }
-h1 { font-size: 2rem; overflow-wrap: anywhere }
+h1 { font-size: 2rem }
 h2 { font-size: 1.3rem }
 .brand { font-size: 1.2rem }
 

@@ -1,6 +1,7 @@
 .ending { display: flex; flex-wrap: wrap; align-items: center; gap: 1rem }
 .ending > div { flex: 1 1 12rem }
-h1, p { margin: 0; overflow-wrap: anywhere }
+h1, p { margin: 0 }
+.primary { max-width: 100%; padding-block: 0.25rem; white-space: normal }
 
 .medal {
   display: grid;

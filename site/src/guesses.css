@@ -1,5 +1,5 @@
 form { display: grid; grid-template-columns: minmax(0, 1fr); gap: 1rem; max-width: none }
-p { min-width: 0; margin: 0; line-height: 1.25; overflow-wrap: anywhere }
+p { min-width: 0; margin: 0; line-height: 1.25 }
 
 .guesses {
   --bead-size: 1.75rem;

@@ -7,7 +7,6 @@
   padding: 0.6rem 1rem;
   border-radius: var(--radius);
   background: light-dark(#f6ead0, #2f251c);
-  overflow-wrap: anywhere;
 }
 
 .news > :global(svg) { flex: none; translate: 0 0.15em }
@@ -45,9 +44,9 @@
 
 section { margin-top: 1rem }
 .history, .chips { margin: 0; padding: 0; list-style: none }
-.history { display: grid; gap: 1.25rem; overflow-wrap: anywhere }
+.history { display: grid; gap: 1.25rem }
 .history > li { display: grid; grid-template-columns: auto minmax(0, 1fr); gap: 0.75rem }
-h3 { margin: 0; font: italic 700 1.1rem / 1.6rem var(--font-heading); overflow-wrap: anywhere }
+h3 { margin: 0; font: italic 700 1.1rem / 1.6rem var(--font-heading) }
 h3.guess { font-style: normal }
 .history p { margin: 0; font-size: 0.9rem }
 

@@ -14,18 +14,18 @@
   height: 100%;
   color: inherit;
   text-decoration: none;
-  overflow-wrap: anywhere;
 }
 
 .game > h2 { margin: 0 }
 .game:hover, .yours { border-color: var(--primary) }
-.badge { height: auto; white-space: normal }
+.badge { max-width: 100%; height: auto; white-space: normal }
+.finished > li > div { flex-basis: 8rem }  /* so that a long list of winners goes underneath */
 .beads { --bead-size: 1.75rem; display: flex; flex-wrap: wrap; gap: 0.2rem }
 .columns { align-items: start }
 
 /* All five columns fit on a phone, if their headings and a long name may wrap. */
 .scores { container-type: inline-size }
-.scores :global(table) { width: 100%; min-width: 0; table-layout: auto }
+.scores :global(table) { width: 100%; min-width: 0; table-layout: auto; overflow-wrap: normal }
 .scores :global(:is(th, th *, td)) { white-space: normal }
 .scores :global(th button) { height: auto; line-height: 1.2; text-align: inherit }
 .scores :global(td:first-child) { overflow-wrap: anywhere }

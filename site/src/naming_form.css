@@ -1,5 +1,5 @@
 form { display: grid; grid-template-columns: minmax(0, 1fr); gap: 1rem; max-width: none; scroll-margin-top: 4rem }
-p { margin: 0; line-height: 1.25; overflow-wrap: anywhere }
+p { margin: 0; line-height: 1.25 }
 button { flex: none }
 
 .offer { display: flex; align-items: center; gap: 0.75rem; font-size: 0.9rem }

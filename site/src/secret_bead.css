@@ -1,5 +1,5 @@
 .secret { --bead-size: 3rem; display: flex; align-items: center; gap: 0.75rem; padding: 0.75rem 1rem }
-p { flex: 1; min-width: 0; margin: 0; font-size: 0.9rem; line-height: 1.25; overflow-wrap: anywhere }
+p { flex: 1; min-width: 0; margin: 0; font-size: 0.9rem; line-height: 1.25 }
 small { display: block; color: var(--muted-foreground); font-size: 0.8rem }
 strong { font: 700 1.2rem / 1.15 var(--font-heading) }
 

@@ -43,7 +43,6 @@
   font-weight: 500;
   line-height: 1.25;
   text-align: center;
-  overflow-wrap: anywhere;
   hyphens: auto;
   hyphenate-limit-chars: 11;
 }

@@ -1,5 +1,5 @@
 .card { --gap: 0.5rem; padding: 1rem }
-p { margin: 0; overflow-wrap: anywhere }
+p { margin: 0 }
 
 .clock { display: flex; align-items: baseline; gap: 0.4rem; color: var(--muted-foreground); font-size: 0.9rem }
 .clock > :global(svg) { flex: none; translate: 0 0.15em }
