@@ -13,7 +13,7 @@ None.
 
 ### The tray and the deal
 - A tray has twenty beads, each with a different label.
-- A new label, game name or sieve has something in it that can be seen. Games that were saved before that rule still open and play on, whatever their labels.
+- A new label, game name or sieve has something in it besides whitespace and the characters that README.md lists as drawing nothing. Games that were saved before that rule still open and play on, whatever their labels.
 - Nobody is put in a game by someone else.
 - Once the beads are dealt, the labels, the players and the pace never change.
 - The beads and the order of play are drawn at random, and neither says anything about the other.
@@ -63,7 +63,7 @@ None.
 
 ## Other rules that a player would notice
 - A name is unique whatever its case, and has up to 20 characters, with no two spaces together. Letters of different alphabets count as different, even if they look alike. A game's name has up to 40, a label 24 and a sieve 100.
-- Labels that differ only in case, spacing or characters that draw nothing count as the same.
+- Labels that differ only in case, spacing or the characters on README.md's list count as the same. Other characters can still make a label or a name look blank, or like another.
 - An older game keeps a name or labels that would now be refused, and its rematch keeps the name. If its host changes any label, the whole tray has to pass.
 - A theme asks before it replaces the labels, unless they're just as the last scoop on that screen left them. The handful that "Host a game" starts with counts as a scoop, and a saved tray or a restored draft doesn't. Declining changes nothing.
 - A tray that the host hasn't saved is kept on their device. Ticks that aren't handed in are secret, so they're kept only until the page is reloaded.

@@ -3,12 +3,16 @@
 A describing game for 3 to 12 friends, in one room or over a few days. The host fills a tray with twenty beads, each labeled with an ordinary thing, and everyone is secretly dealt one. On a turn, a player writes a sieve, such as "things you could take on a train". Everyone else ticks the beads that fit, and those with under half the votes fall out. Ballots are never shown, but what falls can give ticks away. After three shakes, a player may name a bead as a rival's in place of a sieve. That bead falls, and they go again if they're right, or lose their own if they're wrong. The last owner with a bead in the tray wins, and the others can each guess which it is until the winner shows it.
 
     stet run --watch    # serves it at http://127.0.0.1:8081, and needs Node 22.15 or later
-    stet test           # runs the tests, some of them in Chromium
+    stet test           # runs the tests, some of them in Chromium, and with --scripts those in test/
     stet prove          # proves the claims
 
 It needs no settings. Sign up with a name and a password, host a game, and send your friends its link or read out its code. There's no email, so a forgotten password can't be reset. [NOTES.md](NOTES.md) has the rules, and what was decided where the brief is silent.
 
-**Characters that draw nothing are ignored** in deciding whether a label, a game's name or a sieve is blank, and whether two labels are the same. They're Unicode's default-ignorable, format and control characters, apart from whitespace, and the blank Braille cell, U+2800. Text is still saved as it was typed, so "❤️" and "👨‍👩‍👧" are good labels, though "❤️" and "❤" count as the same one.
+**Characters that draw nothing are ignored** in deciding whether a label, a game's name or a sieve is blank, and whether two labels are the same. They're Unicode's default-ignorable, format and control characters, apart from whitespace, and the blank Braille cell, U+2800. Text is still saved as it was typed, so "❤️" and "👨‍👩‍👧" are good labels, though "❤️" and "❤" count as the same one. That list is all that's ignored. A browser may draw nothing for other characters, such as U+FFFC, or reverse text, so labels and names can still look blank or alike.
+
+**Time when the server is down counts against a turn.** After a long enough outage, others can carry on without a player as soon as it's back.
+
+**In a very short window, the ballot's bar can cover the tray,** as it does at 400% zoom on a laptop.
 
 **The countdown goes by the server's clock.** A page asks the server the time, and counts on from its answer. It asks again as the end draws near, if the device sleeps or its clock is set, and before it says that time is up. That has these limits:
 - If the server can't be reached, the count goes on by the device's clock, which may be wrong, and may then say "now" too soon. It stays at "1 second" until the request has failed, which can take 30 seconds. A page that has never had an answer gives no time.
@@ -21,7 +25,7 @@ These rules are about what the server saves and answers. Apart from the countdow
 
 **Of the saved game, whichever request changes it** (src/state.stet and src/rules.stet):
 - Nobody changes a game unless they're in it or joining it, and nobody seats someone else. Only the host changes the labels, deals or removes another player.
-- A game starts with a full tray of different labels. No new label, game name or sieve looks blank, and characters that draw nothing never tell labels apart. Finding those characters, and judging that text looks blank, are only tested.
+- A game starts with a full tray of different labels. No new label, game name or sieve is just whitespace and the characters listed above, and those characters never tell labels apart. Finding them, and judging that a text has nothing else, are only tested.
 - The deal gives three or more players a different bead each. After it, no bead is swapped, and the labels, the players and the pace don't change.
 - Only its writer sets a sieve, and it's never reworded. Nobody votes for someone else, on their own sieve or on a turn that's over. A player is marked as having voted just when they've handed in a ballot.
 - A shake leaves just the beads that at least half the ballots ticked, or all of them if it would otherwise leave none. With fewer than two ballots nothing falls. Nothing but a shake or a naming changes the tray.
@@ -30,6 +34,7 @@ These rules are about what the server saves and answers. Apart from the countdow
 - An owner is shown when their bead falls, and not before, unless they've won and show it. Nobody wins while two owners are in. The last owner wins, or the last owners share the win if they fall together. A game that's over stays over.
 - A player has at most one guess in a game. Only they make it, and it never changes. It's for a bead in the tray, in a game whose one winner hasn't shown their bead. The winner can't guess.
 - A game is only called off once every owner who's still in and isn't away has asked. A player who is out can only call it off if all the owners who are left are away. Nobody makes or takes back another's request, and none outlasts its turn.
+- A game's date is the time of the request that wins it or calls it off, and no later request changes it. That the home screen is sent that date, shows it and sorts by it is only tested.
 - Each turn that ends has one record, which is never rewritten. It truly gives the turn's number, its writer, its sieve or naming, whether a naming was right, and what fell or why nothing did.
 - The clock starts at the deal, at each sieve and at the end of each turn, and at no other time. Until it runs out, a turn only ends by a naming, or once every voter who isn't away has voted. A player is only marked as away if they've missed their move and their time is up.
 
@@ -67,6 +72,10 @@ Each rule about the saved game is also checked at every save, and a change that 
 - That no route at all gives away a bead or a ballot, by playing a scene with two deals, or two ballots, and comparing all that the others are sent. One scene has right, wrong and refused namings, and one has right and wrong guesses at a bead that isn't shown yet. Leaving, removing a player and a rematch in mid-game are only compared as refusals.
 - That the board shows what's saved, and everything on the page, such as the warning about two voters, and that picking your own bead to name looks like picking another, by scenes that read back what each player sees.
 - That the countdown on each player's page is true, by reading it against the server's clock at both paces, with devices whose clocks are wrong, jump or sleep, and with slow and lost requests. Also that it moves nothing on a phone, and is marked as a timer, which screen readers don't read out as it changes. No real screen reader was tried.
+- That nothing done on a bead hands in a ballot, guesses or names, by clicks, taps and keys in a random order. That only chosen beads are marked, from pictures in ordinary and forced colors, light and dark (test/contrast.mjs). Those are Chromium's emulation, and no real contrast theme was tried.
+- That a theme asks just when it should, after a host's random steps.
+- That finished games are listed latest first, with ties, and that one which an earlier release called off keeps its date.
+- That no screen scrolls sideways, by a tour of the largest table with the longest texts, at five widths from 320 px.
 - That a guess is marked right or wrong correctly, and that the scores count it.
 - Which reason a refused naming or guess gives, how long each pace waits, coming back, that no other move counts as asking to call off, invitations and their pasted links, rematches, scores and their right namings, the limit on a host's games, spacing in names and labels, that older games with invisible labels play on, and that a stranger learns nothing of a game by any other route.
 - Races, lost replies, crashes and restarts, and whole random games against a plain model, with their history, writers, namings, clock, requests to call off and guesses.
@@ -76,7 +85,7 @@ Whoever runs the server can read the beads and ballots in its files.
 ## Finding your way
 - src/game.stet is a game as it's saved. src/state.stet has the tables and applies src/rules.stet to every change, and src/access.stet says who may see and do what.
 - A game goes through src/lobby, invitations, deal, turns, naming, waiting, ending and guessing.stet. src/board.stet and src/home.stet are what the page reads.
-- src/invisible.stet says which characters draw nothing.
+- src/invisible.stet has the list of characters that draw nothing.
 - site/ is the page, which starts in site/src/app.stet, and share/terms.stet has the limits that both sides use. site/src/countdown.stet keeps a turn's time.
 
 The page uses Stet's look, icons, avatars, dialog, toasts, drafts, relative time and data table. The tray is a grid of checkboxes or radio buttons and the turns and guesses are plain lists, since none is a table to sort. A guess is confirmed under the tray, since a dialog would stay open after the winner had closed the guessing. A rival is picked from the browser's own select, since a few plain names need no search. The countdown is written by hand, since relative time goes by the device's clock, has no seconds and calls the last minute "now".
