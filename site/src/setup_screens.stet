@@ -85,13 +85,14 @@ view SetupFields(edit setup: Draft<Setup>, handful: List<Label>? = none) {
     and @setup.labels.map(label => Text(label.text())) == scooped.map(label => Text(label))
 
   fn scoop(theme: Theme) {
-    if @is_as_scooped or await dialog.confirm(
-      "Replace all twenty labels?",
-      detail: "A handful from “{theme.label}” takes their place, and any that you typed are lost.",
-      accept: "Replace them",
-      decline: "Keep my labels",
-      is_destructive: true,
-    ) {
+    if @is_as_scooped
+        or await dialog.confirm(
+          "Replace all twenty labels?",
+          detail: "A handful from “{theme.label}” takes their place, and any that you typed are lost.",
+          accept: "Replace them",
+          decline: "Keep my labels",
+          is_destructive: true,
+        ) {
       labels = theme.draw()
       @setup.labels.set(labels)
       @last_scoop = labels
