@@ -66,8 +66,7 @@ pub view BallotTray(board: Board, marked: Bead?, ticked: List<Bead>, on.tick: (B
   </ul>
 }
 
-// Enter does what Space does. A browser would send the input's form at Enter, even before the
-// page's script has come, so this belongs to none.
+// Enter does what Space does. The input belongs to no form, so no key on it can send one.
 view BeadInput(is_chosen: Bool, on.choose: Bool, ...input) {
   <input
     form=""
