@@ -42,10 +42,20 @@ test "nobody can take another player's name, however they type it" with scenario
   })
 }
 
-test "a name that can't be used is explained" with scenarios, test_tabs {
+test "a name can have 64 bytes" with scenarios, test_tabs {
   play(() => {
     tab = open_tab("/")
-    sign_up_by_form(tab, "AC/DC")
+    sign_up_by_form(tab, "😀".repeat(16))
+    expect tab.is_visible("Your games")
+  })
+}
+
+test "a name with a slash, an invisible character or over 64 bytes is explained"
+    with scenarios, test_tabs {
+  name = each("AC/DC", "Ann ❤\u{fe0f}", "😀".repeat(17), "{"😀".repeat(16)}a")
+  play(() => {
+    tab = open_tab("/")
+    sign_up_by_form(tab, name)
     expect tab.is_visible("That name has a character that can't be used, such as a slash.")
   })
 }

@@ -81,6 +81,11 @@ test "owners who fall last together are shown sharing the win" {
     party.sieve_out([order[1]])
     party.sieve_out([order[0], order[2]])
     expect party.tab("Ann").texts(css("h1")) == ["{order[0]} and {order[2]} share the win!"]
+
+    // Their beads have fallen, so they have none to show.
+    tab = party.tab(order[0])
+    expect tab.is_visible("The last owners all fell through the same sieve.")
+    expect not tab.is_visible("Show my bead")
   })
 }
 

@@ -285,6 +285,18 @@ test "everyone sees who has asked to call off and who is needed, and is told whe
   })
 }
 
+test "an owner who thinks better of asking to call off hasn't asked" with test_tabs {
+  play(() => {
+    party = dealt(["Ann", "Bo", "Cy", "Di"])
+    bo = party.tab("Bo")
+    bo.click("Ask to call the game off")
+    expect bo.is_visible("Ask to call this game off?")
+    bo.click("Keep playing")
+    expect all_see(party, [], ["Ann", "Bo", "Cy", "Di"]) and bo.count(css(".requests")) == 0
+    expect bo.is_visible("Ask to call the game off")
+  })
+}
+
 test "an owner takes their request back, and the notice goes" with test_tabs {
   play(() => {
     party = dealt(["Ann", "Bo", "Cy"])

@@ -222,6 +222,23 @@ test "when the winner shows their bead, everyone reads who was right" with test_
   })
 }
 
+test "the winner can still show their bead after starting a rematch, and only once" with test_tabs {
+  play_with_loaded_dice(() => {
+    party = won_by_ann()
+    (ann, bo) = (party.tab("Ann"), party.tab("Bo"))
+    expect ann.is_visible("Let them guess which bead is yours.")
+    guess_on(bo, "candle")
+    expect bo.is_visible("Your guess is in. You'll see if it's right when Ann shows their bead.")
+
+    ann.click("Play again")
+    ann.back()
+    expect ann.is_visible("Show my bead") and ann.is_visible("Go to your rematch")
+    expect becomes_true(2s, () => bo.is_visible("Join Ann's rematch"))
+    ann.click("Show my bead")
+    expect ann.is_visible("It was “teapot” all along.") and not ann.is_visible("Show my bead")
+  })
+}
+
 test "another's guess leaves a pick and the tray where they were, and a pick can be changed"
     with test_tabs {
   play_with_loaded_dice(() => {

@@ -5,6 +5,7 @@ import server/scenarios { becomes_true }
 import ./account { sign_up_by_form, signed_up }
 import ./main { play }
 import ./party { gather, usual_setup }
+import ./deal
 import ./lobby
 
 with scenarios
@@ -89,6 +90,27 @@ test "a newcomer follows the host's link, signs up and takes a seat" with test_t
     cy.click("Take a seat")
     expect cy.address() == "/games/{party.id}"
     expect becomes_true(2s, () => ann.texts(css(".seats .name")) == ["Ann", "Bo", "Cy"])
+  })
+}
+
+test "the link leads a player back to their seat, and turns a latecomer away" with test_tabs {
+  play(() => {
+    party = gather(["Ann", "Bo", "Cy", "Di"])
+    path = "/join/{party.board("Ann").code}"
+    (bo, ed) = (party.client("Bo").open_tab(path), signed_up("Ed").open_tab(path))
+    expect bo.is_visible("Go to your seat") and not bo.is_visible("Take a seat")
+    expect ed.is_visible("Take a seat") and not ed.is_visible("Go to your seat")
+
+    party.client("Ann").send(Server.deal.start(party.id))
+    for tab in [bo, ed] { tab.reload() }
+    bo.click("Go to your seat")
+    expect bo.address() == "/games/{party.id}"
+    expect ed.is_visible("This game has begun without you. Ask for a seat in the next one.")
+    expect not ed.is_visible("Take a seat")
+
+    ed.visit("/games/{party.id}")
+    expect ed.is_visible("You aren't in this game, or it has been deleted.")
+    expect ed.is_visible("To join a friend's game, you need its invitation link or its code.")
   })
 }
 

@@ -92,6 +92,23 @@ test "a voter hands in a ballot and changes it, and others see only that it's in
   })
 }
 
+test "a ballot's bar says whether the ticks on the screen are handed in" with test_tabs {
+  play(() => {
+    party = dealt(["Ann", "Bo", "Cy", "Di"])
+    (tab, hint) = (party.tab(party.write()[0]), css(".bar small"))
+    is_in = "Your ballot is in. You can change it until the shake."
+    expect tab.texts(hint) == ["A bead needs half the voters to stay."]
+    for target in ["teapot", "Hand in my ballot"] { tab.click(target) }
+    expect tab.texts(hint) == [is_in]
+
+    tab.click("banana")
+    expect tab.texts(hint) == ["You haven't handed this change in."]
+    expect not tab.is_disabled("Change my ballot")
+    tab.click("banana")
+    expect tab.texts(hint) == [is_in] and tab.is_disabled("Handed in")
+  })
+}
+
 test "the last ballot shakes the tray once, whatever the network does" with test_tabs {
   play(() => {
     party = dealt(["Ann", "Bo", "Cy"])

@@ -214,6 +214,27 @@ test "the page says what carrying on will do to a vote, and who is left out" wit
   })
 }
 
+test "a sieve that's set aside is in the news and the history, and isn't a shake" with test_tabs {
+  play(() => {
+    party = dealt(["Ann", "Bo", "Cy", "Di"])
+    order = party.seated()
+    party.vote(party.write("round things")[0], [0])
+    wait(2m)
+    party.tab(order[0]).click("Carry on without them")
+
+    tab = party.tab(order[1])
+    expect tab.texts(css(".news"))
+      == ["“round things” got fewer than two ballots, so nothing fell."]
+    expect tab.texts(css(".history p"))
+      == ["{order[0]}'s sieve got fewer than two ballots, so nothing fell."]
+    expect tab.count(css(".held")) == 20
+    expect tab.texts(css(".seats .badge")) == ["Writing", "Away", "Away"]
+    expect tab.texts(css(".seats li:has(.warning) .name")) == order[2..]
+    expect tab.is_visible("Your turn to write a sieve")
+    expect tab.is_visible("Naming a rival's bead opens after 3 more shakes.")
+  })
+}
+
 test "an away player whose ballot is needed isn't told that nobody is waiting" with test_tabs {
   play(() => {
     party = dealt(["Ann", "Bo", "Cy"])
