@@ -23,7 +23,7 @@ It needs no settings. Sign up with a name and a password, host a game, and send 
 ## What's proved
 These rules are about what the server saves and answers. Apart from the countdown's sums, what the page makes of that is only tested.
 
-**Of the saved game, whichever request changes it** (src/state.stet and src/rules.stet):
+**Of the saved game, whichever request changes it** (src/rules/):
 - Nobody changes a game unless they're in it or joining it, and nobody seats someone else. Only the host changes the labels, deals or removes another player.
 - A game starts with a full tray of different labels. No new label, game name or sieve is just whitespace and the characters listed above, and those characters never tell labels apart. Finding them, and judging that a text has nothing else, are only tested.
 - The deal gives three or more players a different bead each. After it, no bead is swapped, and the labels, the players and the pace don't change.
@@ -83,7 +83,7 @@ Each rule about the saved game is also checked at every save, and a change that 
 Whoever runs the server can read the beads and ballots in its files.
 
 ## Finding your way
-- src/game.stet is a game as it's saved. src/state.stet has the tables and applies src/rules.stet to every change, and src/access.stet says who may see and do what.
+- src/game.stet is a game as it's saved. src/state.stet has the tables and applies the rules in src/rules/ to every change, and src/access.stet says who may see and do what.
 - A game goes through src/lobby, invitations, deal, turns, naming, waiting, ending and guessing.stet. src/board.stet and src/home.stet are what the page reads.
 - src/invisible.stet has the list of characters that draw nothing.
 - site/ is the page, which starts in site/src/app.stet, and share/terms.stet has the limits that both sides use. site/src/countdown.stet keeps a turn's time.
