@@ -7,7 +7,6 @@ import ../share/terms { Setup }
 import ./account { signed_up }
 import ./main { play }
 import ./party { Party, dealt, gather, things, usual_setup }
-import ./deal
 import ./lobby
 import ./invitations
 import ./turns
@@ -73,7 +72,7 @@ fn busy_lobby(name: Str) -> Party {
 fn half_voted(name: Str) -> Party {
   party = dealt(["{name} 5", "{name} 6", "{name} 7"])
   wait(2m)
-  party.client(party.seated()[1]).send(Server.waiting.carry_on(party.id, 1))
+  party.carry_on(party.seated()[1])
   party.vote(party.write("things that {name} likes")[0], [0])
   for player in ["{name} 5", "{name} 6"] { party.ask_to_stop(player) }
   party.client("{name} 6").send(Server.ending.keep_playing(party.id, 2))
@@ -93,10 +92,7 @@ fn named_once(name: Str) -> Party {
 // of an earlier game, since each new account makes the search slower.
 fn half_guessed(name: Str, earlier: Party) {
   (winner, losers): (Text, List<Text>) = ("{name} 8", ["{name} 9", "{name} 10"])
-  party = Party { ..earlier, id: earlier.client(winner).send(Server.lobby.host(usual_setup())) }
-  joining = Server.invitations.join(party.board(winner).code)
-  for loser in losers { _ = party.client(loser).send(joining) }
-  party.client(winner).send(Server.deal.start(party.id))
+  party = earlier.another()
   party.sieve_out(losers)
   party.guess(losers[0], party.bead(winner))
 }

@@ -3,7 +3,6 @@ import test_tabs { css }
 import server/scenarios { becomes_true, wait }
 import ./main { play }
 import ./party { Party, dealt, gather, things }
-import ./deal
 
 with scenarios, test_tabs
 
@@ -118,7 +117,7 @@ test "a tab that was hidden in the lobby tells the first writer that it's their 
     party = gather(["Ann", "Bo", "Cy"])
     tabs = Map.of(party.seated(), name => (copy name, party.tab(name)))
     for _, tab in tabs { tab.hide() }
-    party.client("Ann").send(Server.deal.start(party.id))
+    party.deal()
     writer = copy party.seated()[0]
     expect becomes_true(15s, () => tabs[writer].title() == "Your turn · Friday night")
   })
@@ -127,7 +126,7 @@ test "a tab that was hidden in the lobby tells the first writer that it's their 
 fn take_step(party: Party) {
   board = party.board("Ann")
   match board.phase {
-    :gathering => party.client("Ann").send(Server.deal.start(party.id))
+    :gathering => party.deal()
     :writing(_) => _ = party.write()
     else => {
       voter = board.seats.first_where(seat => seat.is_awaited) else never

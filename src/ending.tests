@@ -5,7 +5,6 @@ import ./account { signed_up }
 import ./main { play }
 import ./deal
 import ./home
-import ./waiting
 import ./party { Party, dealt, things }
 
 with scenarios
@@ -69,7 +68,7 @@ test "an owner who is away isn't needed, unless they come back in time" {
     party = dealt(["Ann", "Bo", "Cy", "Di"])
     party.play_without(["Ann"])
     for name in ["Bo", "Cy"] { party.ask_to_stop(name) }
-    if comes_back { party.client("Ann").send(Server.waiting.come_back(party.id)) }
+    if comes_back { party.come_back("Ann") }
     party.ask_to_stop("Di")
     expect if comes_back {
       all_see(party, ["Bo", "Cy", "Di"], ["Ann"])
@@ -138,8 +137,7 @@ test "a game that's called off takes no more moves, and shows nobody's bead" {
     party.call_off()
     expect take_back(party, "Bo") fails e and e.message == "This game is over."
     expect party.vote(voters[0], [0]) fails e and e.message == "This game is over."
-    expect party.client("Bo").send(Server.waiting.come_back(party.id)) fails e
-      and e.message == "This game is over."
+    expect party.come_back("Bo") fails e and e.message == "This game is over."
     expect party.board("Ann").slots.all(slot => slot.owner is none)
   })
 }

@@ -5,12 +5,9 @@ import time
 import server/backend
 import server/scenarios { kill, move_clock, start }
 import ../share/terms { Setup, Title }
-import ./deal
 import ./ending
 import ./game { Game }
 import ./home
-import ./invitations
-import ./lobby
 import ./main { play }
 import ./party { Party, dealt, things, usual_setup }
 import ./state { State }
@@ -18,14 +15,8 @@ import ./waiting
 
 with scenarios, test_tabs
 
-// Ann hosts and deals another game for the same players.
-fn another(party: Party, title: Str) -> Party {
-  setup = Setup { ..usual_setup(), title: Title.of(title) else never }
-  next = Party { ..party, id: party.client("Ann").send(Server.lobby.host(setup)) }
-  joining = Server.invitations.join(next.board("Ann").code)
-  for name in party.clients.keys()[1..] { _ = next.client(name).send(joining) }
-  next.client("Ann").send(Server.deal.start(next.id))
-  next
+fn numbered(number: Int) -> Setup {
+  Setup { ..usual_setup(), title: Title.of("Game {number}") else never }
 }
 
 fn win(party: Party, winner: Str) {
@@ -47,7 +38,7 @@ test "a game that has just been won comes first, and nothing afterwards moves an
   set_time_limit(2m)
   play(() => {
     friday = dealt(["Ann", "Bo", "Cy", "Di"])
-    others = List.filled_by(5, at => another(friday, "Game {at + 1}"))
+    others = List.filled_by(5, at => friday.another(setup: numbered(at + 1)))
     for other in others { win(other, "Ann") }
     move_clock(72h)
     win(friday, "Bo")
@@ -134,7 +125,7 @@ test "however games end, the latest is listed first, and the others keep their o
     },
     () => {
       first = dealt(["Ann", "Bo", "Cy"])
-      games = [copy first] + List.filled_by(7, at => another(first, "Game {at + 1}"))
+      games = [copy first] + List.filled_by(7, at => first.another(setup: numbered(at + 1)))
       links = games.map(game => "/games/{game.id}")
       tab = first.client("Ann").open_tab("/")
       unfinished = tab.texts(css(".game h2"))

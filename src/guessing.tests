@@ -32,17 +32,6 @@ fn offered(party: Party) -> List<Text> {
   party.seated().filter(name => party.board(name).may_guess)
 }
 
-// Returns why a guess was refused, having checked that nobody's board changed.
-fn refusal(party: Party, name: Str, bead: Bead) -> Text {
-  before = party.seated().map(player => party.board(player))
-  party.guess(name, bead) catch refused {
-    expect party.seated().map(player => party.board(player)) == before
-    return refused.message
-  }
-
-  "accepted"
-}
-
 const too_late = "The winner has shown their bead, so it's too late to guess."
 const final = "You've already guessed, and a guess is final."
 
@@ -62,17 +51,18 @@ test "a refused guess says why, and changes nothing" {
   play_with_loaded_dice(() => {
     party = won_by_ann()
     party.guess("Bo", candle)
-    for bead in [sock, candle] { expect refusal(party, "Bo", bead) == final }
-    expect refusal(party, "Ann", teapot) == "You won, so it's for the others to guess."
+    for bead in [sock, candle] { expect party.refusal(() => party.guess("Bo", bead)) == final }
+    expect party.refusal(() => party.guess("Ann", teapot))
+      == "You won, so it's for the others to guess."
     expect signed_up("Eve").send(Server.guessing.guess(party.id, teapot)) fails e
       and e.kind is :not_found
       and e.message == "You aren't in this game, or it has been deleted."
-    expect refusal(party, "Cy", umbrella) == "That bead has fallen."
+    expect party.refusal(() => party.guess("Cy", umbrella)) == "That bead has fallen."
     party.guess("Cy", sock)
     expect guesses(party) == ["Bo: candle", "Cy: sock"] and offered(party) == ["Di"]
 
     party.show_bead("Ann")
-    expect refusal(party, "Di", teapot) == too_late and offered(party) == []
+    expect party.refusal(() => party.guess("Di", teapot)) == too_late and offered(party) == []
   })
 }
 
@@ -97,7 +87,7 @@ test "no guess is offered or taken unless the game has one winner" with test_tab
     tab = party.tab("Bo")
     expect not is_offered(tab) and tab.count(css(".guesses")) == 0
     for name in party.seated() {
-      expect refusal(party, name, candle) == match unwon {
+      expect party.refusal(() => party.guess(name, candle)) == match unwon {
         :shared_win => "The win was shared, so there's no bead to guess."
         :called_off => "The game was called off, so there's no bead to guess."
         else => "Guessing opens once someone has won."

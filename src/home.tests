@@ -2,16 +2,14 @@ import test_tabs { css, open_tab }
 import server/scenarios { becomes_true, move_clock }
 import ./account { sign_up_by_form, signed_up }
 import ./main { play }
-import ./party { Party, dealt, gather, things, usual_setup }
+import ./party { Party, dealt, gather, gather_clients, things, usual_setup }
 import ./rigging {
   FakeRigging, Rigging, banana, candle, dealt_in_order, ladder, play_with_loaded_dice,
   ready_to_name, teapot, umbrella, won_by_ann,
 }
 import ./ending
 import ./deal
-import ./invitations
 import ./lobby
-import ./waiting
 
 with scenarios, test_tabs, Rigging = FakeRigging {}
 
@@ -173,7 +171,7 @@ test "a player who was away guesses a day later, after the rematch is dealt, and
     _ = first.write()
     for voter in ["Bo", "Cy"] { first.vote(voter, first.all_but(["Bo", "Cy", "Di"])) }
     move_clock(2m)
-    first.client("Ann").send(Server.waiting.carry_on(first.id, 1))
+    first.carry_on("Ann")
     expect first.board("Di").seats[3].is_away
     second = rematch(first, ["Ann", "Bo", "Cy", "Di"])
     listings = first.client("Di").send(Server.home.games())
@@ -197,11 +195,10 @@ test "right guesses add up over just the games that you were in" {
     first.guess("Bo", teapot)
     first.show_bead("Ann")
 
-    var second = Party { ..first, id: first.client("Ann").send(Server.lobby.host(usual_setup())) }
-    second.clients["Eve"] = signed_up("Eve")
-    joining = Server.invitations.join(second.board("Ann").code)
-    for name in ["Bo", "Eve"] { _ = second.client(name).send(joining) }
-    second.client("Ann").send(Server.deal.start(second.id))
+    var clients = first.clients.filter((name, _) => name == "Ann" or name == "Bo")
+    clients["Eve"] = signed_up("Eve")
+    second = gather_clients(clients)
+    second.deal()
     second.sieve_out(["Ann", "Eve"])
     second.guess("Ann", second.bead("Bo"))
     second.show_bead("Bo")

@@ -5,7 +5,6 @@ import server/scenarios { becomes_true }
 import ./account { sign_up_by_form, signed_up }
 import ./main { play }
 import ./party { gather, usual_setup }
-import ./deal
 import ./lobby
 
 with scenarios
@@ -101,7 +100,7 @@ test "the link leads a player back to their seat, and turns a latecomer away" wi
     expect bo.is_visible("Go to your seat") and not bo.is_visible("Take a seat")
     expect ed.is_visible("Take a seat") and not ed.is_visible("Go to your seat")
 
-    party.client("Ann").send(Server.deal.start(party.id))
+    party.deal()
     for tab in [bo, ed] { tab.reload() }
     bo.click("Go to your seat")
     expect bo.address() == "/games/{party.id}"

@@ -3,10 +3,7 @@ import server/scenarios { anonymous, becomes_true, move_clock }
 import ./account { respaced, signed_up }
 import ./main { play }
 import ./party { Party, dealt, gather, things, usual_setup }
-import ./board
-import ./deal
 import ./ending
-import ./invitations
 import ./home
 
 with scenarios
@@ -72,11 +69,7 @@ test "a host gets a hundred games at a time, by any route, and can always make r
     first.call_off()
     var id = ""
     for _ in 1..100 {
-      id = ann.send(hosting)
-      if leftover is :lobby { continue }
-      code = ann.send(Server.board.get(id)).code
-      for name in ["Bo", "Cy"] { _ = first.client(name).send(Server.invitations.join(code)) }
-      ann.send(Server.deal.start(id))
+      id = if leftover is :lobby { ann.send(hosting) } else { first.another().id }
       if leftover is :called_off { Party { ..first, id }.call_off() }
     }
 
@@ -102,6 +95,21 @@ test "a host gets a hundred games at a time, by any route, and can always make r
 
 // ## Through the page
 
+// What's in the fields of a form that sets a game up, whether or not it could be saved.
+pub data SetupShown { title: Text, pace: Text, labels: List<Text> }
+
+pub fn setup_shown(tab: BrowserTab) -> SetupShown {
+  SetupShown {
+    title: tab.value("Name of the game"),
+    pace: tab.value(css("select")),
+    labels: labels_shown(tab),
+  }
+}
+
+pub fn labels_shown(tab: BrowserTab) -> List<Text> {
+  List.filled_by(20, i => tab.value("Bead {i + 1}"))
+}
+
 test "a host scoops up a theme, and types over one bead" with test_tabs {
   play(() => {
     ann = signed_up("Ann")
@@ -110,7 +118,7 @@ test "a host scoops up a theme, and types over one bead" with test_tabs {
     tab.click("Kitchen")
     tab.type(css("select"), "over_days")
     tab.type("Bead 3", "Grandma's vase")
-    typed = List.filled_by(20, i => tab.value("Bead {i + 1}"))
+    typed = labels_shown(tab)
     tab.click("Set out the tray")
 
     saved = ann.send(Server.lobby.setup(ann.send(Server.home.games())[0].id))
@@ -161,11 +169,6 @@ test "a label that the host typed is still there after a reload" with test_tabs 
   })
 }
 
-fn setup_shown(tab: BrowserTab) -> List<Text> {
-  List.filled_by(20, i => tab.value("Bead {i + 1}"))
-    + [tab.value("Name of the game"), tab.value(css("select"))]
-}
-
 test "however a host is interrupted, they get back the whole tray and can save it" with test_tabs {
   set_time_limit(2m)
   (is_new, scoops, reloads) = (each(true, false), each(true, false), each(true, false))
@@ -191,7 +194,7 @@ test "however a host is interrupted, they get back the whole tray and can save i
     expect setup_shown(tab) == filled
     tab.click(if is_new { "Set out the tray" } else { "Save" })
     saved = ann.send(Server.lobby.setup(ann.send(Server.home.games())[0].id))
-    expect saved.labels.join(",") == filled[..20].join(",")
+    expect saved.labels.join(",") == filled.labels.join(",")
 
     // What has been saved isn't offered again.
     tab.visit("/new")

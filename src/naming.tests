@@ -2,14 +2,12 @@ import tasks
 import test_tabs { BrowserTab, css }
 import server/scenarios { becomes_true, move_clock, wait }
 import ./game { Naming }
-import ./party { Party, gather, usual_setup }
+import ./party { Party, gather, gather_clients }
 import ./rigging {
-  FakeRigging, Rigging, banana, candle, ladder, play_with_loaded_dice, ready_to_name, rigged_deal,
-  teapot, umbrella,
+  FakeRigging, Rigging, banana, candle, dealt_in_order, ladder, play_with_loaded_dice,
+  ready_to_name, rigged_deal, teapot, umbrella,
 }
 import ./ending
-import ./invitations
-import ./lobby
 import ./waiting
 
 with scenarios, Rigging = FakeRigging {}
@@ -38,21 +36,9 @@ fn away(party: Party) -> List<Text> {
   party.board("Ann").seats.filter(seat => seat.is_away).map(seat => copy seat.name)
 }
 
-// Returns why a move was refused, having checked that nobody's board changed.
-fn refusal(party: Party, move: fn() fails calls.CallError) -> Text {
-  before = party.seated().map(name => party.board(name))
-  move() catch refused {
-    expect party.seated().map(name => party.board(name)) == before
-    return refused.message
-  }
-
-  "accepted"
-}
-
 // It's turn 5 and Ann's, as usual, but `name` missed Di's sieve.
 fn ready_without(name: Str) -> Party {
-  party = gather(["Ann", "Bo", "Cy", "Di"])
-  _ = rigged_deal(party, [teapot, umbrella, banana, ladder])
+  party = dealt_in_order()
   for _ in 0..3 { party.sieve_out([]) }
   party.play_without([Text(name)])
   party
@@ -78,7 +64,7 @@ test "a right naming drops only that bead, and is a whole turn after which the n
       fallen: [umbrella],
     })
 
-    expect refusal(party, () => party.client("Ann").send(naming)) == "That turn is over."
+    expect party.refusal(() => party.client("Ann").send(naming)) == "That turn is over."
 
     voters = party.write()
     expect voters == ["Bo", "Cy", "Di"]
@@ -138,9 +124,8 @@ test "with three beads left, two right namings win, and a wrong one hands the ri
 
 test "naming opens after three shakes, which a skipped turn or a sieve set aside isn't" {
   play_with_loaded_dice(() => {
-    party = gather(["Ann", "Bo", "Cy", "Di"])
-    _ = rigged_deal(party, [teapot, umbrella, banana, ladder])
-    expect refusal(party, () => party.name_bead("Ann", umbrella, "Bo"))
+    party = dealt_in_order()
+    expect party.refusal(() => party.name_bead("Ann", umbrella, "Bo"))
       == "Naming opens after 3 more shakes."
     for voter in party.write() {
       party.vote(voter, terms.all_beads.filter(bead => bead != candle))
@@ -149,14 +134,14 @@ test "naming opens after three shakes, which a skipped turn or a sieve set aside
     party.play_without(["Bo"])
     _ = party.write()
     wait(2m)
-    party.client("Cy").send(Server.waiting.carry_on(party.id, 3))
-    for name in party.seated() { party.client(name).send(Server.waiting.come_back(party.id)) }
+    party.carry_on("Cy")
+    for name in party.seated() { party.come_back(name) }
     for voter in party.write() { party.vote(voter, []) }
     expect party.board("Ann").history.map(turn => copy turn.outcome)
       == [:jammed, :set_aside, :skipped, :shaken([candle])]
     expect standing(party) == "turn 5 is Di's"
 
-    expect refusal(party, () => party.name_bead("Di", umbrella, "Bo"))
+    expect party.refusal(() => party.name_bead("Di", umbrella, "Bo"))
       == "Naming opens after 1 more shake."
     expect party.board("Di").shakes_needed == 1
     party.sieve_out([])
@@ -170,16 +155,16 @@ test "a refused naming says why, and changes nothing" {
     party = ready_to_name()
     party.name_bead("Ann", umbrella, "Bo")
     (ann, strangers) = (party.client("Ann"), gather(["Mal"]))
-    expect refusal(party, () => party.name_bead("Cy", teapot, "Ann"))
+    expect party.refusal(() => party.name_bead("Cy", teapot, "Ann"))
       == "It isn't your turn to name a bead."
-    expect refusal(party, () => party.name_bead("Ann", umbrella, "Cy"))
+    expect party.refusal(() => party.name_bead("Ann", umbrella, "Cy"))
       == "That bead isn't in the tray."
-    expect refusal(party, () => party.name_bead("Ann", banana, "Bo"))
+    expect party.refusal(() => party.name_bead("Ann", banana, "Bo"))
       == "That player is already out."
-    expect refusal(party, () => party.name_bead("Ann", banana, "Ann"))
+    expect party.refusal(() => party.name_bead("Ann", banana, "Ann"))
       == "You can't be your own rival."
     for rival_id in [strangers.id_of("Mal"), ""] {
-      expect refusal(party, () => ann.send(Server.naming.name_bead(party.id, 6, banana, rival_id)))
+      expect party.refusal(() => ann.send(Server.naming.name_bead(party.id, 6, banana, rival_id)))
         == "That player isn't in this game."
     }
 
@@ -188,9 +173,9 @@ test "a refused naming says why, and changes nothing" {
       and e.kind is :not_found
 
     _ = party.write()
-    expect refusal(party, () => party.name_bead("Ann", banana, "Cy"))
+    expect party.refusal(() => party.name_bead("Ann", banana, "Cy"))
       == "Your sieve has already gone round."
-    expect refusal(party, () => party.name_bead("Cy", teapot, "Ann"))
+    expect party.refusal(() => party.name_bead("Cy", teapot, "Ann"))
       == "It isn't your turn to name a bead."
   })
 }
@@ -199,7 +184,7 @@ test "nobody names a bead before the deal, or once the game is over" {
   play_with_loaded_dice(() => {
     party = ready_to_name()
     party.call_off()
-    expect refusal(party, () => party.name_bead("Ann", umbrella, "Bo")) == "This game is over."
+    expect party.refusal(() => party.name_bead("Ann", umbrella, "Bo")) == "This game is over."
     expect gather(["Ed", "Flo"]).name_bead("Ed", umbrella, "Flo") fails e
       and e.message == "The beads haven't been dealt yet."
   })
@@ -211,11 +196,10 @@ test "a late naming stands, leaves its rival away, and starts the clock afresh" 
     wait(3m)
     party.name_bead("Ann", umbrella, "Bo")
     expect out(party) == ["Bo"] and away(party) == ["Bo"] and standing(party) == "turn 6 is Ann's"
-    carrying_on = Server.waiting.carry_on(party.id, 6)
     wait(115s)
-    expect refusal(party, () => party.client("Cy").send(carrying_on)).contains("a little longer")
+    expect party.refusal(() => party.carry_on("Cy")).contains("a little longer")
     wait(5s)
-    party.client("Cy").send(carrying_on)
+    party.carry_on("Cy")
   })
 }
 
@@ -234,9 +218,9 @@ test "a naming that arrives just after someone has carried on is refused" {
   play_with_loaded_dice(() => {
     party = ready_without("Bo")
     wait(2m)
-    party.client("Cy").send(Server.waiting.carry_on(party.id, 5))
+    party.carry_on("Cy")
     naming = Server.naming.name_bead(party.id, 5, umbrella, party.id_of("Bo"))
-    expect refusal(party, () => party.client("Ann").send(naming)) == "That turn is over."
+    expect party.refusal(() => party.client("Ann").send(naming)) == "That turn is over."
     expect party.tray().size == 20
   })
 }
@@ -326,8 +310,7 @@ fn pick(tab: BrowserTab, label: Str, whose: Str) {
 
 test "the writer alone sees how many shakes are needed, and is then offered naming" with test_tabs {
   play_with_loaded_dice(() => {
-    party = gather(["Ann", "Bo", "Cy", "Di"])
-    _ = rigged_deal(party, [teapot, umbrella, banana, ladder])
+    party = dealt_in_order()
     tabs = party.seated().map(name => party.tab(name))
     for writer, needed in ["3 more shakes", "2 more shakes", "1 more shake"] {
       expect tabs[writer].texts(css(".offer")) == ["Naming a rival's bead opens after {needed}."]
@@ -388,9 +371,7 @@ fn overlooked(party: Party) -> List<Text> {
 test "picking your own bead looks just like picking another, unless you peek" with test_tabs {
   play_with_loaded_dice(() => {
     own = ready_to_name()
-    other = Party { ..own, id: own.client("Ann").send(Server.lobby.host(usual_setup())) }
-    code = other.board("Ann").code
-    for name in ["Bo", "Cy", "Di"] { _ = other.client(name).send(Server.invitations.join(code)) }
+    other = gather_clients(own.clients)
     _ = rigged_deal(other, [candle, umbrella, banana, ladder])
     for _ in 0..4 { other.sieve_out([]) }
     wait(1s)

@@ -1,4 +1,5 @@
 // Helpers that set a game up for a scene, and play it by calling the server as the page would.
+import calls
 import test_tabs { BrowserTab }
 import server/scenarios { TestClient, wait }
 import ../share/terms { Bead, Label, Setup, Sieve }
@@ -30,20 +31,34 @@ pub fn usual_setup() -> Setup {
 // A game, and a client for each of its players, by name.
 pub data Party { id: Text, clients: Map<Text, TestClient> }
 
-// The first name is the host's.
-pub fn gather(names: [Text]) -> Party {
-  clients = Map.of(names, name => (copy name, signed_up(name)))
-  party = Party { id: clients[names[0]].send(Server.lobby.host(usual_setup())), clients }
+// The first client hosts a game, and the others join it.
+pub fn gather_clients(clients: Map<Text, TestClient>, setup: Setup = usual_setup()) -> Party {
+  names = clients.keys()
+  party = Party { id: clients[names[0]].send(Server.lobby.host(setup)), clients }
   code = party.board(names[0]).code
   for name in names[1..] { _ = party.client(name).send(Server.invitations.join(code)) }
   party
 }
 
-pub fn dealt(names: [Text]) -> Party {
-  party = gather(names)
-  party.client(names[0]).send(Server.deal.start(party.id))
+// The same, for new accounts with these names.
+pub fn gather(names: [Text], setup: Setup = usual_setup()) -> Party {
+  gather_clients(Map.of(names, name => (copy name, signed_up(name))), setup: setup)
+}
+
+pub fn dealt(names: [Text], setup: Setup = usual_setup()) -> Party {
+  party = gather(names, setup: setup)
+  party.deal()
   party
 }
+
+// Deals another game to the same players, with the same host.
+pub fn Party.another(self, setup: Setup = usual_setup()) -> Party {
+  next = gather_clients(@clients, setup: setup)
+  next.deal()
+  next
+}
+
+pub fn Party.deal(self) { @client(@clients.key_at(0)).send(Server.deal.start(@id)) }
 
 pub fn Party.client(self, name: Str) -> TestClient { @clients[name] }
 
@@ -90,6 +105,12 @@ pub fn Party.guess(self, name: Str, bead: Bead) {
 
 pub fn Party.show_bead(self, name: Str) { @client(name).send(Server.ending.show_bead(@id)) }
 
+pub fn Party.carry_on(self, name: Str) {
+  @client(name).send(Server.waiting.carry_on(@id, @board(name).turn))
+}
+
+pub fn Party.come_back(self, name: Str) { @client(name).send(Server.waiting.come_back(@id)) }
+
 pub fn Party.ask_to_stop(self, name: Str) {
   @client(name).send(Server.ending.call_off(@id, @board(name).turn))
 }
@@ -111,8 +132,19 @@ pub fn Party.play_without(self, names: [Text]) {
     }
 
     wait(2m)
-    @client(stayer).send(Server.waiting.carry_on(@id, @board(host).turn))
+    @carry_on(stayer)
   }
+}
+
+// Returns why a move was refused, having checked that nobody's board changed.
+pub fn Party.refusal(self, move: fn() fails calls.CallError) -> Text {
+  before = @seated().map(name => @board(name))
+  move() catch refused {
+    expect @seated().map(name => @board(name)) == before
+    return refused.message
+  }
+
+  "accepted"
 }
 
 // Makes calls that two_worlds can't find arguments for by itself, so that it compares the replies.

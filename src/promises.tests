@@ -6,7 +6,6 @@ import ./deal
 import ./invitations
 import ./main { play }
 import ./party { dealt, friends, gather }
-import ./waiting
 import ../share/terms
 
 with scenarios, test_tabs
@@ -57,7 +56,7 @@ test "the warning follows who is away, and not who has voted" {
     voters = party.write()
     tab = party.tab(voters[0])
     expect is_warned(tab)
-    party.client(gone).send(Server.waiting.come_back(party.id))
+    party.come_back(gone)
     expect becomes_true(2s, () => not is_warned(tab))
     for voter in voters[1..] { party.vote(voter, terms.all_beads) }
     tab.reload()

@@ -10,7 +10,6 @@ import ./party { Party, gather }
 import ./rigging {
   FakeRigging, Rigging, play_with_loaded_dice, rigged_deal, banana, ladder, teapot, umbrella,
 }
-import ./waiting
 
 with scenarios, Rigging = FakeRigging {}
 
@@ -36,8 +35,8 @@ test "nobody can tell which bead another player holds, not even the host" {
       // Ed falls, and Bo's turn is skipped.
       for voter in party.write() { party.vote(voter, [0, 1, 2, 3, 9, 19]) }
       wait(2m)
-      party.client("Di").send(Server.waiting.carry_on(party.id, 2))
-      party.client("Bo").send(Server.waiting.come_back(party.id))
+      party.carry_on("Di")
+      party.come_back("Bo")
       party.ask_to_stop("Bo")
       match ending {
         :still_writing => {}

@@ -3,6 +3,7 @@ import random
 import test_tabs { BrowserTab, css }
 import server/scenarios
 import ./account { signed_up }
+import ./lobby { labels_shown, setup_shown }
 import ./main { play }
 import ./party { gather }
 
@@ -18,18 +19,16 @@ const kitchen: List<Text> = [
   "chocolate", "pizza", "popcorn", "chopsticks", "tin of soup", "watermelon",
 ]
 
-fn labels(tab: BrowserTab) -> List<Text> { List.filled_by(20, i => tab.value("Bead {i + 1}")) }
-
 fn is_kitchen(tab: BrowserTab) -> Bool {
-  Set.of(labels(tab).filter(label => kitchen.has(label))).size == 20
+  Set.of(labels_shown(tab).filter(label => kitchen.has(label))).size == 20
 }
 
 // Presses a theme, and returns whether it asked. If it didn't, it has to have filled the tray.
 fn asks(tab: BrowserTab, theme: Str) -> Bool {
-  before = labels(tab)
+  before = labels_shown(tab)
   tab.click(theme)
   is_asking = tab.is_visible(question)
-  if not is_asking { expect labels(tab) != before }
+  if not is_asking { expect labels_shown(tab) != before }
   is_asking
 }
 
@@ -41,10 +40,10 @@ test "a theme asks before it replaces a typed label, and not before it replaces 
     expect not asks(tab, "Outdoors")
 
     tab.type("Bead 1", "gran's teapot")
-    typed = labels(tab)
+    typed = labels_shown(tab)
     expect asks(tab, "Kitchen")
     tab.click(decline)
-    expect labels(tab) == typed
+    expect labels_shown(tab) == typed
     expect asks(tab, "Kitchen")
     tab.click(agree)
     expect is_kitchen(tab) and tab.value("Name of the game") == "Sunday"
@@ -99,17 +98,13 @@ const steps: List<Step> = [
   :look_away,
 ]
 
-fn whole_form(tab: BrowserTab) -> List<Text> {
-  [tab.value("Name of the game"), tab.value(css("select"))] + labels(tab)
-}
-
 test "whatever a host has done, a theme asks unless the labels are as the last scoop left them" {
   set_time_limit(2m)
   (is_new, seed) = (each(true, false), each(0..6))
   play(() => {
     party = gather(["Ann"])
     tab = party.client("Ann").open_tab(if is_new { "/new" } else { "/games/{party.id}/tray" })
-    var dice = random.new(seed), scoop = if is_new { some(labels(tab)) } else { none }
+    var dice = random.new(seed), scoop = if is_new { some(labels_shown(tab)) } else { none }
     for _ in 0..30 {
       step: Step = if dice.chance(0.5) {
         :theme(Answer.all[dice.below(3)])
@@ -117,7 +112,7 @@ test "whatever a host has done, a theme asks unless the labels are as the last s
         steps[dice.below(steps.size)]
       }
 
-      (bead, before) = ([0, 19][dice.below(2)], whole_form(tab))
+      (bead, before) = ([0, 19][dice.below(2)], setup_shown(tab))
       field = "Bead {bead + 1}"
       match step {
         :type_over(text) => tab.type(field, text)
@@ -133,14 +128,19 @@ test "whatever a host has done, a theme asks unless the labels are as the last s
           }
 
           // A fresh handful is a scoop, and a draft that takes its place isn't.
-          scoop = if is_new and labels(tab) != before[2..] { some(labels(tab)) } else { none }
+          scoop = if is_new and labels_shown(tab) != before.labels {
+            some(labels_shown(tab))
+          } else {
+            none
+          }
+
           if tab.count("Continue here") == 1 { tab.click("Continue here") }
         }
         :theme(answer) => {
-          must_ask = some(labels(tab)) != scoop
+          must_ask = some(labels_shown(tab)) != scoop
           expect asks(tab, "Kitchen") == must_ask
           if must_ask {
-            expect whole_form(tab) == before
+            expect setup_shown(tab) == before
             match answer {
               :yes => tab.click(agree)
               :no => tab.click(decline)
@@ -149,10 +149,11 @@ test "whatever a host has done, a theme asks unless the labels are as the last s
           }
 
           if must_ask and answer is not :yes {
-            expect whole_form(tab) == before
+            expect setup_shown(tab) == before
           } else {
-            expect is_kitchen(tab) and whole_form(tab)[..2] == before[..2]
-            scoop = labels(tab)
+            after = setup_shown(tab)
+            expect is_kitchen(tab) and after.title == before.title and after.pace == before.pace
+            scoop = labels_shown(tab)
           }
         }
       }

@@ -3,9 +3,6 @@ import server/scenarios { becomes_true, wait }
 import ./account { signed_up }
 import ./main { play }
 import ./party { Party, dealt, gather, usual_setup }
-import ./deal
-import ./invitations
-import ./lobby
 
 with scenarios
 
@@ -152,10 +149,7 @@ test "ticks that aren't handed in yet outlast a look at another screen" with tes
 test "a voter who goes between two games finds each one's ticks as they left them" with test_tabs {
   play(() => {
     first = dealt(["Ann", "Bo", "Cy"])
-    second = Party { ..first, id: first.client("Ann").send(Server.lobby.host(usual_setup())) }
-    code = second.board("Ann").code
-    for name in ["Bo", "Cy"] { _ = second.client(name).send(Server.invitations.join(code)) }
-    second.client("Ann").send(Server.deal.start(second.id))
+    second = first.another()
     voters = first.write()
     voter = second.write().first_where(name => voters.has(name)) else never
     tab = first.client(voter).open_tab("/")

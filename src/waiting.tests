@@ -7,13 +7,8 @@ import ./main { play }
 import ./party { Party, dealt, friends, gather, usual_setup }
 import ./skew { FakeSkew, Skew, play_with_skew }
 import ./lobby
-import ./deal
 
 with scenarios, Skew = FakeSkew {}
-
-fn go_ahead(party: Party, name: Str) {
-  party.client(name).send(Server.waiting.carry_on(party.id, party.board(name).turn))
-}
 
 fn writer(party: Party) -> Text {
   :writing(seat) = party.board("Ann").phase else panic("nobody is writing")
@@ -25,13 +20,13 @@ test "nobody is hurried before their time is up, which starts again with the sie
     party = dealt(["Ann", "Bo", "Cy"])
     order = party.seated()
     wait(115s)
-    expect go_ahead(party, order[1]) fails e and e.message.contains("They have two minutes.")
+    expect party.carry_on(order[1]) fails e and e.message.contains("They have two minutes.")
     _ = party.write()
     wait(115s)
-    expect go_ahead(party, order[0]) fails e and e.message.contains("a little longer")
+    expect party.carry_on(order[0]) fails e and e.message.contains("a little longer")
     wait(10s)
-    expect go_ahead(party, order[1]) fails e and e.message == "The game is waiting for you."
-    go_ahead(party, order[0])
+    expect party.carry_on(order[1]) fails e and e.message == "The game is waiting for you."
+    party.carry_on(order[0])
   })
 }
 
@@ -45,9 +40,9 @@ test "the next writer has their full time, after a shake and after a skipped tur
     for next in order[1..3] {
       wait(115s)
       expect writer(party) == next
-      expect go_ahead(party, order[0]) fails e and e.message.contains("a little longer")
+      expect party.carry_on(order[0]) fails e and e.message.contains("a little longer")
       wait(10s)
-      go_ahead(party, order[0])
+      party.carry_on(order[0])
     }
   })
 }
@@ -59,9 +54,9 @@ test "nobody can stall a vote by changing their ballot, or by saying that they'r
     party.vote(voters[0], [1])
     wait(115s)
     party.vote(voters[0], [2])
-    party.client(voters[1]).send(Server.waiting.come_back(party.id))
+    party.come_back(voters[1])
     wait(10s)
-    go_ahead(party, voters[0])
+    party.carry_on(voters[0])
     expect party.board("Ann").turn == 2
   })
 }
@@ -72,11 +67,11 @@ test "a slow game waits a day from the deal, however long its lobby was open" {
     slow = Edit.of(usual_setup(), Setup { ..usual_setup(), pace: :over_days })
     _ = party.client("Ann").send(Server.lobby.change_setup(party.id, slow))
     wait(30h)
-    party.client("Ann").send(Server.deal.start(party.id))
+    party.deal()
     wait(23h)
-    expect go_ahead(party, party.seated()[1]) fails e and e.message.contains("They have a day.")
+    expect party.carry_on(party.seated()[1]) fails e and e.message.contains("They have a day.")
     wait(61m)
-    go_ahead(party, party.seated()[1])
+    party.carry_on(party.seated()[1])
   })
 }
 
@@ -99,7 +94,7 @@ test "half the voters means half of those who voted" {
     party.vote(voters[0], [1])
     party.vote(voters[1], [2])
     wait(2m)
-    go_ahead(party, voters[0])
+    party.carry_on(voters[0])
     expect party.tray() == [1, 2]
   })
 }
@@ -111,7 +106,7 @@ test "a lone ballot never shakes the tray, even when everyone else is away" {
     _ = party.write()
     party.vote(order[1], [1])
     wait(2m)
-    go_ahead(party, order[1])
+    party.carry_on(order[1])
     expect party.tray().size == 20 and party.board("Ann").history[0].outcome is :set_aside
 
     _ = party.write()
@@ -148,14 +143,14 @@ test "someone who is away isn't waited for, to vote or to write, until they come
     _ = party.write()
     for voter in order[2..] { party.vote(voter, terms.all_beads) }
     wait(2m)
-    go_ahead(party, order[0])
+    party.carry_on(order[0])
     expect writer(party) == order[2]
 
     _ = party.write()
     for voter in [order[0], order[3]] { party.vote(voter, terms.all_beads) }
     expect writer(party) == order[3]
 
-    party.client(order[1]).send(Server.waiting.come_back(party.id))
+    party.come_back(order[1])
     _ = party.write()
     for voter in [order[0], order[2]] { party.vote(voter, terms.all_beads) }
     expect party.board("Ann").turn == 3
@@ -240,7 +235,7 @@ test "an away player whose ballot is needed isn't told that nobody is waiting" w
     party = dealt(["Ann", "Bo", "Cy"])
     order = party.seated()
     wait(2m)
-    go_ahead(party, order[1])
+    party.carry_on(order[1])
     _ = party.write()
     expect not party.tab(order[0]).screen().contains("has stopped waiting")
   })
@@ -254,7 +249,7 @@ test "the notice for someone who is away agrees with whom the others are waiting
     party = dealt(players)
     order = party.seated()
     wait(2m)
-    go_ahead(party, order[1])
+    party.carry_on(order[1])
     if has_sieve { _ = party.write() }
     (tab, is_awaited) = (party.tab(order[0]), party.board(order[1]).seats[0].is_awaited)
     expect tab.has_text(css(".alert"), "has stopped waiting") == not is_awaited
@@ -287,7 +282,7 @@ test "in a slow game, the writer's clock counts in hours" with test_tabs {
     party = gather(["Ann", "Bo", "Cy"])
     slow = Edit.of(usual_setup(), Setup { ..usual_setup(), pace: :over_days })
     _ = party.client("Ann").send(Server.lobby.change_setup(party.id, slow))
-    party.client("Ann").send(Server.deal.start(party.id))
+    party.deal()
     wait(90m)
     expect own_clock(party.tab(party.seated()[0])).ends_with("without you in 22 hours.")
   })

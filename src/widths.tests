@@ -3,13 +3,9 @@ import test_tabs { BrowserTab, css }
 import server/scenarios { wait }
 import ../share/terms { Label, Setup, Sieve, Title }
 import ./account { signed_up }
-import ./deal
 import ./ending
-import ./invitations
-import ./lobby
 import ./main { play }
-import ./party { Party, dealt, things }
-import ./waiting
+import ./party { Party, dealt, gather, things }
 
 with scenarios, test_tabs
 
@@ -63,15 +59,9 @@ fn longest(filler: Str, count: Size, length: Size) -> List<Text> {
 
 // Twelve players have gathered, and every text is as long as it may be.
 fn largest_table(filler: Str) -> Party {
-  names = longest(filler, 12, 20)
-  clients = Map.of(names, name => (copy name, signed_up(name)))
   title = Title.of(filler.repeat(40)) else never
   labels = longest(filler, 20, 24).map(label => Label.of(label) else never)
-  setup = Setup { title, pace: :together, labels }
-  party = Party { id: clients[names[0]].send(Server.lobby.host(setup)), clients }
-  joining = Server.invitations.join(party.board(names[0]).code)
-  for name in names[1..] { _ = party.client(name).send(joining) }
-  party
+  gather(longest(filler, 12, 20), setup: Setup { title, pace: :together, labels })
 }
 
 test "the largest table fits a phone from its invitation to its shared win, in nothing but Ws" {
@@ -81,7 +71,7 @@ test "the largest table fits a phone from its invitation to its shared win, in n
     host = party.seated()[0]
     expect_fit(party.tab(host), "the lobby")
     expect_fit(signed_up("Mal").open_tab("/join/{party.board(host).code}"), "the invitation")
-    party.client(host).send(Server.deal.start(party.id))
+    party.deal()
 
     order = party.seated()
     (writer, voter, home) =
@@ -132,7 +122,7 @@ fn tour(filler: Str, look: fn(BrowserTab, Str)) {
   look(host, "account")
   host.close()
 
-  party.client(names[0]).send(Server.deal.start(party.id))
+  party.deal()
   order = party.seated()
   (tab, home) = (party.tab(order[3]), party.client(order[3]).open_tab("/"))
   tab.click("Peek")
@@ -145,12 +135,12 @@ fn tour(filler: Str, look: fn(BrowserTab, Str)) {
   look(tab, "ballot")
   look(party.tab(order[0]), "writer's wait for three")
   wait(2m)
-  party.client(order[0]).send(Server.waiting.carry_on(party.id, 1))
+  party.carry_on(order[0])
   wait(1s)
   look(tab, "away")
 
   // The turn passed over the three who were away. Two more shakes open naming.
-  for name in order[1..4] { party.client(name).send(Server.waiting.come_back(party.id)) }
+  for name in order[1..4] { party.come_back(name) }
   party.sieve_out([], sieve: sieve)
   party.sieve_out(order[..4], sieve: sieve)
   wait(1s)
