@@ -1,17 +1,16 @@
-// What each player is told of the time that a turn has left.
+// What each player is told of the time that a turn has left. Every test of the countdown belongs
+// here, and reads it by `told`.
 import calls { Edit }
 import test_server { NetworkMode }
 import test_tabs { BrowserTab, css }
 import server/scenarios { becomes_true, move_clock, wait }
 import ../share/terms { Pace, Setup }
 import ./main { play }
-import ./party { Party, gather, usual_setup }
+import ./party { Party, dealt, gather, usual_setup }
 import ./rigging {
   FakeRigging, Rigging, banana, ladder, play_with_loaded_dice, rigged_deal, teapot, umbrella,
 }
 import ./skew { FakeSkew, Skew, move_devices, play_with_skew }
-import ./deal
-import ./lobby
 import ./waiting
 
 with scenarios, test_tabs, Rigging = FakeRigging {}, Skew = FakeSkew {}
@@ -31,11 +30,7 @@ fn told(tab: BrowserTab) -> Text {
 }
 
 fn dealt_at(pace: Pace) -> Party {
-  party = gather(["Ann", "Bo", "Cy", "Di"])
-  change = Edit.of(usual_setup(), Setup { ..usual_setup(), pace })
-  _ = party.client("Ann").send(Server.lobby.change_setup(party.id, change))
-  party.client("Ann").send(Server.deal.start(party.id))
-  party
+  dealt(["Ann", "Bo", "Cy", "Di"], setup: Setup { ..usual_setup(), pace })
 }
 
 // The pages of the first players in the order of play.
@@ -44,6 +39,8 @@ fn first_tabs(party: Party, count: Size) -> List<BrowserTab> {
 }
 
 fn wait_until(moment: Moment) { wait(moment - Clock.now()) }
+
+// ## What each player reads
 
 test "the writer and a player who's waiting count down together, and only then is it now" {
   set_time_limit(2m)
@@ -68,19 +65,28 @@ test "the writer and a player who's waiting count down together, and only then i
   })
 }
 
-test "a sieve starts everyone's count again, and a voter's goes on once they've voted" {
+test "a sieve starts everyone's count again, even a late one, and a voter's goes on after voting" {
   set_time_limit(2m)
+  (written_after, told_writer, told_others) = each(
+    (100.5s, for_awaited("20 seconds"), for_waiting("20 seconds")),
+    (125s, Text(your_time_is_up), Text(button)),
+  )
   play(() => {
     party = dealt_at(:together)
-    wait(95s)
+    written_at = Clock.now() + written_after
+    wait(written_after - 5s)
     tabs = first_tabs(party, 4)
-    wait(5s)
+    wait_until(written_at)
+    expect tabs.map(tab => told(tab)) == [told_writer, told_others, told_others, told_others]
+    expect tabs.map(tab => tab.count(css(".clock"))) == [1, 0, 0, 0]
+
     voters = party.write()
     began = Clock.now()
     party.vote(voters[0], [0])
     wait_until(began + 30.5s)
     (theirs, mine) = (for_waiting("1 minute 30 seconds"), for_awaited("1 minute 30 seconds"))
     expect tabs.map(tab => told(tab)) == [theirs, theirs, mine, mine]
+    expect tabs.map(tab => tab.count(css(".clock"))) == [0, 0, 1, 1]
 
     tabs[2].click("None of these fit")
     wait_until(began + 31.5s)
@@ -206,6 +212,41 @@ test "a device whose clock is wrong tells no other time, even as the page loads"
     wait_until(began + 75.5s)
     expect told(tab)
       == if seat == 0 { for_awaited("45 seconds") } else { for_waiting("45 seconds") }
+  })
+}
+
+test "whatever a device's clock says, it offers to carry on just when the server allows it" {
+  set_time_limit(2m)
+  (ahead, reloads) = (each(-25h, -40s, 40s, 1h, 25h), each(false, true))
+  play_with_skew(ahead, () => {
+    party = dealt_at(:together)
+    began = Clock.now()
+    tab = party.tab(party.seated()[1])
+    wait(29s)
+    if reloads { tab.reload() }
+    wait_until(began + 30.5s)
+    expect told(tab) == for_waiting("1 minute 30 seconds")
+    wait_until(began + 110.5s)
+    expect told(tab) == for_waiting("10 seconds")
+    wait_until(began + 125s)
+    tab.click(button)
+    expect party.board("Ann").turn == 2
+  })
+}
+
+test "whatever a device's clock says, its player is told of their last minute by the server's" {
+  set_time_limit(2m)
+  play_with_skew(each(-25h, 0s, 40s), () => {
+    party = dealt_at(:together)
+    began = Clock.now()
+    tab = party.tab(party.seated()[0])
+    for (after, time) in [(75.5s, "45 seconds"), (119.5s, "1 second")] {
+      wait_until(began + after)
+      expect told(tab) == for_awaited(time)
+    }
+
+    wait_until(began + 120.5s)
+    expect told(tab) == your_time_is_up
   })
 }
 

@@ -1,3 +1,5 @@
+// Carrying on without a player, and coming back. What the page says of the time that's left is
+// tested in countdown.tests.
 import calls { Edit }
 import tasks
 import test_tabs { BrowserTab, css }
@@ -5,10 +7,9 @@ import server/scenarios { becomes_true, wait }
 import ../share/terms { Setup }
 import ./main { play }
 import ./party { Party, dealt, friends, gather, usual_setup }
-import ./skew { FakeSkew, Skew, play_with_skew }
 import ./lobby
 
-with scenarios, Skew = FakeSkew {}
+with scenarios
 
 fn writer(party: Party) -> Text {
   :writing(seat) = party.board("Ann").phase else panic("nobody is writing")
@@ -166,9 +167,7 @@ test "the way past a missing writer appears after two minutes, and they can come
     order = party.seated()
     dealt_at = Clock.now()
     tab = party.tab(order[2])
-    wait(dealt_at + 30.5s - Clock.now())
-    expect tab.is_visible("You can carry on without them in 1 minute 30 seconds.")
-    wait(80s)
+    wait(dealt_at + 110.5s - Clock.now())
     expect tab.is_visible("Waiting for {order[0]}.") and not tab.is_visible("Carry on without them")
     wait(15s)
     expect tab.is_visible("Their turn will be skipped.")
@@ -254,81 +253,5 @@ test "the notice for someone who is away agrees with whom the others are waiting
     (tab, is_awaited) = (party.tab(order[0]), party.board(order[1]).seats[0].is_awaited)
     expect tab.has_text(css(".alert"), "has stopped waiting") == not is_awaited
     expect tab.has_text(css(".alert"), "needs your move") == is_awaited
-  })
-}
-
-fn own_clock(tab: BrowserTab) -> Text { tab.texts(css(".clock")).join("") }
-
-test "the writer, and each voter who is awaited, sees when the others can carry on" with test_tabs {
-  set_time_limit(2m)
-  play(() => {
-    party = dealt(["Ann", "Bo", "Cy", "Di"])
-    dealt_at = Clock.now()
-    tabs = party.seated().map(name => party.tab(name))
-    in_a_minute = "The others can carry on without you in 1 minute."
-    wait(dealt_at + 60.5s - Clock.now())
-    expect tabs.map(tab => own_clock(tab)) == [Text(in_a_minute), "", "", ""]
-    wait(1m)
-    expect own_clock(tabs[0]).ends_with("without you now. You can still move until they do.")
-
-    party.vote(party.write()[0], [0])
-    wait(60.5s)
-    expect tabs.map(tab => own_clock(tab)) == ["", "", Text(in_a_minute), Text(in_a_minute)]
-  })
-}
-
-test "in a slow game, the writer's clock counts in hours" with test_tabs {
-  play(() => {
-    party = gather(["Ann", "Bo", "Cy"])
-    slow = Edit.of(usual_setup(), Setup { ..usual_setup(), pace: :over_days })
-    _ = party.client("Ann").send(Server.lobby.change_setup(party.id, slow))
-    party.deal()
-    wait(90m)
-    expect own_clock(party.tab(party.seated()[0])).ends_with("without you in 22 hours.")
-  })
-}
-
-test "a player whose clock is an hour slow can carry on after two minutes" with test_tabs {
-  play_with_skew(1h, () => {
-    party = dealt(["Ann", "Bo", "Cy"])
-    tab = party.tab(party.seated()[1])
-    wait(125s)
-    expect tab.is_visible("Carry on without them")
-  })
-}
-
-test "whatever a device's clock says, it offers to carry on just when the server allows it"
-    with test_tabs {
-  set_time_limit(2m)
-  (ahead, reloads) = (each(-25h, -40s, 40s, 25h), each(false, true))
-  play_with_skew(ahead, () => {
-    party = dealt(["Ann", "Bo", "Cy"])
-    dealt_at = Clock.now()
-    tab = party.tab(party.seated()[1])
-    wait(29s)
-    if reloads { tab.reload() }
-    wait(dealt_at + 30.5s - Clock.now())
-    expect tab.is_visible("You can carry on without them in 1 minute 30 seconds.")
-    wait(80s)
-    expect not tab.is_visible("Carry on without them")
-    wait(15s)
-    tab.click("Carry on without them")
-    expect party.board("Ann").turn == 2
-  })
-}
-
-test "whatever a device's clock says, its player is told of their last minute by the server's"
-    with test_tabs {
-  set_time_limit(2m)
-  play_with_skew(each(-25h, 0s, 40s), () => {
-    party = dealt(["Ann", "Bo", "Cy"])
-    dealt_at = Clock.now()
-    tab = party.tab(party.seated()[0])
-    wait(dealt_at + 75.5s - Clock.now())
-    expect own_clock(tab) == "The others can carry on without you in 45 seconds."
-    wait(44s)
-    expect own_clock(tab) == "The others can carry on without you in 1 second."
-    wait(1s)
-    expect own_clock(tab).contains("without you now.")
   })
 }
