@@ -3,7 +3,7 @@ import ../../share/terms { Bead }
 import ../../src/board { Board }
 import ../../src/turns
 import ./ballot_secrecy { TwoVotersWarning }
-import ./tray { BallotTray }
+import ./tray { Tray }
 
 // Ticks that haven't been handed in, by game and turn. They outlast a visit to another screen, but
 // they're secret, so they aren't stored on the device.
@@ -28,7 +28,12 @@ pub view BallotForm(board: Board, marked: Bead?) {
     }
   >
     if voters_here(board) <= 2 { <TwoVotersWarning/> }
-    <BallotTray board={board} marked={marked} ticked={@ticked} on.tick={tick(value.0, value.1)}/>
+    <Tray
+      board={board}
+      marked={marked}
+      mode={:ticking(@ticked)}
+      on.choose={tick(value.0, value.1)}
+    />
     <div class="card bar">
       <p role="status">
         <strong>"{@ticked.size} of {@held.size} ticked"</strong>

@@ -25,9 +25,8 @@ pub view Guessing(board: Board, winner: Seat, marked: Bead?) {
     <Tray
       board={board}
       marked={marked}
-      is_picking={board.may_guess}
-      picked={@picked}
-      on.pick={@picked = value}
+      mode={if board.may_guess { :picking(@picked) } else { :looking }}
+      on.choose={@picked = value.0}
     />
     if board.may_guess {
       <div class="card bar">

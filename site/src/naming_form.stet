@@ -61,9 +61,8 @@ pub view NamingForm(board: Board, marked: Bead?) {
     <Tray
       board={board}
       marked={marked}
-      is_picking={@is_picking}
-      picked={@picked}
-      on.pick={@picked = value}
+      mode={if @is_picking { :picking(@picked) } else { :looking }}
+      on.choose={@picked = value.0}
     />
     if @is_picking {
       <div class="card bar">

@@ -1,20 +1,25 @@
-// The tray, with a place for each of its twenty beads. In both kinds, `marked` is the player's own
-// bead while they're peeking.
+// The tray, with a place for each of its twenty beads.
 import icons { Icon }
 import ../../share/terms { Bead }
 import ../../src/board { Board, Slot }
 import ../../src/game { Outcome }
 import ./bead { Glass }
 
-// Until the next sieve is written, this plays the last shake or naming once. While a player
-// `is_picking` one to name or guess, its beads are radio buttons.
-pub view Tray(
-  board: Board,
-  marked: Bead?,
-  is_picking: Bool = false,
-  picked: Bead? = none,
-  on.pick: Bead,
-) {
+// What a player can do with the beads. They tick any number for a ballot, and pick one to name or
+// to guess.
+pub type Mode = looking | ticking(ticked: List<Bead>) | picking(picked: Bead?)
+
+fn Mode.has_chosen(self, bead: Bead) -> Bool {
+  match self {
+    :looking => false
+    :ticking(ticked) => ticked.has(bead)
+    :picking(picked) => picked == some(bead)
+  }
+}
+
+// `marked` is the player's own bead while they're peeking. Until the next sieve is written, this
+// plays the last shake or naming once, and a change of `mode` doesn't play it again.
+pub view Tray(board: Board, marked: Bead?, mode: Mode = :looking, on.choose: (Bead, Bool)) {
   live last = if board.phase is :voting(_, _) { none } else { board.history.first()?.outcome }
 
   <ul class="tray" class.shaking={@last is some(:shaken(_) | :jammed)} aria-label="The tray">
@@ -22,57 +27,49 @@ pub view Tray(
       <li>
         if slot.has_fallen {
           <Hole slot={slot} last={@last}/>
-        } else if is_picking {
-          <label class="place held choice pick" class.mine={marked == some(slot.bead)}>
-            <BeadInput
-              type="radio"
-              name="bead"
-              aria-label={slot.label}
-              is_chosen={picked == some(slot.bead)}
-              on.choose={on.pick(slot.bead)}
-            />
-            <Face slot={slot}/>
-            <span class="tick"><Icon name={icons.crosshair}/></span>
-          </label>
         } else {
-          <div class="place held" class.mine={marked == some(slot.bead)}><Face slot={slot}/></div>
+          <Held
+            slot={slot}
+            is_mine={marked == some(slot.bead)}
+            mode={mode}
+            on.choose={on.choose((slot.bead, value))}
+          />
         }
       </li>
     }
   </ul>
 }
 
-// A tray whose beads are checkboxes.
-pub view BallotTray(board: Board, marked: Bead?, ticked: List<Bead>, on.tick: (Bead, Bool)) {
-  <ul class="tray" aria-label="The tray">
-    for slot in board.slots {
-      <li>
-        if slot.has_fallen {
-          <Hole slot={slot} last={none}/>
-        } else {
-          <label class="place held choice" class.mine={marked == some(slot.bead)}>
-            <BeadInput
-              type="checkbox"
-              aria-label={slot.label}
-              is_chosen={ticked.has(slot.bead)}
-              on.choose={on.tick((slot.bead, value))}
-            />
-            <Face slot={slot}/>
-            <span class="tick"><Icon name={icons.check}/></span>
-          </label>
-        }
-      </li>
-    }
-  </ul>
+// A bead that's still in the tray.
+view Held(slot: Slot, is_mine: Bool, mode: Mode, on.choose: Bool) {
+  live is_pick = mode is :picking(_)
+
+  if mode is :looking {
+    <div class="place held" class.mine={is_mine}><Face slot={slot}/></div>
+  } else {
+    <label class="place held choice" class.pick={@is_pick} class.mine={is_mine}>
+      // An input's type has to be written out.
+      if @is_pick {
+        <BeadInput type="radio" name="bead" slot={slot} mode={mode} on.choose={on.choose(value)}/>
+      } else {
+        <BeadInput type="checkbox" slot={slot} mode={mode} on.choose={on.choose(value)}/>
+      }
+      <Face slot={slot}/>
+      <span class="tick"><Icon name={if @is_pick { icons.crosshair } else { icons.check }}/></span>
+    </label>
+  }
 }
 
 // Enter does what Space does. The input belongs to no form, so no key on it can send one.
-view BeadInput(is_chosen: Bool, on.choose: Bool, ...input) {
+view BeadInput(slot: Slot, mode: Mode, on.choose: Bool, ...input) {
+  live is_chosen = mode.has_chosen(slot.bead)
+
   <input
     form=""
-    checked={is_chosen}
+    aria-label={slot.label}
+    checked={@is_chosen}
     on.change={on.choose(checked)}
-    on.keydown={if event.key == "Enter" and not event.repeat { on.choose(not is_chosen) }}
+    on.keydown={if event.key == "Enter" and not event.repeat { on.choose(not @is_chosen) }}
     ...
   />
 }
