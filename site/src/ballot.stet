@@ -3,7 +3,7 @@ import ../../share/terms { Bead }
 import ../../src/board { Board }
 import ../../src/turns
 import ./ballot_secrecy { TwoVotersWarning }
-import ./tray { Tray }
+import ./tray { Tray, TrayBar }
 
 // Ticks that haven't been handed in, by game and turn. They outlast a visit to another screen, but
 // they're secret, so they aren't stored on the device.
@@ -34,7 +34,7 @@ pub view BallotForm(board: Board, marked: Bead?) {
       mode={:ticking(@ticked)}
       on.choose={tick(value.0, value.1)}
     />
-    <div class="card bar">
+    <TrayBar class="one-row">
       <p role="status">
         <strong>"{@ticked.size} of {@held.size} ticked"</strong>
         if @ticked.size < @held.size {
@@ -61,7 +61,7 @@ pub view BallotForm(board: Board, marked: Bead?) {
           "Hand in my ballot"
         }
       </button>
-    </div>
+    </TrayBar>
   </form>
 }
 

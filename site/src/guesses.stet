@@ -4,7 +4,7 @@ import ../../share/terms { Bead }
 import ../../src/board { Board, Seat }
 import ../../src/guessing
 import ./bead { Glass }
-import ./tray { Tray }
+import ./tray { Tray, TrayBar }
 
 // The tray of a game that has one winner, under the guesses so far. It's the same tray before and
 // after a guess, so that it doesn't play the last shake again.
@@ -29,15 +29,15 @@ pub view Guessing(board: Board, winner: Seat, marked: Bead?) {
       on.choose={@picked = value.0}
     />
     if board.may_guess {
-      <div class="card bar">
-        <p role="status">
+      <TrayBar>
+        <p class="picked" role="status">
           <strong>
             if @picked is some(bead) { "“{board.slots[bead].label}”" } else { "Pick a bead" }
           </strong>
           <small class="muted">"A guess is final."</small>
         </p>
         <button class="primary" disabled={@picked is none}>"Confirm my guess"</button>
-      </div>
+      </TrayBar>
     }
   </form>
 }

@@ -5,7 +5,7 @@ import widgets/dialog
 import ../../share/terms { Bead }
 import ../../src/board { Board }
 import ../../src/naming
-import ./tray { Tray }
+import ./tray { Tray, TrayBar }
 
 const price = "If you're wrong, your own bead falls too, and you're out."
 
@@ -65,8 +65,8 @@ pub view NamingForm(board: Board, marked: Bead?) {
       on.choose={@picked = value.0}
     />
     if @is_picking {
-      <div class="card bar">
-        <p role="status">
+      <TrayBar>
+        <p class="picked" role="status">
           if @picked is some(bead) {
             <strong>"“{board.slots[bead].label}”"</strong> " is"
           } else {
@@ -78,7 +78,7 @@ pub view NamingForm(board: Board, marked: Bead?) {
           for seat in @rivals { <option value={seat.id}>"{seat.name}'s"</option> }
         </select>
         <button disabled={@picked is none or @rival is none}>"Name this bead…"</button>
-      </div>
+      </TrayBar>
     }
   </form>
 }

@@ -76,6 +76,21 @@ input:not(:checked) ~ .tick > :global(svg) { visibility: hidden }
 .pick:has(:checked) { background: light-dark(#fffdf8d9, #5d3a2a99); box-shadow: inset 0 0 0 2px var(--primary) }
 .pick > :checked ~ .tick { border-color: var(--primary); background: var(--primary); color: var(--primary-foreground) }
 
+.bar {
+  position: sticky;
+  z-index: 2;
+  bottom: 0.5rem;
+  display: flex;
+  flex-wrap: wrap;
+  align-items: center;
+  gap: 0.5rem 0.75rem;
+  padding: 0.6rem 1rem;
+  box-shadow: 0 0.25rem 1rem #2a140a26;
+}
+
+.bar :global(small) { display: block }
+.bar > :global(button) { flex: none; min-height: 2.5rem; margin-inline-start: auto }
+
 .mine .tag { background: var(--foreground); color: var(--background) }
 
 .mine::before {

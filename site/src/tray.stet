@@ -40,6 +40,9 @@ pub view Tray(board: Board, marked: Bead?, mode: Mode = :looking, on.choose: (Be
   </ul>
 }
 
+// The buttons that send a choice. They stay in view while the tray scrolls.
+pub view TrayBar(children: view(), ...div) {<div class="card bar" ...>children()</div>}
+
 // A bead that's still in the tray.
 view Held(slot: Slot, is_mine: Bool, mode: Mode, on.choose: Bool) {
   live is_pick = mode is :picking(_)
@@ -55,7 +58,9 @@ view Held(slot: Slot, is_mine: Bool, mode: Mode, on.choose: Bool) {
         <BeadInput type="checkbox" slot={slot} mode={mode} on.choose={on.choose(value)}/>
       }
       <Face slot={slot}/>
-      <span class="tick"><Icon name={if @is_pick { icons.crosshair } else { icons.check }}/></span>
+      <span class="tick">
+        <Icon name={if @is_pick { icons.crosshair } else { icons.check }}/>
+      </span>
     </label>
   }
 }
