@@ -4,6 +4,7 @@ import router
 import ../../src/board { Board, Seat }
 import ../../src/ending
 import ./things { Theme }
+import ./winners_bead { shown_by_winner }
 import ./words
 
 pub view WonPanel(board: Board, winners: List<Seat>) {
@@ -13,9 +14,7 @@ pub view WonPanel(board: Board, winners: List<Seat>) {
       <h1>{verdict(winners)}</h1>
       <p class="muted">{epilogue(board, winners)}</p>
     </div>
-    if winners.any(winner => winner.is_you)
-        and board.my_bead is some(bead)
-        and board.slots[bead].owner is none {
+    if winners is [winner] and winner.is_you and shown_by_winner(board) is none {
       <button on.click={await Server.ending.show_bead(board.id)}>"Show my bead"</button>
     }
     <RematchButton board={board}/>
@@ -32,7 +31,7 @@ fn verdict(winners: [Seat]) -> Text {
 
 fn epilogue(board: Board, winners: [Seat]) -> Text {
   [winner] = winners else return "The last owners all fell through the same sieve."
-  match board.slots.first_where(slot => slot.owner == some(winner.name)) {
+  match shown_by_winner(board) {
     some(slot) => "It was “{slot.label}” all along."
     none if winner.is_you => "Let them guess which bead is yours."
     none if board.may_guess => "Which one is {winner.name}'s? Make your guesses."

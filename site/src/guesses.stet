@@ -5,6 +5,7 @@ import ../../src/board { Board, Seat }
 import ../../src/guessing
 import ./bead { Glass }
 import ./tray { Tray, TrayBar }
+import ./winners_bead { shown_by_winner }
 
 // The tray of a game that has one winner, under the guesses so far. It's the same tray before and
 // after a guess, so that it doesn't play the last shake again.
@@ -45,7 +46,7 @@ pub view Guessing(board: Board, winner: Seat, marked: Bead?) {
 // Each player but the winner has a row from the start, so that a guess doesn't move the tray under
 // someone else's finger.
 view GuessList(board: Board, winner: Seat) {
-  live is_closed = board.slots.any(slot => slot.owner == some(winner.name))
+  live is_closed = shown_by_winner(board) is not none
   live guessers = board.seats.filter(seat => seat.id != winner.id)
 
   <ul class="guesses" aria-label="Guesses" aria-live="polite">
