@@ -9,7 +9,7 @@ import ./game { Game, Turn }
 import ./sieve { Ballot }
 import ./state { Games, State }
 
-// The games that the user has a seat in, with their ids, newest first.
+// The games that the user has a seat in, with their ids, the latest hosted first.
 pub fn own_games(db: State, user: User) -> List<(Text, Game)> {
   db.games.all_with_key(it => it.player, user.id).reversed().to_list()
 }

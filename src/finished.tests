@@ -102,7 +102,14 @@ test "a game that an earlier release called off keeps the date that it had" {
     since,
   })
 
-  expect home.games(backend.fake_user("ann"), db).map(game => game.last_move) == [since]
+  expect home.games(backend.fake_user("ann"), db).map(game => game.date) == [since]
+}
+
+test "a page from before a deploy finds a game's date under the name that it knows" {
+  play(() => {
+    party = dealt(["Ann", "Bo", "Cy"])
+    expect party.client("Ann").post_call(Server.home.games()).contains(`"last_move":`)
+  })
 }
 
 // The server's clock only tells the hour, so that games can end at the very same time.

@@ -34,7 +34,7 @@ pub data Game {
   rematch_of: Text? = none,          // the id of the game that this one follows
   asking_to_stop: List<Text> = [],   // who has asked, on this turn, to call the game off
   guesses: Map<Text, Bead> = Map(),  // at the winner's bead, by guesser
-  called_off_at: Moment? = none,     // An earlier release didn't save this.
+  called_off_at: Moment? = none,     // when it was called off, unless an earlier release did that
 } where labels.size == tray_size and players.size <= max_players
 
 // The record of a turn that's over.
@@ -142,9 +142,9 @@ pub fn Game.needed_to_stop(self) -> List<Text> {
   @present_owners().filter(owner => not @asking_to_stop.has(owner))
 }
 
-// The date that a game is listed by. For one that's over, it's when it was won or called off.
-// One that an earlier release called off goes by when its last wait began.
-pub fn Game.last_move(self) -> Moment {
+// When a game that's over was won or called off. A win ends a turn, so `since` has its time. For
+// any other game, and one that an earlier release called off, it's when the last wait began.
+pub fn Game.date(self) -> Moment {
   if @stage is :called_off and @called_off_at is some(time) { time } else { @since }
 }
 

@@ -1,5 +1,6 @@
 // What a player sees first: their games, and how they and their friends have done.
 import fields
+import json { Json }
 import server/backend { User }
 import ./access
 import ./account { name_of }
@@ -12,8 +13,11 @@ pub data Listing {
   status: Status,
   players: List<Text>,
   tray: List<Held>,
-  last_move: Moment,
+  date: Moment,  // when it ended, if it's over
 }
+
+// A page that was opened before a deploy knows the date by this name.
+pub Listing is Json { date as "last_move" }
 
 // A bead that's still in the tray.
 pub data Held { key bead: Int, label: Text }
@@ -26,7 +30,7 @@ pub type Status =
   | won_by(names: List<Text>)
   | called_off
 
-// Newest first.
+// The game that was hosted latest comes first, whatever its date. The page breaks ties by that.
 export query games(user: User, db: State) -> List<Listing> {
   access.own_games(db, user).map(((id, game)) => Listing {
     id,
@@ -34,7 +38,7 @@ export query games(user: User, db: State) -> List<Listing> {
     status: status(db.names, game, user.id),
     players: named(db.names, game.players),
     tray: game.tray.map(bead => Held { bead, label: game.labels[bead] }),
-    last_move: game.last_move(),
+    date: game.date(),
   })
 }
 

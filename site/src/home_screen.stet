@@ -14,7 +14,7 @@ view HomeScreen() at "/" in Shell {
   live scores = await Server.home.scores()
   live open =
     @games.filter(game => not is_over(game.status)).sorted_by(game => not is_yours(game.status))
-  live finished = latest_first(@games.filter(game => is_over(game.status)))
+  live finished = latest_ended_first(@games.filter(game => is_over(game.status)))
 
   <main class="flow">
     <header>
@@ -66,7 +66,7 @@ view FinishedGames(games: List<Listing>) {
           <div>
             <a href="/games/{game.id}">{game.title}</a>
             <small>
-              <RelativeTime at={game.last_move} is_past={true}/>" · {words.list(game.players)}"
+              <RelativeTime at={game.date} is_past={true}/>" · {words.list(game.players)}"
             </small>
           </div>
           <span class="badge">{describe(game.status)}</span>
@@ -101,9 +101,11 @@ view Scoreboard(scores: List<Score>) {
   </section>
 }
 
-// Games that ended at the same time stay in their order, which is the latest hosted first.
-fn latest_first(games: [Listing]) -> List<Listing> {
-  games.reversed().sorted_by(game => game.last_move).reversed()
+// The sort is stable, so games that ended at the same time stay as the server listed them, with the
+// latest hosted first.
+fn latest_ended_first(take games: List<Listing>) -> List<Listing> {
+  games.sort_with((one, other) => one.date > other.date)
+  games
 }
 
 fn is_yours(status: Status) -> Bool { status is :your_sieve | :your_ballot }

@@ -118,6 +118,6 @@ fn owners_agree_to_call_off(old_game: Game?, new_game: Game?, user_id: Str) -> B
 // This judges the date that the home screen is given, wherever that's kept.
 fn end_is_dated(old_game: Game?, new_game: Game?, now: Moment) -> Bool {
   (some(was), some(saved)) = (old_game, new_game) else return true
-  if was.stage is :won(_) | :called_off { return saved.last_move() == was.last_move() }
-  saved.stage is not :won(_) | :called_off or saved.last_move() == now
+  if was.stage is :won(_) | :called_off { return saved.date() == was.date() }
+  saved.stage is not :won(_) | :called_off or saved.date() == now
 }
