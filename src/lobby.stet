@@ -1,4 +1,4 @@
-// Everything that happens before the first sieve.
+// Hosting a game, and changing or deleting it before the deal.
 import calls { Edit }
 import server/backend { Now, Tx, User }
 import ../share/terms { Setup, tray_size }

@@ -8,7 +8,7 @@ import ./referee
 import ./rules
 import ./state { State }
 
-// Every refusal comes from what the whole table knows, so none can be used to test a guess.
+// Every refusal comes from what the whole table knows, so none can be used to test a hunch.
 export mutation name_bead(
   user: User,
   edit db: State,

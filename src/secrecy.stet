@@ -177,8 +177,9 @@ pub fn moves_keep_own_secrets(
   proof_only(both_ended or identical(saved, other_saved))
 }
 
-// Nor does the end of a turn tell apart two beads that both stay in the tray.
-pub fn shake_keeps_beads_secret(
+// `referee.end_turn` ends every turn but a naming, whether it's shaken, set aside or skipped. What it
+// saves doesn't tell apart two beads that both stay in the tray.
+pub fn end_turn_keeps_beads_secret(
   edit db: State,
   id: Text,
   game: Game,
@@ -223,8 +224,8 @@ pub fn shake_keeps_beads_secret(
   )
 }
 
-// Or tell apart two ballots, if the same beads get half the votes with either.
-pub fn shake_keeps_ballots_secret(
+// Nor does it tell apart two ballots, if the same beads get half the votes with either.
+pub fn end_turn_keeps_ballots_secret(
   edit db: State,
   id: Text,
   game: Game,

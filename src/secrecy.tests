@@ -59,7 +59,7 @@ test "nobody can tell which bead another player holds, not even the host" {
   )
 }
 
-// Has this player try a true guess and a false one, neither of which is allowed.
+// Has this player try a right naming and a wrong one, neither of which is allowed.
 fn probe(party: Party, name: Str) {
   (turn, bo_id) = (party.board(name).turn, party.id_of("Bo"))
   for bead in [umbrella, ladder] {

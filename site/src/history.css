@@ -17,7 +17,7 @@
 .verdict { --bead-size: 3.5rem; display: flex; flex: 1; align-items: center; gap: 0.5rem 1rem; min-width: 0 }
 .verdict > div { flex: 1; min-width: 0 }
 .verdict p { margin: 0 }
-.verdict .guess { font: 700 1.25rem / 1.25 var(--font-heading) }
+.verdict .naming { font: 700 1.25rem / 1.25 var(--font-heading) }
 
 .stamp {
   flex: none;
@@ -47,7 +47,7 @@ section { margin-top: 1rem }
 .history { display: grid; gap: 1.25rem }
 .history > li { display: grid; grid-template-columns: auto minmax(0, 1fr); gap: 0.75rem }
 h3 { margin: 0; font: italic 700 1.1rem / 1.6rem var(--font-heading) }
-h3.guess { font-style: normal }
+h3.naming { font-style: normal }
 .history p { margin: 0; font-size: 0.9rem }
 
 .number {

@@ -26,7 +26,7 @@ view Verdict(board: Board, turn: PastTurn, naming: Naming) {
   <div class="verdict" class.right={naming.is_right}>
     <Glass place={naming.bead} label={board.slots[naming.bead].label}/>
     <div>
-      <p class="guess">"{turn.writer} named {guess(board, naming)}."</p>
+      <p class="naming">"{turn.writer} named {what_was_named(board, naming)}."</p>
       for slot in fallen(board, turn) {
         <p>
           "“{slot.label}” fell, and was "
@@ -50,7 +50,7 @@ pub view History(board: Board) {
           <span class="number">{turn.number}</span>
           <div>
             if turn.outcome is :named(naming) {
-              <h3 class="guess">"{turn.writer} named {guess(board, naming)}"</h3>
+              <h3 class="naming">"{turn.writer} named {what_was_named(board, naming)}"</h3>
               <p class="muted">"{turn.writer} {summary(turn)}"</p>
             } else if turn.sieve is some(sieve) {
               <h3>"“{sieve}”"</h3>
@@ -84,7 +84,7 @@ view Chip(slot: Slot, says_nobody: Bool) {
   </li>
 }
 
-fn guess(board: Board, naming: Naming) -> Text {
+fn what_was_named(board: Board, naming: Naming) -> Text {
   rival = board.seats.first_where(seat => seat.id == naming.rival) else panic("a rival has a seat")
   "“{board.slots[naming.bead].label}” as {rival.name}'s"
 }
