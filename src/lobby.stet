@@ -51,8 +51,8 @@ export mutation delete(user: User, edit db: State, id: Text) {
 }
 
 // A game that's over counts until a day after it was last played, or calling each one off would get
-// round the limit. That goes by `since` and not by its date, because calling off isn't playing. So a
-// host can make room at once by calling off a game that has long been idle.
+// round the limit. That goes by `since` and not by its date, because calling off isn't playing. So
+// a host can make room at once by calling off a game that has long been idle.
 fn check_room(db: State, user: User, now: Moment) {
   hosted = access.hosted_games(db, user)
   if hosted.count(game => not game.is_over() or now < game.since + 24h) >= max_hosted {

@@ -1,6 +1,6 @@
-// Ends a turn, which takes seeing everyone's bead and ballot. It returns nothing, and saves only what
-// the whole table may know. The only other code that sees them all is `State.rules`, which checks
-// each save.
+// Ends a turn, which takes seeing everyone's bead and ballot. It returns nothing, and saves only
+// what the whole table may know. The only other code that sees them all is `State.rules`, which
+// checks each save.
 import server/private_rows
 import ../share/terms { Bead, min_ballots }
 import ./game { Game, Naming, Outcome, Turn }

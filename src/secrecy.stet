@@ -177,8 +177,8 @@ pub fn moves_keep_own_secrets(
   proof_only(both_ended or identical(saved, other_saved))
 }
 
-// `referee.end_turn` ends every turn but a naming, whether it's shaken, set aside or skipped. What it
-// saves doesn't tell apart two beads that both stay in the tray.
+// `referee.end_turn` ends every turn but a naming, whether it's shaken, set aside or skipped. What
+// it saves doesn't tell apart two beads that both stay in the tray.
 pub fn end_turn_keeps_beads_secret(
   edit db: State,
   id: Text,
